@@ -1,0 +1,58 @@
+// These tests run the real server beside an empty database, on a simulated network and clock.
+import json
+import keys { FakeKeys }
+import tasks
+import server/db { Schema }
+import server/scenarios {
+  Reply, TestClient, anonymous, as_user, becomes_true, day, kill, start, wait,
+}
+import server/test_db
+
+with scenarios
+
+const admin_token: Str = "the admin's token for tests"
+
+// The test database accepts any client, so its password is empty.
+with Keys, KeyChecks =
+  FakeKeys.with_keys([("DATABASE_URL", "".bytes), ("ADMIN_TOKEN", admin_token.bytes)])
+
+fn with_server(scene: fn()) { test_db.run(main, database.Migrations.steps, scene) }
+
+fn with_token(name: Str, token: Str) -> TestClient {
+  as_user(name).with_header("authorization", "Bearer {token}")
+}
+
+fn admin() -> TestClient { with_token("admin", admin_token) }
+
+fn add_person(name: Str, role: Str) -> TestClient {
+  body = json.object().text("name", name).text("role", role).finish()
+  id = admin().post("/accounts", body).int_at("id")
+  with_token(name, admin().post("/accounts/{id}/token", "").text_at("token"))
+}
+
+fn named(name: Str) -> Text { json.object().text("name", name).finish() }
+
+// ## Accounts
+
+test "only admins hand out tokens, and a new token ends the last one" {
+  with_server(() => {
+    eve = add_person("eve", "engineer")
+    expect eve.post("/lines", named("Train 1")).status() == 201
+    expect eve.post("/accounts", `{"name":"mal","role":"admin"}`).status() == 403
+    expect eve.post("/accounts/2/token", "").status() == 403
+    expect admin().post("/accounts/2/token", "").status() == 201
+    expect eve.post("/lines", named("Train 2")).status() == 401
+  })
+}
+
+// ## Lines
+
+test "engineers add lines, each with a name of its own" {
+  with_server(() => {
+    (eve, olga) = (add_person("eve", "engineer"), add_person("olga", "operator"))
+    expect olga.post("/lines", named("Train 1")).status() == 403
+    expect eve.post("/lines", named("Train 1")).text_at("name") == "Train 1"
+    expect eve.post("/lines", named(" TRAIN 1")).text_at("code") == "name_taken"
+    expect eve.post("/lines", named("  ")).status() == 400
+  })
+}

@@ -1,0 +1,12 @@
+// The names that people give to things.
+import error
+import unicode
+
+pub type Name = Text
+  where it.char_count() <= 100 and not unicode.trim(it).is_empty(),
+    "must have 1 to 100 characters, and not be blank"
+
+// Two names with one key are the same name, so a ranking isn't split by how a name was typed.
+pub fn key(name: Str) -> Text { unicode.name_key(name) }
+
+pub fn taken() -> error.Error { error.conflict("That name is taken.", code: "name_taken") }
