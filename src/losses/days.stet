@@ -1,0 +1,128 @@
+// Explains one line's shortfall on one day.
+import ./balance { Balance }
+import ./charges { Charge }
+import ./slices { Limit, Rate, Slice }
+
+// Losses are worked out in parts of a tonne, and only rounded at the end. A part is what a rate of
+// one tonne a day makes in a microsecond, so a rate times a duration is exact.
+pub const parts_per_tonne = 86_400_000_000
+
+pub type Parts = Int where it >= 0
+
+pub fn nearest_tonne(parts: Parts) -> Size {
+  claim -parts_per_tonne < 2 * (result * parts_per_tonne - parts) <= parts_per_tonne
+
+  (parts + parts_per_tonne / 2) / parts_per_tonne
+}
+
+// What was logged. A day on which the clocks change isn't 24 hours long.
+pub data Day {
+  starts_at: Moment,
+  ends_at: Moment,
+  capacity_per_day: Rate,
+  output: Size,
+  limits: List<Limit>,
+} where starts_at <= ends_at
+
+// `lost` is the slice's loss before it was rounded to the whole tonnes that are charged.
+pub data ChargedSlice { slice: Slice, lost: Parts, charges: List<Charge> }
+
+pub type Explanation {
+  pub readonly capacity_per_day: Rate,
+  pub readonly balance: Balance,
+  // The tonnes that the limits imply. It's more than is explained if the line beat its limits.
+  pub readonly implied_loss: Size,
+  pub readonly slices: List<ChargedSlice>,
+}
+  // No slice loses more than its tightest limit accounts for.
+  claim every each in @slices {
+    each.lost <= implied_loss(@capacity_per_day, each.slice.limits, each.slice)
+  }
+  claim @balance.explained == @slices.sum(each => each.charges.sum(charge => charge.tonnes))
+
+// What `limits` would cost a line if they were in force for the whole of a slice.
+pub fn implied_loss(capacity: Rate, limits: [Limit], slice: Slice) -> Parts {
+  (capacity - charges.allowed_rate(capacity, limits))
+    * (slice.ends_at.micros() - slice.starts_at.micros())
+}
+
+pub fn explain(day: Day) -> Explanation {
+  // The slices cover the day, and each charges only the tightest of the limits in force.
+  claim slices.covers(result.slices.map(each => each.slice), day.starts_at, day.ends_at)
+  claim every each in result.slices {
+    each.slice.is_true_to(day.limits)
+      and charges.is_fair(each.charges, day.capacity_per_day, each.slice.limits)
+  }
+
+  // All that the limits imply is explained, up to the shortfall.
+  claim result.balance.explained
+    == min(result.implied_loss, max(result.balance.capacity - day.output, 0))
+  claim result.balance.output == day.output and result.capacity_per_day == day.capacity_per_day
+  claim result.balance.surplus == max(day.output - result.balance.capacity, 0)
+
+  rate = day.capacity_per_day
+  capacity = nearest_tonne(rate * (day.ends_at.micros() - day.starts_at.micros()))
+  shortfall = max(capacity - day.output, 0)
+
+  cuts = slices.cut(day.limits, day.starts_at, day.ends_at)
+  implied = cuts.map(slice => implied_loss(rate, slice.limits, slice))
+  lost = shrink(implied, shortfall * parts_per_tonne)
+
+  Explanation {
+    capacity_per_day: rate,
+    balance: Balance.of_day(capacity, day.output, nearest_tonne(lost.sum())),
+    implied_loss: nearest_tonne(implied.sum()),
+    slices: charge_slices(rate, cuts, lost),
+  }
+}
+
+// Shrinks the losses in proportion, if they add up to more than `most`.
+fn shrink(losses: [Parts], most: Parts) -> List<Parts> {
+  claim result.size == losses.size and every i in 0..losses.size { result[i] <= losses[i] }
+  claim result.sum() == min(losses.sum(), most)
+  claim if losses.sum() <= most { result == losses }
+
+  total: Int = losses.sum()
+  if total <= most { return copy losses }
+
+  var shrunk = List<Parts>(), before = 0, after = 0
+  for at, loss in losses {
+    invariant shrunk.size == at and every i in 0..at { shrunk[i] <= losses[i] }
+    invariant before == losses[..at].sum() and after == shrunk.sum()
+    invariant after * total <= before * most < (after + 1) * total
+
+    before += loss
+    next = before.mul_div(most, total, :floor) else never
+    shrunk.push(next - after)
+    after = next
+  }
+
+  shrunk
+}
+
+// It's the running total that's rounded, so errors don't add up over the day.
+fn charge_slices(capacity: Rate, cuts: [Slice], lost: [Parts]) -> List<ChargedSlice> {
+  require lost.size == cuts.size
+  claim result.size == cuts.size
+    and every i in 0..cuts.size { result[i].slice == cuts[i] and result[i].lost == lost[i] }
+  claim every each in result { charges.is_fair(each.charges, capacity, each.slice.limits) }
+  claim result.sum(each => each.charges.sum(charge => charge.tonnes)) == nearest_tonne(lost.sum())
+
+  var charged = List<ChargedSlice>(), so_far: Parts = 0
+  for at, slice in cuts {
+    invariant charged.size == at
+      and every i in 0..at { charged[i].slice == cuts[i] and charged[i].lost == lost[i] }
+    invariant every each in charged { charges.is_fair(each.charges, capacity, each.slice.limits) }
+    invariant so_far == lost[..at].sum()
+    invariant charged.sum(each => each.charges.sum(charge => charge.tonnes))
+      == nearest_tonne(so_far)
+
+    earlier = nearest_tonne(so_far)
+    so_far += lost[at]
+    tonnes = nearest_tonne(so_far) - earlier
+    shares = charges.charge_tightest(capacity, slice.limits, tonnes, earlier)
+    charged.push(ChargedSlice { slice, lost: lost[at], charges: shares })
+  }
+
+  charged
+}

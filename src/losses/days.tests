@@ -1,0 +1,54 @@
+import ./samples { day, hour, limit }
+
+// The tonnes charged to each limit, in the order that they were logged.
+fn charged(logged: Day) -> List<Int> {
+  all = explain(logged).slices.flat_map(each => copy each.charges)
+  logged.limits.map(
+    each => all.filter(charge => charge.limit == each).sum(charge => Int(charge.tonnes))
+  )
+}
+
+// The explained loss, the unexplained loss and the surplus.
+fn outcome(logged: Day) -> (Int, Int, Int) {
+  found = explain(logged).balance
+  (found.explained, found.unexplained, found.surplus)
+}
+
+test "a looser limit is only charged once the tighter one has ended" {
+  logged = day(600, [limit(1, 600, 8, 20), limit(2, 0, 4, 12)])
+  expect charged(logged) == [200, 400] and outcome(logged) == (600, 0, 0)
+}
+
+test "what the limits don't account for is unexplained" {
+  expect outcome(day(1000, [])) == (0, 200, 0)
+  expect outcome(day(500, [limit(1, 600, 0, 24)])) == (600, 100, 0)
+}
+
+test "if the line beat its limits, only the real shortfall is charged, in proportion" {
+  logged = day(900, [limit(1, 600, 8, 20), limit(2, 0, 4, 12)])
+  expect charged(logged) == [100, 200] and outcome(logged) == (300, 0, 0)
+  expect explain(logged).implied_loss == 600
+}
+
+test "output above capacity is surplus, and nobody is charged" {
+  logged = day(1230, [limit(1, 0, 4, 12)])
+  expect charged(logged) == [0] and outcome(logged) == (0, 0, 30)
+}
+
+test "fractions of a tonne add up over the day" {
+  // Each of these costs a third of a tonne.
+  limits = List.filled_by(24, i => limit(i, 1192, i, i + 1))
+  expect outcome(day(0, limits)) == (8, 1192, 0)
+}
+
+test "a day's capacity follows its length" {
+  expect outcome(Day { ..day(1150, []), ends_at: hour(23) }) == (0, 0, 0)
+  expect outcome(Day { ..day(0, [limit(1, 0, -9, none)]), ends_at: hour(25) }) == (1250, 0, 0)
+  expect outcome(Day { ..day(5, [limit(1, 0, -9, none)]), ends_at: hour(0) }) == (0, 0, 5)
+}
+
+test "the largest line can lose a whole long day" {
+  limits = [limit(1, 0, 0, 1), limit(2, 0, 1, none)]
+  logged = Day { ..day(1, limits), capacity_per_day: 1_000_000, ends_at: hour(48) }
+  expect charged(logged) == [41_667, 1_958_332]
+}
