@@ -1,0 +1,124 @@
+// Checks the rules against a slow model, which goes through a day hour by hour and shares no code
+// with them.
+import ./days { Day }
+import ./repairs { Repair }
+import ./samples { hour }
+import ./slices { Limit }
+
+// The model doesn't round. Rates are in steps of 240 tonnes an hour, so that a quarter of any
+// hour's loss splits evenly among up to six limits.
+const step = 240
+const capacity_steps = 4
+
+type Few = Int where 0 <= it <= 2
+type Steps = Int where 0 <= it <= 5
+type Hour = Int where -2 <= it <= 26
+type Quarters = Int where 0 <= it <= 6
+
+data Drawn { equipment: Few, cause: Few, steps: Steps, from: Hour, to: Hour? }
+type DrawnDay = List<Drawn> where it.size <= 6
+
+fn Drawn.covers(self, at: Int) -> Bool { @from <= at and at < (@to else 99) }
+
+fn Drawn.is_fixed_by(self, repair: Repair) -> Bool {
+  [Repair.equipment(@equipment), Repair.cause(@cause), Repair.both(@equipment, @cause)].has(repair)
+}
+
+fn hourly_loss(drawn: [Drawn], at: Int) -> Int {
+  var worst = 0
+  for each in drawn {
+    if each.covers(at) { worst = max(worst, (capacity_steps - each.steps) * step) }
+  }
+
+  worst
+}
+
+// The line really lost this many quarters of what the limits imply.
+fn model_estimate(drawn: [Drawn], quarters: Int, repair: Repair) -> (Int, Int) {
+  var lost = 0, recoverable = 0
+  for at in 0..24 {
+    implied = hourly_loss(drawn, at)
+    if implied == 0 { continue }
+    real = implied * min(quarters, 4) / 4
+    tied = drawn.filter(each => hourly_loss([each], at) == implied)
+    lost += real / tied.size * tied.count(each => each.is_fixed_by(repair))
+    recoverable += max(
+      real - hourly_loss(drawn.filter(each => not each.is_fixed_by(repair)), at),
+      0,
+    )
+  }
+
+  (lost, recoverable)
+}
+
+fn logged(drawn: [Drawn], rate_per_step: Int, output: Size) -> Day {
+  limits = List.filled_by(drawn.size, id => Limit {
+    id,
+    equipment_id: drawn[id].equipment,
+    cause_id: drawn[id].cause,
+    tonnes_per_day: drawn[id].steps * rate_per_step,
+    starts_at: hour(drawn[id].from),
+    ends_at: drawn[id].to.map(n => hour(n)),
+  })
+
+  Day {
+    starts_at: hour(0),
+    ends_at: hour(24),
+    capacity_per_day: capacity_steps * rate_per_step,
+    output,
+    limits,
+  }
+}
+
+fn every_repair() -> List<Repair> {
+  var all = List<Repair>()
+  for a in 0..3 {
+    all.extend([Repair.equipment(a), Repair.cause(a)])
+    for b in 0..3 { all.push(:both(a, b)) }
+  }
+
+  all
+}
+
+test "charges and gains agree with the model" (drawn: DrawnDay, quarters: Quarters) {
+  capacity = capacity_steps * step * 24
+  var implied = 0
+  for at in 0..24 { implied += hourly_loss(drawn, at) }
+  shortfall = min(implied * quarters / 4, capacity)
+
+  day = days.explain(logged(drawn, step * 24, capacity - shortfall))
+  expect day.implied_loss == implied
+  expect day.balance.explained == min(implied, shortfall)
+  expect day.balance.unexplained == max(shortfall - implied, 0)
+  for repair in every_repair() {
+    found = repairs.estimate(day, repair)
+    expect (Int(found.lost), Int(found.recoverable)) == model_estimate(drawn, quarters, repair)
+  }
+}
+
+// The rest use rates that don't divide evenly.
+
+test "a limit that holds nothing back changes nobody's charge" (
+  drawn: DrawnDay,
+  rate: u8,
+  output: u8,
+  from: Hour,
+  to: Hour,
+) {
+  before = logged(drawn, rate, output)
+  var after = copy before
+  after.limits.push(samples.limit(9, before.capacity_per_day, from, to))
+  for repair in every_repair() {
+    expect repairs.estimate(days.explain(after), repair).lost
+      == repairs.estimate(days.explain(before), repair).lost
+  }
+}
+
+test "repairing everything recovers exactly the explained loss" (
+  drawn: DrawnDay,
+  rate: u8,
+  output: u8,
+) {
+  day = days.explain(logged(drawn.map(each => Drawn { ..each, cause: 0 }), rate, output))
+  expect repairs.estimate(day, :cause(0)).recoverable == day.balance.explained
+}
