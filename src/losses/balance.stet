@@ -2,11 +2,11 @@
 import json { Json }
 
 pub type Balance {
-  pub readonly capacity: Size = 0,
-  pub readonly output: Size = 0,
-  pub readonly explained: Size = 0,
-  pub readonly unexplained: Size = 0,
-  pub readonly surplus: Size = 0,
+  pub readonly capacity: Size,
+  pub readonly output: Size,
+  pub readonly explained: Size,
+  pub readonly unexplained: Size,
+  pub readonly surplus: Size,
 }
   claim @output + @explained + @unexplained == @capacity + @surplus
 
@@ -20,4 +20,15 @@ pub fn Balance.of_day(capacity: Size, output: Size, explained: Size) -> Balance 
   shortfall = max(capacity - output, 0)
   surplus = max(output - capacity, 0)
   Balance { capacity, output, explained, unexplained: shortfall - explained, surplus }
+}
+
+// One day's surplus doesn't cancel another's loss.
+pub fn Balance.plus(self, other: Balance) -> Balance {
+  Balance {
+    capacity: @capacity + other.capacity,
+    output: @output + other.output,
+    explained: @explained + other.explained,
+    unexplained: @unexplained + other.unexplained,
+    surplus: @surplus + other.surplus,
+  }
 }

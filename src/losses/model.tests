@@ -4,6 +4,7 @@ import ./days { Day }
 import ./repairs { Repair }
 import ./samples { hour }
 import ./slices { Limit }
+import ./tally { Tally }
 
 // The model doesn't round. Rates are in steps of 240 tonnes an hour, so that a quarter of any
 // hour's loss splits evenly among up to six limits.
@@ -121,4 +122,27 @@ test "repairing everything recovers exactly the explained loss" (
 ) {
   day = days.explain(logged(drawn.map(each => Drawn { ..each, cause: 0 }), rate, output))
   expect repairs.estimate(day, :cause(0)).recoverable == day.balance.explained
+}
+
+test "a tally is the sum of its days, and each ranking adds up to its explained loss" (
+  month: List<(DrawnDay, u8, u8)>,
+) {
+  explained = month.map(((drawn, rate, output)) => days.explain(logged(drawn, rate, output)))
+  var total = Tally.empty()
+  for day in explained { total.add(day) }
+
+  ranking = total.ranking()
+  for repair in every_repair() {
+    listed = ranking.filter(each => each.repair == repair)
+    by_day = explained.map(day => repairs.estimate(day, repair))
+    expect listed.sum(each => each.estimate.lost) == by_day.sum(each => each.lost)
+    expect listed.sum(each => each.estimate.recoverable) == by_day.sum(each => each.recoverable)
+  }
+
+  lost = total.balance.explained
+  expect lost == explained.sum(day => day.balance.explained)
+  expect lost
+    == ranking.filter(each => each.repair is :equipment(_)).sum(each => each.estimate.lost)
+  expect lost == ranking.filter(each => each.repair is :cause(_)).sum(each => each.estimate.lost)
+  expect lost == ranking.filter(each => each.repair is :both(_, _)).sum(each => each.estimate.lost)
 }

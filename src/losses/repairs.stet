@@ -16,8 +16,14 @@ pub fn Repair.removes(self, limit: Limit) -> Bool {
 }
 
 // The tonnes charged to the limits that a repair removes, and those that it would have recovered.
-pub type Estimate { pub readonly lost: Size = 0, pub readonly recoverable: Size = 0 }
+pub type Estimate { pub readonly lost: Size, pub readonly recoverable: Size }
   claim @recoverable <= @lost
+
+pub fn Estimate.zero() -> Estimate { Estimate { lost: 0, recoverable: 0 } }
+
+pub fn Estimate.plus(self, other: Estimate) -> Estimate {
+  Estimate { lost: @lost + other.lost, recoverable: @recoverable + other.recoverable }
+}
 
 pub fn estimate(day: Explanation, repair: Repair) -> Estimate {
   claim result.lost
