@@ -70,3 +70,12 @@ pub Lines is row_ids.Table {
 
 pub fn lines() -> sql.Rows<Lines> { Lines.rows().read_only() }
 pub fn editable_lines(_: Engineer) -> sql.Writable<Lines, sql.Everyone> { Lines.rows() }
+
+pub type Capacities {}
+Capacities is tables.Shared { name = "capacity" }
+
+pub fn capacities() -> sql.Rows<Capacities> { Capacities.rows().read_only() }
+
+pub fn editable_capacities(_: Engineer) -> sql.Writable<Capacities, sql.Everyone> {
+  Capacities.rows()
+}

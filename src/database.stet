@@ -32,5 +32,15 @@ pub Migrations is db.Schema {
           name_key text not null unique)
         """,
     ),
+    db.step(
+      "create_capacity",
+      """
+        create table capacity (
+          line_id bigint not null references line,
+          first_day date not null,
+          tonnes_per_day bigint not null check (tonnes_per_day between 0 and 1000000),
+          primary key (line_id, first_day))
+        """,
+    ),
   ]
 }

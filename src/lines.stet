@@ -1,16 +1,26 @@
-// The plant's production lines.
+// The plant's production lines, and what each can make when nothing limits it.
+import error
 import json { Json }
 import sql { Row }
-import server/db { Tx }
+import time { Date }
+import server/db { Page, Tx }
 import server/http { Created }
+import server/owned
 import server/row_ids { Id }
 import server/verbs { Verbs }
-import ./access { Engineer, Lines }
+import ./access { Engineer, Lines, Operator }
+import ./losses/slices { Rate }
 import ./names { Name }
 
-pub fn add_routes(edit router: http.Router<Text>) { router.change("POST /lines", add_line) }
+pub fn add_routes(edit router: http.Router<Text>) {
+  router.change("POST /lines", add_line)
+  router.read("GET /lines", list_lines)
+  router.change("PUT /lines/:line_id/capacities/:first_day", set_capacity)
+  router.change("DELETE /lines/:line_id/capacities/:first_day", remove_capacity)
+  router.query("GET /lines/:line_id/capacities", list_capacities)
+}
 
-data Line is Json, Row { id: Id<Lines>, name: Text }
+pub data Line is Json, Row { id: Id<Lines>, name: Text }
 data NewLine is Json { name: Name }
 
 fn add_line(engineer: Engineer, edit tx: Tx, new: NewLine) -> Created<Line> {
@@ -22,4 +32,42 @@ fn add_line(engineer: Engineer, edit tx: Tx, new: NewLine) -> Created<Line> {
     else fail names.taken()
 
   Created(line)
+}
+
+fn list_lines(_: Operator, paging: owned.Wanted<1000>) -> Page<Line> {
+  db.page<Line>(access.lines(), "id", paging.page())
+}
+
+// Fails with 404 if there's no such line.
+pub fn find(edit tx: Tx, id: Int) -> Line { error.found(tx.find<Line>(access.lines(), id)) }
+
+// A capacity holds from its first day until the line's next one, so rerating a line leaves its
+// earlier days as they were.
+data Capacity is Json, Row { first_day: Date, tonnes_per_day: Rate }
+data NewCapacity is Json { tonnes_per_day: Rate }
+
+fn set_capacity(engineer: Engineer, edit tx: Tx, line_id: Int, first_day: Date, new: NewCapacity) {
+  line = find(edit tx, line_id)
+  tx.execute("""
+    insert into {access.editable_capacities(engineer)} (line_id, first_day, tonnes_per_day)
+    values ({line.id}, {first_day}, {new.tonnes_per_day})
+    on conflict (line_id, first_day) do update set tonnes_per_day = excluded.tonnes_per_day
+    """)
+}
+
+fn remove_capacity(engineer: Engineer, edit tx: Tx, line_id: Int, first_day: Date) {
+  tx.must_change("""
+    delete from {access.editable_capacities(engineer)}
+    where line_id = {line_id} and first_day = {first_day}
+    """)
+}
+
+fn list_capacities(
+  _: Operator,
+  edit tx: Tx,
+  line_id: Int,
+  paging: owned.Wanted<1000>,
+) -> Page<Capacity> {
+  line = find(edit tx, line_id)
+  tx.page<Capacity>(access.capacities().where("line_id = {line.id}"), "first_day", paging.page())
 }
