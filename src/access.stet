@@ -79,3 +79,28 @@ pub fn capacities() -> sql.Rows<Capacities> { Capacities.rows().read_only() }
 pub fn editable_capacities(_: Engineer) -> sql.Writable<Capacities, sql.Everyone> {
   Capacities.rows()
 }
+
+pub type EquipmentItems {}
+EquipmentItems is tables.Shared { name = "equipment" }
+
+pub EquipmentItems is row_ids.Table {
+  Key = Int
+  fn column() -> row_ids.Column { EquipmentItems.whole().ids_in("id") }
+}
+
+pub fn equipment() -> sql.Rows<EquipmentItems> { EquipmentItems.rows().read_only() }
+
+pub fn editable_equipment(_: Engineer) -> sql.Writable<EquipmentItems, sql.Everyone> {
+  EquipmentItems.rows()
+}
+
+pub type Causes {}
+Causes is tables.Shared { name = "cause" }
+
+pub Causes is row_ids.Table {
+  Key = Int
+  fn column() -> row_ids.Column { Causes.whole().ids_in("id") }
+}
+
+pub fn causes() -> sql.Rows<Causes> { Causes.rows().read_only() }
+pub fn editable_causes(_: Engineer) -> sql.Writable<Causes, sql.Everyone> { Causes.rows() }

@@ -42,5 +42,19 @@ pub Migrations is db.Schema {
           primary key (line_id, first_day))
         """,
     ),
+    db.step(
+      "create_equipment_and_cause",
+      """
+        create table equipment (
+          id bigserial primary key,
+          name text not null,
+          name_key text not null unique,
+          kind text not null check (kind in ('equipment', 'gas_supply')));
+        create table cause (
+          id bigserial primary key,
+          name text not null,
+          name_key text not null unique)
+        """,
+    ),
   ]
 }
