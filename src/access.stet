@@ -47,6 +47,10 @@ pub fn sign_in(request: http.SignInRequest, admin_token: keys.Key) -> auth.SignI
   })
 }
 
+pub fn account_id(caller: Operator) -> Int {
+  caller.id.to_int() else panic("sign_in names each caller by their account's id")
+}
+
 // ## Tables
 
 pub type Accounts {}
@@ -104,3 +108,14 @@ pub Causes is row_ids.Table {
 
 pub fn causes() -> sql.Rows<Causes> { Causes.rows().read_only() }
 pub fn editable_causes(_: Engineer) -> sql.Writable<Causes, sql.Everyone> { Causes.rows() }
+
+pub type Limits {}
+Limits is tables.Shared { name = "line_limit" }
+
+pub Limits is row_ids.Table {
+  Key = Int
+  fn column() -> row_ids.Column { Limits.whole().ids_in("id") }
+}
+
+pub fn limits() -> sql.Rows<Limits> { Limits.rows().read_only() }
+pub fn editable_limits(_: Operator) -> sql.Writable<Limits, sql.Everyone> { Limits.rows() }

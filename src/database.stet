@@ -56,5 +56,29 @@ pub Migrations is db.Schema {
           name_key text not null unique)
         """,
     ),
+    // A limit that was logged twice would take two shares of a tie. The ids are compared as ranges,
+    // since an exclusion on plain numbers needs an extension.
+    db.step(
+      "create_line_limit",
+      """
+        create table line_limit (
+          id bigserial primary key,
+          line_id bigint not null references line,
+          equipment_id bigint not null references equipment,
+          cause_id bigint not null references cause,
+          tonnes_per_day bigint not null check (tonnes_per_day between 0 and 1000000),
+          starts_at timestamptz not null,
+          ends_at timestamptz check (ends_at > starts_at),
+          note text not null,
+          logged_by bigint not null references account,
+          constraint limit_logged_once exclude using gist (
+            tstzrange(starts_at, ends_at) with &&,
+            int8range(line_id, line_id, '[]') with &&,
+            int8range(equipment_id, equipment_id, '[]') with &&,
+            int8range(cause_id, cause_id, '[]') with &&,
+            int8range(tonnes_per_day, tonnes_per_day, '[]') with &&));
+        create index limit_by_line on line_limit (line_id, id)
+        """,
+    ),
   ]
 }

@@ -12,12 +12,14 @@ import ./access { Role }
 import ./accounts
 import ./catalog
 import ./database
+import ./limits
 import ./lines
 
 fn add_routes(edit router: http.Router<Text>) {
   accounts.add_routes(edit router)
   lines.add_routes(edit router)
   catalog.add_routes(edit router)
+  limits.add_routes(edit router)
   router.health("/healthz", () => true)
 }
 
@@ -50,7 +52,7 @@ fn main() {
         port,
         http_config,
         request => access.sign_in(request, admin_token),
-        http.json_errors,
+        (request, e) => http.json_errors(request, limits.reword(e)),
         add_routes,
       )
     }

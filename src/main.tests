@@ -106,3 +106,137 @@ test "engineers list equipment and causes, each under a name of its own" {
     expect listed.text_at("items.1.kind") == "gas_supply"
   })
 }
+
+// ## Limits
+
+// The ids that `with_plant` gives out.
+const train_1 = 1
+const train_2 = 2
+const compressor = 1
+const pipeline = 2
+const trip = 1
+const low_pressure = 2
+
+// Runs a scene with an engineer and an operator. Each train can make 1,200 tonnes a day, or 50 an
+// hour. The clock starts on 2027-03-01, just after 09:00 UTC.
+fn with_plant(scene: fn(TestClient, TestClient)) {
+  with_server(() => {
+    eve = add_person("eve", "engineer")
+    for name in ["Train 1", "Train 2"] {
+      line = eve.post("/lines", named(name)).int_at("id")
+      expect set_capacity(eve, line, "2026-01-01", 1200).status() == 204
+    }
+
+    _ = eve.post("/equipment", named("Compressor"))
+    _ = eve.post("/equipment", `{"name":"Pipeline","kind":"gas_supply"}`)
+    for name in ["Trip", "Low pressure"] { _ = eve.post("/causes", named(name)) }
+    scene(eve, add_person("olga", "operator"))
+  })
+}
+
+// Times are in 2027 and in UTC, as in "02-10T04".
+data Period {
+  line: Int = train_1,
+  equipment: Int = compressor,
+  cause: Int = trip,
+  rate: Int = 0,
+  from: Str,
+  to: Str? = none,
+}
+
+fn log_limit(client: TestClient, period: Period) -> Reply {
+  var body = json.object()
+    .int("line_id", period.line)
+    .int("equipment_id", period.equipment)
+    .int("cause_id", period.cause)
+    .int("tonnes_per_day", period.rate)
+    .text("starts_at", "2027-{period.from}:00:00Z")
+  if period.to is some(to) { body = body.text("ends_at", "2027-{to}:00:00Z") }
+  client.post("/limits", body.finish())
+}
+
+test "an operator logs a limit, and someone else ends it, reopens it and removes it" {
+  with_plant((eve, olga) => {
+    logged = log_limit(olga, Period { from: "02-10T04" })
+    expect logged.status() == 201 and logged.json_at("ends_at") == "null"
+    expect logged.int_at("logged_by") == 3
+
+    path = "/limits/{logged.int_at("id")}"
+    ended = eve.patch(path, `{"ends_at":"2027-02-10T20:00:00+08:00"}`)
+    expect ended.text_at("ends_at") == "2027-02-10T12:00:00.000Z" and ended.int_at("logged_by") == 2
+    expect olga.get(path).body == ended.body
+    expect olga.patch(path, `{"ends_at":null}`).body == logged.body
+
+    expect olga.delete(path).status() == 204
+    expect olga.get(path).status() == 404 and olga.delete(path).status() == 404
+  })
+}
+
+test "a limit that makes no sense is refused, whether it's new or a correction" {
+  with_plant((_, olga) => {
+    good = Period { from: "02-10T04", to: "02-10T12" }
+    expect log_limit(olga, Period { ..good, line: 9 }).text_at("field") == "line_id"
+    expect log_limit(olga, Period { ..good, equipment: 9 }).text_at("field") == "equipment_id"
+    expect log_limit(olga, Period { ..good, cause: 9 }).text_at("field") == "cause_id"
+    expect log_limit(olga, Period { ..good, rate: -1 }).text_at("field") == "tonnes_per_day"
+    expect log_limit(olga, Period { ..good, to: "02-10T04" }).text_at("field") == "ends_at"
+
+    path = "/limits/{log_limit(olga, good).int_at("id")}"
+    expect olga.patch(path, `{"starts_at":"2027-02-11T00:00:00Z"}`).text_at("field") == "ends_at"
+    expect olga.patch(path, `{"logged_by":1}`).status() == 400
+  })
+}
+
+test "the same limit can't be logged twice for one time, even by two people at once" {
+  with_plant((eve, olga) => {
+    (people, stop) = ([eve, olga], Period { from: "02-10T04", to: "02-10T12" })
+    statuses = tasks.map_index(2, i => log_limit(people[i], stop).status())
+    expect statuses.has(201) and statuses.has(409)
+    expect log_limit(olga, Period { from: "02-10T11" }).text_at("code") == "already_logged"
+
+    next = log_limit(olga, Period { from: "02-10T12" }).int_at("id")
+    moved = olga.patch("/limits/{next}", `{"starts_at":"2027-02-10T11:00:00Z"}`)
+    expect moved.text_at("code") == "already_logged"
+
+    expect log_limit(olga, Period { ..stop, line: train_2 }).status() == 201
+    expect log_limit(olga, Period { ..stop, equipment: pipeline }).status() == 201
+    expect log_limit(olga, Period { ..stop, cause: low_pressure }).status() == 201
+    expect log_limit(olga, Period { ..stop, rate: 600 }).status() == 201
+  })
+}
+
+test "two corrections at once are both kept" {
+  with_plant((eve, olga) => {
+    path = "/limits/{log_limit(olga, Period { from: "02-10T04" }).int_at("id")}"
+    (people, patches) = ([eve, olga], [`{"tonnes_per_day":300}`, `{"note":"Surge"}`])
+    expect tasks.map_index(2, i => people[i].patch(path, patches[i]).status()) == [200, 200]
+    expect olga.get(path).int_at("tonnes_per_day") == 300
+    expect olga.get(path).text_at("note") == "Surge"
+  })
+}
+
+test "a retry doesn't log a limit twice, even if a reply is lost" {
+  with_plant((_, olga) => {
+    retrying = olga.with_header("idempotency-key", "k")
+    _ = simulate(only: [:lost_reply], () => log_limit(retrying, Period { from: "02-10T04" }))
+    expect log_limit(retrying, Period { from: "02-10T04" }).status() == 201
+    expect olga.get("/limits").int_at("items.size") == 1
+  })
+}
+
+test "limits are listed by line, by time and by whether they have an end" {
+  with_plant((_, olga) => {
+    _ = log_limit(olga, Period { from: "02-10T04", to: "02-10T12" })
+    _ = log_limit(olga, Period { line: train_2, from: "02-10T12" })
+    for (query, id) in [
+      ("line_id=1", 1),
+      ("to=2027-02-10T12:00:00Z", 1),
+      ("from=2027-02-10T12:00:00Z", 2),
+      ("has_end=false", 2),
+      ("line_id=1&from=2027-02-10T11:00:00Z", 1),
+    ] {
+      found = olga.get("/limits?{query}")
+      expect found.int_at("items.size") == 1 and found.int_at("items.0.id") == id
+    }
+  })
+}

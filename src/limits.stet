@@ -1,0 +1,106 @@
+// The operators' log of the periods when equipment or a gas supply limited a line.
+import error
+import json { Json }
+import sql { Row }
+import server/db { Page, Tx }
+import server/http { Created }
+import server/owned
+import server/row
+import server/row_ids { Id }
+import server/verbs { Verbs }
+import ./access { Limits, Operator }
+import ./catalog { Cause, Equipment }
+import ./lines { Line }
+import ./losses/slices { Rate }
+
+pub fn add_routes(edit router: http.Router<Text>) {
+  router.change("POST /limits", log_limit)
+  router.read("GET /limits", list_limits)
+  router.read("GET /limits/:id", show_limit)
+  router.change("PATCH /limits/:id", correct_limit)
+  router.change("DELETE /limits/:id", remove_limit)
+}
+
+type Note = Text where it.char_count() <= 2000
+
+// What an operator may write. `tonnes_per_day` is what the line could still make, so 0 is a stop.
+data Details is Json, Row {
+  line_id: Int,
+  equipment_id: Int,
+  cause_id: Int,
+  tonnes_per_day: Rate,
+  starts_at: Moment,
+  ends_at: Moment? = none,
+  note: Note = "",
+}
+
+data Entry is Row {
+  id: Id<Limits>,
+  line_id: Int,
+  equipment_id: Int,
+  cause_id: Int,
+  tonnes_per_day: Rate,
+  starts_at: Moment,
+  ends_at: Moment?,
+  note: Text,
+  logged_by: Int,  // The account that wrote it last.
+}
+
+Entry is Json { writes_null = true }
+
+// The database refuses all of these too, but wouldn't name the field.
+fn Details.validate(self, edit tx: Tx) {
+  _ = error.check_field("line_id", tx.find<Line>(access.lines(), @line_id), "doesn't exist")
+  equipment = tx.find<Equipment>(access.equipment(), @equipment_id)
+  _ = error.check_field("equipment_id", equipment, "doesn't exist")
+  _ = error.check_field("cause_id", tx.find<Cause>(access.causes(), @cause_id), "doesn't exist")
+  if @ends_at is some(end) and end <= @starts_at {
+    fail error.with_field(error.bad_request("A limit has to end after it starts."), "ends_at")
+  }
+}
+
+// Words the database's refusal of a second copy of a limit. Other errors are left as they are.
+pub fn reword(take e: error.Error) -> error.Error {
+  if e.cause is not :duplicate("limit_logged_once") { return e }
+  error.conflict("The same limit is already logged for some of that time.", code: "already_logged")
+}
+
+fn log_limit(operator: Operator, edit tx: Tx, new: Details) -> Created<Entry> {
+  new.validate(edit tx)
+  Created(row.required(tx.execute_one<Entry>("""
+    insert into {access.editable_limits(operator)}
+      (line_id, equipment_id, cause_id, tonnes_per_day, starts_at, ends_at, note, logged_by)
+    values ({new.line_id}, {new.equipment_id}, {new.cause_id}, {new.tonnes_per_day},
+      {new.starts_at}, {new.ends_at}, {new.note}, {access.account_id(operator)})
+    returning *
+    """)))
+}
+
+// `from` and `to` pick the limits that were in force at some time between them.
+data Filter is http.Query { line_id: Int?, from: Moment?, to: Moment?, has_end: Bool? }
+
+fn list_limits(_: Operator, filter: Filter, paging: owned.Wanted<1000>) -> Page<Entry> {
+  var rows = access.limits()
+  if filter.line_id is some(id) { rows = rows.where("line_id = {id}") }
+  if filter.from is some(from) { rows = rows.where("ends_at is null or ends_at > {from}") }
+  if filter.to is some(to) { rows = rows.where("starts_at < {to}") }
+  if filter.has_end is some(has_end) { rows = rows.where("(ends_at is not null) = {has_end}") }
+  db.page<Entry>(rows, "id", paging.page())
+}
+
+fn show_limit(_: Operator, id: Int) -> Entry { error.found(db.find<Entry>(access.limits(), id)) }
+
+data Editable is Row { id: Int, details: Details, logged_by: Int }
+
+fn correct_limit(operator: Operator, edit tx: Tx, id: Int, patch: http.Patch<Details>) -> Entry {
+  rows = access.editable_limits(operator)
+  before = error.found(tx.find<Editable>(rows, id))
+  details = patch.applied_to(before.details)
+  details.validate(edit tx)
+  tx.save(rows, before, Editable { id, details, logged_by: access.account_id(operator) })
+  row.required(tx.find<Entry>(rows, id))
+}
+
+fn remove_limit(operator: Operator, edit tx: Tx, id: Int) {
+  tx.must_change("delete from {access.editable_limits(operator)} where id = {id}")
+}
