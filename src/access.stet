@@ -119,3 +119,9 @@ pub Limits is row_ids.Table {
 
 pub fn limits() -> sql.Rows<Limits> { Limits.rows().read_only() }
 pub fn editable_limits(_: Operator) -> sql.Writable<Limits, sql.Everyone> { Limits.rows() }
+
+pub type Outputs {}
+Outputs is tables.Shared { name = "output" }
+
+pub fn outputs() -> sql.Rows<Outputs> { Outputs.rows().read_only() }
+pub fn editable_outputs(_: Operator) -> sql.Writable<Outputs, sql.Everyone> { Outputs.rows() }

@@ -1,5 +1,6 @@
 // The tables, and the rules that the database itself keeps.
 import server/db
+import server/db_rules
 import server/idempotency_sql
 
 pub type Migrations {}
@@ -79,6 +80,23 @@ pub Migrations is db.Schema {
             int8range(tonnes_per_day, tonnes_per_day, '[]') with &&));
         create index limit_by_line on line_limit (line_id, id)
         """,
+    ),
+    db.step(
+      "create_output",
+      """
+        create table output (
+          line_id bigint not null references line,
+          day date not null,
+          tonnes bigint not null check (tonnes between 0 and 1000000),
+          logged_by bigint not null references account,
+          primary key (line_id, day))
+        """,
+    ),
+    db_rules.always(
+      "output_has_capacity",
+      "output",
+      "exists (select 1 from capacity where line_id = output.line_id and first_day <= output.day)",
+      message: "A line needs a capacity for every day that has an output.",
     ),
   ]
 }

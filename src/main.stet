@@ -10,16 +10,19 @@ import server/db { Db, Tx }
 import server/http
 import ./access { Role }
 import ./accounts
+import ./calendar
 import ./catalog
 import ./database
 import ./limits
 import ./lines
+import ./outputs
 
 fn add_routes(edit router: http.Router<Text>) {
   accounts.add_routes(edit router)
   lines.add_routes(edit router)
   catalog.add_routes(edit router)
   limits.add_routes(edit router)
+  outputs.add_routes(edit router)
   router.health("/healthz", () => true)
 }
 
@@ -33,6 +36,7 @@ fn main() {
     fail config.invalid("ADMIN_TOKEN", "it's under 16 bytes, so it could be guessed")
   }
 
+  plant_calendar = calendar.from_settings()
   http_config = http.Config { max_body: 65_536, staff_role: Int(Role.admin) }
 
   // Check the settings first, since a migration can't be undone.
@@ -46,7 +50,7 @@ fn main() {
   // Up to four cores serve requests. They share what's created above, and the database's
   // connections. Each has its own copy of anything that's created inside this call.
   cores.each(config.core_count(port), _ => {
-    with Db = opened {
+    with Db = opened, settings.Given = settings.give(plant_calendar) {
       http.serve(
         host,
         port,

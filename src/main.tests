@@ -3,9 +3,7 @@ import json
 import keys { FakeKeys }
 import tasks
 import server/db { Schema }
-import server/scenarios {
-  Reply, TestClient, anonymous, as_user, becomes_true, day, kill, start, wait,
-}
+import server/scenarios { Reply, TestClient, as_user }
 import server/test_db
 
 with scenarios
@@ -238,5 +236,50 @@ test "limits are listed by line, by time and by whether they have an end" {
       found = olga.get("/limits?{query}")
       expect found.int_at("items.size") == 1 and found.int_at("items.0.id") == id
     }
+  })
+}
+
+// ## Outputs
+
+// The day is in 2027, as in "02-10".
+fn log_output(client: TestClient, line: Int, day: Str, tonnes: Int) -> Reply {
+  client.put("/lines/{line}/outputs/2027-{day}", json.object().int("tonnes", tonnes).finish())
+}
+
+test "an operator logs, corrects and removes a day's output" {
+  with_plant((eve, olga) => {
+    for day in ["02-09", "02-10"] { expect log_output(olga, train_1, day, 60).status() == 204 }
+    expect log_output(eve, train_1, "02-10", 600).status() == 204
+    expect olga.get("/lines/1/outputs?from=2027-02-10").json_at("items")
+      == `[{"day":"2027-02-10","tonnes":600,"logged_by":2}]`
+
+    expect log_output(olga, train_1, "02-10", -1).status() == 400
+    expect olga.put("/lines/1/outputs/2027-02-10", `{"tonnes":1.5}`).status() == 400
+    expect log_output(olga, 9, "02-10", 600).status() == 404
+    expect olga.delete("/lines/2/outputs/2027-02-10").status() == 404
+    expect olga.delete("/lines/1/outputs/2027-02-10").status() == 204
+    expect olga.get("/lines/1/outputs").int_at("items.size") == 1
+  })
+}
+
+test "a day's output can't be logged until the day has ended" {
+  with_plant((_, olga) => {
+    expect log_output(olga, train_1, "02-28", 600).status() == 204
+    expect log_output(olga, train_1, "03-01", 600).text_at("code") == "day_not_over"
+  })
+}
+
+test "no output is ever left without a capacity" {
+  with_plant((eve, olga) => {
+    expect olga.put("/lines/1/outputs/2025-12-31", `{"tonnes":600}`).status() == 409
+    expect olga.put("/lines/1/outputs/2026-01-01", `{"tonnes":600}`).status() == 204
+    expect eve.delete("/lines/1/capacities/2026-01-01").status() == 409
+
+    statuses = tasks.map_index(2, i => {
+      if i == 0 { return log_output(olga, train_2, "02-10", 600).status() }
+      eve.delete("/lines/2/capacities/2026-01-01").status()
+    })
+
+    expect statuses.has(204) and statuses.has(409)
   })
 }
