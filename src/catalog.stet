@@ -7,6 +7,7 @@ import server/owned
 import server/row_ids { Id }
 import server/verbs { Verbs }
 import ./access { Causes, Engineer, EquipmentItems, Operator }
+import ./losses/slices { Limit }
 import ./names { Name }
 
 pub fn add_routes(edit router: http.Router<Text>) {
@@ -56,4 +57,31 @@ fn add_cause(engineer: Engineer, edit tx: Tx, new: NewCause) -> Created<Cause> {
 
 fn list_causes(_: Operator, paging: owned.Wanted<1000>) -> Page<Cause> {
   db.page<Cause>(access.causes(), "id", paging.page())
+}
+
+// The equipment and the causes that some limits refer to, for a report to show.
+pub type Index { equipment_by_id: Map<Int, Equipment>, causes_by_id: Map<Int, Cause> }
+
+pub fn index_of(edit tx: Tx, limits: [Limit]) -> Index {
+  var equipment_ids = Set<Int>(), cause_ids = Set<Int>()
+  for limit in limits {
+    equipment_ids.add(limit.equipment_id)
+    cause_ids.add(limit.cause_id)
+  }
+
+  equipment =
+    tx.all<Equipment>("select * from {access.equipment()} where id = any({equipment_ids.keys()})")
+  causes = tx.all<Cause>("select * from {access.causes()} where id = any({cause_ids.keys()})")
+  Index {
+    equipment_by_id: Map.of(equipment, each => (each.id.value, each)),
+    causes_by_id: Map.of(causes, each => (each.id.value, each)),
+  }
+}
+
+pub fn Index.equipment(self, id: Int) -> Equipment {
+  @equipment_by_id.get(id) else panic("the index has each limit's equipment")
+}
+
+pub fn Index.cause(self, id: Int) -> Cause {
+  @causes_by_id.get(id) else panic("the index has each limit's cause")
 }

@@ -43,7 +43,7 @@ pub fn find(edit tx: Tx, id: Int) -> Line { error.found(tx.find<Line>(access.lin
 
 // A capacity holds from its first day until the line's next one, so rerating a line leaves its
 // earlier days as they were.
-data Capacity is Json, Row { first_day: Date, tonnes_per_day: Rate }
+pub data Capacity is Json, Row { first_day: Date, tonnes_per_day: Rate }
 data NewCapacity is Json { tonnes_per_day: Rate }
 
 fn set_capacity(engineer: Engineer, edit tx: Tx, line_id: Int, first_day: Date, new: NewCapacity) {

@@ -12,6 +12,7 @@ import ./access { Role }
 import ./accounts
 import ./calendar
 import ./catalog
+import ./daily
 import ./database
 import ./limits
 import ./lines
@@ -23,6 +24,7 @@ fn add_routes(edit router: http.Router<Text>) {
   catalog.add_routes(edit router)
   limits.add_routes(edit router)
   outputs.add_routes(edit router)
+  daily.add_routes(edit router)
   router.health("/healthz", () => true)
 }
 

@@ -3,7 +3,7 @@ import json
 import keys { FakeKeys }
 import tasks
 import server/db { Schema }
-import server/scenarios { Reply, TestClient, as_user }
+import server/scenarios { Reply, TestClient, as_user, kill, start }
 import server/test_db
 
 with scenarios
@@ -281,5 +281,108 @@ test "no output is ever left without a capacity" {
     })
 
     expect statuses.has(204) and statuses.has(409)
+  })
+}
+
+// ## A day's report
+
+// The compressor trips from 04:00 to 12:00, and the gas supply halves the line from 08:00 to 20:00.
+fn log_bad_day(client: TestClient, line: Int, day: Str, output: Int) {
+  stop = Period { line, from: "{day}T04", to: "{day}T12" }
+  supply = Period {
+    line,
+    equipment: pipeline,
+    cause: low_pressure,
+    rate: 600,
+    from: "{day}T08",
+    to: "{day}T20",
+  }
+
+  for period in [stop, supply] { expect log_limit(client, period).status() == 201 }
+  expect log_output(client, line, day, output).status() == 204
+}
+
+// The capacity, the output, the explained and unexplained losses, and the surplus.
+fn balance_of(report: Reply) -> List<Int> {
+  ["capacity", "output", "explained", "unexplained", "surplus"].map(
+    name => report.int_at("balance.{name}")
+  )
+}
+
+test "a day's report charges each slice to its tightest limit" {
+  with_plant((_, olga) => {
+    log_bad_day(olga, train_1, "02-10", 550)
+    report = olga.get("/lines/1/days/2027-02-10")
+    expect balance_of(report) == [1200, 550, 600, 50, 0] and report.int_at("slices.size") == 5
+    expect report.json_at("slices.0.charges") == "[]"
+
+    expect report.text_at("slices.2.starts_at") == "2027-02-10T08:00:00.000Z"
+    expect report.text_at("slices.2.ends_at") == "2027-02-10T12:00:00.000Z"
+    expect report.json_at("slices.2.limits_in_force") == "[1,2]"
+    expect report.int_at("slices.2.charges.size") == 1
+    expect report.text_at("slices.2.charges.0.equipment.name") == "Compressor"
+    expect report.int_at("slices.2.charges.0.tonnes") == 200
+
+    expect report.int_at("slices.3.allowed_tonnes_per_day") == 600
+    expect report.int_at("slices.3.charges.0.limit_id") == 2
+    expect report.text_at("slices.3.charges.0.cause.name") == "Low pressure"
+    expect report.int_at("slices.3.charges.0.tonnes") == 200
+  })
+}
+
+test "a day with no output has no report" {
+  with_plant((_, olga) => {
+    log_bad_day(olga, train_1, "02-10", 550)
+    for path in ["1/days/2027-02-11", "2/days/2027-02-10", "1/days/9999-12-31"] {
+      expect olga.get("/lines/{path}").text_at("code") == "no_output"
+    }
+
+    expect olga.get("/lines/9/days/2027-02-10").status() == 404
+  })
+}
+
+test "a limit counts on each day that it touches, on its own line alone" {
+  with_plant((_, olga) => {
+    _ = log_limit(olga, Period { from: "02-09T22", to: "02-11T03" })
+    _ = log_limit(olga, Period { line: train_2, from: "01-05T00" })
+    for (day, explained) in [
+      ("02-08", 0),
+      ("02-09", 100),
+      ("02-10", 1200),
+      ("02-11", 150),
+      ("02-12", 0),
+    ] {
+      for line in [train_1, train_2] { _ = log_output(olga, line, day, 0) }
+      expect olga.get("/lines/1/days/2027-{day}").int_at("balance.explained") == explained
+      expect olga.get("/lines/2/days/2027-{day}").int_at("balance.explained") == 1200
+    }
+  })
+}
+
+test "a report follows corrections, and a new capacity leaves earlier days alone" {
+  with_plant((eve, olga) => {
+    log_bad_day(olga, train_1, "02-10", 900)
+    path = "/lines/1/days/2027-02-10"
+    expect balance_of(olga.get(path)) == [1200, 900, 300, 0, 0]
+    expect olga.get(path).int_at("implied_loss") == 600
+
+    _ = olga.delete("/limits/2")
+    _ = set_capacity(eve, train_1, "2027-02-11", 800)
+    expect olga.get(path).int_at("implied_loss") == 400
+
+    _ = set_capacity(eve, train_1, "2027-02-10", 850)
+    expect balance_of(olga.get(path)) == [850, 900, 0, 0, 50]
+  })
+}
+
+test "days follow the plant's time zone and starting time" {
+  with_plant((_, olga) => {
+    log_bad_day(olga, train_1, "02-10", 0)
+    kill()
+    start(["PLANT_TIME_ZONE=America/Chicago", "DAY_STARTS_AT=04:00"])
+    report = olga.get("/lines/1/days/2027-02-10")
+    expect report.text_at("starts_at") == "2027-02-10T10:00:00.000Z"
+    expect balance_of(report) == [1200, 0, 300, 900, 0]
+    expect log_output(olga, train_1, "02-28", 0).text_at("code") == "day_not_over"
   })
 }

@@ -1,0 +1,81 @@
+// The report that explains one line's day, slice by slice.
+import error
+import json { Json }
+import time { Date }
+import server/db
+import server/http
+import server/verbs { Verbs }
+import ./access { Operator }
+import ./calendar
+import ./catalog { Cause, Equipment, Index }
+import ./lines
+import ./logbook
+import ./losses/balance { Balance }
+import ./losses/charges
+import ./losses/days { ChargedSlice }
+import ./losses/slices { Rate }
+
+pub fn add_routes(edit router: http.Router<Text>) {
+  router.read("GET /lines/:line_id/days/:day", explain_day)
+}
+
+data Report is Json {
+  line_id: Int,
+  day: Date,
+  starts_at: Moment,
+  ends_at: Moment,
+  balance: Balance,
+  implied_loss: Int,
+  slices: List<ShownSlice>,
+}
+
+data ShownSlice is Json {
+  starts_at: Moment,
+  ends_at: Moment,
+  allowed_tonnes_per_day: Int,
+  limits_in_force: List<Int>,
+  charges: List<ShownCharge>,
+}
+
+data ShownCharge is Json { limit_id: Int, equipment: Equipment, cause: Cause, tonnes: Int }
+
+fn explain_day(_: Operator, request: http.Request, line_id: Int, day: Date) -> Report {
+  plant = calendar.of_plant()
+  (book, index) = db.snapshot(tx => {
+    _ = lines.find(edit tx, line_id)
+    found = logbook.read(edit tx, plant, line_id, day, day)
+    named = catalog.index_of(edit tx, found.limits)
+    (found, named)
+  })
+
+  logged = book.day(plant, day)
+    else fail error.new(404, "No output is logged for that day.", code: "no_output")
+
+  request.compute(() => {
+    explained = days.explain(logged)
+    Report {
+      line_id,
+      day,
+      starts_at: logged.starts_at,
+      ends_at: logged.ends_at,
+      balance: explained.balance,
+      implied_loss: explained.implied_loss,
+      slices: explained.slices.map(each => show_slice(each, logged.capacity_per_day, index)),
+    }
+  })
+}
+
+fn show_slice(charged: ChargedSlice, capacity: Rate, index: Index) -> ShownSlice {
+  ShownSlice {
+    starts_at: charged.slice.starts_at,
+    ends_at: charged.slice.ends_at,
+    allowed_tonnes_per_day: charges.allowed_rate(capacity, charged.slice.limits),
+    limits_in_force: charged.slice.limits.map(limit => limit.id),
+    charges: charged.charges.map(charge => ShownCharge {
+      limit_id: charge.limit.id,
+      equipment: index.equipment(charge.limit.equipment_id),
+      cause: index.cause(charge.limit.cause_id),
+      tonnes: charge.tonnes,
+    }),
+  }
+}
