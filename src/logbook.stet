@@ -42,6 +42,10 @@ fn Logbook.capacity_on(self, date: Date) -> Rate? {
   @capacities.last_where(each => each.first_day <= date)?.tonnes_per_day
 }
 
+pub fn Logbook.is_in_service(self, date: Date) -> Bool {
+  @capacity_on(date) is some(rate) and rate > 0
+}
+
 // Returns none if the day has no output.
 pub fn Logbook.day(self, plant: Calendar, date: Date) -> Day? {
   output = try @outputs.first_where(each => each.day == date)

@@ -16,6 +16,7 @@ import ./daily
 import ./database
 import ./limits
 import ./lines
+import ./monthly
 import ./outputs
 
 fn add_routes(edit router: http.Router<Text>) {
@@ -25,6 +26,7 @@ fn add_routes(edit router: http.Router<Text>) {
   limits.add_routes(edit router)
   outputs.add_routes(edit router)
   daily.add_routes(edit router)
+  monthly.add_routes(edit router)
   router.health("/healthz", () => true)
 }
 

@@ -386,3 +386,72 @@ test "days follow the plant's time zone and starting time" {
     expect log_output(olga, train_1, "02-28", 0).text_at("code") == "day_not_over"
   })
 }
+
+// ## A month's report
+
+// Each entry's name, with its lost and recoverable tonnes.
+fn ranking_of(report: Reply, list: Str, part: Str) -> Text {
+  List
+    .filled_by(report.int_at("{list}.size"), i => {
+      name = report.text_at("{list}.{i}.{part}.name")
+      "{name} {report.int_at("{list}.{i}.lost")}/{report.int_at("{list}.{i}.recoverable")}"
+    })
+    .join(", ")
+}
+
+test "a month ranks equipment and causes, with what fixing each would have recovered" {
+  with_plant((eve, olga) => {
+    log_bad_day(olga, train_1, "02-01", 550)
+
+    // On the other train, the compressor and the gas supply tie at half rate for a day.
+    for equipment in [compressor, pipeline] {
+      _ = log_limit(olga, Period {
+        line: train_2,
+        equipment,
+        cause: low_pressure,
+        rate: 600,
+        from: "02-28T00",
+      })
+    }
+
+    _ = log_output(olga, train_2, "02-28", 600)
+    _ = log_output(olga, train_2, "02-27", 1210)
+    log_bad_day(olga, train_1, "01-31", 0)
+
+    report = eve.get("/months/2027-02")
+    expect balance_of(report) == [3600, 2360, 1200, 50, 10]
+    expect ranking_of(report, "by_equipment", "equipment") == "Compressor 700/300, Pipeline 500/200"
+    expect ranking_of(report, "by_cause", "cause") == "Low pressure 800/800, Trip 400/300"
+    expect ranking_of(report, "by_equipment_and_cause", "equipment")
+      == "Pipeline 500/200, Compressor 400/300, Compressor 300/0"
+    expect ranking_of(report, "by_equipment_and_cause", "cause")
+      == "Low pressure 500/200, Trip 400/300, Low pressure 300/0"
+    expect report.int_at("days.size") == 3
+    expect report.json_at("days.0.balance")
+      == eve.get("/lines/1/days/2027-02-01").json_at("balance")
+
+    one_line = eve.get("/months/2027-02?line_id=1")
+    expect balance_of(one_line) == [1200, 550, 600, 50, 0]
+    expect ranking_of(one_line, "by_cause", "cause") == "Trip 400/300, Low pressure 200/200"
+    expect eve.get("/months/2027-02?line_id=9").status() == 404
+  })
+}
+
+test "a day with no output is listed as missing, and isn't counted as lost" {
+  with_plant((eve, olga) => {
+    _ = log_limit(olga, Period { from: "02-01T00" })
+    _ = log_output(olga, train_1, "02-01", 0)
+    _ = set_capacity(eve, train_2, "2027-02-03", 0)  // It's taken out of service.
+
+    report = eve.get("/months/2027-02")
+    expect balance_of(report) == [1200, 0, 1200, 0, 0]
+    expect report.int_at("missing_days.size") == 27 + 2
+    expect report.json_at("missing_days.0") == `{"line_id":1,"day":"2027-02-02"}`
+
+    // These are before the lines had a capacity, or haven't happened yet.
+    for month in ["0001-01", "2025-12", "2027-03", "9999-12"] {
+      empty = eve.get("/months/{month}")
+      expect balance_of(empty) == [0, 0, 0, 0, 0] and empty.int_at("missing_days.size") == 0
+    }
+  })
+}
