@@ -2,8 +2,9 @@
 import json
 import keys { FakeKeys }
 import tasks
+import server/access_test { Customer }
 import server/db { Schema }
-import server/scenarios { Reply, TestClient, as_user, kill, start }
+import server/scenarios { Reply, TestClient, anonymous, as_user, kill, start }
 import server/test_db
 
 with scenarios
@@ -454,4 +455,57 @@ test "a day with no output is listed as missing, and isn't counted as lost" {
       expect balance_of(empty) == [0, 0, 0, 0, 0] and empty.int_at("missing_days.size") == 0
     }
   })
+}
+
+// ## Who may do what
+
+test "a stranger can't read the plant's records or write to them" {
+  with_plant((_, olga) => {
+    log_bad_day(olga, train_1, "02-10", 550)
+    paths = [
+      "/lines", "/lines/1/capacities", "/lines/1/outputs", "/lines/1/days/2027-02-10", "/equipment",
+      "/causes", "/limits", "/limits/1", "/months/2027-02",
+    ]
+    for stranger in [anonymous(), with_token("mal", "a token that was never issued")] {
+      for path in paths { expect stranger.get(path).status() == 401 }
+      expect log_limit(stranger, Period { from: "02-11T00" }).status() == 401
+      expect log_output(stranger, train_1, "02-11", 0).status() == 401
+    }
+  })
+}
+
+fn set_up_crew(name: Str) -> Customer {
+  (engineer, operator) =
+    (add_person("{name} engineer", "engineer"), add_person("{name} operator", "operator"))
+  line = engineer.post("/lines", named(name)).int_at("id")
+  equipment = engineer.post("/equipment", named(name)).int_at("id")
+  cause = engineer.post("/causes", named(name)).int_at("id")
+  for day in ["2026-01-01", "2027-01-01", "2027-02-01"] {
+    _ = set_capacity(engineer, line, day, 1200)
+  }
+
+  _ = engineer.delete("/lines/{line}/capacities/2027-02-01")
+  _ = log_limit(operator, Period { line, equipment, cause, from: "02-10T04" })
+  for day in ["02-10", "02-11"] { _ = log_output(operator, line, day, 0) }
+  _ = operator.get("/lines/{line}/days/2027-02-10")
+  _ = operator.get("/months/2027-02")
+  Customer {
+    people: [engineer, operator],
+    staff: [admin()],
+    staff_only: ["/accounts/*"],
+    never_changes: [
+      ([operator], "select * from line"),
+      ([operator], "select * from capacity"),
+      ([operator], "select * from equipment"),
+      ([operator], "select * from cause"),
+      ([engineer, operator], "select id, name, role, token_hash::text from account"),
+    ],
+  }
+}
+
+// This finds each route by itself, including any that's added later. Everyone works at the one
+// plant, so all of its records are shared.
+test "no route lets a role change what it may not" {
+  set_time_limit(5m)
+  access_test.run(with_server, set_up_crew, [:shared("/*")], read_rows: test_db.rows)
 }
