@@ -46,6 +46,29 @@ pub fn implied_loss(capacity: Rate, limits: [Limit], slice: Slice) -> Parts {
     * (slice.ends_at.micros() - slice.starts_at.micros())
 }
 
+// This says from the limits' own times what the slices' lists ought to mean.
+spec fn is_to_blame(limit: Limit, slice: Slice, logged: [Limit]) -> Bool {
+  logged.has(limit)
+    and limit.starts_at <= slice.starts_at
+    and slice.ends_at <= (limit.ends_at else slice.ends_at)
+    and every other in logged {
+      other.tonnes_per_day >= limit.tonnes_per_day
+        or max(other.starts_at, slice.starts_at)
+          >= min(other.ends_at else slice.ends_at, slice.ends_at)
+    }
+}
+
+spec fn shortfall_under_limits(capacity: Rate, slice: Slice) -> Int {
+  (capacity - charges.allowed_rate(capacity, slice.limits))
+    * (slice.ends_at.micros() - slice.starts_at.micros())
+}
+
+// A slice's charges add up to within a tonne of what it lost.
+spec fn is_rounded_well(charged: ChargedSlice) -> Bool {
+  tonnes = charged.charges.sum(charge => charge.tonnes)
+  -parts_per_tonne < tonnes * parts_per_tonne - charged.lost < parts_per_tonne
+}
+
 pub fn explain(day: Day) -> Explanation {
   // The slices cover the day, and each charges only the tightest of the limits in force.
   claim slices.covers(result.slices.map(each => each.slice), day.starts_at, day.ends_at)
@@ -53,6 +76,20 @@ pub fn explain(day: Day) -> Explanation {
     each.slice.is_true_to(day.limits)
       and charges.is_fair(each.charges, day.capacity_per_day, each.slice.limits)
   }
+
+  // Nobody is blamed for a time outside their limit, or for one when another was tighter.
+  claim every each in result.slices {
+    every charge in each.charges { is_to_blame(charge.limit, each.slice, day.limits) }
+  }
+
+  claim every each in result.slices { is_rounded_well(each) }
+  claim result.balance.capacity
+    == nearest_tonne(day.capacity_per_day * (day.ends_at.micros() - day.starts_at.micros()))
+  claim result.implied_loss
+    == (
+      result.slices.sum(each => shortfall_under_limits(day.capacity_per_day, each.slice))
+        + parts_per_tonne / 2
+    ) / parts_per_tonne
 
   // All that the limits imply is explained, up to the shortfall.
   claim result.balance.explained
@@ -106,6 +143,7 @@ fn charge_slices(capacity: Rate, cuts: [Slice], lost: [Parts]) -> List<ChargedSl
   claim result.size == cuts.size
     and every i in 0..cuts.size { result[i].slice == cuts[i] and result[i].lost == lost[i] }
   claim every each in result { charges.is_fair(each.charges, capacity, each.slice.limits) }
+  claim every each in result { is_rounded_well(each) }
   claim result.sum(each => each.charges.sum(charge => charge.tonnes)) == nearest_tonne(lost.sum())
 
   var charged = List<ChargedSlice>(), so_far: Parts = 0
@@ -113,6 +151,7 @@ fn charge_slices(capacity: Rate, cuts: [Slice], lost: [Parts]) -> List<ChargedSl
     invariant charged.size == at
       and every i in 0..at { charged[i].slice == cuts[i] and charged[i].lost == lost[i] }
     invariant every each in charged { charges.is_fair(each.charges, capacity, each.slice.limits) }
+    invariant every each in charged { is_rounded_well(each) }
     invariant so_far == lost[..at].sum()
     invariant charged.sum(each => each.charges.sum(charge => charge.tonnes))
       == nearest_tonne(so_far)
