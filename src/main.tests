@@ -489,6 +489,12 @@ fn set_up_crew(name: Str) -> Customer {
   for day in ["02-10", "02-11"] { _ = log_output(operator, line, day, 0) }
   _ = operator.get("/lines/{line}/days/2027-02-10")
   _ = operator.get("/months/2027-02")
+  _ = engineer.post("/causes", named("{name} again"))
+  for path in ["/causes", "/lines/{line}/capacities", "/lines/{line}/outputs"] {
+    after = operator.get("{path}?limit=1").text_at("next")
+    expect operator.get("{path}?after={after}").status() == 200
+  }
+
   Customer {
     people: [engineer, operator],
     staff: [admin()],
