@@ -22,3 +22,29 @@
    explained loss.
 6. Only the plant's own people see the figures, and only engineers change what a line is measured
    against.
+
+## Other rules
+- The loss that the limits imply is rounded to the nearest tonne as a running total over the day,
+  and a half rounds up. A tie's odd tonnes go to its limits in turn, in the order they were logged.
+- A limit at or above the line's capacity is kept, and never charged.
+- A limit includes its start and not its end. One with no end stays in force until it's given one,
+  and one may be logged ahead of time.
+- A limit is on one line. A gas supply that holds back several is logged on each.
+- Two limits that match in line, equipment, cause and rate can't overlap (409 `already_logged`).
+- A repair removes every limit with its equipment, its cause or both. In each slice it recovers what
+  was lost, less what the limits that are left would have cost. It recovers no unexplained loss.
+  A day's gain is rounded to the nearest tonne, but never above that day's charge.
+- Rankings go by tonnes lost, then by tonnes recoverable, and leave out whatever was charged nothing.
+- A production day is named for the date on which it starts. If the clocks change, its capacity
+  follows its length. A starting time that they repeat means the first, and one that they skip moves
+  forward with them.
+- Output can only be logged for a day that has ended (409 `day_not_over`) and has a capacity (409).
+- A day with no output has no report (404 `no_output`), and counts for nothing in its month. It's in
+  `missing_days` if it has ended and the line's capacity was above 0.
+- One day's or line's surplus never cancels another's loss.
+- Months are never closed. Any operator may correct or remove any limit or output, and the reports
+  follow at once. `logged_by` is the account that wrote it last, and earlier values aren't kept.
+- Lines, equipment and causes can't be renamed or removed. Within each, names that differ only in
+  case or in spaces at the ends are the same name (409 `name_taken`).
+- Rates and outputs are whole numbers from 0 to 1,000,000. A name has up to 100 characters, and a
+  note up to 2,000.

@@ -1,4 +1,112 @@
 # Lost gas plant production
 
-An HTTP service on Postgres that explains each day's shortfall in liquefied gas, by charging the
-lost tonnes to whichever limit was holding production back. SPEC.md describes it.
+An HTTP service that explains each day's shortfall in liquefied gas. Operators log each line's
+output, and the periods when equipment or a gas supply limited it. The service slices the day
+wherever the limits change, and charges each slice's loss to its tightest limit. Engineers get
+monthly rankings by equipment and cause, with what fixing each would have recovered.
+
+## Running it
+
+Build it with `stet build`, which writes tmp/main. It needs Postgres 14 or later, and creates its
+own tables.
+
+    export DATABASE_URL=postgres://user:password@localhost/plant
+    export ADMIN_TOKEN=$(openssl rand -hex 16)
+    tmp/main &
+
+| Setting | What it is | Default |
+|-|-|-|
+| `PLANT_TIME_ZONE` | The plant's zone, such as `Australia/Perth` | `UTC` |
+| `DAY_STARTS_AT` | The local time at which a production day starts, such as `06:00` | `00:00` |
+| `HOST`, `PORT` | Where it listens | `127.0.0.1`, `8080` |
+| `HOSTS` | The names that it answers to, once it's deployed | |
+
+Choose the first two before you log anything, since changing them moves past days too.
+
+## An example
+
+A train can make 12,000 tonnes a day. Its compressor trips from 04:00 to 12:00, and low gas pressure
+halves it from 08:00 to 20:00. It makes 5,500 tonnes.
+
+    api() { curl -s -X "$1" "127.0.0.1:8080$2" -H "Authorization: Bearer $ADMIN_TOKEN" ${3:+--json "$3"}; echo; }
+
+    api POST /lines '{"name": "Train 1"}'
+    api PUT /lines/1/capacities/2026-01-01 '{"tonnes_per_day": 12000}'
+    api POST /equipment '{"name": "Compressor"}'
+    api POST /equipment '{"name": "Pipeline", "kind": "gas_supply"}'
+    api POST /causes '{"name": "Trip"}'
+    api POST /causes '{"name": "Low pressure"}'
+
+    api POST /limits '{"line_id": 1, "equipment_id": 1, "cause_id": 1, "tonnes_per_day": 0,
+      "starts_at": "2026-02-10T04:00:00Z", "ends_at": "2026-02-10T12:00:00Z"}'
+    api POST /limits '{"line_id": 1, "equipment_id": 2, "cause_id": 2, "tonnes_per_day": 6000,
+      "starts_at": "2026-02-10T08:00:00Z", "ends_at": "2026-02-10T20:00:00Z"}'
+    api PUT /lines/1/outputs/2026-02-10 '{"tonnes": 5500}'
+
+    api GET /lines/1/days/2026-02-10
+    api GET /months/2026-02
+
+The month's report begins like this. The compressor is charged 4,000 tonnes, but fixing it would
+have recovered only 3,000, because the pipeline would have taken over at 08:00.
+
+    {"month": "2026-02",
+     "balance": {"capacity": 12000, "output": 5500, "explained": 6000, "unexplained": 500, "surplus": 0},
+     "by_equipment": [
+       {"equipment": {"id": 1, "name": "Compressor", "kind": "equipment"}, "lost": 4000, "recoverable": 3000},
+       {"equipment": {"id": 2, "name": "Pipeline", "kind": "gas_supply"}, "lost": 2000, "recoverable": 2000}],
+
+Each `recoverable` is for that repair alone, so they can't be added together.
+
+## Routes
+
+Send a token as `Authorization: Bearer …`. An `engineer` may do all that an `operator` may, and an
+`admin` all that an engineer may.
+
+| Route | Who | Body or query |
+|-|-|-|
+| `POST /accounts` | admin | `name`, `role` |
+| `POST /accounts/:id/token` | admin | Returns a new token, and ends the account's last one |
+| `POST /lines`, `POST /causes` | engineer | `name` |
+| `POST /equipment` | engineer | `name`, and `kind`, which is `equipment` (the default) or `gas_supply` |
+| `PUT`, `DELETE /lines/:id/capacities/:first_day` | engineer | `tonnes_per_day`, which holds until the next capacity |
+| `PUT`, `DELETE /lines/:id/outputs/:day` | operator | `tonnes` |
+| `POST /limits` | operator | `line_id`, `equipment_id`, `cause_id`, `tonnes_per_day` (what the line could still make), `starts_at`, and optionally `ends_at` and `note` |
+| `GET`, `PATCH`, `DELETE /limits/:id` | operator | Any of those fields |
+| `GET /limits` | operator | `?line_id=`, `from=`, `to=`, `has_end=` |
+| `GET /lines`, `/equipment`, `/causes`, `/lines/:id/capacities` | operator | |
+| `GET /lines/:id/outputs` | operator | `?from=` |
+| `GET /lines/:id/days/:day` | operator | Returns `balance`, `implied_loss`, and `slices` with their `charges` |
+| `GET /months/:month` | operator | `?line_id=`, or else the whole plant. Returns `balance`, `by_equipment`, `by_cause`, `by_equipment_and_cause`, `days` and `missing_days` |
+| `GET /healthz` | anyone | |
+
+A list has `items` and `next`, and takes `?limit=` and `after=`. A write that's retried with the
+same `Idempotency-Key` header is done once, except that a request for a token always makes a new
+one. NOTES.md has the finer rules.
+
+## What's proved, and what's tested
+
+Proved of the calculation in src/losses, for any limits and output that it's given:
+
+- The slices cover the day, with no gap or overlap, and no limit starts or ends inside one.
+- A limit is only charged for a slice if it was in force throughout, and no other was tighter.
+- All of a slice's tied limits share its loss, and their shares differ by at most a tonne.
+- A slice is never charged a whole tonne more than its tightest limit accounts for.
+- The explained loss is the sum of the charges. It's all that the limits imply, up to the shortfall.
+- Output + explained + unexplained = capacity + surplus, for a day and for a month. A day's surplus
+  is its output above capacity.
+- A repair's gain never exceeds the loss charged to it, for a day and for a month. Before rounding,
+  its gain in a slice never takes the line past a limit that's left.
+
+Only tested:
+
+- That a gain is no smaller than it should be, which limits a repair removes, and that losses shrink
+  in proportion when a line beats its limits. These are compared with two independent models.
+- That a month is the sum of its days, and that each ranking is in order and adds up.
+- Finding a day's limits, capacity and boundaries, and writing the reports as JSON.
+- Roles, retries, and people writing at the same time.
+
+Checked at run time: the database refuses a limit that's logged twice, and an output that has no
+capacity. The proofs don't rule out overflow, which would fail the request.
+
+A month of six lines with 500 limits a day on each took 2 s and 35 MB. With 1,000 a day on one line,
+about half of them in force at once, it took 20 s. A request gets 30 s.
