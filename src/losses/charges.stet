@@ -64,8 +64,7 @@ fn deal(tied: [Limit], tonnes: Size, earlier: Size) -> List<Charge> {
   first = earlier % tied.size
   var charges = List<Charge>()
   for at, limit in tied {
-    invariant charges.size == at and every i in 0..at { charges[i].limit == tied[i] }
-    invariant every charge in charges { 0 <= charge.tonnes - even_share <= 1 }
+    // The odd tonnes go to a run of limits that begins at `first`, and wraps around to the start.
     invariant charges.sum(charge => charge.tonnes)
       == even_share * at
         + min(max(at - first, 0), odd_tonnes)

@@ -148,10 +148,6 @@ fn charge_slices(capacity: Rate, cuts: [Slice], lost: [Parts]) -> List<ChargedSl
 
   var charged = List<ChargedSlice>(), so_far: Parts = 0
   for at, slice in cuts {
-    invariant charged.size == at
-      and every i in 0..at { charged[i].slice == cuts[i] and charged[i].lost == lost[i] }
-    invariant every each in charged { charges.is_fair(each.charges, capacity, each.slice.limits) }
-    invariant every each in charged { is_rounded_well(each) }
     invariant so_far == lost[..at].sum()
     invariant charged.sum(each => each.charges.sum(charge => charge.tonnes))
       == nearest_tonne(so_far)

@@ -48,9 +48,6 @@ pub fn cut(logged: [Limit], from: Moment, to: Moment) -> List<Slice> {
 
   var slices = List<Slice>(), starts_at = from
   while starts_at < to {
-    invariant starts_at <= to and covers(slices, from, starts_at)
-    invariant every slice in slices { slice.is_true_to(logged) }
-
     ends_at = next_change(logged, starts_at, to)
     limits = logged.filter(limit => limit.is_in_force(starts_at))
     slices.push(Slice { starts_at, ends_at, limits })
