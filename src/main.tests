@@ -133,8 +133,9 @@ fn with_plant(scene: fn(TestClient, TestClient)) {
   })
 }
 
-// Times are in 2027 and in UTC, as in "02-10T04".
+// Times are in UTC, as in "02-10T04".
 data Period {
+  year: Int = 2027,
   line: Int = train_1,
   equipment: Int = compressor,
   cause: Int = trip,
@@ -149,8 +150,8 @@ fn log_limit(client: TestClient, period: Period) -> Reply {
     .int("equipment_id", period.equipment)
     .int("cause_id", period.cause)
     .int("tonnes_per_day", period.rate)
-    .text("starts_at", "2027-{period.from}:00:00Z")
-  if period.to is some(to) { body = body.text("ends_at", "2027-{to}:00:00Z") }
+    .text("starts_at", "{period.year}-{period.from}:00:00Z")
+  if period.to is some(to) { body = body.text("ends_at", "{period.year}-{to}:00:00Z") }
   client.post("/limits", body.finish())
 }
 
@@ -242,9 +243,9 @@ test "limits are listed by line, by time and by whether they have an end" {
 
 // ## Outputs
 
-// The day is in 2027, as in "02-10".
-fn log_output(client: TestClient, line: Int, day: Str, tonnes: Int) -> Reply {
-  client.put("/lines/{line}/outputs/2027-{day}", json.object().int("tonnes", tonnes).finish())
+// The day is written as in "02-10".
+fn log_output(client: TestClient, line: Int, day: Str, tonnes: Int, year: Int = 2027) -> Reply {
+  client.put("/lines/{line}/outputs/{year}-{day}", json.object().int("tonnes", tonnes).finish())
 }
 
 test "an operator logs, corrects and removes a day's output" {
@@ -388,6 +389,54 @@ test "days follow the plant's time zone and starting time" {
   })
 }
 
+test "a report follows the length of a day on which the clocks change" {
+  with_plant((_, olga) => {
+    kill()
+    start(["PLANT_TIME_ZONE=Europe/Oslo", "DAY_STARTS_AT=06:00"])
+    for (day, next_day, ends_at, stop, capacity) in [
+      ("03-28", "03-29", "04", Period { year: 2026, from: "03-29T03", to: "03-29T06" }, 1150),
+      ("10-24", "10-25", "05", Period { year: 2026, from: "10-25T04", to: "10-25T07" }, 1250),
+    ] {
+      // The stop takes the day's last hour, and the next day's first two.
+      expect log_limit(olga, stop).status() == 201
+      for each in [day, next_day] { _ = log_output(olga, train_1, each, 1000, year: 2026) }
+
+      report = olga.get("/lines/1/days/2026-{day}")
+      expect report.text_at("ends_at") == "2026-{next_day}T{ends_at}:00:00.000Z"
+      expect balance_of(report) == [capacity, 1000, 50, capacity - 1050, 0]
+
+      next = olga.get("/lines/1/days/2026-{next_day}")
+      expect next.text_at("starts_at") == report.text_at("ends_at")
+      expect balance_of(next) == [1200, 1000, 100, 100, 0]
+      expect balance_of(olga.get("/months/2026-{day[..2]}"))
+        == [capacity + 1200, 2000, 150, capacity - 950, 0]
+    }
+  })
+}
+
+test "a tie's odd tonne goes to the limit that was logged first, whenever it started" {
+  with_plant((_, olga) => {
+    // The first to be logged is the last to start and to end, and has the higher ids.
+    first = Period { equipment: pipeline, cause: low_pressure, from: "02-10T00", to: "02-12T00" }
+    for period in [first, Period { from: "02-09T00", to: "02-11T00" }] {
+      expect log_limit(olga, period).status() == 201
+    }
+
+    expect olga.patch("/limits/1", `{"note":"A correction keeps its place."}`).status() == 200
+    _ = log_output(olga, train_1, "02-10", 1)
+
+    report = olga.get("/lines/1/days/2027-02-10")
+    expect report.json_at("slices.0.limits_in_force") == "[1,2]"
+    for at, (id, tonnes) in [(1, 600), (2, 599)] {
+      expect report.int_at("slices.0.charges.{at}.limit_id") == id
+      expect report.int_at("slices.0.charges.{at}.tonnes") == tonnes
+    }
+
+    expect ranking_of(olga.get("/months/2027-02"), "by_equipment", "equipment")
+      == "Pipeline 600/0, Compressor 599/0"
+  })
+}
+
 // ## A month's report
 
 // Each entry's name, with its lost and recoverable tonnes.
@@ -435,6 +484,33 @@ test "a month ranks equipment and causes, with what fixing each would have recov
     expect balance_of(one_line) == [1200, 550, 600, 50, 0]
     expect ranking_of(one_line, "by_cause", "cause") == "Trip 400/300, Low pressure 200/200"
     expect eve.get("/months/2027-02?line_id=9").status() == 404
+  })
+}
+
+test "each day of a month has its own capacity, in whatever order those were entered" {
+  with_plant((eve, olga) => {
+    for (first_day, rate) in [("2027-02-20", 600), ("2027-02-10", 2400), ("2025-01-01", 300)] {
+      expect set_capacity(eve, train_1, first_day, rate).status() == 204
+    }
+
+    // This holds the line back only while it's rated above 900.
+    _ = log_limit(olga, Period { rate: 900, from: "02-01T00" })
+    days = [
+      ("02-09", [1200, 550, 300, 350, 0]),
+      ("02-10", [2400, 550, 1500, 350, 0]),
+      ("02-19", [2400, 550, 1500, 350, 0]),
+      ("02-20", [600, 550, 0, 50, 0]),
+    ]
+    for (day, _) in days { _ = log_output(olga, train_1, day, 550) }
+
+    month = eve.get("/months/2027-02")
+    expect balance_of(month) == [6600, 2200, 3300, 1100, 0]
+    expect ranking_of(month, "by_cause", "cause") == "Trip 3300/3300"
+    for at, (day, expected) in days {
+      report = eve.get("/lines/1/days/2027-{day}")
+      expect balance_of(report) == expected
+      expect month.json_at("days.{at}.balance") == report.json_at("balance")
+    }
   })
 }
 
