@@ -14,31 +14,70 @@ data Output is Row { day: Date, tonnes: Rate }
 pub type Logbook {
   pub readonly line_id: Int,
   pub readonly limits: List<Limit>,
-  capacities: List<Capacity>,  // Oldest first.
+  capacities: List<Capacity>,
   outputs: List<Output>,
+}
+  // The limits are in the order that they were logged, which decides who gets a tie's odd tonne.
+  claim is_in_logged_order(@limits)
+
+  // The oldest capacity comes first.
+  claim every j in 0..@capacities.size {
+    every i in 0..j { @capacities[i].first_day <= @capacities[j].first_day }
+  }
+
+spec fn is_in_logged_order(limits: [Limit]) -> Bool {
+  every j in 0..limits.size {
+    every i in 0..j { limits[i].id <= limits[j].id }
+  }
+}
+
+// The rows may be in any order. They're sorted here and not in SQL, where no proof could see it.
+fn Logbook.of(
+  line_id: Int,
+  take limits: List<Limit>,
+  take capacities: List<Capacity>,
+  take outputs: List<Output>,
+) -> Logbook {
+  claim result.line_id == line_id and result.outputs == old outputs
+  claim is_permutation(result.limits, old limits)
+  claim is_permutation(result.capacities, old capacities)
+
+  limits.sort_by(limit => limit.id)
+  capacities.sort_by(each => each.first_day)
+  Logbook { line_id, limits, capacities, outputs }
 }
 
 // Reads the days from `first` to `last`, including both.
 pub fn read(edit tx: Tx, plant: Calendar, line_id: Int, first: Date, last: Date) -> Logbook {
-  // The order decides who gets a tie's odd tonne, so it has to be the same every time.
   limits = tx.all<Limit>("""
     select id, equipment_id, cause_id, tonnes_per_day, starts_at, ends_at from {access.limits()}
     where line_id = {line_id}
       and tstzrange(starts_at, ends_at) && tstzrange({plant.start_of(first)}, {plant.end_of(last)})
-    order by id
     """)
   capacities = tx.all<Capacity>("""
     select first_day, tonnes_per_day from {access.capacities()}
-    where line_id = {line_id} and first_day <= {last} order by first_day
+    where line_id = {line_id} and first_day <= {last}
     """)
   outputs = tx.all<Output>("""
     select day, tonnes from {access.outputs()}
     where line_id = {line_id} and day between {first} and {last}
     """)
-  Logbook { line_id, limits, capacities, outputs }
+  Logbook.of(line_id, limits, capacities, outputs)
+}
+
+// Of the capacities that had begun by `date`, the one that began last has this rate.
+spec fn Logbook.is_rated(self, date: Date, rate: Int) -> Bool {
+  any capacity in @capacities {
+    capacity.tonnes_per_day == rate
+      and capacity.first_day <= date
+      and every other in @capacities { not (capacity.first_day < other.first_day <= date) }
+  }
 }
 
 fn Logbook.capacity_on(self, date: Date) -> Rate? {
+  claim (result is none) == every capacity in @capacities { capacity.first_day > date }
+  claim if result is some(rate) { @is_rated(date, rate) }
+
   @capacities.last_where(each => each.first_day <= date)?.tonnes_per_day
 }
 
@@ -48,6 +87,34 @@ pub fn Logbook.is_in_service(self, date: Date) -> Bool {
 
 // Returns none if the day has no output.
 pub fn Logbook.day(self, plant: Calendar, date: Date) -> Day? {
+  claim (result is none) == every output in @outputs { output.day != date }
+  claim if result is some(day) {
+    any output in @outputs { output.day == date and output.tonnes == day.output }
+  }
+
+  // A day is measured against its own capacity, and lasts until the next day starts.
+  claim if result is some(day) { @is_rated(date, day.capacity_per_day) }
+  claim if result is some(day) {
+    day.starts_at == plant.start_of(date)
+      and date.plus_days(1) is some(next)
+      and day.ends_at == plant.start_of(next)
+  }
+
+  // It has every limit that was in force at some moment of it.
+  claim if result is some(day) {
+    every limit in @limits {
+      every at: Moment {
+        if day.starts_at <= at < day.ends_at and limit.is_in_force(at) { day.limits.has(limit) }
+      }
+    }
+  }
+
+  // None is made up, repeated or moved, since that would change the shares of a tie.
+  claim if result is some(day) {
+    is_in_logged_order(day.limits)
+      and every limit in day.limits { day.limits.count_of(limit) <= @limits.count_of(limit) }
+  }
+
   output = try @outputs.first_where(each => each.day == date)
   starts_at = plant.start_of(date)
   ends_at = plant.end_of(date) else panic("only a day that has ended has an output")
