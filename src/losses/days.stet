@@ -58,6 +58,40 @@ spec fn is_to_blame(limit: Limit, slice: Slice, logged: [Limit]) -> Bool {
     }
 }
 
+// Whatever was tightest is charged, and not just listed.
+spec fn overlooks_nothing(charged: ChargedSlice, capacity: Rate, logged: [Limit]) -> Bool {
+  every limit in logged {
+    if limit.tonnes_per_day < capacity and is_to_blame(limit, charged.slice, logged) {
+      any charge in charged.charges { charge.limit == limit }
+    }
+  }
+}
+
+proof fn fair_charges_place_the_blame(charged: ChargedSlice, capacity: Rate, logged: [Limit]) {
+  require charged.slice.is_true_to(logged)
+  require charges.is_fair(charged.charges, capacity, charged.slice.limits)
+  claim every charge in charged.charges { is_to_blame(charge.limit, charged.slice, logged) }
+  claim overlooks_nothing(charged, capacity, logged)
+
+  slices.lists_what_overlaps(charged.slice, logged)
+}
+
+// `share` is within one part of `part / whole` of `total`.
+spec fn is_in_proportion(share: Int, total: Int, part: Int, whole: Int) -> Bool {
+  if whole == 0 { return share == 0 }
+  -whole < share * whole - part * total < whole
+}
+
+// Each slice has lost the same fraction of what its limits imply, and together they've lost all of
+// that, up to the shortfall.
+spec fn is_shrunk_evenly(charged: [ChargedSlice], capacity: Rate, shortfall: Int) -> Bool {
+  implied = charged.sum(each => shortfall_under_limits(capacity, each.slice))
+  lost = min(implied, shortfall * parts_per_tonne)
+  charged.sum(each => each.lost) == lost and every each in charged {
+    is_in_proportion(each.lost, lost, shortfall_under_limits(capacity, each.slice), implied)
+  }
+}
+
 spec fn shortfall_under_limits(capacity: Rate, slice: Slice) -> Int {
   (capacity - charges.allowed_rate(capacity, slice.limits))
     * (slice.ends_at.micros() - slice.starts_at.micros())
@@ -82,6 +116,15 @@ pub fn explain(day: Day) -> Explanation {
     every charge in each.charges { is_to_blame(charge.limit, each.slice, day.limits) }
   }
 
+  claim every each in result.slices { overlooks_nothing(each, day.capacity_per_day, day.limits) }
+
+  // If the line beat its limits, everyone is let off in the same proportion.
+  claim is_shrunk_evenly(
+    result.slices,
+    day.capacity_per_day,
+    max(result.balance.capacity - day.output, 0),
+  )
+
   claim every each in result.slices { is_rounded_well(each) }
   claim result.balance.capacity
     == nearest_tonne(day.capacity_per_day * (day.ends_at.micros() - day.starts_at.micros()))
@@ -104,12 +147,25 @@ pub fn explain(day: Day) -> Explanation {
   cuts = slices.cut(day.limits, day.starts_at, day.ends_at)
   implied = cuts.map(slice => implied_loss(rate, slice.limits, slice))
   lost = shrink(implied, shortfall * parts_per_tonne)
+  charged = charge_slices(rate, cuts, lost)
+  prove charged.map(each => each.lost) == lost
+  prove charged.sum(each => each.lost) == lost.sum()
+  prove every i in 0..cuts.size { shortfall_under_limits(rate, charged[i].slice) == implied[i] }
+  prove charged.map(each => shortfall_under_limits(rate, each.slice)) == implied
+  prove charged.sum(each => shortfall_under_limits(rate, each.slice)) == implied.sum()
+  prove is_shrunk_evenly(charged, rate, shortfall)
+  prove every each in charged {
+    overlooks_nothing(each, rate, day.limits)
+      and every charge in each.charges { is_to_blame(charge.limit, each.slice, day.limits) }
+  } by {
+    fair_charges_place_the_blame(each, rate, day.limits)
+  }
 
   Explanation {
     capacity_per_day: rate,
     balance: Balance.of_day(capacity, day.output, nearest_tonne(lost.sum())),
     implied_loss: nearest_tonne(implied.sum()),
-    slices: charge_slices(rate, cuts, lost),
+    slices: charged,
   }
 }
 
@@ -118,6 +174,9 @@ fn shrink(losses: [Parts], most: Parts) -> List<Parts> {
   claim result.size == losses.size and every i in 0..losses.size { result[i] <= losses[i] }
   claim result.sum() == min(losses.sum(), most)
   claim if losses.sum() <= most { result == losses }
+  claim every i in 0..losses.size {
+    is_in_proportion(result[i], min(losses.sum(), most), losses[i], losses.sum())
+  }
 
   total: Int = losses.sum()
   if total <= most { return copy losses }
@@ -127,6 +186,7 @@ fn shrink(losses: [Parts], most: Parts) -> List<Parts> {
     invariant shrunk.size == at and every i in 0..at { shrunk[i] <= losses[i] }
     invariant before == losses[..at].sum() and after == shrunk.sum()
     invariant after * total <= before * most < (after + 1) * total
+    invariant every i in 0..at { is_in_proportion(shrunk[i], most, losses[i], total) }
 
     before += loss
     next = before.mul_div(most, total, :floor) else never

@@ -28,6 +28,17 @@ pub spec fn Slice.is_true_to(self, logged: [Limit]) -> Bool {
     and every limit in logged { not changes_between(limit, @starts_at, @ends_at) }
 }
 
+// The same, by the limits' own times, so that a slip in `is_in_force` can't hide one.
+pub proof fn lists_what_overlaps(slice: Slice, logged: [Limit]) {
+  require slice.is_true_to(logged)
+  claim every limit in slice.limits { logged.has(limit) }
+  claim every limit in logged {
+    slice.limits.has(limit)
+      == (max(limit.starts_at, slice.starts_at)
+        < min(limit.ends_at else slice.ends_at, slice.ends_at))
+  }
+}
+
 pub spec fn changes_between(limit: Limit, from: Moment, to: Moment) -> Bool {
   from < limit.starts_at < to or (limit.ends_at is some(end) and from < end < to)
 }
