@@ -11,9 +11,13 @@ pub type Parts = Int where it >= 0
 
 pub fn nearest_tonne(parts: Parts) -> Size {
   claim -parts_per_tonne < 2 * (result * parts_per_tonne - parts) <= parts_per_tonne
+  claim result == rounded(parts)
 
   (parts + parts_per_tonne / 2) / parts_per_tonne
 }
+
+// The same for claims, whose sums have no limit. A half rounds up.
+pub spec fn rounded(parts: Int) -> Int { (2 * parts + parts_per_tonne) / (2 * parts_per_tonne) }
 
 // What was logged. A day on which the clocks change isn't 24 hours long.
 pub data Day {
@@ -38,7 +42,11 @@ pub type Explanation {
   claim every each in @slices {
     each.lost <= implied_loss(@capacity_per_day, each.slice.limits, each.slice)
   }
+  claim every each in @slices {
+    charges.is_fair(each.charges, @capacity_per_day, each.slice.limits)
+  }
   claim @balance.explained == @slices.sum(each => each.charges.sum(charge => charge.tonnes))
+  claim @balance.explained == rounded(@slices.sum(each => each.lost))
 
 // What `limits` would cost a line if they were in force for the whole of a slice.
 pub fn implied_loss(capacity: Rate, limits: [Limit], slice: Slice) -> Parts {

@@ -6,7 +6,15 @@ import ./slices { Limit, Rate }
 // A repair removes every limit that has this equipment, this cause, or both.
 pub type Repair = equipment(Int) | cause(Int) | both(equipment_id: Int, cause_id: Int)
 
+pub spec fn Repair.is_of(self, limit: Limit) -> Bool {
+  self == :equipment(limit.equipment_id)
+    or self == :cause(limit.cause_id)
+    or self == :both(limit.equipment_id, limit.cause_id)
+}
+
 pub fn Repair.removes(self, limit: Limit) -> Bool {
+  claim result == @is_of(limit)
+
   match self {
     :equipment(id) => limit.equipment_id == id
     :cause(id) => limit.cause_id == id
@@ -25,18 +33,42 @@ pub fn Estimate.plus(self, other: Estimate) -> Estimate {
   Estimate { lost: @lost + other.lost, recoverable: @recoverable + other.recoverable }
 }
 
-pub fn estimate(day: Explanation, repair: Repair) -> Estimate {
-  claim result.lost
-    == day.slices.sum(each => each.charges.sum(charge => if repair.removes(charge.limit) {
-      charge.tonnes
-    } else {
-      0
-    }))
+// The tonnes that a day charged to the limits that a repair removes.
+pub spec fn charged_to(day: Explanation, repair: Repair) -> Int {
+  day.slices.sum(each => charged_in(each, repair))
+}
 
-  claim result.recoverable == min(
-    result.lost,
-    days.nearest_tonne(day.slices.sum(each => gain(day.capacity_per_day, each, repair))),
-  )
+pub spec fn charged_in(charged: ChargedSlice, repair: Repair) -> Int {
+  charged.charges.sum(charge => if repair.is_of(charge.limit) { Int(charge.tonnes) } else { 0 })
+}
+
+// The tonnes that a repair would have recovered on a day.
+pub spec fn recovered_by(day: Explanation, repair: Repair) -> Int {
+  exact = day.slices.sum(each => exact_gain(day.capacity_per_day, each, repair))
+  min(days.rounded(exact), charged_to(day, repair))
+}
+
+spec fn exact_gain(capacity: Rate, charged: ChargedSlice, repair: Repair) -> Int {
+  left = charged.slice.limits.filter(limit => not repair.is_of(limit))
+  max(charged.lost - (capacity - charges.allowed_rate(capacity, left)) * length(charged), 0)
+}
+
+spec fn length(charged: ChargedSlice) -> Int {
+  charged.slice.ends_at.micros() - charged.slice.starts_at.micros()
+}
+
+spec fn leaves_nothing(day: Explanation, repair: Repair) -> Bool {
+  every each in day.slices {
+    every limit in each.slice.limits { repair.is_of(limit) }
+  }
+}
+
+pub fn estimate(day: Explanation, repair: Repair) -> Estimate {
+  claim result.lost == charged_to(day, repair)
+  claim result.recoverable == recovered_by(day, repair)
+
+  // A repair that leaves no limit behind is credited with every tonne that was explained.
+  claim if leaves_nothing(day, repair) { result.recoverable == day.balance.explained }
 
   lost = day.slices.sum(each => each.charges.sum(charge => if repair.removes(charge.limit) {
     Int(charge.tonnes)
@@ -44,7 +76,17 @@ pub fn estimate(day: Explanation, repair: Repair) -> Estimate {
     0
   }))
 
-  gained = day.slices.sum(each => Int(gain(day.capacity_per_day, each, repair)))
+  var gained: Parts = 0
+  for at, slice in day.slices {
+    invariant gained == day.slices[..at].sum(each => exact_gain(day.capacity_per_day, each, repair))
+
+    gained += gain(day.capacity_per_day, slice, repair)
+  }
+
+  prove lost == charged_to(day, repair)
+  prove if leaves_nothing(day, repair) { recovered_by(day, repair) == day.balance.explained } by {
+    full_repair_recovers_all(day, repair)
+  }
 
   // The exact gain is never more than the exact loss, but the two may be rounded opposite ways.
   Estimate { lost, recoverable: min(days.nearest_tonne(gained), lost) }
@@ -52,20 +94,41 @@ pub fn estimate(day: Explanation, repair: Repair) -> Estimate {
 
 // What the slice lost, less what the limits that are left would still have cost.
 fn gain(capacity: Rate, charged: ChargedSlice, repair: Repair) -> Parts {
+  proved require charges.is_fair(charged.charges, capacity, charged.slice.limits)
+  proved require charged.lost <= days.implied_loss(capacity, charged.slice.limits, charged.slice)
+  claim result == exact_gain(capacity, charged, repair)
   claim result <= charged.lost
 
   // The repaired line never runs faster than a limit that's left. So if one of those is tied for
   // tightest, nothing is gained.
-  claim if charged.lost <= days.implied_loss(capacity, charged.slice.limits, charged.slice) {
-    every next in charged.slice.limits {
-      repair.removes(next)
-        or result
-          <= (next.tonnes_per_day - charges.allowed_rate(capacity, charged.slice.limits))
-            * (charged.slice.ends_at.micros() - charged.slice.starts_at.micros())
+  spec before = charges.allowed_rate(capacity, charged.slice.limits)
+  claim every next in charged.slice.limits {
+    repair.is_of(next) or result <= (next.tonnes_per_day - before) * length(charged)
+  }
+
+  // Nor does it stop short. If the line was really held to its tightest limit, the gain takes it
+  // right up to its capacity, or to a limit that's left.
+  claim if charged.lost == (capacity - before) * length(charged) {
+    result == charged.lost or any next in charged.slice.limits {
+      not repair.is_of(next) and result == (next.tonnes_per_day - before) * length(charged)
     }
   }
 
   if not charged.charges.any(charge => repair.removes(charge.limit)) { return 0 }
   left = charged.slice.limits.filter(limit => not repair.removes(limit))
   max(charged.lost - days.implied_loss(capacity, left, charged.slice), 0)
+}
+
+proof fn full_repair_recovers_all(day: Explanation, repair: Repair) {
+  require leaves_nothing(day, repair)
+  claim recovered_by(day, repair) == day.balance.explained
+
+  prove every each in day.slices { exact_gain(day.capacity_per_day, each, repair) == each.lost }
+
+  sum_same(day.slices, each => exact_gain(day.capacity_per_day, each, repair), each => each.lost)
+  prove every each in day.slices {
+    charged_in(each, repair) == each.charges.sum(charge => charge.tonnes)
+  }
+
+  prove charged_to(day, repair) == day.balance.explained
 }
