@@ -24,6 +24,11 @@ pub fn Balance.of_day(capacity: Size, output: Size, explained: Size) -> Balance 
 
 // One day's surplus doesn't cancel another's loss.
 pub fn Balance.plus(self, other: Balance) -> Balance {
+  claim result.capacity == @capacity + other.capacity and result.output == @output + other.output
+  claim result.explained == @explained + other.explained
+  claim result.unexplained == @unexplained + other.unexplained
+  claim result.surplus == @surplus + other.surplus
+
   Balance {
     capacity: @capacity + other.capacity,
     output: @output + other.output,

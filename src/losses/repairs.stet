@@ -6,6 +6,17 @@ import ./slices { Limit, Rate }
 // A repair removes every limit that has this equipment, this cause, or both.
 pub type Repair = equipment(Int) | cause(Int) | both(equipment_id: Int, cause_id: Int)
 
+// Each of these has a ranking of its own.
+pub type Grouping = equipment | cause | both
+
+pub fn Repair.grouping(self) -> Grouping {
+  match self {
+    :equipment(_) => :equipment
+    :cause(_) => :cause
+    :both(_, _) => :both
+  }
+}
+
 pub spec fn Repair.is_of(self, limit: Limit) -> Bool {
   self == :equipment(limit.equipment_id)
     or self == :cause(limit.cause_id)
@@ -35,15 +46,21 @@ pub fn Estimate.plus(self, other: Estimate) -> Estimate {
 
 // The tonnes that a day charged to the limits that a repair removes.
 pub spec fn charged_to(day: Explanation, repair: Repair) -> Int {
+  claim result >= 0
+
   day.slices.sum(each => charged_in(each, repair))
 }
 
 pub spec fn charged_in(charged: ChargedSlice, repair: Repair) -> Int {
+  claim result >= 0
+
   charged.charges.sum(charge => if repair.is_of(charge.limit) { Int(charge.tonnes) } else { 0 })
 }
 
 // The tonnes that a repair would have recovered on a day.
 pub spec fn recovered_by(day: Explanation, repair: Repair) -> Int {
+  claim 0 <= result <= charged_to(day, repair)
+
   exact = day.slices.sum(each => exact_gain(day.capacity_per_day, each, repair))
   min(days.rounded(exact), charged_to(day, repair))
 }

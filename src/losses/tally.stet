@@ -1,25 +1,104 @@
 // Adds up explained days, and ranks what they were charged to.
+part proofs/tally
+
 import ./balance { Balance }
-import ./days { Explanation }
-import ./repairs { Estimate, Repair }
+import ./charges { Charge }
+import ./days { ChargedSlice, Explanation }
+import ./repairs { Estimate, Grouping, Repair }
 
 pub type Tally { pub readonly balance: Balance, estimates: Map<Repair, Estimate> }
+  // However the losses are grouped, each explained tonne is counted once.
+  claim every grouping: Grouping { lost_in(@estimates, grouping) == @balance.explained }
+  claim every _, estimate in @estimates { estimate.lost > 0 }
 
-pub fn Tally.empty() -> Tally { Tally { balance: Balance.of_day(0, 0, 0), estimates: Map() } }
+spec fn lost_in(estimates: Map<Repair, Estimate>, grouping: Grouping) -> Int {
+  estimates.entry_list()
+    .sum(entry => if entry.key.grouping() == grouping { Int(entry.value.lost) } else { 0 })
+}
+
+pub spec fn Tally.lost(self, repair: Repair) -> Int { @estimates.get(repair)?.lost else 0 }
+
+pub spec fn Tally.recoverable(self, repair: Repair) -> Int {
+  @estimates.get(repair)?.recoverable else 0
+}
+
+pub fn Tally.empty() -> Tally {
+  claim result.balance.capacity == 0 and result.balance.output == 0 and result.balance.surplus == 0
+  claim every repair: Repair { result.lost(repair) == 0 and result.recoverable(repair) == 0 }
+
+  Tally { balance: Balance.of_day(0, 0, 0), estimates: Map() }
+}
 
 pub fn Tally.add(edit self, day: Explanation) {
-  @balance = @balance.plus(day.balance)
-  for repair in worth_estimating(day) {
-    edit total = @estimates.get_or_insert(repair, Estimate.zero())
-    total = total.plus(repairs.estimate(day, repair))
+  claim @balance == (old @balance).plus(day.balance)
+  claim every repair: Repair {
+    @lost(repair) == (old self).lost(repair) + repairs.charged_to(day, repair)
+      and @recoverable(repair) == (old self).recoverable(repair) + repairs.recovered_by(day, repair)
   }
+
+  @balance = @balance.plus(day.balance)
+  charged = worth_estimating(day).keys()
+  prove every grouping: Grouping {
+    charged_in_all(day, charged, grouping) == day.balance.explained
+  } by {
+    counts_each_tonne_once(day, charged, grouping)
+  }
+
+  for at, repair in charged {
+    invariant every _, estimate in @estimates { estimate.lost > 0 }
+    invariant every grouping: Grouping {
+      lost_in(@estimates, grouping)
+        == old @balance.explained + charged_in_all(day, charged[..at], grouping)
+    }
+
+    invariant every other: Repair {
+      if charged[..at].has(other) {
+        @estimates.get(other) is some(now)
+          and now.lost == (old self).lost(other) + repairs.charged_to(day, other)
+          and now.recoverable == (old self).recoverable(other) + repairs.recovered_by(day, other)
+      } else {
+        @estimates.get(other) == (old @estimates).get(other)
+      }
+    }
+
+    add_estimate(edit @estimates, repair, repairs.estimate(day, repair))
+  }
+}
+
+fn add_estimate(edit estimates: Map<Repair, Estimate>, repair: Repair, more: Estimate) {
+  claim estimates.get(repair) is some(now)
+    and now.lost == ((old estimates).get(repair)?.lost else 0) + more.lost
+    and now.recoverable == ((old estimates).get(repair)?.recoverable else 0) + more.recoverable
+  claim every other: Repair {
+    other == repair or estimates.get(other) == (old estimates).get(other)
+  }
+
+  claim every grouping: Grouping {
+    lost_in(estimates, grouping)
+      == lost_in(old estimates, grouping)
+        + if repair.grouping() == grouping { Int(more.lost) } else { 0 }
+  }
+
+  edit total = estimates.get_or_insert(repair, Estimate.zero())
+  total = total.plus(more)
 }
 
 // A repair that was charged nothing can recover nothing.
 fn worth_estimating(day: Explanation) -> Set<Repair> {
+  claim every repair: Repair { result.has(repair) == (repairs.charged_to(day, repair) > 0) }
+
   var found = Set<Repair>()
-  for slice in day.slices {
-    for charge in slice.charges {
+  for done, slice in day.slices {
+    invariant every repair: Repair {
+      found.has(repair) == any each in day.slices[..done] { has_charge(each.charges, repair) }
+    }
+
+    spec before = found
+    for at, charge in slice.charges {
+      invariant every repair: Repair {
+        found.has(repair) == (before.has(repair) or has_charge(slice.charges[..at], repair))
+      }
+
       if charge.tonnes == 0 { continue }
       (equipment, cause) = (charge.limit.equipment_id, charge.limit.cause_id)
       found.extend([
@@ -28,6 +107,10 @@ fn worth_estimating(day: Explanation) -> Set<Repair> {
         Repair.both(equipment, cause),
       ])
     }
+  }
+
+  prove every repair: Repair { found.has(repair) == (repairs.charged_to(day, repair) > 0) } by {
+    is_charged_somewhere(day, repair)
   }
 
   found
