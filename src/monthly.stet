@@ -72,13 +72,12 @@ fn report(
     }
   }
 
-  ranking = total.ranking()
   Report {
     month,
     balance: total.balance,
-    by_equipment: show(ranking.filter(each => each.repair is :equipment(_)), index),
-    by_cause: show(ranking.filter(each => each.repair is :cause(_)), index),
-    by_equipment_and_cause: show(ranking.filter(each => each.repair is :both(_, _)), index),
+    by_equipment: show(total.ranking(:equipment), index),
+    by_cause: show(total.ranking(:cause), index),
+    by_equipment_and_cause: show(total.ranking(:both), index),
     days: counted,
     missing_days,
   }

@@ -1,7 +1,7 @@
 // Checks the rules against a slow model, which goes through a day hour by hour and shares no code
 // with them.
 import ./days { Day }
-import ./repairs { Repair }
+import ./repairs { Grouping, Repair }
 import ./samples { hour }
 import ./slices { Limit }
 import ./tally { Tally }
@@ -131,7 +131,7 @@ test "a tally is the sum of its days, and each ranking adds up to its explained 
   var total = Tally.empty()
   for day in explained { total.add(day) }
 
-  ranking = total.ranking()
+  ranking = Grouping.all.flat_map(grouping => total.ranking(grouping))
   for repair in every_repair() {
     listed = ranking.filter(each => each.repair == repair)
     by_day = explained.map(day => repairs.estimate(day, repair))

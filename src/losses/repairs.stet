@@ -38,6 +38,10 @@ pub fn Repair.removes(self, limit: Limit) -> Bool {
 pub type Estimate { pub readonly lost: Size, pub readonly recoverable: Size }
   claim @recoverable <= @lost
 
+pub spec fn Estimate.is_at_least(self, other: Estimate) -> Bool {
+  @lost > other.lost or (@lost == other.lost and @recoverable >= other.recoverable)
+}
+
 pub fn Estimate.zero() -> Estimate { Estimate { lost: 0, recoverable: 0 } }
 
 pub fn Estimate.plus(self, other: Estimate) -> Estimate {

@@ -119,8 +119,22 @@ fn worth_estimating(day: Explanation) -> Set<Repair> {
 pub data Ranked { repair: Repair, estimate: Estimate }
 
 // The largest loss comes first, then the largest gain, and then whichever was charged first.
-pub fn Tally.ranking(self) -> List<Ranked> {
+pub fn Tally.ranking(self, grouping: Grouping) -> List<Ranked> {
+  claim result.sum(each => each.estimate.lost) == @balance.explained
+  claim every each in result {
+    each.repair.grouping() == grouping
+      and each.estimate.lost == @lost(each.repair)
+      and each.estimate.recoverable == @recoverable(each.repair)
+      and each.estimate.lost > 0
+  }
+
+  claim result.all_distinct(each => each.repair)
+  claim every j in 0..result.size {
+    every i in 0..j { result[i].estimate.is_at_least(result[j].estimate) }
+  }
+
   var ranked = @estimates.map((repair, estimate) => Ranked { repair, estimate })
+  ranked.retain(each => each.repair.grouping() == grouping)
   ranked.sort_by(each => (-each.estimate.lost, -each.estimate.recoverable))
   ranked
 }

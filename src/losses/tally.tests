@@ -2,7 +2,7 @@ import ./samples { day, limit }
 
 // Each equipment's id, with its lost and recoverable tonnes.
 fn Tally.by_equipment(self) -> List<(Int, Int, Int)> {
-  @ranking().filter_map(each => {
+  @ranking(:equipment).filter_map(each => {
     :equipment(id) = each.repair else return none
     (id, Int(each.estimate.lost), Int(each.estimate.recoverable))
   })
