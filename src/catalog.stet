@@ -61,6 +61,8 @@ fn list_causes(_: Operator, paging: owned.Wanted<1000>) -> Page<Cause> {
 
 // The equipment and the causes that some limits refer to, for a report to show.
 pub type Index { equipment_by_id: Map<Int, Equipment>, causes_by_id: Map<Int, Cause> }
+  claim every id, equipment in @equipment_by_id { equipment.id.value == id }
+  claim every id, cause in @causes_by_id { cause.id.value == id }
 
 pub fn index_of(edit tx: Tx, limits: [Limit]) -> Index {
   var equipment_ids = Set<Int>(), cause_ids = Set<Int>()
@@ -79,9 +81,13 @@ pub fn index_of(edit tx: Tx, limits: [Limit]) -> Index {
 }
 
 pub fn Index.equipment(self, id: Int) -> Equipment {
+  claim result.id.value == id
+
   @equipment_by_id.get(id) else panic("the index has each limit's equipment")
 }
 
 pub fn Index.cause(self, id: Int) -> Cause {
+  claim result.id.value == id
+
   @causes_by_id.get(id) else panic("the index has each limit's cause")
 }

@@ -6,7 +6,7 @@ import server/db { Tx }
 import ./access
 import ./calendar { Calendar }
 import ./lines { Capacity }
-import ./losses/days { Day }
+import ./losses/days { Day, Explanation }
 import ./losses/slices { Limit, Rate }
 
 data Output is Row { day: Date, tonnes: Rate }
@@ -85,6 +85,8 @@ pub fn Logbook.is_in_service(self, date: Date) -> Bool {
   @capacity_on(date) is some(rate) and rate > 0
 }
 
+pub fn Logbook.has_output(self, date: Date) -> Bool { @outputs.any(each => each.day == date) }
+
 // Returns none if the day has no output.
 pub fn Logbook.day(self, plant: Calendar, date: Date) -> Day? {
   claim (result is none) == every output in @outputs { output.day != date }
@@ -128,4 +130,11 @@ pub fn Logbook.day(self, plant: Calendar, date: Date) -> Day? {
       limit => limit.starts_at < ends_at and starts_at < (limit.ends_at else ends_at)
     ),
   }
+}
+
+// What both reports say of a day. Returns none if it has no output.
+pub fn Logbook.explain(self, plant: Calendar, date: Date) -> Explanation? {
+  claim if @day(plant, date) is some(day) { result == days.explain(day) } else { result is none }
+
+  days.explain(try @day(plant, date))
 }

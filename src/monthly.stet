@@ -9,9 +9,9 @@ import ./calendar { Calendar }
 import ./catalog { Cause, Equipment, Index }
 import ./lines
 import ./logbook { Logbook }
-import ./losses/balance { Balance }
-import ./losses/days
-import ./losses/tally { Ranked, Tally }
+import ./losses/balance { Balance, Part }
+import ./losses/repairs { Grouping, Repair }
+import ./losses/tally { Figure, Ranked, Tally }
 
 pub fn add_routes(edit router: http.Router<Text>) { router.read("GET /months/:month", rank_month) }
 
@@ -52,6 +52,50 @@ fn line_ids(edit tx: Tx, scope: Scope) -> List<Int> {
   [lines.find(edit tx, id).id.value]
 }
 
+// A figure, added up over each of some lines' days that has an output.
+spec fn sum_of_days(figure: Figure, plant: Calendar, books: [Logbook], dates: [Date]) -> Int {
+  books.sum(book => sum_of_line(figure, plant, book, dates))
+}
+
+spec fn sum_of_line(figure: Figure, plant: Calendar, book: Logbook, dates: [Date]) -> Int {
+  dates.sum(date => if book.explain(plant, date) is some(day) { figure.of_day(day) } else { 0 })
+}
+
+// The repair that a reader would take an entry to be about.
+spec fn Entry.repair(self) -> Repair? {
+  if @equipment is some(equipment) {
+    if @cause is some(cause) { return Repair.both(equipment.id.value, cause.id.value) }
+    return Repair.equipment(equipment.id.value)
+  }
+
+  Repair.cause((try @cause).id.value)
+}
+
+spec fn is_ranking(entries: [Entry], explained: Int) -> Bool {
+  entries.sum(entry => entry.lost) == explained
+    and entries.all_distinct(entry => entry.repair())
+    and (every entry in entries { entry.lost > 0 and entry.recoverable <= entry.lost })
+    and every j in 0..entries.size {
+      every i in 0..j {
+        entries[i].lost > entries[j].lost
+          or (entries[i].lost == entries[j].lost
+            and entries[i].recoverable >= entries[j].recoverable)
+      }
+    }
+}
+
+spec fn Entry.is_sum_of(self, plant: Calendar, books: [Logbook], dates: [Date]) -> Bool {
+  @repair() is some(repair)
+    and @lost == sum_of_days(:lost(repair), plant, books, dates)
+    and @recoverable == sum_of_days(:recoverable(repair), plant, books, dates)
+}
+
+spec fn CountedDay.is_from(self, plant: Calendar, books: [Logbook]) -> Bool {
+  any book in books {
+    book.line_id == @line_id and book.explain(plant, @day) is some(day) and day.balance == @balance
+  }
+}
+
 fn report(
   plant: Calendar,
   now: Moment,
@@ -59,42 +103,132 @@ fn report(
   books: [Logbook],
   index: Index,
 ) -> Report {
-  var total = Tally.empty(), counted = List<CountedDay>(), missing_days = List<MissingDay>()
-  for book in books {
-    for day in month.first_day().through(month.last_day()) {
-      if book.day(plant, day) is some(logged) {
-        explained = days.explain(logged)
-        total.add(explained)
-        counted.push(CountedDay { line_id: book.line_id, day, balance: explained.balance })
-      } else if plant.has_ended(day, now) and book.is_in_service(day) {
-        missing_days.push(MissingDay { line_id: book.line_id, day })
-      }
-    }
+  // The month is the sum of its days, and of the days that it lists.
+  spec dates = month.first_day().through(month.last_day())
+  claim every part: Part {
+    part.of(result.balance) == sum_of_days(:balance(part), plant, books, dates)
+      and part.of(result.balance) == result.days.sum(day => part.of(day.balance))
   }
 
+  claim every day in result.days { day.is_from(plant, books) }
+  claim every entry in result.by_equipment {
+    entry.repair() is some(:equipment(_)) and entry.is_sum_of(plant, books, dates)
+  }
+
+  claim every entry in result.by_cause {
+    entry.repair() is some(:cause(_)) and entry.is_sum_of(plant, books, dates)
+  }
+
+  claim every entry in result.by_equipment_and_cause {
+    entry.repair() is some(:both(_, _)) and entry.is_sum_of(plant, books, dates)
+  }
+
+  // Each ranking is in order, names nobody twice, and adds up to the explained loss.
+  claim is_ranking(result.by_equipment, result.balance.explained)
+  claim is_ranking(result.by_cause, result.balance.explained)
+  claim is_ranking(result.by_equipment_and_cause, result.balance.explained)
+
+  all_days = month.first_day().through(month.last_day())
+  (total, counted) = add_up(plant, books, all_days)
   Report {
     month,
     balance: total.balance,
-    by_equipment: show(total.ranking(:equipment), index),
-    by_cause: show(total.ranking(:cause), index),
-    by_equipment_and_cause: show(total.ranking(:both), index),
+    by_equipment: show(total, :equipment, index),
+    by_cause: show(total, :cause, index),
+    by_equipment_and_cause: show(total, :both, index),
     days: counted,
-    missing_days,
+    missing_days: books.flat_map(book => missing_days(plant, now, book, all_days)),
   }
 }
 
-fn show(ranking: [Ranked], index: Index) -> List<Entry> {
-  ranking.map(each => {
-    (lost, recoverable) = (each.estimate.lost, each.estimate.recoverable)
-    match each.repair {
-      :equipment(id) => Entry { equipment: index.equipment(id), cause: none, lost, recoverable }
-      :cause(id) => Entry { equipment: none, cause: index.cause(id), lost, recoverable }
-      :both(equipment_id, cause_id) => Entry {
-        equipment: index.equipment(equipment_id),
-        cause: index.cause(cause_id),
-        lost,
-        recoverable,
-      }
+fn add_up(plant: Calendar, books: [Logbook], dates: [Date]) -> (Tally, List<CountedDay>) {
+  claim every figure: Figure {
+    figure.of_tally(result.0) == sum_of_days(figure, plant, books, dates)
+  }
+
+  claim every part: Part {
+    part.of(result.0.balance) == result.1.sum(day => part.of(day.balance))
+  }
+
+  claim every day in result.1 { day.is_from(plant, books) }
+
+  var total = Tally.empty(), counted = List<CountedDay>()
+  for done, book in books {
+    invariant every figure: Figure {
+      figure.of_tally(total) == sum_of_days(figure, plant, books[..done], dates)
     }
-  })
+
+    invariant every part: Part {
+      Figure.balance(part).of_tally(total) == counted.sum(day => part.of(day.balance))
+    }
+
+    for at, day in dates {
+      invariant every figure: Figure {
+        figure.of_tally(total)
+          == sum_of_days(figure, plant, books[..done], dates)
+            + sum_of_line(figure, plant, book, dates[..at])
+      }
+
+      invariant every part: Part {
+        Figure.balance(part).of_tally(total) == counted.sum(each => part.of(each.balance))
+      }
+
+      explained = book.explain(plant, day) else continue
+      total.add(explained)
+      counted.push(CountedDay { line_id: book.line_id, day, balance: explained.balance })
+    }
+  }
+
+  (total, counted)
+}
+
+fn missing_days(plant: Calendar, now: Moment, book: Logbook, dates: [Date]) -> List<MissingDay> {
+  dates
+    .filter(
+      day => not book.has_output(day) and plant.has_ended(day, now) and book.is_in_service(day)
+    )
+    .map(day => MissingDay { line_id: book.line_id, day })
+}
+
+fn show(total: Tally, grouping: Grouping, index: Index) -> List<Entry> {
+  claim is_ranking(result, total.balance.explained)
+  claim every entry in result {
+    entry.repair() is some(repair)
+      and repair.grouping() == grouping
+      and entry.lost == Figure.lost(repair).of_tally(total)
+      and entry.recoverable == Figure.recoverable(repair).of_tally(total)
+  }
+
+  ranking = total.ranking(grouping)
+  var entries = List<Entry>()
+  for at, ranked in ranking {
+    invariant entries.size == at
+      and entries.sum(each => each.lost) == ranking[..at].sum(each => each.estimate.lost)
+    invariant every i in 0..at {
+      entries[i].repair() == ranking[i].repair
+        and entries[i].lost == ranking[i].estimate.lost
+        and entries[i].recoverable == ranking[i].estimate.recoverable
+    }
+
+    entries.push(show_entry(ranked, index))
+  }
+
+  entries
+}
+
+fn show_entry(ranked: Ranked, index: Index) -> Entry {
+  claim result.repair() == ranked.repair
+  claim result.lost == ranked.estimate.lost and result.recoverable == ranked.estimate.recoverable
+
+  (lost, recoverable) = (ranked.estimate.lost, ranked.estimate.recoverable)
+  match ranked.repair {
+    :equipment(id) => Entry { equipment: index.equipment(id), cause: none, lost, recoverable }
+    :cause(id) => Entry { equipment: none, cause: index.cause(id), lost, recoverable }
+    :both(equipment_id, cause_id) => Entry {
+      equipment: index.equipment(equipment_id),
+      cause: index.cause(cause_id),
+      lost,
+      recoverable,
+    }
+  }
 }

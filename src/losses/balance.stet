@@ -12,6 +12,19 @@ pub type Balance {
 
 pub Balance is Json
 
+// These let a claim speak of all five at once.
+pub type Part = capacity | output | explained | unexplained | surplus
+
+pub spec fn Part.of(self, balance: Balance) -> Int {
+  match self {
+    :capacity => balance.capacity
+    :output => balance.output
+    :explained => balance.explained
+    :unexplained => balance.unexplained
+    :surplus => balance.surplus
+  }
+}
+
 pub fn Balance.of_day(capacity: Size, output: Size, explained: Size) -> Balance {
   require explained <= max(capacity - output, 0)
   claim result.capacity == capacity and result.output == output and result.explained == explained
@@ -24,10 +37,7 @@ pub fn Balance.of_day(capacity: Size, output: Size, explained: Size) -> Balance 
 
 // One day's surplus doesn't cancel another's loss.
 pub fn Balance.plus(self, other: Balance) -> Balance {
-  claim result.capacity == @capacity + other.capacity and result.output == @output + other.output
-  claim result.explained == @explained + other.explained
-  claim result.unexplained == @unexplained + other.unexplained
-  claim result.surplus == @surplus + other.surplus
+  claim every part: Part { part.of(result) == part.of(self) + part.of(other) }
 
   Balance {
     capacity: @capacity + other.capacity,

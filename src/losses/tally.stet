@@ -1,7 +1,7 @@
 // Adds up explained days, and ranks what they were charged to.
 part proofs/tally
 
-import ./balance { Balance }
+import ./balance { Balance, Part }
 import ./charges { Charge }
 import ./days { ChargedSlice, Explanation }
 import ./repairs { Estimate, Grouping, Repair }
@@ -22,18 +22,34 @@ pub spec fn Tally.recoverable(self, repair: Repair) -> Int {
   @estimates.get(repair)?.recoverable else 0
 }
 
+// Everything that a tally adds up.
+pub type Figure = balance(Part) | lost(Repair) | recoverable(Repair)
+
+pub spec fn Figure.of_day(self, day: Explanation) -> Int {
+  match self {
+    :balance(part) => part.of(day.balance)
+    :lost(repair) => repairs.charged_to(day, repair)
+    :recoverable(repair) => repairs.recovered_by(day, repair)
+  }
+}
+
+pub spec fn Figure.of_tally(self, tally: Tally) -> Int {
+  match self {
+    :balance(part) => part.of(tally.balance)
+    :lost(repair) => tally.lost(repair)
+    :recoverable(repair) => tally.recoverable(repair)
+  }
+}
+
 pub fn Tally.empty() -> Tally {
-  claim result.balance.capacity == 0 and result.balance.output == 0 and result.balance.surplus == 0
-  claim every repair: Repair { result.lost(repair) == 0 and result.recoverable(repair) == 0 }
+  claim every figure: Figure { figure.of_tally(result) == 0 }
 
   Tally { balance: Balance.of_day(0, 0, 0), estimates: Map() }
 }
 
 pub fn Tally.add(edit self, day: Explanation) {
-  claim @balance == (old @balance).plus(day.balance)
-  claim every repair: Repair {
-    @lost(repair) == (old self).lost(repair) + repairs.charged_to(day, repair)
-      and @recoverable(repair) == (old self).recoverable(repair) + repairs.recovered_by(day, repair)
+  claim every figure: Figure {
+    figure.of_tally(self) == figure.of_tally(old self) + figure.of_day(day)
   }
 
   @balance = @balance.plus(day.balance)
