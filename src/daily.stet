@@ -11,8 +11,8 @@ import ./catalog { Cause, Equipment, Index }
 import ./lines
 import ./logbook
 import ./losses/balance { Balance }
-import ./losses/charges
-import ./losses/days { ChargedSlice }
+import ./losses/charges { Charge }
+import ./losses/days { ChargedSlice, Day }
 import ./losses/slices { Rate }
 
 pub fn add_routes(edit router: http.Router<Text>) {
@@ -51,21 +51,44 @@ fn explain_day(_: Operator, request: http.Request, line_id: Int, day: Date) -> R
   logged = book.day(plant, day)
     else fail error.new(404, "No output is logged for that day.", code: "no_output")
 
-  request.compute(() => {
-    explained = days.explain(logged)
-    Report {
-      line_id,
-      day,
-      starts_at: logged.starts_at,
-      ends_at: logged.ends_at,
-      balance: explained.balance,
-      implied_loss: explained.implied_loss,
-      slices: explained.slices.map(each => show_slice(each, logged.capacity_per_day, index)),
-    }
-  })
+  request.compute(() => report(line_id, day, logged, index))
+}
+
+// It has the slice's times, and charges the same tonnes to the same limits, equipment and causes.
+spec fn ShownSlice.shows(self, charged: ChargedSlice) -> Bool {
+  @starts_at == charged.slice.starts_at
+    and @ends_at == charged.slice.ends_at
+    and @charges.size == charged.charges.size
+    and every i, shown in @charges { shown.shows(charged.charges[i]) }
+}
+
+spec fn ShownCharge.shows(self, charge: Charge) -> Bool {
+  @limit_id == charge.limit.id
+    and @equipment.id.value == charge.limit.equipment_id
+    and @cause.id.value == charge.limit.cause_id
+    and @tonnes == charge.tonnes
+}
+
+fn report(line_id: Int, day: Date, logged: Day, index: Index) -> Report {
+  claim result.balance == days.explain(logged).balance
+  claim result.slices.size == days.explain(logged).slices.size
+    and every i, shown in result.slices { shown.shows(days.explain(logged).slices[i]) }
+
+  explained = days.explain(logged)
+  Report {
+    line_id,
+    day,
+    starts_at: logged.starts_at,
+    ends_at: logged.ends_at,
+    balance: explained.balance,
+    implied_loss: explained.implied_loss,
+    slices: explained.slices.map(each => show_slice(each, logged.capacity_per_day, index)),
+  }
 }
 
 fn show_slice(charged: ChargedSlice, capacity: Rate, index: Index) -> ShownSlice {
+  claim result.shows(charged)
+
   ShownSlice {
     starts_at: charged.slice.starts_at,
     ends_at: charged.slice.ends_at,

@@ -132,7 +132,7 @@ pub fn Logbook.day(self, plant: Calendar, date: Date) -> Day? {
   }
 }
 
-// What both reports say of a day. Returns none if it has no output.
+// Returns none if the day has no output.
 pub fn Logbook.explain(self, plant: Calendar, date: Date) -> Explanation? {
   claim if @day(plant, date) is some(day) { result == days.explain(day) } else { result is none }
 
