@@ -20,6 +20,11 @@ import ./monthly
 import ./outputs
 
 fn add_routes(edit router: http.Router<Text>) {
+  // Only the health check answers a caller who hasn't signed in.
+  claim before http.Router.adds(_, route, _) {
+    route.entry is :credential | :staff or route.text == "GET /healthz"
+  }
+
   accounts.add_routes(edit router)
   lines.add_routes(edit router)
   catalog.add_routes(edit router)
