@@ -4,6 +4,7 @@ import keys { FakeKeys }
 import tasks
 import server/access_test { Customer }
 import server/db { Schema }
+import server/request_search
 import server/scenarios { Reply, TestClient, anonymous, as_user, kill, start }
 import server/test_db
 
@@ -590,4 +591,11 @@ fn set_up_crew(name: Str) -> Customer {
 test "no route lets a role change what it may not" {
   set_time_limit(5m)
   access_test.run(with_server, set_up_crew, [:shared("/*")], read_rows: test_db.rows)
+}
+
+// ## Odd requests
+
+test "no sequence of requests panics or gets a 500" (seed: request_search.Seed) {
+  set_time_limit(5m)
+  request_search.run(with_server, seed, set_up_crew)
 }
