@@ -13,7 +13,8 @@
 ## Rules that must always hold
 1. Only the tightest limit in a slice is charged. Nobody is blamed for a time when their limit
    wasn't in force, or when another was tighter.
-2. Tied limits share the loss equally, to the nearest whole tonne.
+2. Tied limits share the loss equally, to the nearest whole tonne. Two with the same rate and times
+   end each day within a tonne of each other.
 3. Output plus explained and unexplained loss equals capacity in whole tonnes, with any surplus
    shown separately. Nobody is charged for a tonne that wasn't lost.
 4. A repair's estimated gain never exceeds the loss charged to it, and stops where the next limit
@@ -25,7 +26,9 @@
 
 ## Other rules
 - The loss that the limits imply is rounded to the nearest tonne as a running total over the day,
-  and a half rounds up. A tie's odd tonnes go to its limits in turn, in the order they were logged.
+  and a half rounds up.
+- A tie's odd tonnes go to its limits in turn: each to the one that has waited longest for a tonne
+  from a tie. Every day, the turns start again in the order that the limits were logged.
 - A limit at or above the line's capacity is kept, and never charged.
 - A limit includes its start and not its end. One with no end stays in force until it's given one,
   and one may be logged ahead of time.

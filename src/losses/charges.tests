@@ -1,9 +1,12 @@
 import ./samples { limit }
 
-// The id and tonnes of each charge, on a line that can make 1,000 tonnes a day.
+// The id and tonnes of each charge, on a line that can make 1,000 tonnes a day. The same limits
+// have already shared `earlier`.
 fn charged(rates: [Rate], tonnes: Size, earlier: Size = 0) -> List<(Int, Int)> {
   limits = List.filled_by(rates.size, i => limit(i + 1, rates[i], 0, 24))
-  charge_tightest(1000, limits, tonnes, earlier)
+  var turns = Turns()
+  _ = charge_tightest(1000, limits, earlier, edit turns)
+  charge_tightest(1000, limits, tonnes, edit turns)
     .map(charge => (charge.limit.id, Int(charge.tonnes)))
 }
 

@@ -1,6 +1,6 @@
 // Explains one line's shortfall on one day.
 import ./balance { Balance }
-import ./charges { Charge }
+import ./charges { Charge, Turns }
 import ./slices { Limit, Rate, Slice }
 
 // Losses are worked out in parts of a tonne, and only rounded at the end. A part is what a rate of
@@ -208,13 +208,14 @@ fn shrink(losses: [Parts], most: Parts) -> List<Parts> {
 // It's the running total that's rounded, so errors don't add up over the day.
 fn charge_slices(capacity: Rate, cuts: [Slice], lost: [Parts]) -> List<ChargedSlice> {
   require lost.size == cuts.size
+  proved require every i, slice in cuts { lost[i] <= shortfall_under_limits(capacity, slice) }
   claim result.size == cuts.size
     and every i in 0..cuts.size { result[i].slice == cuts[i] and result[i].lost == lost[i] }
   claim every each in result { charges.is_fair(each.charges, capacity, each.slice.limits) }
   claim every each in result { is_rounded_well(each) }
   claim result.sum(each => each.charges.sum(charge => charge.tonnes)) == nearest_tonne(lost.sum())
 
-  var charged = List<ChargedSlice>(), so_far: Parts = 0
+  var charged = List<ChargedSlice>(), so_far: Parts = 0, turns = Turns()
   for at, slice in cuts {
     invariant so_far == lost[..at].sum()
     invariant charged.sum(each => each.charges.sum(charge => charge.tonnes))
@@ -223,7 +224,7 @@ fn charge_slices(capacity: Rate, cuts: [Slice], lost: [Parts]) -> List<ChargedSl
     earlier = nearest_tonne(so_far)
     so_far += lost[at]
     tonnes = nearest_tonne(so_far) - earlier
-    shares = charges.charge_tightest(capacity, slice.limits, tonnes, earlier)
+    shares = charges.charge_tightest(capacity, slice.limits, tonnes, edit turns)
     charged.push(ChargedSlice { slice, lost: lost[at], charges: shares })
   }
 

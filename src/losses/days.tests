@@ -52,3 +52,17 @@ test "the largest line can lose a whole long day" {
   logged = Day { ..day(1, limits), capacity_per_day: 1_000_000, ends_at: hour(48) }
   expect charged(logged) == [41_667, 1_958_332]
 }
+
+test "tied limits go on taking turns after a tighter one has interrupted them" {
+  // Every hour costs a tonne. The first two limits tie all day, except in the odd hours.
+  tied = [limit(1, 1177, 0, 24), limit(2, 1177, 0, 24)]
+  tighter = List.filled_by(12, i => limit(i + 3, 1175, 2 * i + 1, 2 * i + 2))
+  expect charged(day(0, tied + tighter))[..2] == [6, 6]
+}
+
+test "a day's first odd tonne goes to the limit that was logged first, whatever came before" {
+  // Each hour costs a tonne, and one of the three has the first hour to itself.
+  tied = [limit(1, 1176, 1, 2), limit(2, 1176, 1, 2)]
+  expect charged(day(0, tied + [limit(3, 1176, 0, 1)])) == [1, 0, 1]
+  expect charged(day(0, [limit(1, 1176, 0, 2), tied[1]])) == [2, 0]
+}

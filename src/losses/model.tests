@@ -146,3 +146,17 @@ test "a tally is the sum of its days, and each ranking adds up to its explained 
   expect lost == ranking.filter(each => each.repair is :cause(_)).sum(each => each.estimate.lost)
   expect lost == ranking.filter(each => each.repair is :both(_, _)).sum(each => each.estimate.lost)
 }
+
+test "two limits with the same rate and times end the day within a tonne of each other" (
+  drawn: DrawnDay,
+  twin: Drawn,
+  rate: u8,
+  output: u8,
+) {
+  all = [Drawn { ..twin, equipment: 1 }]
+    + drawn.map(each => Drawn { ..each, equipment: 0 })
+    + [Drawn { ..twin, equipment: 2 }]
+  day = days.explain(logged(all, rate, output))
+  lead = Int(repairs.estimate(day, :equipment(1)).lost) - repairs.estimate(day, :equipment(2)).lost
+  expect 0 <= lead <= 1
+}
