@@ -1,4 +1,6 @@
 // Explains one line's shortfall on one day.
+part proofs/days
+
 import ./balance { Balance }
 import ./charges { Charge, Turns }
 import ./slices { Limit, Rate, Slice }
@@ -75,15 +77,6 @@ spec fn overlooks_nothing(charged: ChargedSlice, capacity: Rate, logged: [Limit]
   }
 }
 
-proof fn fair_charges_place_the_blame(charged: ChargedSlice, capacity: Rate, logged: [Limit]) {
-  require charged.slice.is_true_to(logged)
-  require charges.is_fair(charged.charges, capacity, charged.slice.limits)
-  claim every charge in charged.charges { is_to_blame(charge.limit, charged.slice, logged) }
-  claim overlooks_nothing(charged, capacity, logged)
-
-  slices.lists_what_overlaps(charged.slice, logged)
-}
-
 // `share` is within one part of `part / whole` of `total`.
 spec fn is_in_proportion(share: Int, total: Int, part: Int, whole: Int) -> Bool {
   if whole == 0 { return share == 0 }
@@ -111,6 +104,19 @@ spec fn is_rounded_well(charged: ChargedSlice) -> Bool {
   -parts_per_tonne < tonnes * parts_per_tonne - charged.lost < parts_per_tonne
 }
 
+// Nothing that bears on the blame tells these apart, and `a` was logged first.
+spec fn are_twins(a: Limit, b: Limit) -> Bool {
+  a.id < b.id
+    and a.tonnes_per_day == b.tonnes_per_day
+    and a.starts_at == b.starts_at
+    and a.ends_at == b.ends_at
+}
+
+// How many more tonnes `a` was charged than `b`.
+spec fn lead(charged: [ChargedSlice], a: Limit, b: Limit) -> Int {
+  charged.sum(each => charges.tonnes_of(each.charges, a.id) - charges.tonnes_of(each.charges, b.id))
+}
+
 pub fn explain(day: Day) -> Explanation {
   // The slices cover the day, and each charges only the tightest of the limits in force.
   claim slices.covers(result.slices.map(each => each.slice), day.starts_at, day.ends_at)
@@ -125,6 +131,15 @@ pub fn explain(day: Day) -> Explanation {
   }
 
   claim every each in result.slices { overlooks_nothing(each, day.capacity_per_day, day.limits) }
+
+  // Odd tonnes don't pile up on one of two limits that tie all day.
+  claim if day.limits.all_distinct(limit => limit.id) {
+    every a in day.limits {
+      every b in day.limits {
+        if are_twins(a, b) { 0 <= lead(result.slices, a, b) <= 1 }
+      }
+    }
+  }
 
   // If the line beat its limits, everyone is let off in the same proportion.
   claim is_shrunk_evenly(
@@ -156,6 +171,7 @@ pub fn explain(day: Day) -> Explanation {
   implied = cuts.map(slice => implied_loss(rate, slice.limits, slice))
   lost = shrink(implied, shortfall * parts_per_tonne)
   charged = charge_slices(rate, cuts, lost)
+  proof twins_are_level(day.limits, cuts)
   prove charged.map(each => each.lost) == lost
   prove charged.sum(each => each.lost) == lost.sum()
   prove every i in 0..cuts.size { shortfall_under_limits(rate, charged[i].slice) == implied[i] }
@@ -214,12 +230,26 @@ fn charge_slices(capacity: Rate, cuts: [Slice], lost: [Parts]) -> List<ChargedSl
   claim every each in result { charges.is_fair(each.charges, capacity, each.slice.limits) }
   claim every each in result { is_rounded_well(each) }
   claim result.sum(each => each.charges.sum(charge => charge.tonnes)) == nearest_tonne(lost.sum())
+  claim every a: Limit {
+    every b: Limit {
+      if every slice in cuts { charges.are_level(a, b, slice.limits) } {
+        0 <= lead(result, a, b) <= 1
+      }
+    }
+  }
 
   var charged = List<ChargedSlice>(), so_far: Parts = 0, turns = Turns()
   for at, slice in cuts {
     invariant so_far == lost[..at].sum()
     invariant charged.sum(each => each.charges.sum(charge => charge.tonnes))
       == nearest_tonne(so_far)
+    invariant every a: Limit {
+      every b: Limit {
+        if every each in cuts { charges.are_level(a, b, each.limits) } {
+          lead(charged, a, b) == turns.lead(a.id, b.id)
+        }
+      }
+    }
 
     earlier = nearest_tonne(so_far)
     so_far += lost[at]
