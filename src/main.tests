@@ -2,6 +2,7 @@
 import json
 import keys { FakeKeys }
 import tasks
+import time
 import server/access_test { Customer }
 import server/db { Schema }
 import server/request_search
@@ -531,6 +532,197 @@ test "a day with no output is listed as missing, and isn't counted as lost" {
       empty = eve.get("/months/{month}")
       expect balance_of(empty) == [0, 0, 0, 0, 0] and empty.int_at("missing_days.size") == 0
     }
+  })
+}
+
+test "a month sees the logs at one moment, even while a limit moves between lines" {
+  with_plant((eve, olga) => {
+    _ = log_limit(olga, Period { from: "02-10T04", to: "02-10T12" })
+    for line in [train_1, train_2] { _ = log_output(olga, line, "02-10", 0) }
+
+    // A report that read one line before a move and one after would count it twice, or not at all.
+    _ = simulate(only: [], () => tasks.map_index(3, task => {
+      for line in [train_2, train_1, train_2, train_1] {
+        if task == 0 {
+          expect olga.patch("/limits/1", json.object().int("line_id", line).finish()).status()
+            == 200
+        } else {
+          expect balance_of(eve.get("/months/2027-02")) == [2400, 0, 400, 2000, 0]
+        }
+      }
+    }))
+  })
+}
+
+// ## The reports against a plain model
+// No proof sees what SQL reads and writes, so this makes entries and corrections in any order, and
+// works each day out again hour by hour.
+
+// These are in Oslo, where the day starts at 06:00. Hours count from the start of the first day.
+table PlantDay   | date: Str    | first_hour: Int | hours: Int {
+  clocks_change  | "2026-03-28" | 0               | 23
+  day_after      | "2026-03-29" | 23              | 24
+  last_of_march  | "2026-03-31" | 71              | 24
+  first_of_april | "2026-04-01" | 95              | 24
+}
+
+type Line = Int where 1 <= it <= 2
+type Item = Int where 1 <= it <= 2
+type Hourly = Int where 0 <= it <= 60  // Tonnes an hour.
+type Offset = Int where -3 <= it <= 26
+type Hours = Int where 1 <= it <= 60
+type Made = Int where 0 <= it <= 1500
+
+data Stop { line: Line, item: Item, hourly: Hourly, day: PlantDay, offset: Offset, hours: Hours? }
+
+type Entry =
+  | rerate(Line, PlantDay, Hourly?)
+  | output(Line, PlantDay, Made?)
+  | limit(Stop)
+  | correct_oldest_limit(Stop?)
+
+type Entries = List<Entry> where it.size <= 12
+
+fn moment_of(hour: Int) -> Text {
+  first = time.parse("2026-03-28T05:00:00Z") else panic("that's a time")
+  time.format(first + 1h * hour)
+}
+
+fn Stop.from(self) -> Int { @day.first_hour + @offset }
+fn Stop.to(self) -> Int { @from() + (@hours else 999) }
+
+fn Stop.body(self) -> Text {
+  json.object()
+    .int("line_id", @line)
+    .int("equipment_id", @item)
+    .int("cause_id", 3 - @item)
+    .int("tonnes_per_day", @hourly * 24)
+    .text("starts_at", moment_of(@from()))
+    .put("ends_at", @hours.map(_ => moment_of(@to())))
+    .finish()
+}
+
+fn Stop.repeats(self, other: Stop) -> Bool {
+  (@line, @item, @hourly) == (other.line, other.item, other.hourly)
+    and max(@from(), other.from()) < min(@to(), other.to())
+}
+
+data Logs {
+  capacities: Map<(Int, PlantDay), Int> = Map(),
+  outputs: Map<(Int, PlantDay), Int> = Map(),
+  limits: List<(Int, Stop)> = [],
+}
+
+// Makes an entry both here and on the server. A none removes what was there.
+fn Logs.enter(edit self, client: TestClient, entry: Entry) {
+  match entry {
+    :rerate(line, day, some(hourly)) => {
+      expect set_capacity(client, line, day.date, hourly * 24).status() == 204
+      @capacities[(line, day)] = hourly
+    }
+    :rerate(line, day, none) => {
+      status = client.delete("/lines/{line}/capacities/{day.date}").status()
+      expect status == if @capacities.swap_remove((line, day)) is none { 404 } else { 204 }
+    }
+    :output(line, day, some(tonnes)) => {
+      expect log_output(client, line, day.date[5..], tonnes, year: 2026).status() == 204
+      @outputs[(line, day)] = tonnes
+    }
+    :output(line, day, none) => {
+      status = client.delete("/lines/{line}/outputs/{day.date}").status()
+      expect status == if @outputs.swap_remove((line, day)) is none { 404 } else { 204 }
+    }
+    :limit(stop) => {
+      reply = client.post("/limits", stop.body())
+      is_repeat = @limits.any(((_, other)) => stop.repeats(other))
+      expect reply.status() == if is_repeat { 409 } else { 201 }
+      if not is_repeat { @limits.push((reply.int_at("id"), stop)) }
+    }
+    :correct_oldest_limit(some(stop)) => if not @limits.is_empty() {
+      is_repeat = @limits[1..].any(((_, other)) => stop.repeats(other))
+      status = client.patch("/limits/{@limits[0].0}", stop.body()).status()
+      expect status == if is_repeat { 409 } else { 200 }
+      if not is_repeat { @limits[0].1 = stop }
+    }
+    :correct_oldest_limit(none) => if not @limits.is_empty() {
+      expect client.delete("/limits/{@limits.remove(0).0}").status() == 204
+    }
+  }
+}
+
+// In the order of `balance_of`.
+fn Logs.balance(self, line: Int, day: PlantDay) -> List<Int>? {
+  output = try @outputs.get((line, day))
+  var hourly = 50, implied = 0
+  for since in PlantDay.all[..Int(day) + 1] { hourly = @capacities.get((line, since)) else hourly }
+  for hour in day.first_hour..day.first_hour + day.hours {
+    var worst = 0
+    for (_, stop) in @limits {
+      if stop.line == line and stop.from() <= hour < stop.to() {
+        worst = max(worst, hourly - stop.hourly)
+      }
+    }
+
+    implied += worst
+  }
+
+  capacity = hourly * day.hours
+  shortfall = max(capacity - output, 0)
+  [
+    capacity,
+    output,
+    min(implied, shortfall),
+    max(shortfall - implied, 0),
+    max(output - capacity, 0),
+  ]
+}
+
+// Checks a month's days against the model, and the month against those days' reports.
+fn Logs.check_month(self, client: TestClient, month: Str) {
+  var total = List.filled(5, 0), charged = Map<Int, Int>()
+  for line in [train_1, train_2] {
+    for day in PlantDay.all.filter(each => each.date.starts_with(month)) {
+      report = client.get("/lines/{line}/days/{day.date}")
+      expected = @balance(line, day) else {
+        expect report.text_at("code") == "no_output"
+        continue
+      }
+
+      expect balance_of(report) == expected
+      for at, tonnes in expected { total[at] += tonnes }
+      for slice in 0..report.int_at("slices.size") {
+        for at in 0..report.int_at("slices.{slice}.charges.size") {
+          charge = "slices.{slice}.charges.{at}"
+          charged.get_or_insert(report.int_at("{charge}.equipment.id"), 0) += report.int_at(
+            "{charge}.tonnes"
+          )
+        }
+      }
+    }
+  }
+
+  report = client.get("/months/{month}")
+  expect balance_of(report) == total
+  ranked = List.filled_by(report.int_at("by_equipment.size"), at => {
+    (report.int_at("by_equipment.{at}.equipment.id"), report.int_at("by_equipment.{at}.lost"))
+  })
+
+  charged.retain((_, tonnes) => tonnes > 0)
+  expect Map.of_pairs(ranked) == charged
+}
+
+test "the reports agree with a plain model of the logs" (entries: Entries) {
+  set_time_limit(120s)
+  with_plant((eve, _) => {
+    kill()
+    start(["PLANT_TIME_ZONE=Europe/Oslo", "DAY_STARTS_AT=06:00"])
+    var logs = Logs {}
+    for line in [train_1, train_2] {
+      for day in PlantDay.all { logs.enter(eve, :output(line, day, 100)) }
+    }
+
+    for entry in entries { logs.enter(eve, entry) }
+    for month in ["2026-03", "2026-04"] { logs.check_month(eve, month) }
   })
 }
 
