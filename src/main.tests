@@ -46,6 +46,18 @@ test "only admins hand out tokens, and a new token ends the last one" {
   })
 }
 
+test "a new token is for one account, and carries that account's role" {
+  with_server(() => {
+    (olga, ada, eve) =
+      (add_person("olga", "operator"), add_person("ada", "admin"), add_person("eve", "engineer"))
+    renewed = with_token("olga", ada.post("/accounts/2/token", "").text_at("token"))
+    expect olga.get("/lines").status() == 401 and renewed.get("/lines").status() == 200
+    expect renewed.post("/lines", named("Train 1")).status() == 403
+    expect ada.post("/lines", named("Train 1")).status() == 201
+    expect eve.post("/lines", named("Train 2")).status() == 201
+  })
+}
+
 // ## Lines
 
 test "engineers add lines, each with a name of its own" {
@@ -288,6 +300,28 @@ test "no output is ever left without a capacity" {
   })
 }
 
+test "removing a capacity, an output or a limit leaves its neighbors alone" {
+  with_plant((eve, olga) => {
+    for line in [train_1, train_2] {
+      for day in ["02-09", "02-10", "02-11"] {
+        _ = set_capacity(eve, line, "2027-{day}", 1200)
+        _ = log_output(olga, line, day, 600)
+        _ = log_limit(olga, Period { line, from: "{day}T04", to: "{day}T12" })
+      }
+    }
+
+    for path in ["/lines/1/capacities/2027-02-10", "/lines/1/outputs/2027-02-10", "/limits/2"] {
+      expect eve.delete(path).status() == 204
+    }
+
+    for (line, left) in [(train_1, 2), (train_2, 3)] {
+      expect olga.get("/lines/{line}/capacities").int_at("items.size") == 1 + left
+      expect olga.get("/lines/{line}/outputs").int_at("items.size") == left
+      expect olga.get("/limits?line_id={line}").int_at("items.size") == left
+    }
+  })
+}
+
 // ## A day's report
 
 // The compressor trips from 04:00 to 12:00, and the gas supply halves the line from 08:00 to 20:00.
@@ -512,6 +546,25 @@ test "each day of a month has its own capacity, in whatever order those were ent
       report = eve.get("/lines/1/days/2027-{day}")
       expect balance_of(report) == expected
       expect month.json_at("days.{at}.balance") == report.json_at("balance")
+    }
+  })
+}
+
+test "a month has the limits of its first and last hours, on either side of UTC" {
+  with_plant((eve, olga) => {
+    // February runs from 16:00 UTC on 01-31 in Perth, and until 06:00 UTC on 03-01 in Chicago.
+    _ = log_limit(olga, Period { from: "01-31T15", to: "01-31T17" })
+    _ = log_limit(olga, Period { from: "03-01T04", to: "03-01T07" })
+    for day in ["02-01", "02-28"] { _ = log_output(olga, train_1, day, 0) }
+
+    for (zone, day, explained) in [
+      ("Australia/Perth", "02-01", 50),
+      ("America/Chicago", "02-28", 100),
+    ] {
+      kill()
+      start(["PLANT_TIME_ZONE={zone}"])
+      expect eve.get("/months/2027-02").int_at("balance.explained") == explained
+      expect eve.get("/lines/1/days/2027-{day}").int_at("balance.explained") == explained
     }
   })
 }
