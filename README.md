@@ -85,28 +85,49 @@ one. NOTES.md has the finer rules.
 
 ## What's proved, and what's tested
 
-Proved of the calculation in src/losses, for any limits and output that it's given:
+These are proved for any limits, capacities and outputs that were read from the database. The
+numbers are those of the rules in NOTES.md.
 
-- The slices cover the day, with no gap or overlap, and no limit starts or ends inside one.
-- A limit is only charged for a slice if it was in force throughout, and no other was tighter.
-- All of a slice's tied limits share its loss, and their shares differ by at most a tonne.
-- A slice is never charged a whole tonne more than its tightest limit accounts for.
-- The explained loss is the sum of the charges. It's all that the limits imply, up to the shortfall.
-- Output + explained + unexplained = capacity + surplus, for a day and for a month. A day's surplus
-  is its output above capacity.
-- A repair's gain never exceeds the loss charged to it, for a day and for a month. Before rounding,
-  its gain in a slice never takes the line past a limit that's left.
+- **Finding a day.** It gets its own output, the latest capacity that had begun by then, and every
+  limit that was in force during it, in the order they were logged. It ends when the next day starts.
+- **Blame (1).** The slices cover the day, with no gap or overlap, and no limit starts or ends inside
+  one. A limit is charged for a slice just if it was in force throughout, was below capacity, and no
+  other was tighter.
+- **Ties (2).** A slice's tied limits have shares that differ by at most a tonne. Two limits with the
+  same rate and times end the day level, or with the one that was logged first a tonne ahead.
+- **The balance (3).** Output + explained + unexplained = capacity + surplus, for a day and for a
+  month. A day's surplus is its output above capacity. The explained loss is the sum of the charges,
+  and is all that the limits imply, up to the shortfall. If the line beat its limits, every slice's
+  loss shrinks in the same proportion. A slice's charges add up to within a tonne of its loss.
+- **Repairs (4).** A repair removes just the limits with its equipment, its cause or both. Its gain
+  in a slice is exactly what was lost, less what the limits that are left would have cost, or else 0.
+  So before rounding, it never takes the line past a limit that's left, and doesn't stop short of the
+  next. A day's gain is the rounded sum of those, but never more than the loss charged to it, and nor
+  is a month's. A repair that leaves no limit recovers all of the explained loss.
+- **Months (5).** Each figure in a month's balance, and each entry's `lost` and `recoverable`, is the
+  sum over its days that have an output. The balance is also the sum of the `days` that are listed.
+  Each ranking is in order, has no entry twice or with nothing lost, and adds up to the explained loss.
+- **A day's report** has the balance, the slices' times and the charges that were worked out.
+- **Strangers (6).** Every route but `/healthz` is registered as needing a signed-in caller.
+
+The proofs begin at the rows that were read, and end at a report's record. They're about calls that
+return, so they don't rule out an overflow or a panic, which would fail the request.
 
 Only tested:
 
-- That a gain is no smaller than it should be, which limits a repair removes, and that losses shrink
-  in proportion when a line beats its limits. These are compared with two independent models.
-- That a month is the sum of its days, and that each ranking is in order and adds up.
-- Finding a day's limits, capacity and boundaries, and writing the reports as JSON.
-- Roles, retries, and people writing at the same time.
+- That SQL saves what was sent, and reads the right rows at one moment. So it's only tested that a
+  month, and the day reports that are asked for separately, start from the same rows. Generated
+  entries and corrections are compared with an hour-by-hour model, across a change of the clocks.
+- When a day starts by the plant's clock, and that a tonne a day is the same as a tonne in 24 hours.
+- Which of a tie's limits gets an odd tonne, beyond what's said above, and which slice gets a
+  rounded one.
+- `missing_days`, the names in a report, and the rest of a day's report, such as `limits_in_force`.
+  Passing a request's line and date to a report, and writing that as JSON.
+- Checking tokens, and what each role may change (6).
+- Retries, people writing at the same time, and that generated requests never get a 500.
 
 Checked at run time: the database refuses a limit that's logged twice, and an output that has no
-capacity. The proofs don't rule out overflow, which would fail the request.
+capacity.
 
 A month of six lines with 500 limits a day on each took 2 s and 35 MB. With 1,000 a day on one line,
 about half of them in force at once, it took 20 s. A request gets 30 s.
