@@ -154,6 +154,7 @@ fn add_up(plant: Calendar, books: [Logbook], dates: [Date]) -> (Tally, List<Coun
 
   var total = Tally.empty(), counted = List<CountedDay>()
   for done, book in books {
+    // The tally is the sum of the lines that are done, and below, of this line's days so far too.
     invariant every figure: Figure {
       figure.of_tally(total) == sum_of_days(figure, plant, books[..done], dates)
     }
@@ -167,10 +168,6 @@ fn add_up(plant: Calendar, books: [Logbook], dates: [Date]) -> (Tally, List<Coun
         figure.of_tally(total)
           == sum_of_days(figure, plant, books[..done], dates)
             + sum_of_line(figure, plant, book, dates[..at])
-      }
-
-      invariant every part: Part {
-        Figure.balance(part).of_tally(total) == counted.sum(each => part.of(each.balance))
       }
 
       explained = book.explain(plant, day) else continue

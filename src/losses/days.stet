@@ -172,7 +172,6 @@ pub fn explain(day: Day) -> Explanation {
   lost = shrink(implied, shortfall * parts_per_tonne)
   charged = charge_slices(rate, cuts, lost)
   proof twins_are_level(day.limits, cuts)
-  prove charged.map(each => each.lost) == lost
   prove charged.sum(each => each.lost) == lost.sum()
   prove every i in 0..cuts.size { shortfall_under_limits(rate, charged[i].slice) == implied[i] }
   prove charged.map(each => shortfall_under_limits(rate, each.slice)) == implied

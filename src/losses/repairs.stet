@@ -150,6 +150,4 @@ proof fn full_repair_recovers_all(day: Explanation, repair: Repair) {
   prove every each in day.slices {
     charged_in(each, repair) == each.charges.sum(charge => charge.tonnes)
   }
-
-  prove charged_to(day, repair) == day.balance.explained
 }

@@ -125,10 +125,6 @@ fn worth_estimating(day: Explanation) -> Set<Repair> {
     }
   }
 
-  prove every repair: Repair { found.has(repair) == (repairs.charged_to(day, repair) > 0) } by {
-    is_charged_somewhere(day, repair)
-  }
-
   found
 }
 

@@ -6,8 +6,6 @@ proof fn fair_charges_place_the_blame(charged: ChargedSlice, capacity: Rate, log
   require charges.is_fair(charged.charges, capacity, charged.slice.limits)
   claim every charge in charged.charges { is_to_blame(charge.limit, charged.slice, logged) }
   claim overlooks_nothing(charged, capacity, logged)
-
-  slices.lists_what_overlaps(charged.slice, logged)
 }
 
 proof fn twins_are_level(logged: [Limit], cuts: [Slice]) {

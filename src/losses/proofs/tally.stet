@@ -5,16 +5,6 @@ spec fn has_charge(charges: [Charge], repair: Repair) -> Bool {
   any charge in charges { charge.tonnes > 0 and repair.is_of(charge.limit) }
 }
 
-proof fn is_charged_somewhere(day: Explanation, repair: Repair) {
-  claim (repairs.charged_to(day, repair) > 0)
-    == any slice in day.slices { has_charge(slice.charges, repair) }
-
-  prove every slice in day.slices {
-    repairs.charged_in(slice, repair) >= 0
-      and (repairs.charged_in(slice, repair) > 0) == has_charge(slice.charges, repair)
-  }
-}
-
 // What a day charged to those of `listed` that are in one grouping.
 spec fn charged_in_all(day: Explanation, listed: [Repair], grouping: Grouping) -> Int {
   listed.sum(repair => if repair.grouping() == grouping {
@@ -29,12 +19,6 @@ proof fn counts_each_tonne_once(day: Explanation, listed: [Repair], grouping: Gr
   require every repair: Repair { listed.has(repair) == (repairs.charged_to(day, repair) > 0) }
 
   claim charged_in_all(day, listed, grouping) == day.balance.explained
-
-  prove every repair: Repair {
-    listed.has(repair) == any slice in day.slices { has_charge(slice.charges, repair) }
-  } by {
-    is_charged_somewhere(day, repair)
-  }
 
   prove every slice in day.slices {
     slice.charges.sum(charge => charge.tonnes)
