@@ -842,5 +842,5 @@ test "no route lets a role change what it may not" {
 
 test "no sequence of requests panics or gets a 500" (seed: request_search.Seed) {
   set_time_limit(5m)
-  request_search.run(with_server, seed, set_up_crew)
+  request_search.run(with_server, seed, set_up_crew, requests: 150)
 }
