@@ -6,7 +6,7 @@ import time
 import server/access_test { Customer }
 import server/db { Schema }
 import server/request_search
-import server/scenarios { Reply, TestClient, anonymous, as_user, kill, start }
+import server/scenarios { Reply, TestClient, anonymous, as_user, kill, start, wait }
 import server/test_db
 
 with scenarios
@@ -55,6 +55,30 @@ test "a new token is for one account, and carries that account's role" {
     expect renewed.post("/lines", named("Train 1")).status() == 403
     expect ada.post("/lines", named("Train 1")).status() == 201
     expect eve.post("/lines", named("Train 2")).status() == 201
+  })
+}
+
+// Replaces an account's token while `send` is still sending its request, and returns that request's
+// status.
+fn status_if_revoked_during(
+  account: Int,
+  client: TestClient,
+  send: fn(TestClient) -> Reply,
+) -> Int {
+  statuses = tasks.map_index(2, task => {
+    if task == 0 { return send(client.with_slow_body(500ms)).status() }
+    wait(250ms)
+    admin().post("/accounts/{account}/token", "").status()
+  })
+
+  expect statuses[1] == 201
+  statuses[0]
+}
+
+test "an admin can't win their account back with a request that they began before losing it" {
+  with_server(() => {
+    mal = add_person("mal", "admin")
+    expect status_if_revoked_during(2, mal, slow => slow.post("/accounts/2/token", "\{}")) == 401
   })
 }
 
