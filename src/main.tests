@@ -31,6 +31,10 @@ fn add_person(name: Str, role: Str) -> TestClient {
   with_token(name, admin().post("/accounts/{id}/token", "").text_at("token"))
 }
 
+fn renew(account: Int) -> TestClient {
+  with_token("account {account}", admin().post("/accounts/{account}/token", "").text_at("token"))
+}
+
 fn named(name: Str) -> Text { json.object().text("name", name).finish() }
 
 // ## Accounts
@@ -816,6 +820,37 @@ test "a stranger can't read the plant's records or write to them" {
       for path in paths { expect stranger.get(path).status() == 401 }
       expect log_limit(stranger, Period { from: "02-11T00" }).status() == 401
       expect log_output(stranger, train_1, "02-11", 0).status() == 401
+    }
+  })
+}
+
+test "no write is saved after its token has ended, whenever it began" {
+  with_plant((eve, olga) => {
+    log_bad_day(olga, train_1, "02-10", 550)
+    _ = set_capacity(eve, train_1, "2027-01-01", 900)
+    account = admin().post("/accounts", `{"name":"mal","role":"admin"}`).int_at("id")
+    stop = Stop { line: 2, item: 1, hourly: 0, day: :day_after, offset: 0, hours: 1 }
+    writes: List<(Text, Text, Text)> = [
+      ("POST", "/accounts", `{"name":"friend","role":"admin"}`),
+      ("POST", "/accounts/2/token", `{}`),
+      ("POST", "/lines", named("New")),
+      ("POST", "/equipment", named("New")),
+      ("POST", "/causes", named("New")),
+      ("PUT", "/lines/1/capacities/2027-02-01", `{"tonnes_per_day":1}`),
+      ("DELETE", "/lines/1/capacities/2027-01-01", `{}`),
+      ("PUT", "/lines/1/outputs/2027-02-11", `{"tonnes":1}`),
+      ("DELETE", "/lines/1/outputs/2027-02-10", `{}`),
+      ("POST", "/limits", stop.body()),
+      ("PATCH", "/limits/1", `{"tonnes_per_day":1}`),
+      ("DELETE", "/limits/2", `{}`),
+    ]
+    for (method, path, body) in writes {
+      late =
+        status_if_revoked_during(account, renew(account), slow => slow.call(method, path, body))
+      expect late == 401
+
+      // The same request is fine from someone whose token lasts.
+      expect renew(account).with_slow_body(500ms).call(method, path, body).status() is 200..=204
     }
   })
 }
