@@ -22,7 +22,8 @@
 5. A month's figures are the sums of its days' figures, and each ranking adds up to the month's
    explained loss.
 6. Only the plant's own people see the figures, and only engineers change what a line is measured
-   against.
+   against. Once a token has been replaced, nothing more is saved with it, even by a request that
+   had already begun.
 
 ## Other rules
 - The loss that the limits imply is rounded to the nearest tonne as a running total over the day,

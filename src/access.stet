@@ -2,10 +2,12 @@
 // records. A statement can only write a table that it gets from a function here, which asks for the
 // role that may.
 
+import error
 import json { Json }
 import keys
 import sql { Row }
 import server/auth
+import server/db { Tx }
 import server/http { SignedIn, Staff }
 import server/row_ids { Id }
 import server/tables
@@ -19,50 +21,83 @@ pub type Role = operator | engineer | admin
 pub Role is Json
 pub Role is Row
 
-const engineer_rank = 1  // A type needs the number itself.
-expect engineer_rank == Int(Role.engineer)
+// Who signed in, and with which token. ADMIN_TOKEN isn't stored, so it has no hash.
+pub type Identity { account_id: Int, token_hash: [u8; 32]? }
+pub type Router = http.Router<Identity>
 
-pub type Operator = SignedIn<Text>
-pub type Engineer = verbs.HasRole<Text, engineer_rank>
-pub type Admin = Staff<Text>
+fn Identity.name(self) -> Text { "{@account_id}" }
 
 // The first migration adds this account, which is an admin.
-const admin_id: Str = "1"
+const admin_id = 1
 
 data TokenOwner is Row { id: Int, role: Role }
 
 // The admin's token is a setting. Every other is stored, as its hash.
-pub fn sign_in(request: http.SignInRequest, admin_token: keys.Key) -> auth.SignIn<Text> {
+pub fn sign_in(request: http.SignInRequest, admin_token: keys.Key) -> auth.SignIn<Identity> {
   proof = auth.verify_key("ADMIN_TOKEN", request.bearer(), admin_token) catch e {
     return auth.key_unavailable(e)
   }
 
   if proof is not none {
-    return auth.by_proof_lookup(proof, _ => :found(copy admin_id, Int(Role.admin)))
+    admin = Identity { account_id: admin_id, token_hash: none }
+    return auth.by_proof_lookup_with_id(proof, _ => :found(admin, Int(Role.admin)), Identity.name)
   }
 
-  auth.by_hash(request.bearer(), hash => {
-    owner = Accounts.whole().find_by_token<TokenOwner>("token_hash", hash) else return :unknown
-    :found("{owner.id}", Int(owner.role))
-  })
+  auth.by_hash_with_id(request.bearer(), hash => find_owner(hash), Identity.name)
 }
 
-pub fn account_id(caller: Operator) -> Int {
-  caller.id.to_int() else panic("sign_in names each caller by their account's id")
+fn find_owner(token_hash: [u8; 32]) -> auth.LookupResult<Identity> {
+  owner = Accounts.whole().find_by_token<TokenOwner>("token_hash", token_hash) else return :unknown
+  :found(Identity { account_id: owner.id, token_hash }, Int(owner.role))
+}
+
+pub type Reader = SignedIn<Identity>
+
+// A write needs one of these. Each has at least that role, and a token that lasts until the commit.
+pub check Operator { pub readonly account_id: Int }
+pub check Engineer {}
+pub check Admin {}
+
+pub Operator is verbs.Caller<Identity> {
+  checks = ["token"]
+  fn admit(take by: SignedIn<Identity>, _: (), edit tx: Tx) -> Operator {
+    hold_token(edit tx, by.id)
+    Operator { account_id: by.id.account_id }
+  }
+}
+
+pub Engineer is verbs.Caller<Identity> {
+  checks = ["token"]
+  role = Int(Role.engineer)
+  fn admit(take by: SignedIn<Identity>, _: (), edit tx: Tx) -> Engineer {
+    hold_token(edit tx, by.id)
+    Engineer {}
+  }
+}
+
+pub Admin is verbs.Caller<Identity> {
+  checks = ["token"]
+  fn admit(take by: Staff<Identity>, _: (), edit tx: Tx) -> Admin {
+    hold_token(edit tx, by.id)
+    Admin {}
+  }
+}
+
+// A caller signs in before their body has arrived, so the token may have been replaced since. The
+// lock has a later replacement wait for this transaction.
+fn hold_token(edit tx: Tx, caller: Identity) {
+  hash = caller.token_hash else return
+  if tx.one<Int>("select id from {Accounts.rows()} where token_hash = {hash} for share") is none {
+    fail error.new(401, "That token has been replaced.")
+  }
 }
 
 // ## Tables
 
 pub type Accounts {}
+Accounts is tables.Shared { name = "account" }
 
-Accounts is tables.OfMember {
-  name = "account"
-  member_column = "id"
-}
-
-pub fn editable_accounts(admin: Admin) -> sql.Writable<Accounts, sql.Everyone> {
-  Accounts.whole().for_staff(admin)
-}
+pub fn editable_accounts(_: Admin) -> sql.Writable<Accounts, sql.Everyone> { Accounts.rows() }
 
 pub type Lines {}
 Lines is tables.Shared { name = "line" }

@@ -6,11 +6,11 @@ import server/http { Created }
 import server/owned
 import server/row_ids { Id }
 import server/verbs { Verbs }
-import ./access { Causes, Engineer, EquipmentItems, Operator }
+import ./access { Causes, Engineer, EquipmentItems, Reader, Router }
 import ./losses/slices { Limit }
 import ./names { Name }
 
-pub fn add_routes(edit router: http.Router<Text>) {
+pub fn add_routes(edit router: Router) {
   router.change("POST /equipment", add_equipment)
   router.read("GET /equipment", list_equipment)
   router.change("POST /causes", add_cause)
@@ -37,7 +37,7 @@ fn add_equipment(engineer: Engineer, edit tx: Tx, new: NewEquipment) -> Created<
   Created(equipment)
 }
 
-fn list_equipment(_: Operator, paging: owned.Wanted<1000>) -> Page<Equipment> {
+fn list_equipment(_: Reader, paging: owned.Wanted<1000>) -> Page<Equipment> {
   db.page<Equipment>(access.equipment(), "id", paging.page())
 }
 
@@ -55,7 +55,7 @@ fn add_cause(engineer: Engineer, edit tx: Tx, new: NewCause) -> Created<Cause> {
   Created(cause)
 }
 
-fn list_causes(_: Operator, paging: owned.Wanted<1000>) -> Page<Cause> {
+fn list_causes(_: Reader, paging: owned.Wanted<1000>) -> Page<Cause> {
   db.page<Cause>(access.causes(), "id", paging.page())
 }
 

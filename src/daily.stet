@@ -5,7 +5,7 @@ import time { Date }
 import server/db
 import server/http
 import server/verbs { Verbs }
-import ./access { Operator }
+import ./access { Reader, Router }
 import ./calendar
 import ./catalog { Cause, Equipment, Index }
 import ./lines
@@ -15,9 +15,7 @@ import ./losses/charges { Charge }
 import ./losses/days { ChargedSlice, Day }
 import ./losses/slices { Rate }
 
-pub fn add_routes(edit router: http.Router<Text>) {
-  router.read("GET /lines/:line_id/days/:day", explain_day)
-}
+pub fn add_routes(edit router: Router) { router.read("GET /lines/:line_id/days/:day", explain_day) }
 
 data Report is Json {
   line_id: Int,
@@ -39,7 +37,7 @@ data ShownSlice is Json {
 
 data ShownCharge is Json { limit_id: Int, equipment: Equipment, cause: Cause, tonnes: Int }
 
-fn explain_day(_: Operator, request: http.Request, line_id: Int, day: Date) -> Report {
+fn explain_day(_: Reader, request: http.Request, line_id: Int, day: Date) -> Report {
   plant = calendar.of_plant()
   (book, index) = db.snapshot(tx => {
     _ = lines.find(edit tx, line_id)

@@ -8,12 +8,12 @@ import server/owned
 import server/row
 import server/row_ids { Id }
 import server/verbs { Verbs }
-import ./access { Limits, Operator }
+import ./access { Limits, Operator, Reader, Router }
 import ./catalog { Cause, Equipment }
 import ./lines { Line }
 import ./losses/slices { Rate }
 
-pub fn add_routes(edit router: http.Router<Text>) {
+pub fn add_routes(edit router: Router) {
   router.change("POST /limits", log_limit)
   router.read("GET /limits", list_limits)
   router.read("GET /limits/:id", show_limit)
@@ -71,7 +71,7 @@ fn log_limit(operator: Operator, edit tx: Tx, new: Details) -> Created<Entry> {
     insert into {access.editable_limits(operator)}
       (line_id, equipment_id, cause_id, tonnes_per_day, starts_at, ends_at, note, logged_by)
     values ({new.line_id}, {new.equipment_id}, {new.cause_id}, {new.tonnes_per_day},
-      {new.starts_at}, {new.ends_at}, {new.note}, {access.account_id(operator)})
+      {new.starts_at}, {new.ends_at}, {new.note}, {operator.account_id})
     returning *
     """)))
 }
@@ -79,7 +79,7 @@ fn log_limit(operator: Operator, edit tx: Tx, new: Details) -> Created<Entry> {
 // `from` and `to` pick the limits that were in force at some time between them.
 data Filter is http.Query { line_id: Int?, from: Moment?, to: Moment?, has_end: Bool? }
 
-fn list_limits(_: Operator, filter: Filter, paging: owned.Wanted<1000>) -> Page<Entry> {
+fn list_limits(_: Reader, filter: Filter, paging: owned.Wanted<1000>) -> Page<Entry> {
   var rows = access.limits()
   if filter.line_id is some(id) { rows = rows.where("line_id = {id}") }
   if filter.from is some(from) { rows = rows.where("ends_at is null or ends_at > {from}") }
@@ -88,7 +88,7 @@ fn list_limits(_: Operator, filter: Filter, paging: owned.Wanted<1000>) -> Page<
   db.page<Entry>(rows, "id", paging.page())
 }
 
-fn show_limit(_: Operator, id: Int) -> Entry { error.found(db.find<Entry>(access.limits(), id)) }
+fn show_limit(_: Reader, id: Int) -> Entry { error.found(db.find<Entry>(access.limits(), id)) }
 
 data Editable is Row { id: Int, details: Details, logged_by: Int }
 
@@ -97,7 +97,7 @@ fn correct_limit(operator: Operator, edit tx: Tx, id: Int, patch: http.Patch<Det
   before = error.found(tx.find<Editable>(rows, id))
   details = patch.applied_to(before.details)
   details.validate(edit tx)
-  tx.save(rows, before, Editable { id, details, logged_by: access.account_id(operator) })
+  tx.save(rows, before, Editable { id, details, logged_by: operator.account_id })
   row.required(tx.find<Entry>(rows, id))
 }
 

@@ -8,11 +8,11 @@ import server/http { Created }
 import server/owned
 import server/row_ids { Id }
 import server/verbs { Verbs }
-import ./access { Engineer, Lines, Operator }
+import ./access { Engineer, Lines, Reader, Router }
 import ./losses/slices { Rate }
 import ./names { Name }
 
-pub fn add_routes(edit router: http.Router<Text>) {
+pub fn add_routes(edit router: Router) {
   router.change("POST /lines", add_line)
   router.read("GET /lines", list_lines)
   router.change("PUT /lines/:line_id/capacities/:first_day", set_capacity)
@@ -34,7 +34,7 @@ fn add_line(engineer: Engineer, edit tx: Tx, new: NewLine) -> Created<Line> {
   Created(line)
 }
 
-fn list_lines(_: Operator, paging: owned.Wanted<1000>) -> Page<Line> {
+fn list_lines(_: Reader, paging: owned.Wanted<1000>) -> Page<Line> {
   db.page<Line>(access.lines(), "id", paging.page())
 }
 
@@ -63,7 +63,7 @@ fn remove_capacity(engineer: Engineer, edit tx: Tx, line_id: Int, first_day: Dat
 }
 
 fn list_capacities(
-  _: Operator,
+  _: Reader,
   edit tx: Tx,
   line_id: Int,
   paging: owned.Wanted<1000>,

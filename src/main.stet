@@ -8,7 +8,7 @@ import system
 import server/config
 import server/db { Db, Tx }
 import server/http
-import ./access { Role }
+import ./access { Role, Router }
 import ./accounts
 import ./calendar
 import ./catalog
@@ -19,7 +19,7 @@ import ./lines
 import ./monthly
 import ./outputs
 
-fn add_routes(edit router: http.Router<Text>) {
+fn add_routes(edit router: Router) {
   // Only the health check answers a caller who hasn't signed in.
   claim before http.Router.adds(_, route, _) {
     route.entry is :credential | :staff or route.text == "GET /healthz"

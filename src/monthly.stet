@@ -4,7 +4,7 @@ import time { Date, YearMonth }
 import server/db { Tx }
 import server/http
 import server/verbs { Verbs }
-import ./access { Operator }
+import ./access { Reader, Router }
 import ./calendar { Calendar }
 import ./catalog { Cause, Equipment, Index }
 import ./lines
@@ -13,7 +13,7 @@ import ./losses/balance { Balance, Part }
 import ./losses/repairs { Grouping, Repair }
 import ./losses/tally { Figure, Ranked, Tally }
 
-pub fn add_routes(edit router: http.Router<Text>) { router.read("GET /months/:month", rank_month) }
+pub fn add_routes(edit router: Router) { router.read("GET /months/:month", rank_month) }
 
 data Report is Json {
   month: YearMonth,
@@ -32,7 +32,7 @@ data MissingDay is Json { line_id: Int, day: Date }
 // With no line, the report is for the whole plant.
 data Scope is http.Query { line_id: Int? }
 
-fn rank_month(_: Operator, request: http.Request, month: YearMonth, scope: Scope) -> Report {
+fn rank_month(_: Reader, request: http.Request, month: YearMonth, scope: Scope) -> Report {
   (plant, now) = (calendar.of_plant(), Clock.now())
   (books, index) = db.snapshot(tx => {
     var found = List<Logbook>()

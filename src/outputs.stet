@@ -7,12 +7,12 @@ import server/db { Page, Tx }
 import server/http
 import server/owned
 import server/verbs { Verbs }
-import ./access { Operator }
+import ./access { Operator, Reader, Router }
 import ./calendar
 import ./lines
 import ./losses/slices { Rate }
 
-pub fn add_routes(edit router: http.Router<Text>) {
+pub fn add_routes(edit router: Router) {
   router.change("PUT /lines/:line_id/outputs/:day", log_output)
   router.change("DELETE /lines/:line_id/outputs/:day", remove_output)
   router.query("GET /lines/:line_id/outputs", list_outputs)
@@ -30,7 +30,7 @@ fn log_output(operator: Operator, edit tx: Tx, line_id: Int, day: Date, new: New
 
   tx.execute("""
     insert into {access.editable_outputs(operator)} (line_id, day, tonnes, logged_by)
-    values ({line.id}, {day}, {new.tonnes}, {access.account_id(operator)})
+    values ({line.id}, {day}, {new.tonnes}, {operator.account_id})
     on conflict (line_id, day) do update set tonnes = excluded.tonnes, logged_by = excluded.logged_by
     """)
 }
@@ -45,7 +45,7 @@ data Output is Json, Row { day: Date, tonnes: Rate, logged_by: Int }
 data Filter is http.Query { from: Date? }
 
 fn list_outputs(
-  _: Operator,
+  _: Reader,
   edit tx: Tx,
   line_id: Int,
   filter: Filter,
