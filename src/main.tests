@@ -62,6 +62,13 @@ test "a new token is for one account, and carries that account's role" {
   })
 }
 
+test "the first admin can't be given a token that would outlast a change of ADMIN_TOKEN" {
+  with_server(() => {
+    refused = admin().post("/accounts/1/token", "")
+    expect refused.status() == 409 and refused.text_at("code") == "token_is_a_setting"
+  })
+}
+
 // Replaces an account's token while `send` is still sending its request, and returns that request's
 // status.
 fn status_if_revoked_during(
