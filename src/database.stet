@@ -98,5 +98,14 @@ pub Migrations is db.Schema {
       "exists (select 1 from capacity where line_id = output.line_id and first_day <= output.day)",
       message: "A line needs a capacity for every day that has an output.",
     ),
+    // The first account's token is ADMIN_TOKEN. A stored one would outlast a change to that.
+    db.step(
+      "first_admin_has_no_stored_token",
+      """
+        update account set token_hash = null where id = 1;
+        alter table account
+          add constraint first_admin_has_no_stored_token check (id <> 1 or token_hash is null)
+        """,
+    ),
   ]
 }

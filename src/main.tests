@@ -1,6 +1,7 @@
 // These tests run the real server beside an empty database, on a simulated network and clock.
 import json
 import keys { FakeKeys }
+import sql
 import tasks
 import time
 import server/access_test { Customer }
@@ -66,6 +67,19 @@ test "the first admin can't be given a token that would outlast a change of ADMI
   with_server(() => {
     refused = admin().post("/accounts/1/token", "")
     expect refused.status() == 409 and refused.text_at("code") == "token_is_a_setting"
+  })
+}
+
+test "an upgrade ends a token that was stored for the first admin, and nobody else's" {
+  earlier = database.Migrations.steps[..9]  // Those before first_admin_has_no_stored_token.
+  tokens: Sql = """
+    insert into account (name, role) values ('ada', 'admin');
+    update account set token_hash = sha256(name::bytea)
+    """
+  test_db.run(main, earlier, inserts: [tokens], () => {
+    expect with_token("admin", "admin").get("/lines").status() == 401
+    expect with_token("ada", "ada").get("/lines").status() == 200
+    expect admin().get("/lines").status() == 200
   })
 }
 
