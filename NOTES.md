@@ -48,6 +48,7 @@
 - One day's or line's surplus never cancels another's loss.
 - Months are never closed. Any operator may correct or remove any limit or output, and the reports
   follow at once. `logged_by` is the account that wrote it last, and earlier values aren't kept.
+- Account 1's only token is `ADMIN_TOKEN`, so it can't be sent a new one (409 `token_is_a_setting`).
 - Lines, equipment and causes can't be renamed or removed. Within each, names that differ only in
   case or in spaces at the ends are the same name (409 `name_taken`).
 - Rates and outputs are whole numbers from 0 to 1,000,000. A name has up to 100 characters, and a

@@ -28,7 +28,7 @@ pub type Router = http.Router<Identity>
 fn Identity.name(self) -> Text { "{@account_id}" }
 
 // The first migration adds this account, which is an admin.
-const admin_id = 1
+pub const admin_id = 1
 
 data TokenOwner is Row { id: Int, role: Role }
 
