@@ -38,6 +38,12 @@ test "if the line beat its tightest limit, the gain is counted from what it real
   expect estimated(950, limits, :equipment(1)) == (250, 0)
 }
 
+test "equipment isn't charged for the fractions of a tonne that other equipment lost" {
+  // Two items take turns at holding the line back, and each hour costs half a tonne.
+  limits = List.filled_by(24, i => Limit { ..limit(i, 1188, i, i + 1), equipment_id: i % 2 })
+  for item in 0..2 { expect estimated(1188, limits, :equipment(item)) == (6, 6) }
+}
+
 test "rounding never lifts a gain above its charge" {
   // Each costs two thirds of a tonne, so the day loses one, and the first limit is charged it.
   limits = [limit(1, 1184, 0, 1), limit(2, 1184, 1, 2)]
