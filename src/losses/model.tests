@@ -160,3 +160,48 @@ test "two limits with the same rate and times end the day within a tonne of each
   lead = Int(repairs.estimate(day, :equipment(1)).lost) - repairs.estimate(day, :equipment(2)).lost
   expect 0 <= lead <= 1
 }
+
+data Spell { equipment: Few, cause: Few, rate: u8 }
+
+// Each hour may have a limit of its own, and one more lasts all day. Only its rate is odd, so it
+// never ties.
+test "rounding moves nobody's total by a tonne, however many slices they have" (
+  spells: [Spell?; 24],
+  all_day: Spell,
+  output: u8,
+) {
+  capacity = 480
+  var limits: List<Limit> = [all_day.limit(24, 2 * Int(all_day.rate) + 1, 0, 24)]
+  var holders = List<Limit>()
+  for at, each in spells {
+    if each is some(spell) {
+      limits.push(spell.limit(at, 2 * Int(spell.rate), at, at + 1))
+    }
+
+    in_force = limits.filter(limit => limit.id == 24 or limit.id == at)
+    holders.push(in_force.min_by(limit => limit.tonnes_per_day) else panic("one lasts all day"))
+  }
+
+  // These are in 24ths of a tonne.
+  implied = holders.sum(limit => max(capacity - limit.tonnes_per_day, 0))
+  real = min(implied, 24 * (capacity - output))
+
+  day = days.explain(Day { ..samples.day(output, limits), capacity_per_day: capacity })
+  charges = day.slices.flat_map(each => copy each.charges)
+  var groups = limits.map(limit => limits.filter(other => other == limit))
+  for repair in every_repair() {
+    if repair is not :cause(_) { groups.push(limits.filter(limit => repair.removes(limit))) }
+  }
+
+  for group in groups {
+    own = holders
+      .filter(limit => group.has(limit))
+      .sum(limit => max(capacity - limit.tonnes_per_day, 0))
+    charged = charges.filter(charge => group.has(charge.limit)).sum(charge => Int(charge.tonnes))
+    expect (24 * charged * implied - own * real).abs() < 24 * max(implied, 1)
+  }
+}
+
+fn Spell.limit(self, id: Int, rate: Int, from: Int, to: Int) -> Limit {
+  Limit { ..samples.limit(id, rate, from, to), equipment_id: @equipment, cause_id: @cause }
+}
