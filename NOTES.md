@@ -26,8 +26,9 @@
    had already begun.
 
 ## Other rules
-- The loss that the limits imply is rounded to the nearest tonne as a running total over the day,
-  and a half rounds up.
+- A day's explained loss is rounded to the nearest tonne, and a half rounds up. Apart from ties, each
+  limit, item of equipment, and pair of equipment and cause ends the day within a tonne of its exact
+  loss.
 - A tie's odd tonnes go to its limits in turn: each to the one that has waited longest for a tonne
   from a tie. Every day, the turns start again in the order that the limits were logged.
 - A limit at or above the line's capacity is kept, and never charged.

@@ -220,7 +220,51 @@ fn shrink(losses: [Parts], most: Parts) -> List<Parts> {
   shrunk
 }
 
-// It's the running total that's rounded, so errors don't add up over the day.
+// It's a running total that's rounded, so errors don't add up over any run of `order`.
+fn round_in_order(lost: [Parts], order: [Int]) -> List<Size> {
+  proved require is_permutation(order, range_list(0, lost.size))
+  claim result.size == lost.size and result.sum() == rounded(lost.sum())
+  claim every i in 0..lost.size {
+    -parts_per_tonne < result[i] * parts_per_tonne - lost[i] < parts_per_tonne
+  }
+
+  var tonnes = List.filled(lost.size, Size(0)), so_far: Parts = 0
+  for done, at in order {
+    invariant so_far == order[..done].sum(i => lost[i]) and tonnes.sum() == rounded(so_far)
+    invariant every i in 0..lost.size {
+      if order[..done].has(i) {
+        -parts_per_tonne < tonnes[i] * parts_per_tonne - lost[i] < parts_per_tonne
+      } else {
+        tonnes[i] == 0
+      }
+    }
+
+    earlier = nearest_tonne(so_far)
+    so_far += lost[at]
+    tonnes[at] = nearest_tonne(so_far) - earlier
+  }
+
+  tonnes
+}
+
+// The slices' positions, with those that are charged to the same equipment together, and within
+// that to the same causes and limits. In order of time, one item could collect another's fractions.
+fn order_by_blame(capacity: Rate, cuts: [Slice]) -> List<Int> {
+  claim is_permutation(result, range_list(0, cuts.size))
+
+  blamed = cuts.map(slice => {
+    rate = charges.allowed_rate(capacity, slice.limits)
+    tightest = slice.limits.filter(limit => limit.tonnes_per_day == rate)
+    (
+      tightest.map(limit => limit.equipment_id),
+      tightest.map(limit => limit.cause_id),
+      tightest.map(limit => limit.id),
+    )
+  })
+
+  List.filled_by(cuts.size, at => Int(at)).sorted_by(at => blamed[at])
+}
+
 fn charge_slices(capacity: Rate, cuts: [Slice], lost: [Parts]) -> List<ChargedSlice> {
   require lost.size == cuts.size
   proved require every i, slice in cuts { lost[i] <= shortfall_under_limits(capacity, slice) }
@@ -228,7 +272,7 @@ fn charge_slices(capacity: Rate, cuts: [Slice], lost: [Parts]) -> List<ChargedSl
     and every i in 0..cuts.size { result[i].slice == cuts[i] and result[i].lost == lost[i] }
   claim every each in result { charges.is_fair(each.charges, capacity, each.slice.limits) }
   claim every each in result { is_rounded_well(each) }
-  claim result.sum(each => each.charges.sum(charge => charge.tonnes)) == nearest_tonne(lost.sum())
+  claim result.sum(each => each.charges.sum(charge => charge.tonnes)) == rounded(lost.sum())
   claim every a: Limit {
     every b: Limit {
       if every slice in cuts { charges.are_level(a, b, slice.limits) } {
@@ -237,11 +281,10 @@ fn charge_slices(capacity: Rate, cuts: [Slice], lost: [Parts]) -> List<ChargedSl
     }
   }
 
-  var charged = List<ChargedSlice>(), so_far: Parts = 0, turns = Turns()
+  tonnes = round_in_order(lost, order_by_blame(capacity, cuts))
+  var charged = List<ChargedSlice>(), turns = Turns()
   for at, slice in cuts {
-    invariant so_far == lost[..at].sum()
-    invariant charged.sum(each => each.charges.sum(charge => charge.tonnes))
-      == nearest_tonne(so_far)
+    invariant charged.sum(each => each.charges.sum(charge => charge.tonnes)) == tonnes[..at].sum()
     invariant every a: Limit {
       every b: Limit {
         if every each in cuts { charges.are_level(a, b, each.limits) } {
@@ -250,10 +293,7 @@ fn charge_slices(capacity: Rate, cuts: [Slice], lost: [Parts]) -> List<ChargedSl
       }
     }
 
-    earlier = nearest_tonne(so_far)
-    so_far += lost[at]
-    tonnes = nearest_tonne(so_far) - earlier
-    shares = charges.charge_tightest(capacity, slice.limits, tonnes, edit turns)
+    shares = charges.charge_tightest(capacity, slice.limits, tonnes[at], edit turns)
     charged.push(ChargedSlice { slice, lost: lost[at], charges: shares })
   }
 
