@@ -7,7 +7,7 @@ import time
 import server/access_test { Customer }
 import server/db { Schema }
 import server/request_search
-import server/scenarios { Reply, TestClient, anonymous, as_user, kill, start, wait }
+import server/scenarios { Reply, TestClient, anonymous, as_user, kill, set_peer, start, wait }
 import server/test_db
 
 with scenarios
@@ -104,6 +104,31 @@ test "an admin can't win their account back with a request that they began befor
   with_server(() => {
     mal = add_person("mal", "admin")
     expect status_if_revoked_during(2, mal, slow => slow.post("/accounts/2/token", "\{}")) == 401
+  })
+}
+
+test "if two admins replace each other's tokens at once, only one succeeds" {
+  with_server(() => {
+    admins = [add_person("ada", "admin"), add_person("mal", "admin")]
+    statuses = simulate(only: [], () => {
+      tasks.map_index(2, i => admins[i].post("/accounts/{3 - i}/token", "").status())
+    })
+
+    expect statuses.has(201) and statuses.has(401)
+  })
+}
+
+test "while the database is down, a token is neither accepted nor called wrong" {
+  with_server(() => {
+    eve = add_person("eve", "engineer")
+    set_peer("sql", :down)
+    expect eve.post("/lines", named("Train 1")).status() == 503
+    expect eve.get("/months/2027-02").status() == 503
+    expect anonymous().get("/healthz").status() == 200
+
+    set_peer("sql", :ok)
+    wait(1m)
+    expect eve.post("/lines", named("Train 1")).status() == 201
   })
 }
 
