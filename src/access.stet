@@ -53,7 +53,7 @@ fn find_owner(token_hash: [u8; 32]) -> auth.LookupResult<Identity> {
 
 pub type Reader = SignedIn<Identity>
 
-// A write needs one of these. Each has at least that role, and a token that lasts until the commit.
+// A write needs one of these. Each has at least that role, and a token that its transaction saw.
 pub check Operator { pub readonly account_id: Int }
 pub check Engineer {}
 pub check Admin {}
@@ -61,7 +61,7 @@ pub check Admin {}
 pub Operator is verbs.Caller<Identity> {
   checks = ["token"]
   fn admit(take by: SignedIn<Identity>, _: (), edit tx: Tx) -> Operator {
-    hold_token(edit tx, by.id)
+    check_token(edit tx, by.id)
     Operator { account_id: by.id.account_id }
   }
 }
@@ -70,7 +70,7 @@ pub Engineer is verbs.Caller<Identity> {
   checks = ["token"]
   role = Int(Role.engineer)
   fn admit(take by: SignedIn<Identity>, _: (), edit tx: Tx) -> Engineer {
-    hold_token(edit tx, by.id)
+    check_token(edit tx, by.id)
     Engineer {}
   }
 }
@@ -78,16 +78,17 @@ pub Engineer is verbs.Caller<Identity> {
 pub Admin is verbs.Caller<Identity> {
   checks = ["token"]
   fn admit(take by: Staff<Identity>, _: (), edit tx: Tx) -> Admin {
-    hold_token(edit tx, by.id)
+    check_token(edit tx, by.id)
     Admin {}
   }
 }
 
-// A caller signs in before their body has arrived, so the token may have been replaced since. The
-// lock has a later replacement wait for this transaction.
-fn hold_token(edit tx: Tx, caller: Identity) {
+// A caller signs in before their body has arrived, so the token may have been replaced since. This
+// takes no lock, or a caller could hold up their own removal by keeping writes going. Transactions
+// are serializable, so a write that passes counts as coming before the replacement.
+fn check_token(edit tx: Tx, caller: Identity) {
   hash = caller.token_hash else return
-  if tx.one<Int>("select id from {Accounts.rows()} where token_hash = {hash} for share") is none {
+  if tx.one<Int>("select id from {Accounts.rows()} where token_hash = {hash}") is none {
     fail error.new(401, "That token has been replaced.")
   }
 }
