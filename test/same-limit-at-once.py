@@ -1,6 +1,6 @@
 #!/usr/bin/env python3
-"""Has many callers log the same limit at once. Their statements have to overlap inside Postgres,
-which they don't in a scene."""
+"""Has many callers write the same limit at once, as new entries, as corrections and as both. Their
+statements have to overlap inside Postgres, which they don't in a scene."""
 import http.client
 import json
 import multiprocessing
@@ -11,7 +11,7 @@ import time
 from pathlib import Path
 
 CALLERS = 12
-ROUNDS = 300
+ROUNDS = 600
 TOKEN = secrets.token_hex(16)
 processes = multiprocessing.get_context("fork")
 together = processes.Barrier(CALLERS)
@@ -41,20 +41,25 @@ def limit(rate):
             "starts_at": "2026-01-01T00:00:00Z"}
 
 
-def log(_caller, rate):
+def write(caller, rate):
+    correctors = [0, CALLERS // 2, CALLERS][rate % 3]
     together.wait(60)
+    if caller < correctors:
+        return call("PATCH", f"/limits/{caller + 1}", limit(rate))
     return call("POST", "/limits", limit(rate))
 
 
 def check_races():
     for path in ["/lines", "/equipment", "/causes"]:
         assert call("POST", path, {"name": "First"}) == 201
+    for caller in range(CALLERS):  # Each has a limit of its own to correct.
+        assert call("POST", "/limits", limit(ROUNDS + caller)) == 201
 
     with processes.Pool(CALLERS) as pool:
         for rate in range(ROUNDS):
-            statuses = sorted(pool.starmap(log, [(caller, rate) for caller in range(CALLERS)], 1))
+            statuses = sorted(pool.starmap(write, [(caller, rate) for caller in range(CALLERS)], 1))
             assert "deadlock" not in Path("server.log").read_text(), f"a deadlock in round {rate}"
-            assert statuses == [201] + [409] * (CALLERS - 1), statuses
+            assert statuses[0] in (200, 201) and statuses[1:] == [409] * (CALLERS - 1), statuses
 
 
 with open("server.log", "w") as server_log:
