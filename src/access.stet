@@ -111,6 +111,11 @@ pub Lines is row_ids.Table {
 pub fn lines() -> sql.Rows<Lines> { Lines.rows().read_only() }
 pub fn editable_lines(_: Engineer) -> sql.Writable<Lines, sql.Everyone> { Lines.rows() }
 
+// Waits for others who have locked the line. Returns none if there's no such line.
+pub fn lock_line(edit tx: Tx, id: Int) -> Int? {
+  tx.one<Int>("select id from {Lines.rows()} where id = {id} for no key update")
+}
+
 pub type Capacities {}
 Capacities is tables.Shared { name = "capacity" }
 

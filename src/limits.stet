@@ -10,7 +10,6 @@ import server/row_ids { Id }
 import server/verbs { Verbs }
 import ./access { Limits, Operator, Reader, Router }
 import ./catalog { Cause, Equipment }
-import ./lines { Line }
 import ./losses/slices { Rate }
 
 pub fn add_routes(edit router: Router) {
@@ -48,9 +47,10 @@ data Entry is Row {
 
 Entry is Json { writes_null = true }
 
-// The database refuses all of these too, but wouldn't name the field.
-fn Details.validate(self, edit tx: Tx) {
-  _ = error.check_field("line_id", tx.find<Line>(access.lines(), @line_id), "doesn't exist")
+// The database refuses all of these too, but wouldn't name the field. A line's writers take turns,
+// since two copies of a limit that are saved at once can deadlock on `limit_logged_once`.
+fn Details.lock_and_validate(self, edit tx: Tx) {
+  _ = error.check_field("line_id", access.lock_line(edit tx, @line_id), "doesn't exist")
   equipment = tx.find<Equipment>(access.equipment(), @equipment_id)
   _ = error.check_field("equipment_id", equipment, "doesn't exist")
   _ = error.check_field("cause_id", tx.find<Cause>(access.causes(), @cause_id), "doesn't exist")
@@ -66,7 +66,7 @@ pub fn reword(take e: error.Error) -> error.Error {
 }
 
 fn log_limit(operator: Operator, edit tx: Tx, new: Details) -> Created<Entry> {
-  new.validate(edit tx)
+  new.lock_and_validate(edit tx)
   Created(row.required(tx.execute_one<Entry>("""
     insert into {access.editable_limits(operator)}
       (line_id, equipment_id, cause_id, tonnes_per_day, starts_at, ends_at, note, logged_by)
@@ -96,7 +96,7 @@ fn correct_limit(operator: Operator, edit tx: Tx, id: Int, patch: http.Patch<Det
   rows = access.editable_limits(operator)
   before = error.found(tx.find<Editable>(rows, id))
   details = patch.applied_to(before.details)
-  details.validate(edit tx)
+  details.lock_and_validate(edit tx)
   tx.save(rows, before, Editable { id, details, logged_by: operator.account_id })
   row.required(tx.find<Entry>(rows, id))
 }
