@@ -34,3 +34,20 @@ test "a day has ended once the next has started" {
   expect not utc.has_ended(date("2027-02-10"), midnight - 1us)
   expect not utc.has_ended(date("9999-12-31"), midnight)
 }
+
+// These have crossed the date line, or changed their clocks at midnight or by an unusual amount.
+test "no day ends before it starts, or lasts more than two" {
+  odd = plant(
+    each(
+      "Pacific/Apia",
+      "Pacific/Kwajalein",
+      "America/Juneau",
+      "America/Havana",
+      "Australia/Lord_Howe",
+    ),
+    each("00:00", "02:15", "23:30"),
+  )
+  for day in date("1860-01-01").through(date("2060-01-01")) {
+    expect odd.end_of(day) is some(end) and 0s <= end - odd.start_of(day) <= 48h
+  }
+}
