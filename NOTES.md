@@ -9,6 +9,23 @@
    rate accounts for, and the rest is unexplained, even if that limit lasted all day.
 3. **Do tied limits share by record, or by department?** By record, equally. Equipment with two tied
    limits gets two shares.
+4. **Should a tie's odd tonnes even out between departments, or over a month?** They go by record,
+   and turns start again each day, so a total can drift by up to a tonne a slice. At a tonne an hour,
+   a limit that lasts all day gets 1, and equipment that ties with it but is logged anew each hour
+   gets 23. At a tonne a day, twins end a month at 31 and 0. Turns by equipment would mend the
+   first, but could put twins more than a tonne apart. Carrying them over would mend the second, but
+   a correction would then change later days.
+5. **Should rounding be fair to equipment, or to causes?** To equipment. A cause's total can be out by
+   up to a tonne a day for each item that it affects. Doing both needs a much larger calculation.
+6. **How many limits can a line have in force at once?** Nothing caps it, and several hundred can make
+   that month's report fail for the whole plant until they're removed (README.md has the sizes). A
+   cap would refuse the entry instead.
+7. **Should the time zone and the day's start be stored with the data?** They're settings, so a copy
+   that's started without them reports on UTC days, with no warning. Stored, they'd stop it starting.
+8. **Should admins be able to list accounts, and close them?** They can only replace a token, by an
+   id that they've kept. So it takes SQL to find who `logged_by` is, or an account that a dismissed
+   admin left behind.
+9. **Should `/healthz` fail while the database is down?** It answers 200, and the other routes 503.
 
 ## Rules that must always hold
 1. Only the tightest limit in a slice is charged. Nobody is blamed for a time when their limit

@@ -120,14 +120,16 @@ Only tested:
   entries and corrections are compared with an hour-by-hour model, across a change of the clocks.
 - When a day starts by the plant's clock, and that a tonne a day is the same as a tonne in 24 hours.
 - Which of a tie's limits gets an odd tonne, beyond what's said above, and which slice gets a
-  rounded one.
+  rounded one. So it's only tested that, without ties, each limit and each item of equipment ends the
+  day within a tonne of its exact loss.
 - `missing_days`, the names in a report, and the rest of a day's report, such as `limits_in_force`.
   Passing a request's line and date to a report, and writing that as JSON.
-- Checking tokens, and what each role may change (6).
+- Checking tokens, including one that's replaced during a write, and what each role may change (6).
 - Retries, people writing at the same time, and that generated requests never get a 500.
 
-Checked at run time: the database refuses a limit that's logged twice, and an output that has no
-capacity.
+Checked at run time: the database refuses a limit that's logged twice, an output that has no
+capacity, and a stored token for the account that `ADMIN_TOKEN` signs in to.
 
 A month of six lines with 500 limits a day on each took 2 s and 35 MB. With 1,000 a day on one line,
-about half of them in force at once, it took 20 s. A request gets 30 s.
+about half of them in force at once, it took 20 s. A single day with 600 tied at once took 7 s, and one
+with 1,200 ran out of memory. A request gets 30 s (or else 504) and 256 MiB (507).
