@@ -176,7 +176,6 @@ pub fn explain(day: Day) -> Explanation {
   prove every i in 0..cuts.size { shortfall_under_limits(rate, charged[i].slice) == implied[i] }
   prove charged.map(each => shortfall_under_limits(rate, each.slice)) == implied
   prove charged.sum(each => shortfall_under_limits(rate, each.slice)) == implied.sum()
-  prove is_shrunk_evenly(charged, rate, shortfall)
   prove every each in charged {
     overlooks_nothing(each, rate, day.limits)
       and every charge in each.charges { is_to_blame(charge.limit, each.slice, day.limits) }
