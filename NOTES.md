@@ -17,7 +17,7 @@
    a correction would then change later days.
 5. **Should rounding be fair to equipment, or to causes?** To equipment. A cause's total can be out by
    up to a tonne a day for each item that it affects. Doing both needs a much larger calculation.
-6. **How many limits can a line have in force at once?** Nothing caps it, and several hundred can make
+6. **How many limits can a line have in force at once?** Nothing caps it, and about 1,200 can make
    that month's report fail for the whole plant until they're removed (README.md has the sizes). A
    cap would refuse the entry instead.
 7. **Should the time zone and the day's start be stored with the data?** They're settings, so a copy

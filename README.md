@@ -131,5 +131,5 @@ Checked at run time: the database refuses a limit that's logged twice, an output
 capacity, and a stored token for the account that `ADMIN_TOKEN` signs in to.
 
 A month of six lines with 500 limits a day on each took 2 s and 35 MB. With 1,000 a day on one line,
-about half of them in force at once, it took 20 s. A single day with 600 tied at once took 7 s, and one
-with 1,200 ran out of memory. A request gets 30 s (or else 504) and 256 MiB (507).
+about half of them in force at once, it took 8 s. A single day with 1,200 tied at once ran out of
+memory. A request gets 30 s (or else 504) and 256 MiB (507).

@@ -135,7 +135,11 @@ fn gain(capacity: Rate, charged: ChargedSlice, repair: Repair) -> Parts {
     }
   }
 
-  if not charged.charges.any(charge => repair.removes(charge.limit)) { return 0 }
+  // This only saves time, but without it a month with large ties takes several times as long.
+  if charged.lost == 0 or charged.charges.any(charge => not repair.removes(charge.limit)) {
+    return 0
+  }
+
   left = charged.slice.limits.filter(limit => not repair.removes(limit))
   max(charged.lost - days.implied_loss(capacity, left, charged.slice), 0)
 }
