@@ -681,6 +681,64 @@ test "a month sees the logs at one moment, even while a limit moves between line
   })
 }
 
+// ## The plant's clock
+
+const perth: Str = "PLANT_TIME_ZONE=Australia/Perth DAY_STARTS_AT=06:00"
+
+fn without_server(scene: fn()) {
+  test_db.run(main, database.Migrations.steps, autostart: false, scene)
+}
+
+// Runs a server with just these settings until `steps` ends. A scene's own `start` would keep the
+// settings of the one before.
+fn while_started_with(settings: Str, steps: fn()) {
+  server = scenarios.start_command("PORT={scenarios.port} {settings}")
+  wait(1s)
+  steps()
+  server.signal(:term)
+  expect server.wait_for_exit(1m) == 0
+}
+
+// Adds a line that can make 12,000 tonnes a day.
+fn set_up_large_train() {
+  _ = admin().post("/lines", named("Train 1"))
+  expect set_capacity(admin(), train_1, "2026-01-01", 12_000).status() == 204
+  _ = admin().post("/equipment", named("Compressor"))
+  _ = admin().post("/equipment", `{"name":"Pipeline","kind":"gas_supply"}`)
+  _ = admin().post("/equipment", named("Fans"))
+  for name in ["Trip", "Low pressure", "Fouling"] { _ = admin().post("/causes", named(name)) }
+}
+
+// Returns the report for 2026-02-10, once the large train has these limits and this output.
+fn log_large_day(periods: [Period], output: Int) -> Reply {
+  for period in periods {
+    expect log_limit(admin(), Period { ..period, year: 2026 }).status() == 201
+  }
+
+  expect log_output(admin(), train_1, "02-10", output, year: 2026).status() == 204
+  large_day()
+}
+
+fn large_day() -> Reply { admin().get("/lines/1/days/2026-02-10") }
+
+test "a restart without the clock's settings keeps them, and one with others is refused" {
+  without_server(() => {
+    while_started_with(perth, () => {
+      set_up_large_train()
+      report = log_large_day([Period { from: "02-09T22", to: "02-10T00" }], 11_000)
+      expect balance_of(report) == [12_000, 11_000, 1000, 0, 0]
+    })
+
+    while_started_with("", () => expect balance_of(large_day()) == [12_000, 11_000, 1000, 0, 0])
+
+    refused = scenarios.run_command("DAY_STARTS_AT=07:00")
+    expect refused.exit_code == 2
+    expect refused.stderr.contains("DAY_STARTS_AT") and refused.stderr.contains("06:00")
+
+    while_started_with(perth, () => expect balance_of(large_day()) == [12_000, 11_000, 1000, 0, 0])
+  })
+}
+
 // ## The reports against a plain model
 // No proof sees what SQL reads and writes, so this makes entries and corrections in any order, and
 // works each day out again hour by hour.
