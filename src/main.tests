@@ -699,6 +699,12 @@ fn while_started_with(settings: Str, steps: fn()) {
   expect server.wait_for_exit(1m) == 0
 }
 
+fn expect_refusal(settings: Str, name: Str, stored: Str) {
+  server = scenarios.start_command(settings)
+  expect server.wait_for_exit(1m) == 2
+  expect server.stderr().contains(name) and server.stderr().contains(stored)
+}
+
 // Adds a line that can make 12,000 tonnes a day.
 fn set_up_large_train() {
   _ = admin().post("/lines", named("Train 1"))
@@ -730,12 +736,56 @@ test "a restart without the clock's settings keeps them, and one with others is 
     })
 
     while_started_with("", () => expect balance_of(large_day()) == [12_000, 11_000, 1000, 0, 0])
-
-    refused = scenarios.run_command("DAY_STARTS_AT=07:00")
-    expect refused.exit_code == 2
-    expect refused.stderr.contains("DAY_STARTS_AT") and refused.stderr.contains("06:00")
-
+    expect_refusal("DAY_STARTS_AT=07:00", "DAY_STARTS_AT", "06:00")
     while_started_with(perth, () => expect balance_of(large_day()) == [12_000, 11_000, 1000, 0, 0])
+  })
+}
+
+// These are the offsets from UTC in February.
+table PlantZone | text: Str         | offset: Duration {
+  utc           | "UTC"             | 0h
+  perth         | "Australia/Perth" | 8h
+  oslo          | "Europe/Oslo"     | 1h
+}
+
+table DayStart   | text: Str  | after_midnight: Duration {
+  midnight       | "00:00"    | 0h
+  six            | "06:00"    | 6h
+  six_in_full    | "06:00:00" | 6h
+  just_after_six | "06:00:01" | 6h + 1s
+}
+
+data Startup { zone: PlantZone?, day_start: DayStart? }
+type Restarts = List<Startup> where it.size <= 4
+
+fn Startup.settings(self) -> Text {
+  (@zone.map(zone => "PLANT_TIME_ZONE={zone.text} ") else "")
+    + (@day_start.map(each => "DAY_STARTS_AT={each.text}") else "")
+}
+
+test "no restart moves a day, whatever its settings" (first: Startup, later: Restarts) {
+  set_time_limit(120s)
+  (zone, day_start) = (first.zone else :utc, first.day_start else :midnight)
+  midnight = time.parse("2026-02-10T00:00:00Z") else panic("that's a time")
+  starts_at = time.format(midnight + day_start.after_midnight - zone.offset)
+  without_server(() => {
+    while_started_with(first.settings(), () => {
+      set_up_large_train()
+      expect log_large_day([], 0).text_at("starts_at") == starts_at
+    })
+
+    for next in later {
+      if (next.zone else zone) != zone {
+        expect_refusal(next.settings(), "PLANT_TIME_ZONE", zone.text)
+      } else if (next.day_start else day_start).after_midnight != day_start.after_midnight {
+        expect_refusal(next.settings(), "DAY_STARTS_AT", day_start.text)
+      } else {
+        while_started_with(
+          next.settings(),
+          () => expect large_day().text_at("starts_at") == starts_at,
+        )
+      }
+    }
   })
 }
 
