@@ -18,6 +18,7 @@ None.
    against. Once a token has been replaced, nothing more is saved with it, even by a request that
    had already begun.
 7. A slowdown is charged nothing until that day's full stops are charged in full.
+8. A restart never moves a day.
 
 ## Other rules
 - If a line made more than its limits allow, only the real shortfall is charged. Slices whose
@@ -45,6 +46,8 @@ None.
 - A production day is named for the date on which it starts. If the clocks change, its capacity
   follows its length. A starting time that they repeat means the first, and one that they skip moves
   forward with them.
+- `PLANT_TIME_ZONE` has to have the stored zone's own name, so `Etc/UTC` differs from `UTC`.
+  `DAY_STARTS_AT` is compared as a time, so `06:00` is the same as `06:00:00`.
 - Output can only be logged for a day that has ended (409 `day_not_over`) and has a capacity (409).
 - A day with no output has no report (404 `no_output`), and counts for nothing in its month. It's in
   `missing_days` if it has ended and the line's capacity was above 0.

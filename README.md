@@ -21,7 +21,15 @@ own tables.
 | `HOST`, `PORT` | Where it listens | `127.0.0.1`, `8080` |
 | `HOSTS` | The names that it answers to, once it's deployed | |
 
-Choose the first two before you log anything, since changing them moves past days too.
+The first start stores the first two in the database, with the default for one that's left out. A
+database from before they were stored gets them at its next start, so give that start the settings
+that you've been using. From then on, one that's left out takes its stored value, and one that differs
+stops the service from starting.
+
+Changing them moves past days too. To do that on purpose, stop every copy of the service, run this
+with your own values, and start it with the new settings or with none:
+
+    psql "$DATABASE_URL" -c "update plant_clock set time_zone = 'Asia/Qatar', day_starts_at = '07:00'"
 
 ## An example
 
@@ -119,6 +127,7 @@ Only tested:
   month, and the day reports that are asked for separately, start from the same rows. Generated
   entries and corrections are compared with an hour-by-hour model, across a change of the clocks.
 - When a day starts by the plant's clock, and that a tonne a day is the same as a tonne in 24 hours.
+  That a restart never moves a day (8), on generated series of starts.
 - Which of a tie's limits gets an odd tonne, beyond what's said above, and which slice gets a
   rounded one. So it's only tested that, without ties, each limit and each item of equipment ends the
   day within a tonne of its exact loss.

@@ -6,6 +6,7 @@ import error
 import json { Json }
 import keys
 import sql { Row }
+import time { TimeOfDay }
 import server/auth
 import server/db { Tx }
 import server/http { SignedIn, Staff }
@@ -166,3 +167,17 @@ Outputs is tables.Shared { name = "output" }
 
 pub fn outputs() -> sql.Rows<Outputs> { Outputs.rows().read_only() }
 pub fn editable_outputs(_: Operator) -> sql.Writable<Outputs, sql.Everyone> { Outputs.rows() }
+
+pub type PlantClock {}
+PlantClock is tables.Shared { name = "plant_clock" }
+
+pub fn plant_clock() -> sql.Rows<PlantClock> { PlantClock.rows().read_only() }
+
+// Does nothing if a clock is already stored. No role may change it, since that would move past
+// days.
+pub fn store_first_clock(edit tx: Tx, time_zone: Str, day_starts_at: TimeOfDay) {
+  tx.execute("""
+    insert into {PlantClock.rows()} (time_zone, day_starts_at) values ({time_zone}, {day_starts_at})
+    on conflict (is_only_row) do nothing
+    """)
+}

@@ -107,5 +107,14 @@ pub Migrations is db.Schema {
           add constraint first_admin_has_no_stored_token check (id <> 1 or token_hash is null)
         """,
     ),
+    db.step(
+      "create_plant_clock",
+      """
+        create table plant_clock (
+          is_only_row boolean primary key default true check (is_only_row),
+          time_zone text not null,
+          day_starts_at time not null)
+        """,
+    ),
   ]
 }

@@ -45,7 +45,7 @@ fn main() {
     fail config.invalid("ADMIN_TOKEN", "it's under 16 bytes, so it could be guessed")
   }
 
-  plant_calendar = calendar.from_settings()
+  clock_settings = calendar.read_settings()
   http_config = http.Config { max_body: 65_536, staff_role: Int(Role.admin) }
 
   // Check the settings first, since a migration can't be undone.
@@ -55,6 +55,7 @@ fn main() {
   // handler has checked is still true when it commits.
   var opened = db.open_from_settings(db.all_serializable())
   opened.migrate<database.Migrations>()
+  plant_calendar = with Db = opened { calendar.load(clock_settings) }
 
   // Up to four cores serve requests. They share what's created above, and the database's
   // connections. Each has its own copy of anything that's created inside this call.

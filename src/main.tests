@@ -7,7 +7,7 @@ import time
 import server/access_test { Customer }
 import server/db { Schema }
 import server/request_search
-import server/scenarios { Reply, TestClient, anonymous, as_user, kill, set_peer, start, wait }
+import server/scenarios { Reply, TestClient, anonymous, as_user, set_peer, wait }
 import server/test_db
 
 with scenarios
@@ -18,7 +18,11 @@ const admin_token: Str = "the admin's token for tests"
 with Keys, KeyChecks =
   FakeKeys.with_keys([("DATABASE_URL", "".bytes), ("ADMIN_TOKEN", admin_token.bytes)])
 
-fn with_server(scene: fn()) { test_db.run(main, database.Migrations.steps, scene) }
+fn with_server(scene: fn()) { with_server_set_to([], scene) }
+
+fn with_server_set_to(settings: [Str], scene: fn()) {
+  test_db.run(main, database.Migrations.steps, settings: settings, scene)
+}
 
 fn with_token(name: Str, token: Str) -> TestClient {
   as_user(name).with_header("authorization", "Bearer {token}")
@@ -206,8 +210,8 @@ const low_pressure = 2
 
 // Runs a scene with an engineer and an operator. Each train can make 1,200 tonnes a day, or 50 an
 // hour. The clock starts on 2027-03-01, just after 09:00 UTC.
-fn with_plant(scene: fn(TestClient, TestClient)) {
-  with_server(() => {
+fn with_plant(settings: [Str] = [], scene: fn(TestClient, TestClient)) {
+  with_server_set_to(settings, () => {
     eve = add_person("eve", "engineer")
     for name in ["Train 1", "Train 2"] {
       line = eve.post("/lines", named(name)).int_at("id")
@@ -488,10 +492,8 @@ test "a report follows corrections, and a new capacity leaves earlier days alone
 }
 
 test "days follow the plant's time zone and starting time" {
-  with_plant((_, olga) => {
+  with_plant(["PLANT_TIME_ZONE=America/Chicago", "DAY_STARTS_AT=04:00"], (_, olga) => {
     log_bad_day(olga, train_1, "02-10", 0)
-    kill()
-    start(["PLANT_TIME_ZONE=America/Chicago", "DAY_STARTS_AT=04:00"])
     report = olga.get("/lines/1/days/2027-02-10")
     expect report.text_at("starts_at") == "2027-02-10T10:00:00.000Z"
     expect balance_of(report) == [1200, 0, 300, 900, 0]
@@ -500,9 +502,7 @@ test "days follow the plant's time zone and starting time" {
 }
 
 test "a report follows the length of a day on which the clocks change" {
-  with_plant((_, olga) => {
-    kill()
-    start(["PLANT_TIME_ZONE=Europe/Oslo", "DAY_STARTS_AT=06:00"])
+  with_plant(["PLANT_TIME_ZONE=Europe/Oslo", "DAY_STARTS_AT=06:00"], (_, olga) => {
     for (day, next_day, ends_at, stop, capacity) in [
       ("03-28", "03-29", "04", Period { year: 2026, from: "03-29T03", to: "03-29T06" }, 1150),
       ("10-24", "10-25", "05", Period { year: 2026, from: "10-25T04", to: "10-25T07" }, 1250),
@@ -625,21 +625,15 @@ test "each day of a month has its own capacity, in whatever order those were ent
 }
 
 test "a month has the limits of its first and last hours, on either side of UTC" {
-  with_plant((eve, olga) => {
-    // February runs from 16:00 UTC on 01-31 in Perth, and until 06:00 UTC on 03-01 in Chicago.
+  // February runs from 16:00 UTC on 01-31 in Perth, and until 06:00 UTC on 03-01 in Chicago.
+  (zone, day, explained) = each(("Australia/Perth", "02-01", 50), ("America/Chicago", "02-28", 100))
+  with_plant(["PLANT_TIME_ZONE={zone}"], (eve, olga) => {
     _ = log_limit(olga, Period { from: "01-31T15", to: "01-31T17" })
     _ = log_limit(olga, Period { from: "03-01T04", to: "03-01T07" })
-    for day in ["02-01", "02-28"] { _ = log_output(olga, train_1, day, 0) }
+    for date in ["02-01", "02-28"] { _ = log_output(olga, train_1, date, 0) }
 
-    for (zone, day, explained) in [
-      ("Australia/Perth", "02-01", 50),
-      ("America/Chicago", "02-28", 100),
-    ] {
-      kill()
-      start(["PLANT_TIME_ZONE={zone}"])
-      expect eve.get("/months/2027-02").int_at("balance.explained") == explained
-      expect eve.get("/lines/1/days/2027-{day}").int_at("balance.explained") == explained
-    }
+    expect eve.get("/months/2027-02").int_at("balance.explained") == explained
+    expect eve.get("/lines/1/days/2027-{day}").int_at("balance.explained") == explained
   })
 }
 
@@ -685,8 +679,8 @@ test "a month sees the logs at one moment, even while a limit moves between line
 
 const perth: Str = "PLANT_TIME_ZONE=Australia/Perth DAY_STARTS_AT=06:00"
 
-fn without_server(scene: fn()) {
-  test_db.run(main, database.Migrations.steps, autostart: false, scene)
+fn without_server(inserts: [Sql] = [], scene: fn()) {
+  test_db.run(main, database.Migrations.steps, autostart: false, inserts: inserts, scene)
 }
 
 // Runs a server with just these settings until `steps` ends. A scene's own `start` would keep the
@@ -739,6 +733,52 @@ test "a restart without the clock's settings keeps them, and one with others is 
     expect_refusal("DAY_STARTS_AT=07:00", "DAY_STARTS_AT", "06:00")
     while_started_with(perth, () => expect balance_of(large_day()) == [12_000, 11_000, 1000, 0, 0])
   })
+}
+
+test "a database from before the clock was stored gets it at its next start" {
+  earlier = database.Migrations.steps[..10]  // Those before create_plant_clock.
+  logged: Sql = """
+    insert into line (name, name_key) values ('Train 1', 'train 1');
+    insert into capacity values (1, '2026-01-01', 12000);
+    insert into output values (1, '2026-02-10', 11000, 1)
+    """
+  test_db.run(main, earlier, autostart: false, inserts: [logged], () => {
+    for settings in [perth, ""] {
+      while_started_with(settings, () => {
+        expect large_day().text_at("starts_at") == "2026-02-09T22:00:00.000Z"
+      })
+    }
+  })
+}
+
+test "of two copies that first start together with different clocks, only one runs" {
+  without_server(() => {
+    copies = simulate(only: [], () => {
+      started = [1, 2].map(n => scenarios.start_command("PORT=900{n} DAY_STARTS_AT=0{n}:00"))
+      wait(1m)
+      started
+    })
+
+    codes = copies.map(server => server.exit_code())
+    expect codes.has(none) and codes.has(2)
+  })
+}
+
+test "the clock can be changed on purpose, as README.md says" {
+  stored: Sql = "insert into plant_clock (time_zone, day_starts_at) values ('UTC', '00:00')"
+  change: Sql = "update plant_clock set time_zone = 'Asia/Qatar', day_starts_at = '07:00'"
+  without_server([stored, change], () => {
+    expect_refusal("PLANT_TIME_ZONE=UTC", "PLANT_TIME_ZONE", "Asia/Qatar")
+    while_started_with("DAY_STARTS_AT=07:00", () => {
+      set_up_large_train()
+      expect log_large_day([], 0).text_at("starts_at") == "2026-02-10T04:00:00.000Z"
+    })
+  })
+}
+
+test "a stored zone that doesn't exist stops the service, and isn't taken for UTC" {
+  mistyped: Sql = "insert into plant_clock (time_zone, day_starts_at) values ('Qatar', '00:00')"
+  without_server([mistyped], () => expect_refusal("", "PLANT_TIME_ZONE", "Qatar"))
 }
 
 // These are the offsets from UTC in February.
@@ -948,9 +988,7 @@ fn Logs.check_month(self, client: TestClient, month: Str) {
 
 test "the reports agree with a plain model of the logs" (entries: Entries) {
   set_time_limit(120s)
-  with_plant((eve, _) => {
-    kill()
-    start(["PLANT_TIME_ZONE=Europe/Oslo", "DAY_STARTS_AT=06:00"])
+  with_plant(["PLANT_TIME_ZONE=Europe/Oslo", "DAY_STARTS_AT=06:00"], (eve, _) => {
     var logs = Logs {}
     for line in [train_1, train_2] {
       for day in PlantDay.all { logs.enter(eve, :output(line, day, 100)) }
