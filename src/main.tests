@@ -1091,6 +1091,23 @@ test "no route lets a role change what it may not" {
 
 // ## Odd requests
 
+fn expect_unknown_name(reply: Reply, name: Str) {
+  expect reply.status() == 400
+  expect reply.text_at("code") == "unknown_name" and reply.text_at("field") == name
+}
+
+test "a mistyped query is refused, and isn't answered for the whole plant" {
+  with_plant((_, olga) => {
+    for path in ["/months/2026-02?line=1", "/limits?line=1"] {
+      expect_unknown_name(olga.get(path), "line")
+    }
+
+    for path in ["/months/2026-02?line_id=1", "/limits?line_id=1&limit=5"] {
+      expect olga.get(path).status() == 200
+    }
+  })
+}
+
 test "no sequence of requests panics or gets a 500" (seed: request_search.Seed) {
   set_time_limit(5m)
   request_search.run(with_server, seed, set_up_crew, requests: 150)
