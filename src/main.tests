@@ -1108,6 +1108,57 @@ test "a mistyped query is refused, and isn't answered for the whole plant" {
   })
 }
 
+// The query names that README.md gives each route, apart from a list's `limit` and `after`.
+table filters_of(route: Str) -> [Str] {
+  "/limits"                 => ["line_id", "from", "to", "has_end"]
+  "/lines/:line_id/outputs" => ["from"]
+  "/months/:month"          => ["line_id"]
+  else                      => []
+}
+
+// This finds each list by itself, including any that's added later.
+test "the month and every list take their own query names, and refuse all others" {
+  with_plant((_, olga) => {
+    log_bad_day(olga, train_1, "02-10", 550)
+    names = [
+      "line_id", "from", "to", "has_end", "limit", "after", "line", "LINE_ID", "line_id[]", "é",
+    ]
+    var tried = List<Text>()
+    for (method, route) in scenarios.served_routes() {
+      if method != "GET" { continue }
+      path = route
+        .replace(":line_id", "1")
+        .replace(":id", "1")
+        .replace(":day", "2027-02-10")
+        .replace(":month", "2027-02")
+      plain = admin().get(path)
+      expect plain.status() == 200
+      is_list = plain.body.starts_with(`{"items":`)
+      if not is_list and route != "/months/:month" { continue }
+
+      tried.push(route)
+      for name in names {
+        // An empty value filters nothing, and a client may escape any letter of a name.
+        escaped = name.bytes.map(byte => "%{Int(byte).hex(2)}").join("")
+        for query in ["{name.percent_encode()}=", "&{escaped}"] {
+          reply = admin().get("{path}?{query}")
+          if filters_of(route).has(name) or (is_list and name is "limit" | "after") {
+            expect reply.body == plain.body
+          } else {
+            expect_unknown_name(reply, name)
+          }
+        }
+      }
+
+      if is_list {
+        expect_unknown_name(admin().get("{path}?limit=1&line=1"), "line")
+      }
+    }
+
+    expect tried.size >= 7
+  })
+}
+
 test "no sequence of requests panics or gets a 500" (seed: request_search.Seed) {
   set_time_limit(5m)
   request_search.run(with_server, seed, set_up_crew, requests: 150)
