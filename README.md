@@ -87,9 +87,10 @@ Send a token as `Authorization: Bearer …`. An `engineer` may do all that an `o
 | `GET /months/:month` | operator | `?line_id=`, or else the whole plant. Returns `balance`, `by_equipment`, `by_cause`, `by_equipment_and_cause`, `days` and `missing_days` |
 | `GET /healthz` | anyone | |
 
-A list has `items` and `next`, and takes `?limit=` and `after=`. A write that's retried with the
-same `Idempotency-Key` header is done once, except that a request for a token always makes a new
-one. NOTES.md has the finer rules.
+A list has `items` and `next`, and takes `?limit=` and `after=`. On a list or a month's report, a
+query name that the route doesn't take gets 400, with the code `unknown_name` and that name in
+`field`. A write that's retried with the same `Idempotency-Key` header is done once, except that a
+request for a token always makes a new one. NOTES.md has the finer rules.
 
 ## What's proved, and what's tested
 
@@ -132,7 +133,7 @@ Only tested:
   rounded one. So it's only tested that, without ties, each limit and each item of equipment ends the
   day within a tonne of its exact loss.
 - `missing_days`, the names in a report, and the rest of a day's report, such as `limits_in_force`.
-  Passing a request's line and date to a report, and writing that as JSON.
+  Passing a request's line and date to a report, refusing unknown query names, and writing JSON.
 - Checking tokens, including one that's replaced during a write, and what each role may change (6).
 - Retries, people writing at the same time, and that generated requests never get a 500.
 

@@ -3,12 +3,12 @@ import json { Json }
 import sql { Row }
 import server/db { Page, Tx }
 import server/http { Created }
-import server/owned
 import server/row_ids { Id }
 import server/verbs { Verbs }
 import ./access { Causes, Engineer, EquipmentItems, Reader, Router }
 import ./losses/slices { Limit }
 import ./names { Name }
+import ./queries { NoFilter, Paging }
 
 pub fn add_routes(edit router: Router) {
   router.change("POST /equipment", add_equipment)
@@ -37,7 +37,8 @@ fn add_equipment(engineer: Engineer, edit tx: Tx, new: NewEquipment) -> Created<
   Created(equipment)
 }
 
-fn list_equipment(_: Reader, paging: owned.Wanted<1000>) -> Page<Equipment> {
+fn list_equipment(_: Reader, request: http.Request, paging: Paging) -> Page<Equipment> {
+  queries.check_list_names<NoFilter>(request)
   db.page<Equipment>(access.equipment(), "id", paging.page())
 }
 
@@ -55,7 +56,8 @@ fn add_cause(engineer: Engineer, edit tx: Tx, new: NewCause) -> Created<Cause> {
   Created(cause)
 }
 
-fn list_causes(_: Reader, paging: owned.Wanted<1000>) -> Page<Cause> {
+fn list_causes(_: Reader, request: http.Request, paging: Paging) -> Page<Cause> {
+  queries.check_list_names<NoFilter>(request)
   db.page<Cause>(access.causes(), "id", paging.page())
 }
 

@@ -4,13 +4,13 @@ import json { Json }
 import sql { Row }
 import server/db { Page, Tx }
 import server/http { Created }
-import server/owned
 import server/row
 import server/row_ids { Id }
 import server/verbs { Verbs }
 import ./access { Limits, Operator, Reader, Router }
 import ./catalog { Cause, Equipment }
 import ./losses/slices { Rate }
+import ./queries { Paging }
 
 pub fn add_routes(edit router: Router) {
   router.change("POST /limits", log_limit)
@@ -79,7 +79,8 @@ fn log_limit(operator: Operator, edit tx: Tx, new: Details) -> Created<Entry> {
 // `from` and `to` pick the limits that were in force at some time between them.
 data Filter is http.Query { line_id: Int?, from: Moment?, to: Moment?, has_end: Bool? }
 
-fn list_limits(_: Reader, filter: Filter, paging: owned.Wanted<1000>) -> Page<Entry> {
+fn list_limits(_: Reader, request: http.Request, filter: Filter, paging: Paging) -> Page<Entry> {
+  queries.check_list_names<Filter>(request)
   var rows = access.limits()
   if filter.line_id is some(id) { rows = rows.where("line_id = {id}") }
   if filter.from is some(from) { rows = rows.where("ends_at is null or ends_at > {from}") }

@@ -5,12 +5,12 @@ import sql { Row }
 import time { Date }
 import server/db { Page, Tx }
 import server/http { Created }
-import server/owned
 import server/row_ids { Id }
 import server/verbs { Verbs }
 import ./access { Engineer, Lines, Reader, Router }
 import ./losses/slices { Rate }
 import ./names { Name }
+import ./queries { NoFilter, Paging }
 
 pub fn add_routes(edit router: Router) {
   router.change("POST /lines", add_line)
@@ -34,7 +34,8 @@ fn add_line(engineer: Engineer, edit tx: Tx, new: NewLine) -> Created<Line> {
   Created(line)
 }
 
-fn list_lines(_: Reader, paging: owned.Wanted<1000>) -> Page<Line> {
+fn list_lines(_: Reader, request: http.Request, paging: Paging) -> Page<Line> {
+  queries.check_list_names<NoFilter>(request)
   db.page<Line>(access.lines(), "id", paging.page())
 }
 
@@ -65,9 +66,11 @@ fn remove_capacity(engineer: Engineer, edit tx: Tx, line_id: Int, first_day: Dat
 fn list_capacities(
   _: Reader,
   edit tx: Tx,
+  request: http.Request,
   line_id: Int,
-  paging: owned.Wanted<1000>,
+  paging: Paging,
 ) -> Page<Capacity> {
+  queries.check_list_names<NoFilter>(request)
   line = find(edit tx, line_id)
   tx.page<Capacity>(access.capacities().where("line_id = {line.id}"), "first_day", paging.page())
 }

@@ -1138,9 +1138,10 @@ test "the month and every list take their own query names, and refuse all others
 
       tried.push(route)
       for name in names {
-        // An empty value filters nothing, and a client may escape any letter of a name.
+        // A name with no value filters nothing, and a client may escape any letter of a name.
         escaped = name.bytes.map(byte => "%{Int(byte).hex(2)}").join("")
-        for query in ["{name.percent_encode()}=", "&{escaped}"] {
+        value = if name == "limit" { "=1000" } else { "" }
+        for query in ["{name.percent_encode()}{value}", "&{escaped}{value}"] {
           reply = admin().get("{path}?{query}")
           if filters_of(route).has(name) or (is_list and name is "limit" | "after") {
             expect reply.body == plain.body

@@ -12,6 +12,7 @@ import ./logbook { Logbook }
 import ./losses/balance { Balance, Part }
 import ./losses/repairs { Grouping, Repair }
 import ./losses/tally { Figure, Ranked, Tally }
+import ./queries
 
 pub fn add_routes(edit router: Router) { router.read("GET /months/:month", rank_month) }
 
@@ -33,6 +34,7 @@ data MissingDay is Json { line_id: Int, day: Date }
 data Scope is http.Query { line_id: Int? }
 
 fn rank_month(_: Reader, request: http.Request, month: YearMonth, scope: Scope) -> Report {
+  queries.check_names<Scope>(request)
   (plant, now) = (calendar.of_plant(), Clock.now())
   (books, index) = db.snapshot(tx => {
     var found = List<Logbook>()

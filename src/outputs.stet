@@ -5,12 +5,12 @@ import sql { Row }
 import time { Date }
 import server/db { Page, Tx }
 import server/http
-import server/owned
 import server/verbs { Verbs }
 import ./access { Operator, Reader, Router }
 import ./calendar
 import ./lines
 import ./losses/slices { Rate }
+import ./queries { Paging }
 
 pub fn add_routes(edit router: Router) {
   router.change("PUT /lines/:line_id/outputs/:day", log_output)
@@ -47,10 +47,12 @@ data Filter is http.Query { from: Date? }
 fn list_outputs(
   _: Reader,
   edit tx: Tx,
+  request: http.Request,
   line_id: Int,
   filter: Filter,
-  paging: owned.Wanted<1000>,
+  paging: Paging,
 ) -> Page<Output> {
+  queries.check_list_names<Filter>(request)
   line = lines.find(edit tx, line_id)
   var rows = access.outputs().where("line_id = {line.id}")
   if filter.from is some(from) { rows = rows.where("day >= {from}") }
