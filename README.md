@@ -73,6 +73,7 @@ Send a token as `Authorization: Bearer …`. An `engineer` may do all that an `o
 | Route | Who | Body or query |
 |-|-|-|
 | `POST /accounts` | admin | `name`, `role` |
+| `GET /accounts` | admin | Lists each account's `id`, `name`, `role` and `has_token` |
 | `POST /accounts/:id/token` | admin | Returns a new token, and ends the account's last one |
 | `POST /lines`, `POST /causes` | engineer | `name` |
 | `POST /equipment` | engineer | `name`, and `kind`, which is `equipment` (the default) or `gas_supply` |
@@ -86,6 +87,9 @@ Send a token as `Authorization: Bearer …`. An `engineer` may do all that an `o
 | `GET /lines/:id/days/:day` | operator | Returns `balance`, `implied_loss`, and `slices` with their `charges` |
 | `GET /months/:month` | operator | `?line_id=`, or else the whole plant. Returns `balance`, `by_equipment`, `by_cause`, `by_equipment_and_cause`, `days` and `missing_days` |
 | `GET /healthz` | anyone | |
+
+To shut an account out, replace its token and discard the new one. It's still listed with
+`has_token` true, but nobody holds that token.
 
 A list has `items` and `next`, and takes `?limit=` and `after=`. On a list or a month's report, a
 query name that the route doesn't take gets 400, with the code `unknown_name` and that name in
@@ -134,7 +138,8 @@ Only tested:
   day within a tonne of its exact loss.
 - `missing_days`, the names in a report, and the rest of a day's report, such as `limits_in_force`.
   Passing a request's line and date to a report, refusing unknown query names, and writing JSON.
-- Checking tokens, including one that's replaced during a write, and what each role may change (6).
+- Checking tokens, including one that's replaced during a write, and what each role may see and
+  change (6).
 - Retries, people writing at the same time, and that generated requests never get a 500.
 
 Checked at run time: the database refuses a limit that's logged twice, an output that has no

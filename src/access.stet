@@ -1,6 +1,6 @@
 // Who is calling, and which rows they may reach. Everyone who's signed in may read the plant's
-// records. A statement can only write a table that it gets from a function here, which asks for the
-// role that may.
+// records, and admins its accounts. A statement can only write a table that it gets from a function
+// here, which asks for the role that may.
 
 import error
 import json { Json }
@@ -99,6 +99,7 @@ fn check_token(edit tx: Tx, caller: Identity) {
 pub type Accounts {}
 Accounts is tables.Shared { name = "account" }
 
+pub fn accounts(_: Admin) -> sql.Rows<Accounts> { Accounts.rows().read_only() }
 pub fn editable_accounts(_: Admin) -> sql.Writable<Accounts, sql.Everyone> { Accounts.rows() }
 
 pub type Lines {}

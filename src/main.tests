@@ -67,6 +67,24 @@ test "a new token is for one account, and carries that account's role" {
   })
 }
 
+test "admins list the accounts, and see which have a token" {
+  with_server(() => {
+    first = `{"id":1,"name":"admin","role":"admin","has_token":true}`
+    expect admin().post("/accounts", `{"name":"Ann","role":"engineer"}`).status() == 201
+    expect admin().get("/accounts").json_at("items")
+      == "[{first}," + `{"id":2,"name":"Ann","role":"engineer","has_token":false}]`
+
+    ann = renew(2)
+    (olga, ada) = (add_person("olga", "operator"), add_person("ada", "admin"))
+    page = ada.get("/accounts?limit=2")
+    expect page.json_at("items")
+      == "[{first}," + `{"id":2,"name":"Ann","role":"engineer","has_token":true}]`
+    expect ada.get("/accounts?after={page.text_at("next")}").text_at("items.0.name") == "olga"
+
+    for client in [ann, olga] { expect client.get("/accounts").status() == 403 }
+  })
+}
+
 test "the first admin can't be given a token that would outlast a change of ADMIN_TOKEN" {
   with_server(() => {
     refused = admin().post("/accounts/1/token", "")
@@ -1006,7 +1024,7 @@ test "a stranger can't read the plant's records or write to them" {
     log_bad_day(olga, train_1, "02-10", 550)
     paths = [
       "/lines", "/lines/1/capacities", "/lines/1/outputs", "/lines/1/days/2027-02-10", "/equipment",
-      "/causes", "/limits", "/limits/1", "/months/2027-02",
+      "/causes", "/limits", "/limits/1", "/months/2027-02", "/accounts",
     ]
     for stranger in [anonymous(), with_token("mal", "a token that was never issued")] {
       for path in paths { expect stranger.get(path).status() == 401 }
@@ -1156,7 +1174,7 @@ test "the month and every list take their own query names, and refuse all others
       }
     }
 
-    expect tried.size >= 7
+    expect tried.size >= 8
   })
 }
 
