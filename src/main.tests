@@ -847,6 +847,51 @@ test "no restart moves a day, whatever its settings" (first: Startup, later: Res
   })
 }
 
+// ## Ties and stops
+
+const fouling = 3
+
+fn large_ranking() -> Text {
+  ranking_of(admin().get("/months/2026-02"), "by_equipment", "equipment")
+}
+
+// The id and tonnes of each charge in one of a day's slices.
+fn charges_of(report: Reply, slice: Int) -> List<(Int, Int)> {
+  list = "slices.{slice}.charges"
+  List.filled_by(report.int_at("{list}.size"), at => {
+    (report.int_at("{list}.{at}.limit_id"), report.int_at("{list}.{at}.tonnes"))
+  })
+}
+
+test "two items that tie all day share equally, though one is logged anew each hour" {
+  with_server(() => {
+    set_up_large_train()
+    hours = List.filled_by(25, hour => "02-{10 + hour / 24}T{(hour % 24).zero_pad(2)}")
+    hourly = List.filled_by(24, at => {
+      Period { equipment: pipeline, rate: 11_976, from: hours[at], to: hours[at + 1] }
+    })
+
+    _ = log_large_day([Period { rate: 11_976, from: hours[0], to: hours[24] }] + hourly, 11_976)
+    expect large_ranking() == "Compressor 12/0, Pipeline 12/0"
+  })
+}
+
+test "an item with two tied limits pays one share, and charges are listed as they were logged" {
+  (rate, charges, ranking) = each(
+    (0, [(1, 3000), (2, 6000), (3, 3000)], "Compressor 6000/0, Pipeline 6000/0"),
+    (11_991, [(1, 3), (2, 4), (3, 2)], "Compressor 5/0, Pipeline 4/0"),
+  )
+  with_server(() => {
+    set_up_large_train()
+    periods = [(compressor, trip), (pipeline, low_pressure), (compressor, fouling)].map(
+      ((equipment, cause)) => Period { equipment, cause, rate, from: "02-10T00", to: "02-11T00" }
+    )
+
+    expect charges_of(log_large_day(periods, rate), 0) == charges
+    expect large_ranking() == ranking
+  })
+}
+
 // ## The reports against a plain model
 // No proof sees what SQL reads and writes, so this makes entries and corrections in any order, and
 // works each day out again hour by hour.
