@@ -161,6 +161,65 @@ test "two limits with the same rate and times end the day within a tonne of each
   expect 0 <= lead <= 1
 }
 
+// Other ways to log a limit, which leave its item as tight as it was at every moment.
+type Relogging = cut_at(Hour) | add_cause(Few, from: Hour, to: Hour) | log_last
+
+fn relog(edit drawn: List<Drawn>, at: Int, how: Relogging) {
+  first = copy drawn[at]
+  end = first.to else 99
+  match how {
+    :cut_at(hour) => if first.covers(hour) {
+      drawn[at].to = hour
+      drawn.push(Drawn { ..first, from: hour })
+    }
+    :add_cause(cause, from, to) =>
+      drawn.push(Drawn { ..first, cause, from: max(from, first.from), to: min(to, end) })
+    :log_last => drawn.push(drawn.remove(at))
+  }
+}
+
+// With only two rates, there are many ties.
+fn crowded(drawn: [Drawn]) -> List<Drawn> {
+  drawn.map(each => Drawn { ..each, steps: each.steps % 2 * 3 })
+}
+
+test "an item's charge doesn't depend on how its limits were logged" (
+  drawn: DrawnDay,
+  changes: List<(u8, Relogging)>,
+  rate: u8,
+  output: u8,
+) {
+  if drawn.is_empty() { return }
+  var relogged = crowded(drawn)
+  for (at, how) in changes { relog(edit relogged, at % relogged.size, how) }
+
+  before = days.explain(logged(crowded(drawn), rate, output))
+  after = days.explain(logged(relogged, rate, output))
+  for item in 0..3 {
+    expect repairs.estimate(after, :equipment(item)).lost
+      == repairs.estimate(before, :equipment(item)).lost
+  }
+}
+
+test "two items that are tightest in the same slices end the day within a tonne of each other" (
+  others: DrawnDay,
+  twins: DrawnDay,
+  changes: List<(u8, Relogging)>,
+  rate: u8,
+  output: u8,
+) {
+  if twins.is_empty() { return }
+  var second = twins.map(each => Drawn { ..each, equipment: 2 })
+  for (at, how) in changes { relog(edit second, at % second.size, how) }
+
+  all = second
+    + others.map(each => Drawn { ..each, equipment: 0 })
+    + twins.map(each => Drawn { ..each, equipment: 1 })
+  day = days.explain(logged(crowded(all), rate, output))
+  lead = Int(repairs.estimate(day, :equipment(1)).lost) - repairs.estimate(day, :equipment(2)).lost
+  expect 0 <= lead <= 1
+}
+
 data Spell { equipment: Few, cause: Few, rate: u8 }
 
 // Each hour may have a limit of its own, and one more lasts all day. Only its rate is odd, so it
