@@ -6,8 +6,11 @@ None.
 ## Rules that must always hold
 1. Only the tightest limit in a slice is charged. Nobody is blamed for a time when their limit
    wasn't in force, or when another was tighter.
-2. Tied limits share the loss equally, to the nearest whole tonne. Two with the same rate and times
-   end each day within a tonne of each other.
+2. A slice's loss is shared equally among the items of equipment that have a tightest limit there,
+   and each item's part equally among its own tightest limits, in whole tonnes. So an item's share of
+   a tie doesn't depend on how many limits it has in it. Two items that are tightest in just the same
+   slices end the day within a tonne of each other, and so do two limits of one item with the same
+   rate and times. A gas supply counts as an item.
 3. Output plus explained and unexplained loss equals capacity in whole tonnes, with any surplus
    shown separately. Nobody is charged for a tonne that wasn't lost.
 4. A repair's estimated gain never exceeds the loss charged to it, and stops where the next limit
@@ -31,8 +34,9 @@ None.
   loss. Rounding is fair to equipment and not to causes, so a cause's total can be out by up to a
   tonne a day for each item that it affects.
 - A slice's charges are listed in the order that their limits were logged.
-- A tie's odd tonnes go to its limits in turn: each to the one that has waited longest for a tonne
-  from a tie. Every day, the turns start again in the order that the limits were logged.
+- Among items, and among one item's limits, a tie's odd tonnes go in turn: each to the one that has
+  waited longest for a tonne from a tie. One that's alone uses no turn. Turns start again each day,
+  with items in order of id and limits in the order that they were logged.
 - A limit at or above the line's capacity is kept, and never charged.
 - A limit includes its start and not its end. One with no end stays in force until it's given one,
   and one may be logged ahead of time.

@@ -106,8 +106,10 @@ numbers are those of the rules in NOTES.md.
 - **Blame (1).** The slices cover the day, with no gap or overlap, and no limit starts or ends inside
   one. A limit is charged for a slice just if it was in force throughout, was below capacity, and no
   other was tighter.
-- **Ties (2).** A slice's tied limits have shares that differ by at most a tonne. Two limits with the
-  same rate and times end the day level, or with the one that was logged first a tonne ahead.
+- **Ties (2).** In a slice, the tied items' parts differ by at most a tonne, however many limits each
+  has, and so do the charges of one item's limits. Two items that are tightest in just the same slices
+  end the day level, or with the lower id a tonne ahead. So do two limits of one item with the same
+  rate and times.
 - **The balance (3).** Output + explained + unexplained = capacity + surplus, for a day and for a
   month. A day's surplus is its output above capacity. The explained loss is the sum of the charges,
   and is all that the limits imply, up to the shortfall. If the line beat its limits, every slice's
@@ -133,9 +135,9 @@ Only tested:
   entries and corrections are compared with an hour-by-hour model, across a change of the clocks.
 - When a day starts by the plant's clock, and that a tonne a day is the same as a tonne in 24 hours.
   That a restart never moves a day (8), on generated series of starts.
-- Which of a tie's limits gets an odd tonne, beyond what's said above, and which slice gets a
-  rounded one. So it's only tested that, without ties, each limit and each item of equipment ends the
-  day within a tonne of its exact loss.
+- Who gets a tie's odd tonne, beyond what's said above, and which slice gets a rounded one. So it's
+  only tested that logging an item's limits another way moves not even a tonne between items, and
+  that, without ties, each limit and each item ends the day within a tonne of its exact loss.
 - `missing_days`, the names in a report, and the rest of a day's report, such as `limits_in_force`.
   Passing a request's line and date to a report, refusing unknown query names, and writing JSON.
 - Checking tokens, including one that's replaced during a write, and what each role may see and

@@ -57,8 +57,8 @@ pub Migrations is db.Schema {
           name_key text not null unique)
         """,
     ),
-    // A limit that was logged twice would take two shares of a tie. The ids are compared as ranges,
-    // since an exclusion on plain numbers needs an extension.
+    // A limit that was logged twice would take two shares of its item's part. The ids are compared
+    // as ranges, since an exclusion on plain numbers needs an extension.
     db.step(
       "create_line_limit",
       """

@@ -542,10 +542,14 @@ test "a report follows the length of a day on which the clocks change" {
   })
 }
 
-test "a tie's odd tonne goes to the limit that was logged first, whenever it started" {
+test "a tie's odd tonne goes to the first item, and within one to the limit that was logged first" {
+  (item, shares, by_cause) = each(
+    (pipeline, [(1, 599), (2, 600)], "Trip 600/0, Low pressure 599/0"),
+    (compressor, [(1, 600), (2, 599)], "Low pressure 600/0, Trip 599/0"),
+  )
   with_plant((_, olga) => {
-    // The first to be logged is the last to start and to end, and has the higher ids.
-    first = Period { equipment: pipeline, cause: low_pressure, from: "02-10T00", to: "02-12T00" }
+    // The first to be logged is the last to start and to end, and has the higher cause.
+    first = Period { equipment: item, cause: low_pressure, from: "02-10T00", to: "02-12T00" }
     for period in [first, Period { from: "02-09T00", to: "02-11T00" }] {
       expect log_limit(olga, period).status() == 201
     }
@@ -555,13 +559,8 @@ test "a tie's odd tonne goes to the limit that was logged first, whenever it sta
 
     report = olga.get("/lines/1/days/2027-02-10")
     expect report.json_at("slices.0.limits_in_force") == "[1,2]"
-    for at, (id, tonnes) in [(1, 600), (2, 599)] {
-      expect report.int_at("slices.0.charges.{at}.limit_id") == id
-      expect report.int_at("slices.0.charges.{at}.tonnes") == tonnes
-    }
-
-    expect ranking_of(olga.get("/months/2027-02"), "by_equipment", "equipment")
-      == "Pipeline 600/0, Compressor 599/0"
+    expect charges_of(report, 0) == shares
+    expect ranking_of(olga.get("/months/2027-02"), "by_cause", "cause") == by_cause
   })
 }
 

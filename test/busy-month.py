@@ -90,11 +90,12 @@ def count_day(minutes, output, lost, gained, stretches):
     for limits in minutes:
         rate = allowed(limits)
         tied = [item for item, own in limits if own == rate < CAPACITY]
-        for item in tied:
+        items = set(tied)
+        for item in items:
             loss = Fraction(CAPACITY - rate, MINUTES) * explained / implied
-            lost[item] += loss / len(tied)
+            lost[item] += loss / len(items)
             stretches[item] += tied != before
-        if len(set(tied)) == 1:
+        if len(items) == 1:
             left = allowed([limit for limit in limits if limit[0] != tied[0]])
             gained[tied[0]] += max(loss - Fraction(CAPACITY - left, MINUTES), 0)
         before = tied

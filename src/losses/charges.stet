@@ -1,5 +1,6 @@
 // Finds the tightest limits in a slice, and shares its loss among them.
 import ./slices { Limit, Rate }
+import ./turns { Turns }
 
 pub data Charge { limit: Limit, tonnes: Size }
 
@@ -19,8 +20,7 @@ pub spec fn is_tightest(limit: Limit, capacity: Rate, limits: [Limit]) -> Bool {
     and every other in limits { limit.tonnes_per_day <= other.tonnes_per_day }
 }
 
-// The tightest limits are charged and no others, and their charges are within a tonne of each
-// other.
+// The tightest limits are charged and no others, and they share the loss equally.
 pub spec fn is_fair(charges: [Charge], capacity: Rate, limits: [Limit]) -> Bool {
   (every charge in charges {
     limits.has(charge.limit) and is_tightest(charge.limit, capacity, limits)
@@ -30,54 +30,73 @@ pub spec fn is_fair(charges: [Charge], capacity: Rate, limits: [Limit]) -> Bool 
         any charge in charges { charge.limit == limit }
       }
     })
-    and every a in charges {
-      every b in charges { a.tonnes <= b.tonnes + 1 }
+    and is_shared_equally(charges)
+}
+
+// Any two items' parts are within a tonne of each other, however many limits each has. So are the
+// charges of one item's limits.
+pub spec fn is_shared_equally(charges: [Charge]) -> Bool {
+  every a in charges {
+    every b in charges {
+      if a.limit.equipment_id == b.limit.equipment_id {
+        a.tonnes <= b.tonnes + 1
+      } else {
+        item_tonnes(charges, a.limit.equipment_id) <= item_tonnes(charges, b.limit.equipment_id) + 1
+      }
     }
-}
-
-// The queue in which a day's limits wait for a tie's odd tonnes. The lowest place is at the front,
-// and a limit that has yet to be dealt a tonne has place 0.
-pub type Turns { places: Map<Int, Int>, back: Int }
-  claim @back > 0 and every _, place in @places { place < @back }
-
-pub fn Turns.new() -> Turns {
-  claim every a: Int {
-    every b: Int { result.lead(a, b) == 0 }
   }
-
-  Turns { places: Map(), back: 1 }
 }
 
-fn Turns.place(self, id: Int) -> Int { @places.get(id) else 0 }
-
-// How many tonnes the limit with id `first` is ahead of a twin that was logged after it.
-pub spec fn Turns.lead(self, first: Int, twin: Int) -> Int {
-  if @place(first) > @place(twin) { 1 } else { 0 }
+pub spec fn item_tonnes(charges: [Charge], item: Int) -> Int {
+  charges.sum(charge => if charge.limit.equipment_id == item { Int(charge.tonnes) } else { 0 })
 }
 
-pub spec fn tonnes_of(charges: [Charge], id: Int) -> Int {
+pub spec fn limit_tonnes(charges: [Charge], id: Int) -> Int {
   charges.sum(charge => if charge.limit.id == id { Int(charge.tonnes) } else { 0 })
 }
 
-// The queue has moved so that it remembers which of the two these charges favored.
-pub spec fn keeps_turns(
+// Item `a` has the lower id, and both or neither has a tightest limit.
+pub spec fn are_level_items(a: Int, b: Int, capacity: Rate, limits: [Limit]) -> Bool {
+  a < b
+    and (any limit in limits {
+      limit.equipment_id == a and is_tightest(limit, capacity, limits)
+    })
+      == any limit in limits {
+        limit.equipment_id == b and is_tightest(limit, capacity, limits)
+      }
+}
+
+// `a` was logged before `b` on the same item and at the same rate, and `limits` has both of them or
+// neither.
+pub spec fn are_level_limits(a: Limit, b: Limit, limits: [Limit]) -> Bool {
+  a.id < b.id
+    and a.equipment_id == b.equipment_id
+    and a.tonnes_per_day == b.tonnes_per_day
+    and limits.all_distinct(limit => limit.id)
+    and ((limits.has(a) and limits.has(b))
+      or every limit in limits { limit.id != a.id and limit.id != b.id })
+}
+
+// The queue has moved so that it remembers which of the two items these charges favored.
+pub spec fn keeps_item_turns(
+  charges: [Charge],
+  a: Int,
+  b: Int,
+  before: Turns,
+  after: Turns,
+) -> Bool {
+  item_tonnes(charges, a) - item_tonnes(charges, b) == after.lead(a, b) - before.lead(a, b)
+}
+
+pub spec fn keeps_limit_turns(
   charges: [Charge],
   a: Limit,
   b: Limit,
   before: Turns,
   after: Turns,
 ) -> Bool {
-  tonnes_of(charges, a.id) - tonnes_of(charges, b.id)
+  limit_tonnes(charges, a.id) - limit_tonnes(charges, b.id)
     == after.lead(a.id, b.id) - before.lead(a.id, b.id)
-}
-
-// `a` was logged before `b` at the same rate, and `limits` has both of them or neither.
-pub spec fn are_level(a: Limit, b: Limit, limits: [Limit]) -> Bool {
-  a.id < b.id
-    and a.tonnes_per_day == b.tonnes_per_day
-    and limits.all_distinct(limit => limit.id)
-    and ((limits.has(a) and limits.has(b))
-      or every limit in limits { limit.id != a.id and limit.id != b.id })
 }
 
 // Charges `tonnes` to the tightest of `limits`.
@@ -85,14 +104,25 @@ pub fn charge_tightest(
   capacity: Rate,
   limits: [Limit],
   tonnes: Size,
-  edit turns: Turns,
+  edit item_turns: Turns,
+  edit limit_turns: Turns,
 ) -> List<Charge> {
   proved require tonnes == 0 or allowed_rate(capacity, limits) < capacity
   claim is_fair(result, capacity, limits)
   claim result.sum(charge => charge.tonnes) == tonnes
+  claim every a: Int {
+    every b: Int {
+      if are_level_items(a, b, capacity, limits) {
+        keeps_item_turns(result, a, b, old item_turns, item_turns)
+      }
+    }
+  }
+
   claim every a: Limit {
     every b: Limit {
-      if are_level(a, b, limits) { keeps_turns(result, a, b, old turns, turns) }
+      if are_level_limits(a, b, limits) {
+        keeps_limit_turns(result, a, b, old limit_turns, limit_turns)
+      }
     }
   }
 
@@ -101,84 +131,122 @@ pub fn charge_tightest(
   tied = limits.filter(limit => limit.tonnes_per_day == rate)
   prove every a: Limit {
     every b: Limit {
-      if are_level(a, b, limits) { are_level(a, b, tied) }
+      if are_level_limits(a, b, limits) { are_level_limits(a, b, tied) }
     }
   }
 
-  deal(tied, tonnes, edit turns)
+  prove every limit in limits { tied.has(limit) == is_tightest(limit, capacity, limits) }
+  var charges = share_among_items(tied, tonnes, edit item_turns, edit limit_turns)
+  spec dealt = charges
+  charges.sort_by(charge => charge.limit.id)
+  prove every id: Int { limit_tonnes(charges, id) == limit_tonnes(dealt, id) }
+  prove every item: Int { item_tonnes(charges, item) == item_tonnes(dealt, item) }
+  charges
 }
 
-// Deals tonnes out like cards, each to the limit that has waited longest for one. If each slice
-// began with the first limit, that one would collect every odd tonne, and a looser limit could
-// change the shares just by cutting a slice in two.
-fn deal(take tied: List<Limit>, tonnes: Size, edit turns: Turns) -> List<Charge> {
+spec fn charges_just(charges: [Charge], limits: [Limit]) -> Bool {
+  (every charge in charges { limits.has(charge.limit) }) and every limit in limits {
+    any charge in charges { charge.limit == limit }
+  }
+}
+
+spec fn has_item(limits: [Limit], item: Int) -> Bool {
+  any limit in limits { limit.equipment_id == item }
+}
+
+fn share_among_items(
+  tied: [Limit],
+  tonnes: Size,
+  edit item_turns: Turns,
+  edit limit_turns: Turns,
+) -> List<Charge> {
   require not tied.is_empty()
-  claim result.size == (old tied).size
-  claim every charge in result { (old tied).has(charge.limit) }
-  claim every limit in old tied {
-    any charge in result { charge.limit == limit }
+  claim charges_just(result, tied) and is_shared_equally(result)
+  claim result.sum(charge => charge.tonnes) == tonnes
+  claim every a: Int {
+    every b: Int {
+      if a < b and has_item(tied, a) == has_item(tied, b) {
+        keeps_item_turns(result, a, b, old item_turns, item_turns)
+      }
+    }
   }
 
-  claim every charge in result { 0 <= charge.tonnes - tonnes / (old tied).size <= 1 }
+  claim every a: Limit {
+    every b: Limit {
+      if are_level_limits(a, b, tied) {
+        keeps_limit_turns(result, a, b, old limit_turns, limit_turns)
+      }
+    }
+  }
+
+  by_item = tied.group_by(limit => limit.equipment_id)
+  items = by_item.keys()
+  parts = item_turns.deal(items, tonnes)
+  prove every item: Int { items.has(item) == has_item(tied, item) }
+  var charges = List<Charge>()
+  for at, item in items {
+    invariant charges.sum(charge => charge.tonnes) == parts[..at].sum()
+    invariant every charge in charges {
+      tied.has(charge.limit) and items[..at].has(charge.limit.equipment_id)
+    }
+
+    invariant every limit in tied {
+      if items[..at].has(limit.equipment_id) {
+        any charge in charges { charge.limit == limit }
+      }
+    }
+
+    invariant every i in 0..at { item_tonnes(charges, items[i]) == parts[i] }
+    invariant every other: Int { items[..at].has(other) or item_tonnes(charges, other) == 0 }
+    invariant every a in charges {
+      every b in charges {
+        a.limit.equipment_id != b.limit.equipment_id or a.tonnes <= b.tonnes + 1
+      }
+    }
+
+    invariant every a: Limit {
+      every b: Limit {
+        if are_level_limits(a, b, tied) {
+          keeps_limit_turns(charges, a, b, old limit_turns, limit_turns)
+        }
+      }
+    }
+
+    own = by_item[item]
+    prove every a: Limit {
+      every b: Limit {
+        if are_level_limits(a, b, tied) { are_level_limits(a, b, own) }
+      }
+    }
+
+    shares = share_among_limits(own, parts[at], edit limit_turns)
+    prove every other: Int {
+      item_tonnes(shares, other) == if other == item { Int(parts[at]) } else { 0 }
+    }
+
+    charges.append(shares)
+  }
+
+  charges
+}
+
+fn share_among_limits(own: [Limit], tonnes: Size, edit turns: Turns) -> List<Charge> {
+  require not own.is_empty()
+  claim charges_just(result, own)
+  claim every charge in result { 0 <= charge.tonnes - tonnes / own.size <= 1 }
   claim result.sum(charge => charge.tonnes) == tonnes
   claim every a: Limit {
     every b: Limit {
-      if are_level(a, b, old tied) { keeps_turns(result, a, b, old turns, turns) }
+      if are_level_limits(a, b, own) { keeps_limit_turns(result, a, b, old turns, turns) }
     }
   }
 
-  // A limit that's alone doesn't use up its turn.
-  if tied.size == 1 { return [Charge { limit: tied[0], tonnes }] }
-
-  tied.sort_by(limit => (turns.place(limit.id), limit.id))
-  (even_share, odd_tonnes) = (tonnes / tied.size, tonnes % tied.size)
-  var charges = List<Charge>()
-  back = turns.back
-  turns.back += 2 * tied.size
-  spec is_distinct = tied.all_distinct(limit => limit.id)
-  for at, limit in tied {
-    invariant every id: Int {
-      if every i in 0..at { tied[i].id != id } {
-        tonnes_of(charges, id) == 0 and turns.place(id) == (old turns).place(id)
-      }
-    }
-
-    invariant if is_distinct {
-      every i in 0..at {
-        tonnes_of(charges, tied[i].id) == even_share + Int(i < odd_tonnes)
-          and turns.place(tied[i].id)
-            == if i < odd_tonnes {
-              back + tied.size + i
-            } else if even_share > 0 {
-              back + i
-            } else {
-              (old turns).place(tied[i].id)
-            }
-      }
-    }
-
-    invariant charges.sum(charge => charge.tonnes) == even_share * at + min(at, odd_tonnes)
-
-    // Whoever is dealt a tonne goes to the back, and the odd tonnes are dealt last.
-    if at < odd_tonnes {
-      charges.push(Charge { limit, tonnes: even_share + 1 })
-      turns.places[limit.id] = back + tied.size + at
-    } else {
-      charges.push(Charge { limit, tonnes: even_share })
-      if even_share > 0 { turns.places[limit.id] = back + at }
-    }
+  shares = turns.deal(own.map(limit => limit.id), tonnes)
+  charges = List.filled_by(own.size, i => Charge { limit: own[i], tonnes: shares[i] })
+  prove charges.map(charge => charge.tonnes) == shares
+  prove if own.all_distinct(limit => limit.id) {
+    every i, limit in own { limit_tonnes(charges, limit.id) == shares[i] }
   }
 
-  prove if is_distinct {
-    every j in 0..tied.size {
-      every i in 0..tied.size {
-        tied[i].id >= tied[j].id or keeps_turns(charges, tied[i], tied[j], old turns, turns)
-      }
-    }
-  }
-
-  spec dealt = charges
-  charges.sort_by(charge => charge.limit.id)
-  prove every id: Int { tonnes_of(charges, id) == tonnes_of(dealt, id) }
   charges
 }

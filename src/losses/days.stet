@@ -2,8 +2,9 @@
 part proofs/days
 
 import ./balance { Balance }
-import ./charges { Charge, Turns }
+import ./charges { Charge }
 import ./slices { Limit, Rate, Slice }
+import ./turns { Turns }
 
 // Losses are worked out in parts of a tonne, and only rounded at the end. A part is what a rate of
 // one tonne a day makes in a microsecond, so a rate times a duration is exact.
@@ -104,17 +105,25 @@ spec fn is_rounded_well(charged: ChargedSlice) -> Bool {
   -parts_per_tonne < tonnes * parts_per_tonne - charged.lost < parts_per_tonne
 }
 
+// How many more tonnes item `a` was charged than item `b`.
+spec fn item_lead(charged: [ChargedSlice], a: Int, b: Int) -> Int {
+  charged.sum(each => charges.item_tonnes(each.charges, a) - charges.item_tonnes(each.charges, b))
+}
+
 // Nothing that bears on the blame tells these apart, and `a` was logged first.
 spec fn are_twins(a: Limit, b: Limit) -> Bool {
   a.id < b.id
+    and a.equipment_id == b.equipment_id
     and a.tonnes_per_day == b.tonnes_per_day
     and a.starts_at == b.starts_at
     and a.ends_at == b.ends_at
 }
 
-// How many more tonnes `a` was charged than `b`.
-spec fn lead(charged: [ChargedSlice], a: Limit, b: Limit) -> Int {
-  charged.sum(each => charges.tonnes_of(each.charges, a.id) - charges.tonnes_of(each.charges, b.id))
+// How many more tonnes limit `a` was charged than limit `b`.
+spec fn limit_lead(charged: [ChargedSlice], a: Limit, b: Limit) -> Int {
+  charged.sum(
+    each => charges.limit_tonnes(each.charges, a.id) - charges.limit_tonnes(each.charges, b.id)
+  )
 }
 
 pub fn explain(day: Day) -> Explanation {
@@ -132,11 +141,22 @@ pub fn explain(day: Day) -> Explanation {
 
   claim every each in result.slices { overlooks_nothing(each, day.capacity_per_day, day.limits) }
 
-  // Odd tonnes don't pile up on one of two limits that tie all day.
+  // Odd tonnes don't pile up on one of two items that are tightest in just the same slices.
+  claim every a: Int {
+    every b: Int {
+      if every each in result.slices {
+        charges.are_level_items(a, b, day.capacity_per_day, each.slice.limits)
+      } {
+        0 <= item_lead(result.slices, a, b) <= 1
+      }
+    }
+  }
+
+  // Nor on one of an item's two limits that have the same rate and times.
   claim if day.limits.all_distinct(limit => limit.id) {
     every a in day.limits {
       every b in day.limits {
-        if are_twins(a, b) { 0 <= lead(result.slices, a, b) <= 1 }
+        if are_twins(a, b) { 0 <= limit_lead(result.slices, a, b) <= 1 }
       }
     }
   }
@@ -254,11 +274,12 @@ fn order_by_blame(capacity: Rate, cuts: [Slice]) -> List<Int> {
   blamed = cuts.map(slice => {
     rate = charges.allowed_rate(capacity, slice.limits)
     tightest = slice.limits.filter(limit => limit.tonnes_per_day == rate)
-    (
-      tightest.map(limit => limit.equipment_id),
-      tightest.map(limit => limit.cause_id),
-      tightest.map(limit => limit.id),
-    )
+    var items = tightest.map(limit => limit.equipment_id).sorted()
+    items.dedup()
+
+    // A tie between items stays in order of time, so that how they were logged can't move a tonne.
+    if items.size > 1 { return (items, List<Int>(), List<Int>()) }
+    (items, tightest.map(limit => limit.cause_id), tightest.map(limit => limit.id))
   })
 
   List.filled_by(cuts.size, at => Int(at)).sorted_by(at => blamed[at])
@@ -272,27 +293,44 @@ fn charge_slices(capacity: Rate, cuts: [Slice], lost: [Parts]) -> List<ChargedSl
   claim every each in result { charges.is_fair(each.charges, capacity, each.slice.limits) }
   claim every each in result { is_rounded_well(each) }
   claim result.sum(each => each.charges.sum(charge => charge.tonnes)) == rounded(lost.sum())
+  claim every a: Int {
+    every b: Int {
+      if every slice in cuts { charges.are_level_items(a, b, capacity, slice.limits) } {
+        0 <= item_lead(result, a, b) <= 1
+      }
+    }
+  }
+
   claim every a: Limit {
     every b: Limit {
-      if every slice in cuts { charges.are_level(a, b, slice.limits) } {
-        0 <= lead(result, a, b) <= 1
+      if every slice in cuts { charges.are_level_limits(a, b, slice.limits) } {
+        0 <= limit_lead(result, a, b) <= 1
       }
     }
   }
 
   tonnes = round_in_order(lost, order_by_blame(capacity, cuts))
-  var charged = List<ChargedSlice>(), turns = Turns()
+  var charged = List<ChargedSlice>(), item_turns = Turns(), limit_turns = Turns()
   for at, slice in cuts {
     invariant charged.sum(each => each.charges.sum(charge => charge.tonnes)) == tonnes[..at].sum()
-    invariant every a: Limit {
-      every b: Limit {
-        if every each in cuts { charges.are_level(a, b, each.limits) } {
-          lead(charged, a, b) == turns.lead(a.id, b.id)
+    invariant every a: Int {
+      every b: Int {
+        if every each in cuts { charges.are_level_items(a, b, capacity, each.limits) } {
+          item_lead(charged, a, b) == item_turns.lead(a, b)
         }
       }
     }
 
-    shares = charges.charge_tightest(capacity, slice.limits, tonnes[at], edit turns)
+    invariant every a: Limit {
+      every b: Limit {
+        if every each in cuts { charges.are_level_limits(a, b, each.limits) } {
+          limit_lead(charged, a, b) == limit_turns.lead(a.id, b.id)
+        }
+      }
+    }
+
+    shares =
+      charges.charge_tightest(capacity, slice.limits, tonnes[at], edit item_turns, edit limit_turns)
     charged.push(ChargedSlice { slice, lost: lost[at], charges: shares })
   }
 

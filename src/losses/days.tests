@@ -60,9 +60,16 @@ test "tied limits go on taking turns after a tighter one has interrupted them" {
   expect charged(day(0, tied + tighter))[..2] == [6, 6]
 }
 
-test "a day's first odd tonne goes to the limit that was logged first, whatever came before" {
+test "a day's first odd tonne goes to the item with the lowest id, whatever came before" {
   // Each hour costs a tonne, and one of the three has the first hour to itself.
   tied = [limit(1, 1176, 1, 2), limit(2, 1176, 1, 2)]
   expect charged(day(0, tied + [limit(3, 1176, 0, 1)])) == [1, 0, 1]
   expect charged(day(0, [limit(1, 1176, 0, 2), tied[1]])) == [2, 0]
+}
+
+test "a limit that's its item's only one in a tie uses no turn among that item's limits" {
+  // Each hour costs a tonne. Two items tie in the first, and two limits of one item in the second.
+  second_cause = Limit { ..limit(3, 1176, 1, 2), equipment_id: 1 }
+  limits = [limit(1, 1176, 0, 2), limit(2, 1176, 0, 1), second_cause]
+  expect charged(day(0, limits)) == [2, 0, 0]
 }

@@ -6,9 +6,9 @@ import ./samples { hour }
 import ./slices { Limit }
 import ./tally { Tally }
 
-// The model doesn't round. Rates are in steps of 240 tonnes an hour, so that a quarter of any
-// hour's loss splits evenly among up to six limits.
-const step = 240
+// The model doesn't round. Rates are in steps of 1,440 tonnes an hour, so that a quarter of any
+// hour's loss splits evenly among up to three items, and then among their six limits.
+const step = 1440
 const capacity_steps = 4
 
 type Few = Int where 0 <= it <= 2
@@ -42,7 +42,11 @@ fn model_estimate(drawn: [Drawn], quarters: Int, repair: Repair) -> (Int, Int) {
     if implied == 0 { continue }
     real = implied * min(quarters, 4) / 4
     tied = drawn.filter(each => hourly_loss([each], at) == implied)
-    lost += real / tied.size * tied.count(each => each.is_fixed_by(repair))
+    items = Set.of(tied.map(each => each.equipment))
+    for limit in tied.filter(each => each.is_fixed_by(repair)) {
+      lost += real / items.size / tied.count(each => each.equipment == limit.equipment)
+    }
+
     recoverable += max(
       real - hourly_loss(drawn.filter(each => not each.is_fixed_by(repair)), at),
       0,
@@ -147,17 +151,17 @@ test "a tally is the sum of its days, and each ranking adds up to its explained 
   expect lost == ranking.filter(each => each.repair is :both(_, _)).sum(each => each.estimate.lost)
 }
 
-test "two limits with the same rate and times end the day within a tonne of each other" (
+test "an item's two limits with the same rate and times end the day within a tonne of each other" (
   drawn: DrawnDay,
   twin: Drawn,
   rate: u8,
   output: u8,
 ) {
-  all = [Drawn { ..twin, equipment: 1 }]
-    + drawn.map(each => Drawn { ..each, equipment: 0 })
-    + [Drawn { ..twin, equipment: 2 }]
+  all = [Drawn { ..twin, cause: 1 }]
+    + drawn.map(each => Drawn { ..each, cause: 0 })
+    + [Drawn { ..twin, cause: 2 }]
   day = days.explain(logged(all, rate, output))
-  lead = Int(repairs.estimate(day, :equipment(1)).lost) - repairs.estimate(day, :equipment(2)).lost
+  lead = Int(repairs.estimate(day, :cause(1)).lost) - repairs.estimate(day, :cause(2)).lost
   expect 0 <= lead <= 1
 }
 

@@ -13,7 +13,7 @@ proof fn twins_are_level(logged: [Limit], cuts: [Slice]) {
   claim every a in logged {
     every b in logged {
       if logged.all_distinct(limit => limit.id) and are_twins(a, b) {
-        every slice in cuts { charges.are_level(a, b, slice.limits) }
+        every slice in cuts { charges.are_level_limits(a, b, slice.limits) }
       }
     }
   }
