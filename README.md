@@ -122,7 +122,8 @@ numbers are those of the rules in NOTES.md.
 - **Months (5).** Each figure in a month's balance, and each entry's `lost` and `recoverable`, is the
   sum over its days that have an output. The balance is also the sum of the `days` that are listed.
   Each ranking is in order, has no entry twice or with nothing lost, and adds up to the explained loss.
-- **A day's report** has the balance, the slices' times and the charges that were worked out.
+- **A day's report** has the balance, the slices' times and the charges that were worked out. A
+  slice's charges are listed by their limits' ids, which the database gives out as they're logged.
 - **Strangers (6).** Every route but `/healthz` is registered as needing a signed-in caller.
 
 The proofs begin at the rows that were read, and end at a report's record. They're about calls that

@@ -72,6 +72,14 @@ fn report(line_id: Int, day: Date, logged: Day, index: Index) -> Report {
   claim result.slices.size == days.explain(logged).slices.size
     and every i, shown in result.slices { shown.shows(days.explain(logged).slices[i]) }
 
+  // A slice's charges are listed in the order that their limits were logged, which is that of their
+  // ids.
+  claim every slice in result.slices {
+    every j in 0..slice.charges.size {
+      every i in 0..j { slice.charges[i].limit_id <= slice.charges[j].limit_id }
+    }
+  }
+
   explained = days.explain(logged)
   Report {
     line_id,

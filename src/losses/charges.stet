@@ -47,6 +47,13 @@ pub spec fn is_shared_equally(charges: [Charge]) -> Bool {
   }
 }
 
+// Limits get their ids in the order that they're logged.
+pub spec fn is_in_logged_order(charges: [Charge]) -> Bool {
+  every j in 0..charges.size {
+    every i in 0..j { charges[i].limit.id <= charges[j].limit.id }
+  }
+}
+
 pub spec fn item_tonnes(charges: [Charge], item: Int) -> Int {
   charges.sum(charge => if charge.limit.equipment_id == item { Int(charge.tonnes) } else { 0 })
 }
@@ -109,6 +116,7 @@ pub fn charge_tightest(
 ) -> List<Charge> {
   proved require tonnes == 0 or allowed_rate(capacity, limits) < capacity
   claim is_fair(result, capacity, limits)
+  claim is_in_logged_order(result)
   claim result.sum(charge => charge.tonnes) == tonnes
   claim every a: Int {
     every b: Int {

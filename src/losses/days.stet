@@ -48,6 +48,7 @@ pub type Explanation {
   claim every each in @slices {
     charges.is_fair(each.charges, @capacity_per_day, each.slice.limits)
   }
+  claim every each in @slices { charges.is_in_logged_order(each.charges) }
   claim @balance.explained == @slices.sum(each => each.charges.sum(charge => charge.tonnes))
   claim @balance.explained == rounded(@slices.sum(each => each.lost))
 
@@ -291,6 +292,7 @@ fn charge_slices(capacity: Rate, cuts: [Slice], lost: [Parts]) -> List<ChargedSl
   claim result.size == cuts.size
     and every i in 0..cuts.size { result[i].slice == cuts[i] and result[i].lost == lost[i] }
   claim every each in result { charges.is_fair(each.charges, capacity, each.slice.limits) }
+  claim every each in result { charges.is_in_logged_order(each.charges) }
   claim every each in result { is_rounded_well(each) }
   claim result.sum(each => each.charges.sum(charge => charge.tonnes)) == rounded(lost.sum())
   claim every a: Int {
