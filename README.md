@@ -112,8 +112,11 @@ numbers are those of the rules in NOTES.md.
   rate and times.
 - **The balance (3).** Output + explained + unexplained = capacity + surplus, for a day and for a
   month. A day's surplus is its output above capacity. The explained loss is the sum of the charges,
-  and is all that the limits imply, up to the shortfall. If the line beat its limits, every slice's
-  loss shrinks in the same proportion. A slice's charges add up to within a tonne of its loss.
+  and is all that the limits imply, up to the shortfall. A slice's charges add up to within a
+  tonne of its loss.
+- **Stops (7).** If the line beat its limits, the full stops shrink in one proportion, and only to fit
+  the shortfall. The other slices shrink in another, to fit the rest. If a slowdown is charged a
+  tonne, every stop has kept its whole loss.
 - **Repairs (4).** A repair removes just the limits with its equipment, its cause or both. Its gain
   in a slice is exactly what was lost, less what the limits that are left would have cost, or else 0.
   So before rounding, it never takes the line past a limit that's left, and doesn't stop short of the

@@ -848,6 +848,7 @@ test "no restart moves a day, whatever its settings" (first: Startup, later: Res
 
 // ## Ties and stops
 
+const fans = 3
 const fouling = 3
 
 fn large_ranking() -> Text {
@@ -888,6 +889,35 @@ test "an item with two tied limits pays one share, and charges are listed as the
 
     expect charges_of(log_large_day(periods, rate), 0) == charges
     expect large_ranking() == ranking
+  })
+}
+
+test "a stop is charged in full before a slowdown that the line beat" {
+  with_server(() => {
+    set_up_large_train()
+    periods = [
+      Period { from: "02-10T00", to: "02-10T12" },
+      Period { equipment: fans, rate: 9000, from: "02-10T12", to: "02-11T00" },
+    ]
+    report = log_large_day(periods, 5700)
+    expect report.int_at("balance.explained") == 6300 and report.int_at("implied_loss") == 7500
+    expect large_ranking() == "Compressor 6000/6000, Fans 300/300"
+
+    expect charges_of(log_large_day([], 7000), 1) == [(2, 0)]
+    expect large_ranking() == "Compressor 5000/5000"
+  })
+}
+
+test "slowdowns share what a stop leaves of the shortfall, and gains are counted as before" {
+  with_server(() => {
+    set_up_large_train()
+    periods = [
+      Period { from: "02-10T00", to: "02-10T06" },
+      Period { equipment: fans, rate: 6000, from: "02-10T06", to: "02-10T12" },
+      Period { equipment: pipeline, rate: 9000, from: "02-10T00", to: "02-11T00" },
+    ]
+    _ = log_large_day(periods, 8000)
+    expect large_ranking() == "Compressor 3000/2250, Pipeline 500/500, Fans 500/0"
   })
 }
 

@@ -86,13 +86,15 @@ def count_day(minutes, output, lost, gained, stretches):
     """Adds a day to each equipment's exact totals, and returns its exact explained loss."""
     implied = Fraction(sum(CAPACITY - allowed(limits) for limits in minutes), MINUTES)
     explained = min(implied, max(CAPACITY - output, 0))
+    stopped = Fraction(CAPACITY * sum(allowed(limits) == 0 for limits in minutes), MINUTES)
     before = None
     for limits in minutes:
         rate = allowed(limits)
         tied = [item for item, own in limits if own == rate < CAPACITY]
         items = set(tied)
         for item in items:
-            loss = Fraction(CAPACITY - rate, MINUTES) * explained / implied
+            kept = min(explained / stopped, 1) if rate == 0 else max(explained - stopped, 0) / (implied - stopped)
+            loss = Fraction(CAPACITY - rate, MINUTES) * kept
             lost[item] += loss / len(items)
             stretches[item] += tied != before
         if len(items) == 1:

@@ -85,14 +85,25 @@ spec fn is_in_proportion(share: Int, total: Int, part: Int, whole: Int) -> Bool 
   -whole < share * whole - part * total < whole
 }
 
-// Each slice has lost the same fraction of what its limits imply, and together they've lost all of
-// that, up to the shortfall.
-spec fn is_shrunk_evenly(charged: [ChargedSlice], capacity: Rate, shortfall: Int) -> Bool {
-  implied = charged.sum(each => shortfall_under_limits(capacity, each.slice))
-  lost = min(implied, shortfall * parts_per_tonne)
-  charged.sum(each => each.lost) == lost and every each in charged {
-    is_in_proportion(each.lost, lost, shortfall_under_limits(capacity, each.slice), implied)
-  }
+// What the limits imply, in the full stops or else in the other slices.
+spec fn implied_in(charged: [ChargedSlice], capacity: Rate, stops: Bool) -> Int {
+  charged.sum(each => if each.slice.is_stop() == stops {
+    shortfall_under_limits(capacity, each.slice)
+  } else {
+    0
+  })
+}
+
+// Each of those slices has lost the same fraction of what its limits imply, and together they've
+// lost all of that, up to `most`.
+spec fn is_shrunk_evenly(charged: [ChargedSlice], capacity: Rate, stops: Bool, most: Int) -> Bool {
+  implied = implied_in(charged, capacity, stops)
+  lost = min(implied, most)
+  charged.sum(each => if each.slice.is_stop() == stops { Int(each.lost) } else { 0 }) == lost
+    and every each in charged {
+      each.slice.is_stop() != stops
+        or is_in_proportion(each.lost, lost, shortfall_under_limits(capacity, each.slice), implied)
+    }
 }
 
 spec fn shortfall_under_limits(capacity: Rate, slice: Slice) -> Int {
@@ -162,12 +173,27 @@ pub fn explain(day: Day) -> Explanation {
     }
   }
 
-  // If the line beat its limits, everyone is let off in the same proportion.
+  // The full stops are fitted to the shortfall, and the other slices to what's left of it.
+  spec room = max(result.balance.capacity - day.output, 0) * parts_per_tonne
+  spec stopped = implied_in(result.slices, day.capacity_per_day, stops: true)
+  claim is_shrunk_evenly(result.slices, day.capacity_per_day, stops: true, most: room)
   claim is_shrunk_evenly(
     result.slices,
     day.capacity_per_day,
-    max(result.balance.capacity - day.output, 0),
+    stops: false,
+    most: max(room - stopped, 0),
   )
+
+  // If a slowdown pays even a tonne, no stop has been let off any of what the line could have made.
+  claim if any each in result.slices {
+    not each.slice.is_stop() and any charge in each.charges { charge.tonnes > 0 }
+  } {
+    every each in result.slices {
+      not each.slice.is_stop()
+        or each.lost
+          == day.capacity_per_day * (each.slice.ends_at.micros() - each.slice.starts_at.micros())
+    }
+  }
 
   claim every each in result.slices { is_rounded_well(each) }
   claim result.balance.capacity
@@ -190,13 +216,23 @@ pub fn explain(day: Day) -> Explanation {
 
   cuts = slices.cut(day.limits, day.starts_at, day.ends_at)
   implied = cuts.map(slice => implied_loss(rate, slice.limits, slice))
-  lost = shrink(implied, shortfall * parts_per_tonne)
+  lost = shrink_stops_last(cuts, implied, shortfall * parts_per_tonne)
   charged = charge_slices(rate, cuts, lost)
   proof twins_are_level(day.limits, cuts)
   prove charged.sum(each => each.lost) == lost.sum()
   prove every i in 0..cuts.size { shortfall_under_limits(rate, charged[i].slice) == implied[i] }
   prove charged.map(each => shortfall_under_limits(rate, each.slice)) == implied
   prove charged.sum(each => shortfall_under_limits(rate, each.slice)) == implied.sum()
+  proof shrunk_by_kind(charged, rate, cuts, implied, lost, true, shortfall * parts_per_tonne)
+  proof shrunk_by_kind(
+    charged,
+    rate,
+    cuts,
+    implied,
+    lost,
+    false,
+    max(shortfall * parts_per_tonne - total_in(cuts, implied, true), 0),
+  )
   prove every each in charged {
     overlooks_nothing(each, rate, day.limits)
       and every charge in each.charges { is_to_blame(charge.limit, each.slice, day.limits) }
@@ -210,6 +246,52 @@ pub fn explain(day: Day) -> Explanation {
     implied_loss: nearest_tonne(implied.sum()),
     slices: charged,
   }
+}
+
+// What the full stops have of some amounts, or else what the other slices have.
+spec fn total_in(cuts: [Slice], amounts: [Parts], stops: Bool) -> Int {
+  range_list(0, min(cuts.size, amounts.size))
+    .sum(i => if cuts[i].is_stop() == stops { Int(amounts[i]) } else { 0 })
+}
+
+spec fn fits(cuts: [Slice], implied: [Parts], lost: [Parts], stops: Bool, most: Int) -> Bool {
+  whole = total_in(cuts, implied, stops)
+  cuts.size == implied.size == lost.size
+    and total_in(cuts, lost, stops) == min(whole, most)
+    and every i, slice in cuts {
+      slice.is_stop() != stops or is_in_proportion(lost[i], min(whole, most), implied[i], whole)
+    }
+}
+
+// Fits the slices' losses into `most`. A slowdown's rate may be overstated, but a line that was
+// stopped made nothing, so the stops have first call on it.
+fn shrink_stops_last(cuts: [Slice], implied: [Parts], most: Parts) -> List<Parts> {
+  require implied.size == cuts.size
+  claim result.size == cuts.size and every i in 0..cuts.size { result[i] <= implied[i] }
+  claim result.sum() == min(implied.sum(), most)
+  claim fits(cuts, implied, result, stops: true, most: most)
+  claim fits(
+    cuts,
+    implied,
+    result,
+    stops: false,
+    most: max(most - total_in(cuts, implied, stops: true), 0),
+  )
+  claim (every i, slice in cuts { not slice.is_stop() or result[i] == implied[i] })
+    or every i, slice in cuts { slice.is_stop() or result[i] == 0 }
+
+  stops = List.filled_by(cuts.size, i => if cuts[i].is_stop() { implied[i] } else { Parts(0) })
+  others = List.filled_by(cuts.size, i => if cuts[i].is_stop() { Parts(0) } else { implied[i] })
+  stopped = shrink(stops, most)
+  slowed = shrink(others, most - stopped.sum())
+  lost = List.filled_by(cuts.size, i => if cuts[i].is_stop() { stopped[i] } else { slowed[i] })
+  prove stops.sum() == total_in(cuts, implied, true)
+  prove others.sum() == total_in(cuts, implied, false)
+  prove stopped.sum() == total_in(cuts, lost, true)
+  prove slowed.sum() == total_in(cuts, lost, false)
+  prove implied.sum() == stops.sum() + others.sum()
+  prove lost.sum() == stopped.sum() + slowed.sum()
+  lost
 }
 
 // Shrinks the losses in proportion, if they add up to more than `most`.

@@ -25,9 +25,17 @@ test "what the limits don't account for is unexplained" {
 }
 
 test "if the line beat its limits, only the real shortfall is charged, in proportion" {
-  logged = day(900, [limit(1, 600, 8, 20), limit(2, 0, 4, 12)])
-  expect charged(logged) == [100, 200] and outcome(logged) == (300, 0, 0)
-  expect explain(logged).implied_loss == 600
+  logged = day(975, [limit(1, 600, 8, 20), limit(2, 450, 4, 12)])
+  expect charged(logged) == [100, 125] and outcome(logged) == (225, 0, 0)
+  expect explain(logged).implied_loss == 450
+}
+
+test "full stops are charged first, and only shrink if they alone exceed the shortfall" {
+  limits = [limit(1, 600, 8, 20), limit(2, 0, 4, 12), limit(3, 0, 20, 24)]
+  expect charged(day(500, limits)) == [100, 400, 200]
+  expect charged(day(600, limits)) == [0, 400, 200]
+  expect charged(day(900, limits)) == [0, 200, 100]
+  expect outcome(day(900, limits)) == (300, 0, 0) and explain(day(900, limits)).implied_loss == 800
 }
 
 test "output above capacity is surplus, and nobody is charged" {

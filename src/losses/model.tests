@@ -14,7 +14,7 @@ const capacity_steps = 4
 type Few = Int where 0 <= it <= 2
 type Steps = Int where 0 <= it <= 5
 type Hour = Int where -2 <= it <= 26
-type Quarters = Int where 0 <= it <= 6
+type Quarters = Int where 0 <= it <= 10
 
 data Drawn { equipment: Few, cause: Few, steps: Steps, from: Hour, to: Hour? }
 type DrawnDay = List<Drawn> where it.size <= 6
@@ -34,13 +34,29 @@ fn hourly_loss(drawn: [Drawn], at: Int) -> Int {
   worst
 }
 
-// The line really lost this many quarters of what the limits imply.
-fn model_estimate(drawn: [Drawn], quarters: Int, repair: Repair) -> (Int, Int) {
+const stopped_hour = capacity_steps * step
+
+// What the limits imply in the hours when the line was stopped, and in the others.
+fn implied_losses(drawn: [Drawn]) -> (Int, Int) {
+  hours = List.filled_by(24, at => hourly_loss(drawn, at))
+  (
+    hours.filter(loss => loss == stopped_hour).sum(),
+    hours.filter(loss => loss < stopped_hour).sum(),
+  )
+}
+
+fn model_estimate(drawn: [Drawn], shortfall: Int, repair: Repair) -> (Int, Int) {
+  (stops, slowdowns) = implied_losses(drawn)
   var lost = 0, recoverable = 0
   for at in 0..24 {
     implied = hourly_loss(drawn, at)
     if implied == 0 { continue }
-    real = implied * min(quarters, 4) / 4
+    real = if implied == stopped_hour {
+      implied * min(shortfall, stops) / stops
+    } else {
+      implied * (shortfall - stops).clamp(0, slowdowns) / slowdowns
+    }
+
     tied = drawn.filter(each => hourly_loss([each], at) == implied)
     items = Set.of(tied.map(each => each.equipment))
     for limit in tied.filter(each => each.is_fixed_by(repair)) {
@@ -87,9 +103,11 @@ fn every_repair() -> List<Repair> {
 
 test "charges and gains agree with the model" (drawn: DrawnDay, quarters: Quarters) {
   capacity = capacity_steps * step * 24
-  var implied = 0
-  for at in 0..24 { implied += hourly_loss(drawn, at) }
-  shortfall = min(implied * quarters / 4, capacity)
+  (stops, slowdowns) = implied_losses(drawn)
+  implied = stops + slowdowns
+
+  // The first four quarters are of the stops, and the rest are of the slowdowns.
+  shortfall = min(stops * min(quarters, 4) / 4 + slowdowns * max(quarters - 4, 0) / 4, capacity)
 
   day = days.explain(logged(drawn, step * 24, capacity - shortfall))
   expect day.implied_loss == implied
@@ -97,7 +115,7 @@ test "charges and gains agree with the model" (drawn: DrawnDay, quarters: Quarte
   expect day.balance.unexplained == max(shortfall - implied, 0)
   for repair in every_repair() {
     found = repairs.estimate(day, repair)
-    expect (Int(found.lost), Int(found.recoverable)) == model_estimate(drawn, quarters, repair)
+    expect (Int(found.lost), Int(found.recoverable)) == model_estimate(drawn, shortfall, repair)
   }
 }
 
@@ -246,8 +264,9 @@ test "rounding moves nobody's total by a tonne, however many slices they have" (
   }
 
   // These are in 24ths of a tonne.
-  implied = holders.sum(limit => max(capacity - limit.tonnes_per_day, 0))
-  real = min(implied, 24 * (capacity - output))
+  shortfall = 24 * (capacity - output)
+  (stops, slowdowns) = held_back(holders, capacity)
+  (stopped, slowed) = (min(stops, shortfall), (shortfall - stops).clamp(0, slowdowns))
 
   day = days.explain(Day { ..samples.day(output, limits), capacity_per_day: capacity })
   charges = day.slices.flat_map(each => copy each.charges)
@@ -257,12 +276,20 @@ test "rounding moves nobody's total by a tonne, however many slices they have" (
   }
 
   for group in groups {
-    own = holders
-      .filter(limit => group.has(limit))
-      .sum(limit => max(capacity - limit.tonnes_per_day, 0))
+    (own_stops, own_slowdowns) = held_back(holders.filter(limit => group.has(limit)), capacity)
     charged = charges.filter(charge => group.has(charge.limit)).sum(charge => Int(charge.tonnes))
-    expect (24 * charged * implied - own * real).abs() < 24 * max(implied, 1)
+
+    // The exact loss is `exact / scale` tonnes.
+    scale = 24 * max(stops, 1) * max(slowdowns, 1)
+    exact = own_stops * stopped * max(slowdowns, 1) + own_slowdowns * slowed * max(stops, 1)
+    expect (charged * scale - exact).abs() < scale
   }
+}
+
+// What an hour of each limit costs, in 24ths of a tonne: first the stops, and then the others.
+fn held_back(limits: [Limit], capacity: Int) -> (Int, Int) {
+  stops = capacity * limits.count(limit => limit.tonnes_per_day == 0)
+  (stops, limits.sum(limit => max(capacity - limit.tonnes_per_day, 0)) - stops)
 }
 
 fn Spell.limit(self, id: Int, rate: Int, from: Int, to: Int) -> Limit {

@@ -22,6 +22,13 @@ pub fn Limit.is_in_force(self, at: Moment) -> Bool {
 // A period in which no limit starts or ends, with the limits that are in force.
 pub data Slice { starts_at: Moment, ends_at: Moment, limits: List<Limit> } where starts_at < ends_at
 
+// In a full stop the tightest limit is 0. Any other slice is at worst a slowdown.
+pub fn Slice.is_stop(self) -> Bool {
+  claim result == any limit in @limits { limit.tonnes_per_day == 0 }
+
+  @limits.any(limit => limit.tonnes_per_day == 0)
+}
+
 // At every moment of the slice, the limits in force are exactly those that it lists.
 pub spec fn Slice.is_true_to(self, logged: [Limit]) -> Bool {
   @limits == logged.filter(limit => limit.is_in_force(@starts_at))

@@ -18,3 +18,26 @@ proof fn twins_are_level(logged: [Limit], cuts: [Slice]) {
     }
   }
 }
+
+proof fn shrunk_by_kind(
+  charged: [ChargedSlice],
+  capacity: Rate,
+  cuts: [Slice],
+  implied: [Parts],
+  lost: [Parts],
+  stops: Bool,
+  most: Int,
+) {
+  require fits(cuts, implied, lost, stops, most) and charged.size == cuts.size
+  require every i, each in charged {
+    each.slice == cuts[i]
+      and each.lost == lost[i]
+      and shortfall_under_limits(capacity, each.slice) == implied[i]
+  }
+
+  claim implied_in(charged, capacity, stops) == total_in(cuts, implied, stops)
+  claim is_shrunk_evenly(charged, capacity, stops, most)
+
+  prove charged.sum(each => if each.slice.is_stop() == stops { Int(each.lost) } else { 0 })
+    == total_in(cuts, lost, stops)
+}
