@@ -38,6 +38,13 @@ test "full stops are charged first, and only shrink if they alone exceed the sho
   expect outcome(day(900, limits)) == (300, 0, 0) and explain(day(900, limits)).implied_loss == 800
 }
 
+test "rounding doesn't hand a stop's tonne to a slowdown" {
+  // The stops cost 50 1/3 and 100 2/3 tonnes, which is 151. Each slowdown costs a fraction of one.
+  limits = [limit(1, 0, 0, 1), limit(2, 1192, 1, 2), limit(3, 0, 2, 4), limit(4, 1176, 4, 5)]
+  found = charged(Day { ..day(1208 - 152, limits), capacity_per_day: 1208 })
+  expect found[0] + found[2] == 151 and found[1] + found[3] == 1
+}
+
 test "output above capacity is surplus, and nobody is charged" {
   logged = day(1230, [limit(1, 0, 4, 12)])
   expect charged(logged) == [0] and outcome(logged) == (0, 0, 30)
