@@ -242,21 +242,22 @@ test "two items that are tightest in the same slices end the day within a tonne 
   expect 0 <= lead <= 1
 }
 
-data Spell { equipment: Few, cause: Few, rate: u8 }
+data Spell { equipment: Few, cause: Few, rate: u8, is_stop: Bool }
 
 // Each hour may have a limit of its own, and one more lasts all day. Only its rate is odd, so it
 // never ties.
-test "rounding moves nobody's total by a tonne, however many slices they have" (
+test "rounding moves nobody's total by a tonne, and takes none from the stops" (
   spells: [Spell?; 24],
   all_day: Spell,
   output: u8,
+  extra_capacity: Hour,
 ) {
-  capacity = 480
+  capacity = 480 + extra_capacity
   var limits: List<Limit> = [all_day.limit(24, 2 * Int(all_day.rate) + 1, 0, 24)]
   var holders = List<Limit>()
   for at, each in spells {
     if each is some(spell) {
-      limits.push(spell.limit(at, 2 * Int(spell.rate), at, at + 1))
+      limits.push(spell.limit(at, if spell.is_stop { 0 } else { 2 * Int(spell.rate) }, at, at + 1))
     }
 
     in_force = limits.filter(limit => limit.id == 24 or limit.id == at)
@@ -270,6 +271,10 @@ test "rounding moves nobody's total by a tonne, however many slices they have" (
 
   day = days.explain(Day { ..samples.day(output, limits), capacity_per_day: capacity })
   charges = day.slices.flat_map(each => copy each.charges)
+  for_stops =
+    charges.filter(charge => charge.limit.tonnes_per_day == 0).sum(charge => Int(charge.tonnes))
+  expect for_stops >= (stopped + 12) / 24
+
   var groups = limits.map(limit => limits.filter(other => other == limit))
   for repair in every_repair() {
     if repair is not :cause(_) { groups.push(limits.filter(limit => repair.removes(limit))) }
