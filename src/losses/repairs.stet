@@ -1,6 +1,7 @@
 // Estimates what a repair would have recovered, before the next limit took over.
 import ./charges
-import ./days { ChargedSlice, Explanation, Parts }
+import ./days { ChargedSlice, Explanation }
+import ./rounding { Parts }
 import ./slices { Limit, Rate }
 
 // A repair removes every limit that has this equipment, this cause, or both.
@@ -66,7 +67,7 @@ pub spec fn recovered_by(day: Explanation, repair: Repair) -> Int {
   claim 0 <= result <= charged_to(day, repair)
 
   exact = day.slices.sum(each => exact_gain(day.capacity_per_day, each, repair))
-  min(days.rounded(exact), charged_to(day, repair))
+  min(rounding.rounded(exact), charged_to(day, repair))
 }
 
 spec fn exact_gain(capacity: Rate, charged: ChargedSlice, repair: Repair) -> Int {
@@ -110,7 +111,7 @@ pub fn estimate(day: Explanation, repair: Repair) -> Estimate {
   }
 
   // The exact gain is never more than the exact loss, but the two may be rounded opposite ways.
-  Estimate { lost, recoverable: min(days.nearest_tonne(gained), lost) }
+  Estimate { lost, recoverable: min(rounding.nearest_tonne(gained), lost) }
 }
 
 // What the slice lost, less what the limits that are left would still have cost.
