@@ -33,6 +33,8 @@ None.
   limit, item of equipment, and pair of equipment and cause ends the day within a tonne of its exact
   loss. Rounding is fair to equipment and not to causes, so a cause's total can be out by up to a
   tonne a day for each item that it affects.
+- Stops are charged "in full" if together they get at least their loss, rounded to the nearest tonne.
+  One of them may still be rounded down.
 - A slice's charges are listed in the order that their limits were logged.
 - Among items, and among one item's limits, a tie's odd tonnes go in turn: each to the one that has
   waited longest for a tonne from a tie. One that's alone uses no turn. Turns start again each day,

@@ -116,7 +116,8 @@ numbers are those of the rules in NOTES.md.
   tonne of its loss.
 - **Stops (7).** If the line beat its limits, the full stops shrink in one proportion, and only to fit
   the shortfall. The other slices shrink in another, to fit the rest. If a slowdown is charged a
-  tonne, every stop has kept its whole loss.
+  tonne, every stop has kept its whole loss, and the stops' charges add up to at least that loss,
+  rounded to the nearest tonne.
 - **Repairs (4).** A repair removes just the limits with its equipment, its cause or both. Its gain
   in a slice is exactly what was lost, less what the limits that are left would have cost, or else 0.
   So before rounding, it never takes the line past a limit that's left, and doesn't stop short of the

@@ -3,7 +3,7 @@ part proofs/days
 
 import ./balance { Balance }
 import ./charges { Charge }
-import ./rounding { Parts, nearest_tonne, parts_per_tonne, rounded }
+import ./rounding { Loss, Parts, nearest_tonne, parts_per_tonne, rounded }
 import ./slices { Limit, Rate, Slice }
 import ./turns { Turns }
 
@@ -96,6 +96,28 @@ spec fn shortfall_under_limits(capacity: Rate, slice: Slice) -> Int {
     * (slice.ends_at.micros() - slice.starts_at.micros())
 }
 
+spec fn charges_a_slowdown(charged: [ChargedSlice]) -> Bool {
+  any each in charged {
+    not each.slice.is_stop() and any charge in each.charges { charge.tonnes > 0 }
+  }
+}
+
+// Each stop has lost all that the line could have made in that time.
+spec fn keeps_stops_whole(charged: [ChargedSlice], capacity: Rate) -> Bool {
+  every each in charged {
+    not each.slice.is_stop()
+      or each.lost == capacity * (each.slice.ends_at.micros() - each.slice.starts_at.micros())
+  }
+}
+
+spec fn charged_to_stops(charged: [ChargedSlice]) -> Int {
+  charged.sum(each => if each.slice.is_stop() {
+    each.charges.sum(charge => charge.tonnes)
+  } else {
+    0
+  })
+}
+
 // A slice's charges add up to within a tonne of what it lost.
 spec fn is_rounded_well(charged: ChargedSlice) -> Bool {
   tonnes = charged.charges.sum(charge => charge.tonnes)
@@ -169,16 +191,14 @@ pub fn explain(day: Day) -> Explanation {
     most: max(room - stopped, 0),
   )
 
-  // If a slowdown pays even a tonne, no stop has been let off any of what the line could have made.
-  claim if any each in result.slices {
-    not each.slice.is_stop() and any charge in each.charges { charge.tonnes > 0 }
-  } {
-    every each in result.slices {
-      not each.slice.is_stop()
-        or each.lost
-          == day.capacity_per_day * (each.slice.ends_at.micros() - each.slice.starts_at.micros())
-    }
+  // If a slowdown pays even a tonne, no stop has been let off.
+  claim if charges_a_slowdown(result.slices) {
+    keeps_stops_whole(result.slices, day.capacity_per_day)
   }
+
+  // Rounding doesn't let them off either. They get their loss to the nearest tonne, or else the
+  // whole shortfall.
+  claim charged_to_stops(result.slices) >= rounded(min(stopped, room))
 
   claim every each in result.slices { is_rounded_well(each) }
   claim result.balance.capacity
@@ -201,23 +221,18 @@ pub fn explain(day: Day) -> Explanation {
 
   cuts = slices.cut(day.limits, day.starts_at, day.ends_at)
   implied = cuts.map(slice => implied_loss(rate, slice.limits, slice))
-  lost = shrink_stops_last(cuts, implied, shortfall * parts_per_tonne)
+  most = shortfall * parts_per_tonne
+  lost = shrink_stops_last(cuts, implied, most)
   charged = charge_slices(rate, cuts, lost)
   proof twins_are_level(day.limits, cuts)
   prove charged.sum(each => each.lost) == lost.sum()
   prove every i in 0..cuts.size { shortfall_under_limits(rate, charged[i].slice) == implied[i] }
   prove charged.map(each => shortfall_under_limits(rate, each.slice)) == implied
   prove charged.sum(each => shortfall_under_limits(rate, each.slice)) == implied.sum()
-  proof shrunk_by_kind(charged, rate, cuts, implied, lost, true, shortfall * parts_per_tonne)
-  proof shrunk_by_kind(
-    charged,
-    rate,
-    cuts,
-    implied,
-    lost,
-    false,
-    max(shortfall * parts_per_tonne - total_in(cuts, implied, true), 0),
-  )
+  proof shrunk_by_kind(charged, rate, cuts, implied, lost, true, most)
+  spec rest = max(most - total_in(cuts, implied, true), 0)
+  proof shrunk_by_kind(charged, rate, cuts, implied, lost, false, rest)
+  proof slowdowns_wait(charged, rate)
   prove every each in charged {
     overlooks_nothing(each, rate, day.limits)
       and every charge in each.charges { is_to_blame(charge.limit, each.slice, day.limits) }
@@ -307,50 +322,25 @@ fn shrink(losses: [Parts], most: Parts) -> List<Parts> {
   shrunk
 }
 
-// It's a running total that's rounded, so errors don't add up over any run of `order`.
-fn round_in_order(lost: [Parts], order: [Int]) -> List<Size> {
-  proved require is_permutation(order, range_list(0, lost.size))
-  claim result.size == lost.size and result.sum() == rounded(lost.sum())
-  claim every i in 0..lost.size {
-    -parts_per_tonne < result[i] * parts_per_tonne - lost[i] < parts_per_tonne
+// A slice is rounded with those that are charged to the same equipment, and within that to the same
+// causes and limits. In order of time, one item could collect another's fractions.
+fn loss_to_round(capacity: Rate, slice: Slice, parts: Parts) -> Loss {
+  claim result.parts == parts and result.is_stop == slice.is_stop()
+
+  rate = charges.allowed_rate(capacity, slice.limits)
+  var tightest = slice.limits.filter(limit => limit.tonnes_per_day == rate < capacity)
+  var items = tightest.map(limit => limit.equipment_id).sorted()
+  items.dedup()
+
+  // A tie between items stays in order of time, so that how they were logged can't move a tonne.
+  if items.size > 1 { tightest.clear() }
+  Loss {
+    parts,
+    is_stop: slice.is_stop(),
+    items,
+    causes: tightest.map(limit => limit.cause_id),
+    limits: tightest.map(limit => limit.id),
   }
-
-  var tonnes = List.filled(lost.size, Size(0)), so_far: Parts = 0
-  for done, at in order {
-    invariant so_far == order[..done].sum(i => lost[i]) and tonnes.sum() == rounded(so_far)
-    invariant every i in 0..lost.size {
-      if order[..done].has(i) {
-        -parts_per_tonne < tonnes[i] * parts_per_tonne - lost[i] < parts_per_tonne
-      } else {
-        tonnes[i] == 0
-      }
-    }
-
-    earlier = nearest_tonne(so_far)
-    so_far += lost[at]
-    tonnes[at] = nearest_tonne(so_far) - earlier
-  }
-
-  tonnes
-}
-
-// The slices' positions, with those that are charged to the same equipment together, and within
-// that to the same causes and limits. In order of time, one item could collect another's fractions.
-fn order_by_blame(capacity: Rate, cuts: [Slice]) -> List<Int> {
-  claim is_permutation(result, range_list(0, cuts.size))
-
-  blamed = cuts.map(slice => {
-    rate = charges.allowed_rate(capacity, slice.limits)
-    tightest = slice.limits.filter(limit => limit.tonnes_per_day == rate)
-    var items = tightest.map(limit => limit.equipment_id).sorted()
-    items.dedup()
-
-    // A tie between items stays in order of time, so that how they were logged can't move a tonne.
-    if items.size > 1 { return (items, List<Int>(), List<Int>()) }
-    (items, tightest.map(limit => limit.cause_id), tightest.map(limit => limit.id))
-  })
-
-  List.filled_by(cuts.size, at => Int(at)).sorted_by(at => blamed[at])
 }
 
 fn charge_slices(capacity: Rate, cuts: [Slice], lost: [Parts]) -> List<ChargedSlice> {
@@ -362,6 +352,7 @@ fn charge_slices(capacity: Rate, cuts: [Slice], lost: [Parts]) -> List<ChargedSl
   claim every each in result { charges.is_in_logged_order(each.charges) }
   claim every each in result { is_rounded_well(each) }
   claim result.sum(each => each.charges.sum(charge => charge.tonnes)) == rounded(lost.sum())
+  claim charged_to_stops(result) >= rounded(total_in(cuts, lost, stops: true))
   claim every a: Int {
     every b: Int {
       if every slice in cuts { charges.are_level_items(a, b, capacity, slice.limits) } {
@@ -378,10 +369,14 @@ fn charge_slices(capacity: Rate, cuts: [Slice], lost: [Parts]) -> List<ChargedSl
     }
   }
 
-  tonnes = round_in_order(lost, order_by_blame(capacity, cuts))
+  losses = List.filled_by(cuts.size, i => loss_to_round(capacity, cuts[i], lost[i]))
+  prove losses.map(loss => loss.parts) == lost
+  prove rounding.stop_parts(losses) == total_in(cuts, lost, true)
+  tonnes = rounding.round_all(losses)
   var charged = List<ChargedSlice>(), item_turns = Turns(), limit_turns = Turns()
   for at, slice in cuts {
     invariant charged.sum(each => each.charges.sum(charge => charge.tonnes)) == tonnes[..at].sum()
+    invariant every i in 0..at { charged[i].charges.sum(charge => charge.tonnes) == tonnes[i] }
     invariant every a: Int {
       every b: Int {
         if every each in cuts { charges.are_level_items(a, b, capacity, each.limits) } {
@@ -403,5 +398,6 @@ fn charge_slices(capacity: Rate, cuts: [Slice], lost: [Parts]) -> List<ChargedSl
     charged.push(ChargedSlice { slice, lost: lost[at], charges: shares })
   }
 
+  prove charged_to_stops(charged) == rounding.stop_tonnes(losses, tonnes)
   charged
 }

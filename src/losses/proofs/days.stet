@@ -1,4 +1,5 @@
-// These tie the slices' lists of limits to the limits' own times.
+// These tie the slices' lists of limits to the limits' own times, and the shrunk losses to the
+// slices.
 part of days
 
 proof fn fair_charges_place_the_blame(charged: ChargedSlice, capacity: Rate, logged: [Limit]) {
@@ -40,4 +41,18 @@ proof fn shrunk_by_kind(
 
   prove charged.sum(each => if each.slice.is_stop() == stops { Int(each.lost) } else { 0 })
     == total_in(cuts, lost, stops)
+}
+
+proof fn slowdowns_wait(charged: [ChargedSlice], capacity: Rate) {
+  require every each in charged { is_rounded_well(each) }
+  require (every each in charged { each.slice.is_stop() or each.lost == 0 })
+    or every each in charged {
+      not each.slice.is_stop() or each.lost == shortfall_under_limits(capacity, each.slice)
+    }
+
+  claim if charges_a_slowdown(charged) { keeps_stops_whole(charged, capacity) }
+
+  prove every each in charged {
+    not each.slice.is_stop() or charges.allowed_rate(capacity, each.slice.limits) == 0
+  }
 }
