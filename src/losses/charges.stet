@@ -1,4 +1,6 @@
 // Finds the tightest limits in a slice, and shares its loss among them.
+part proofs/charges
+
 import ./slices { Limit, Rate }
 import ./turns { Turns }
 
@@ -117,6 +119,7 @@ pub fn charge_tightest(
   proved require tonnes == 0 or allowed_rate(capacity, limits) < capacity
   claim is_fair(result, capacity, limits)
   claim is_in_logged_order(result)
+  claim result.size == limits.count(limit => is_tightest(limit, capacity, limits))
   claim result.sum(charge => charge.tonnes) == tonnes
   claim every a: Int {
     every b: Int {
@@ -152,10 +155,13 @@ pub fn charge_tightest(
   charges
 }
 
+// Each of the limits has one charge, and nothing else has any.
 spec fn charges_just(charges: [Charge], limits: [Limit]) -> Bool {
-  (every charge in charges { limits.has(charge.limit) }) and every limit in limits {
-    any charge in charges { charge.limit == limit }
-  }
+  charges.size == limits.size
+    and (every charge in charges { limits.has(charge.limit) })
+    and every limit in limits {
+      any charge in charges { charge.limit == limit }
+    }
 }
 
 spec fn has_item(limits: [Limit], item: Int) -> Bool {
@@ -194,6 +200,7 @@ fn share_among_items(
   var charges = List<Charge>()
   for at, item in items {
     invariant charges.sum(charge => charge.tonnes) == parts[..at].sum()
+    invariant charges.size == by_item.entry_list()[..at].sum(entry => entry.value.sum(_ => 1))
     invariant every charge in charges {
       tied.has(charge.limit) and items[..at].has(charge.limit.equipment_id)
     }
@@ -221,20 +228,13 @@ fn share_among_items(
     }
 
     own = by_item[item]
-    prove every a: Limit {
-      every b: Limit {
-        if are_level_limits(a, b, tied) { are_level_limits(a, b, own) }
-      }
-    }
-
+    proof stay_level(tied, item, own)
     shares = share_among_limits(own, parts[at], edit limit_turns)
-    prove every other: Int {
-      item_tonnes(shares, other) == if other == item { Int(parts[at]) } else { 0 }
-    }
-
+    proof all_go_to(item, shares)
     charges.append(shares)
   }
 
+  proof sum_by_groups(tied, limit => limit.equipment_id, by_item, _ => 1)
   charges
 }
 
