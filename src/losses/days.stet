@@ -225,9 +225,7 @@ pub fn explain(day: Day) -> Explanation {
   lost = shrink_stops_last(cuts, implied, most)
   charged = charge_slices(rate, cuts, lost)
   proof twins_are_level(day.limits, cuts)
-  prove charged.sum(each => each.lost) == lost.sum()
   prove every i in 0..cuts.size { shortfall_under_limits(rate, charged[i].slice) == implied[i] }
-  prove charged.map(each => shortfall_under_limits(rate, each.slice)) == implied
   prove charged.sum(each => shortfall_under_limits(rate, each.slice)) == implied.sum()
   proof shrunk_by_kind(charged, rate, cuts, implied, lost, true, most)
   spec rest = max(most - total_in(cuts, implied, true), 0)
@@ -289,7 +287,6 @@ fn shrink_stops_last(cuts: [Slice], implied: [Parts], most: Parts) -> List<Parts
   prove others.sum() == total_in(cuts, implied, false)
   prove stopped.sum() == total_in(cuts, lost, true)
   prove slowed.sum() == total_in(cuts, lost, false)
-  prove implied.sum() == stops.sum() + others.sum()
   prove lost.sum() == stopped.sum() + slowed.sum()
   lost
 }

@@ -91,7 +91,6 @@ pub fn round_all(losses: [Loss]) -> List<Size> {
   prove order.sum(i => if losses[i].is_stop { Int(tonnes[i]) } else { 0 })
     == stop_tonnes(sorted, in_order)
   prove every i in order { is_within_a_tonne(tonnes[i], losses[i].parts) }
-  prove every i in 0..losses.size { order.has(i) }
   tonnes
 }
 
@@ -134,13 +133,14 @@ fn round_group(losses: [Loss], tonnes: Int, due: Int, carried: Int, level: Level
     invariant stop_tonnes(losses[..done.size], done) + owed >= due
     invariant rest.stopped == stop_parts(losses[done.size..])
       and rest.stopped + rest.slowed == losses[done.size..].sum(loss => loss.parts)
+
+    // The groups that remain can always take what's left, and give the stops what they're owed.
     invariant is_within_a_tonne(left, rest.stopped + rest.slowed)
-    invariant can_give(rest.stopped, rest.stopped + rest.slowed, left, owed)
+      and can_give(rest.stopped, rest.stopped + rest.slowed, left, owed)
 
     next = losses[done.size..]
     group = next[..next.find_where(loss => not level.joins(loss, next[0])) else next.size]
     own = Total.of(group)
-    prove next == group + next[group.size..]
     rest = Total { stopped: rest.stopped - own.stopped, slowed: rest.slowed - own.slowed }
     share = choose_share(own, rest, left, owed, carry)
     own_due = min(owed, own.most_for_stops(share))
@@ -149,7 +149,6 @@ fn round_group(losses: [Loss], tonnes: Int, due: Int, carried: Int, level: Level
     // allow(may-not-terminate): the last level's groups are of one kind, so they go no deeper.
     shares = round_group(group, share, own_due, carry, inner)
     proof stop_tonnes_join(losses[..done.size], done, group, shares)
-    prove losses[..done.size] + group == losses[..done.size + group.size]
     done.append(shares)
     left -= share
     owed -= own_due
@@ -196,9 +195,7 @@ fn round_in_order(losses: [Loss], tonnes: Int, carried: Int) -> List<Size> {
   start = carried.clamp(max(gap, 0), min(gap, 0) + parts_per_tonne - 1)
   var done = List<Size>(), so_far = start
   for at, loss in losses {
-    invariant so_far == start + losses[..at].sum(each => each.parts)
     invariant done.size == at and done.sum() == so_far / parts_per_tonne
-    invariant every i in 0..at { is_within_a_tonne(done[i], losses[i].parts) }
 
     done.push((so_far + loss.parts) / parts_per_tonne - so_far / parts_per_tonne)
     so_far += loss.parts

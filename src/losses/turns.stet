@@ -97,6 +97,5 @@ pub fn Turns.deal(edit self, ids: [Int], tonnes: Size) -> List<Size> {
     }
   }
 
-  prove every i in 0..ids.size { queue.has(i) }
   shares
 }

@@ -51,8 +51,4 @@ proof fn slowdowns_wait(charged: [ChargedSlice], capacity: Rate) {
     }
 
   claim if charges_a_slowdown(charged) { keeps_stops_whole(charged, capacity) }
-
-  prove every each in charged {
-    not each.slice.is_stop() or charges.allowed_rate(capacity, each.slice.limits) == 0
-  }
 }

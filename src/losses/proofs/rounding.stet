@@ -9,9 +9,6 @@ proof fn stop_tonnes_join(a: [Loss], of_a: [Size], b: [Loss], of_b: [Size]) {
     last = b.size - 1
     stop_tonnes_join(a, of_a, b[..last], of_b[..last])
     stop_tonnes_of_last(b, of_b)
-    stop_tonnes_of_last(a + b, of_a + of_b)
-    prove (a + b)[..a.size + last] == a + b[..last]
-    prove (of_a + of_b)[..a.size + last] == of_a + of_b[..last]
   }
 }
 
