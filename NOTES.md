@@ -53,7 +53,8 @@ None.
   follows its length. A starting time that they repeat means the first, and one that they skip moves
   forward with them.
 - `PLANT_TIME_ZONE` has to have the stored zone's own name, so `Etc/UTC` differs from `UTC`.
-  `DAY_STARTS_AT` is compared as a time, so `06:00` is the same as `06:00:00`.
+  `DAY_STARTS_AT` is compared as a time, so `06:00` is the same as `06:00:00`. The zone's rules come
+  with the build, so a newer one may correct them.
 - Output can only be logged for a day that has ended (409 `day_not_over`) and has a capacity (409).
 - A day with no output has no report (404 `no_output`), and counts for nothing in its month. It's in
   `missing_days` if it has ended and the line's capacity was above 0.

@@ -112,8 +112,8 @@ numbers are those of the rules in NOTES.md.
   rate and times.
 - **The balance (3).** Output + explained + unexplained = capacity + surplus, for a day and for a
   month. A day's surplus is its output above capacity. The explained loss is the sum of the charges,
-  and is all that the limits imply, up to the shortfall. A slice's charges add up to within a
-  tonne of its loss.
+  and is all that the limits imply, up to the shortfall. A slice's charges add up to within a tonne
+  of its loss.
 - **Stops (7).** If the line beat its limits, the full stops shrink in one proportion, and only to fit
   the shortfall. The other slices shrink in another, to fit the rest. If a slowdown is charged a
   tonne, every stop has kept its whole loss, and the stops' charges add up to at least that loss,
@@ -152,6 +152,7 @@ Only tested:
 Checked at run time: the database refuses a limit that's logged twice, an output that has no
 capacity, and a stored token for the account that `ADMIN_TOKEN` signs in to.
 
-A month of six lines with 500 limits a day on each took 2 s and 35 MB. With 1,000 a day on one line,
-about half of them in force at once, it took 8 s. A single day with 1,200 tied at once ran out of
-memory. A request gets 30 s (or else 504) and 256 MiB (507).
+A month of six lines with 500 limits a day on each took 3 s and 35 MB. With 1,000 a day on one line,
+about half of them in force at once, it took 5 s. With 900 items tied at once, that day's own report
+ran out of CPU time (500), and with 1,200 its month ran out of memory. A request gets 30 s (or else
+504) and 256 MiB (507).

@@ -17,7 +17,7 @@ pub type Logbook {
   capacities: List<Capacity>,
   outputs: List<Output>,
 }
-  // The limits are in the order that they were logged, which decides who gets a tie's odd tonne.
+  // The limits are in the order that they were logged.
   claim is_in_logged_order(@limits)
 
   // The oldest capacity comes first.
