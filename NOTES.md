@@ -22,6 +22,12 @@ None.
    had already begun.
 7. A slowdown is charged nothing until that day's full stops are charged in full.
 8. A restart never moves a day.
+9. A plan never recovers more than the loss charged to the limits that it changes. In no slice does
+   it take a line past a limit that's left.
+10. Adding a job never lowers what a plan recovers, and neither the order of its jobs nor a repeat
+    changes the total.
+11. Over a month, a plan of one job with no line or rate has just the figures of that repair's entry
+    in the rankings.
 
 ## Other rules
 - If a line made more than its limits allow, only the real shortfall is charged. Slices whose
@@ -48,6 +54,14 @@ None.
 - A repair removes every limit with its equipment, its cause or both. In each slice it recovers what
   was lost, less what the limits that are left would have cost. It recovers no unexplained loss.
   A day's gain is rounded to the nearest tonne, but never above that day's charge.
+- A plan's job matches limits as a repair does, on its own line if it has one. A partial repair only
+  changes those below its rate. Each limit gets the best result of any job.
+- Some jobs' gain is counted as a repair's is, and rounded once for each line's day. So rounding can
+  add up to half a tonne to what rule 9 allows the day's slices. And if a line already beat a limit
+  in other slices, its output plus the gain can be above that limit's rate for the day.
+- An item can be worth adding to a plan though it was never charged, or already has a job that's
+  partial or on one line.
+- Any engineer may change or delete any plan. Earlier versions aren't kept.
 - Rankings go by tonnes lost, then by tonnes recoverable, and leave out whatever was charged nothing.
 - A production day is named for the date on which it starts. If the clocks change, its capacity
   follows its length. A starting time that they repeat means the first, and one that they skip moves
@@ -65,7 +79,7 @@ None.
 - Only admins can list the accounts. Account 1 is always listed as having a token.
 - `/healthz` only says that the service is running. While the database is down it answers 200, and
   the other routes 503.
-- Lines, equipment and causes can't be renamed or removed. Within each, names that differ only in
-  case or in spaces at the ends are the same name (409 `name_taken`).
+- Lines, equipment and causes can't be renamed or removed. Within each, and among plans, names that
+  differ only in case or in spaces at the ends are the same name (409 `name_taken`).
 - Rates and outputs are whole numbers from 0 to 1,000,000. A name has up to 100 characters, and a
   note up to 2,000.
