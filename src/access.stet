@@ -169,6 +169,23 @@ Outputs is tables.Shared { name = "output" }
 pub fn outputs() -> sql.Rows<Outputs> { Outputs.rows().read_only() }
 pub fn editable_outputs(_: Operator) -> sql.Writable<Outputs, sql.Everyone> { Outputs.rows() }
 
+pub type Plans {}
+Plans is tables.Shared { name = "plan" }
+
+pub Plans is row_ids.Table {
+  Key = Int
+  fn column() -> row_ids.Column { Plans.whole().ids_in("id") }
+}
+
+pub fn plans() -> sql.Rows<Plans> { Plans.rows().read_only() }
+pub fn editable_plans(_: Engineer) -> sql.Writable<Plans, sql.Everyone> { Plans.rows() }
+
+pub type PlanJobs {}
+PlanJobs is tables.Shared { name = "plan_job" }
+
+pub fn plan_jobs() -> sql.Rows<PlanJobs> { PlanJobs.rows().read_only() }
+pub fn editable_plan_jobs(_: Engineer) -> sql.Writable<PlanJobs, sql.Everyone> { PlanJobs.rows() }
+
 pub type PlantClock {}
 PlantClock is tables.Shared { name = "plant_clock" }
 

@@ -116,5 +116,23 @@ pub Migrations is db.Schema {
           day_starts_at time not null)
         """,
     ),
+    db.step(
+      "create_plan",
+      """
+        create table plan (
+          id bigserial primary key,
+          name text not null,
+          name_key text not null constraint plan_named_once unique);
+        create table plan_job (
+          plan_id bigint not null references plan on delete cascade,
+          position bigint not null check (position between 0 and 19),
+          equipment_id bigint references equipment,
+          cause_id bigint references cause,
+          line_id bigint references line,
+          tonnes_per_day bigint check (tonnes_per_day between 0 and 1000000),
+          primary key (plan_id, position),
+          check (equipment_id is not null or cause_id is not null))
+        """,
+    ),
   ]
 }

@@ -18,6 +18,7 @@ import ./limits
 import ./lines
 import ./monthly
 import ./outputs
+import ./plans
 
 fn add_routes(edit router: Router) {
   // Only the health check answers a caller who hasn't signed in.
@@ -32,6 +33,7 @@ fn add_routes(edit router: Router) {
   outputs.add_routes(edit router)
   daily.add_routes(edit router)
   monthly.add_routes(edit router)
+  plans.add_routes(edit router)
   router.health("/healthz", () => true)
 }
 
@@ -66,7 +68,7 @@ fn main() {
         port,
         http_config,
         request => access.sign_in(request, admin_token),
-        (request, e) => http.json_errors(request, limits.reword(e)),
+        (request, e) => http.json_errors(request, plans.reword(limits.reword(e))),
         add_routes,
       )
     }

@@ -921,6 +921,91 @@ test "slowdowns share what a stop leaves of the shortfall, and gains are counted
   })
 }
 
+// ## Plans
+
+const fix_compressor: Str = `{"equipment_id":1}`
+const fix_pipeline: Str = `{"equipment_id":2}`
+
+fn plan_body(name: Str, jobs: [Str]) -> Text {
+  "\{\"name\":{json.quote(name)},\"jobs\":[{jobs.join(",")}]}"
+}
+
+test "an engineer saves a plan under a name of its own, and anyone signed in reads it" {
+  with_plant((eve, olga) => {
+    jobs = [
+      fix_pipeline,
+      `{"cause_id":1,"line_id":2}`,
+      `{"equipment_id":1,"cause_id":2,"tonnes_per_day":0}`,
+      fix_pipeline,
+    ]
+    expect olga.post("/plans", plan_body("May shutdown", jobs)).status() == 403
+
+    saved = eve.post("/plans", plan_body("May shutdown", jobs))
+    expect saved.status() == 201 and saved.text_at("name") == "May shutdown"
+    expect saved.int_at("id") == 1 and saved.json_at("jobs") == "[{jobs.join(",")}]"
+    expect olga.get("/plans/1").body == saved.body and olga.get("/plans/2").status() == 404
+
+    taken = eve.post("/plans", plan_body("may shutdown ", [fix_compressor]))
+    expect taken.status() == 409 and taken.text_at("code") == "name_taken"
+    expect olga.get("/plans").json_at("items") == "[{saved.body}]"
+  })
+}
+
+test "plans are listed by id, each with its own jobs" {
+  with_plant((eve, olga) => {
+    saved = [("C", 20), ("B", 1), ("A", 2)].map(((name, size)) => {
+      jobs = List.filled_by(size, at => "\{\"cause_id\":1,\"tonnes_per_day\":{size - at}}")
+      reply = eve.post("/plans", plan_body(name, jobs.map(job => job[..])))
+      expect reply.json_at("jobs") == "[{jobs.join(",")}]"
+      reply.body
+    })
+
+    page = olga.get("/plans?limit=2")
+    expect page.json_at("items") == "[{saved[0]},{saved[1]}]"
+    expect olga.get("/plans?after={page.text_at("next")}").json_at("items") == "[{saved[2]}]"
+  })
+}
+
+// Each of these bodies is refused, and the field that's named.
+fn bad_plans() -> List<(Text, Text)> {
+  [
+    (plan_body("New", []), "jobs"),
+    (plan_body("New", List.filled(21, fix_compressor)), "jobs"),
+    (`{"name":"New","jobs":null}`, "jobs"),
+    (plan_body("New", [`{"line_id":1}`]), "jobs[0]"),
+    (plan_body("New", [`{"equipment_id":null,"cause_id":null}`]), "jobs[0]"),
+    (plan_body("New", [`{"equipment_id":99}`]), "jobs[0].equipment_id"),
+    (plan_body("New", [fix_pipeline, `{"equipment_id":1,"cause_id":99}`]), "jobs[1].cause_id"),
+    (plan_body("New", [`{"cause_id":1,"line_id":99}`]), "jobs[0].line_id"),
+    (plan_body("New", [`{"cause_id":1,"line":1}`]), "jobs[0].line"),
+    (plan_body("New", [`{"cause_id":1,"tonnes_per_day":-1}`]), "jobs[0].tonnes_per_day"),
+    (plan_body("New", [`{"cause_id":1,"tonnes_per_day":1000001}`]), "jobs[0].tonnes_per_day"),
+    (plan_body("  ", [fix_pipeline]), "name"),
+    (plan_body("n".repeat(101), [fix_pipeline]), "name"),
+  ]
+}
+
+fn expect_bad_field(reply: Reply, field: Str) {
+  expect reply.status() == 400 and reply.text_at("field") == field
+}
+
+test "a plan that makes no sense is refused, and nothing is saved" {
+  with_plant((eve, _) => {
+    for (body, field) in bad_plans() { expect_bad_field(eve.post("/plans", body), field) }
+    expect_bad_field(eve.post("/plans", named("New")), "jobs")
+    expect eve.get("/plans").json_at("items") == "[]"
+  })
+}
+
+test "a retry doesn't save a plan twice, even if a reply is lost" {
+  with_plant((eve, _) => {
+    (retrying, body) = (eve.with_header("idempotency-key", "k"), plan_body("May", [fix_pipeline]))
+    _ = simulate(only: [:lost_reply], () => retrying.post("/plans", body))
+    expect retrying.post("/plans", body).status() == 201
+    expect eve.get("/plans").int_at("items.size") == 1
+  })
+}
+
 // ## The reports against a plain model
 // No proof sees what SQL reads and writes, so this makes entries and corrections in any order, and
 // works each day out again hour by hour.
@@ -1098,7 +1183,7 @@ test "a stranger can't read the plant's records or write to them" {
     log_bad_day(olga, train_1, "02-10", 550)
     paths = [
       "/lines", "/lines/1/capacities", "/lines/1/outputs", "/lines/1/days/2027-02-10", "/equipment",
-      "/causes", "/limits", "/limits/1", "/months/2027-02", "/accounts",
+      "/causes", "/limits", "/limits/1", "/months/2027-02", "/accounts", "/plans", "/plans/1",
     ]
     for stranger in [anonymous(), with_token("mal", "a token that was never issued")] {
       for path in paths { expect stranger.get(path).status() == 401 }
@@ -1127,6 +1212,7 @@ test "no write is saved after its token has ended, whenever it began" {
       ("POST", "/limits", stop.body()),
       ("PATCH", "/limits/1", `{"tonnes_per_day":1}`),
       ("DELETE", "/limits/2", `{}`),
+      ("POST", "/plans", plan_body("New", [fix_compressor])),
     ]
     for (method, path, body) in writes {
       late =
@@ -1155,7 +1241,14 @@ fn set_up_crew(name: Str) -> Customer {
   _ = operator.get("/lines/{line}/days/2027-02-10")
   _ = operator.get("/months/2027-02")
   _ = engineer.post("/causes", named("{name} again"))
-  for path in ["/causes", "/lines/{line}/capacities", "/lines/{line}/outputs"] {
+  job = json.object()
+    .int("equipment_id", equipment)
+    .int("cause_id", cause)
+    .int("line_id", line)
+    .int("tonnes_per_day", 600)
+    .finish()
+  for title in ["{name}", "{name} again"] { _ = engineer.post("/plans", plan_body(title, [job])) }
+  for path in ["/causes", "/lines/{line}/capacities", "/lines/{line}/outputs", "/plans"] {
     after = operator.get("{path}?limit=1").text_at("next")
     expect operator.get("{path}?after={after}").status() == 200
   }
@@ -1169,6 +1262,8 @@ fn set_up_crew(name: Str) -> Customer {
       ([operator], "select * from capacity"),
       ([operator], "select * from equipment"),
       ([operator], "select * from cause"),
+      ([operator], "select * from plan"),
+      ([operator], "select * from plan_job"),
       ([engineer, operator], "select id, name, role, token_hash::text from account"),
     ],
   }
@@ -1210,8 +1305,9 @@ table filters_of(route: Str) -> [Str] {
 
 // This finds each list by itself, including any that's added later.
 test "the month and every list take their own query names, and refuse all others" {
-  with_plant((_, olga) => {
+  with_plant((eve, olga) => {
     log_bad_day(olga, train_1, "02-10", 550)
+    _ = eve.post("/plans", plan_body("May", [fix_compressor]))
     names = [
       "line_id", "from", "to", "has_end", "limit", "after", "line", "LINE_ID", "line_id[]", "é",
     ]
@@ -1248,7 +1344,7 @@ test "the month and every list take their own query names, and refuse all others
       }
     }
 
-    expect tried.size >= 8
+    expect tried.size >= 9
   })
 }
 

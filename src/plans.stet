@@ -1,0 +1,107 @@
+// The engineers' repair plans, each a named list of jobs.
+import error
+import json { Json }
+import sql { Row }
+import server/db { Page, Tx }
+import server/http { Created }
+import server/row
+import server/row_ids { Id }
+import server/verbs { Verbs }
+import ./access { Engineer, Plans, Reader, Router }
+import ./catalog { Cause, Equipment }
+import ./lines { Line }
+import ./losses/slices { Rate }
+import ./names { Name }
+import ./queries { NoFilter, Paging }
+
+pub fn add_routes(edit router: Router) {
+  router.change("POST /plans", add_plan)
+  router.query("GET /plans", list_plans)
+  router.query("GET /plans/:id", show_plan)
+}
+
+// A job as an engineer writes it. With `tonnes_per_day` it's a partial repair.
+pub data JobDetails {
+  equipment_id: Int? = none,
+  cause_id: Int? = none,
+  line_id: Int? = none,
+  tonnes_per_day: Rate? = none,
+} where equipment_id is not none or cause_id is not none, "must have equipment_id, cause_id or both"
+
+pub JobDetails is Json
+pub JobDetails is Row
+
+type Jobs = List<JobDetails> where 1 <= it.size <= 20, "must have 1 to 20 jobs"
+
+data Details is Json { name: Name, jobs: Jobs }
+pub data Plan is Json { id: Id<Plans>, name: Text, jobs: List<JobDetails> }
+
+data PlanRow is Row { id: Id<Plans>, name: Text }
+data JobRow is Row { plan_id: Int, position: Int, job: JobDetails }
+
+// The database refuses these too, but wouldn't name the field.
+fn Details.validate(self, edit tx: Tx) {
+  for at, job in @jobs {
+    if job.equipment_id is some(id) {
+      check_exists("jobs[{at}].equipment_id", tx.find<Equipment>(access.equipment(), id))
+    }
+
+    if job.cause_id is some(id) {
+      check_exists("jobs[{at}].cause_id", tx.find<Cause>(access.causes(), id))
+    }
+
+    if job.line_id is some(id) {
+      check_exists("jobs[{at}].line_id", tx.find<Line>(access.lines(), id))
+    }
+  }
+}
+
+fn check_exists<T>(field: Str, take found: T?) {
+  _ = error.check_field(field, found, "doesn't exist")
+}
+
+// Words the database's refusal of a second plan with one name. Other errors are left as they are.
+pub fn reword(take e: error.Error) -> error.Error {
+  if e.cause is :duplicate("plan_named_once") { names.taken() } else { e }
+}
+
+fn add_plan(engineer: Engineer, edit tx: Tx, new: Details) -> Created<Plan> {
+  new.validate(edit tx)
+  id = row.required(tx.execute_one<Int>("""
+    insert into {access.editable_plans(engineer)} (name, name_key)
+    values ({new.name}, {names.key(new.name)}) returning id
+    """))
+  add_jobs(engineer, edit tx, id, new.jobs)
+  Created(find(edit tx, id))
+}
+
+fn add_jobs(engineer: Engineer, edit tx: Tx, plan_id: Int, jobs: [JobDetails]) {
+  rows = List.filled_by(jobs.size, position => JobRow { plan_id, position, job: jobs[position] })
+  _ = tx.insert_all(access.editable_plan_jobs(engineer), rows)
+}
+
+// Fails with 404 if there's no such plan.
+pub fn find(edit tx: Tx, id: Int) -> Plan {
+  found = error.found(tx.find<PlanRow>(access.plans(), id))
+  with_jobs(edit tx, [found])[0]
+}
+
+fn with_jobs(edit tx: Tx, plans: [PlanRow]) -> List<Plan> {
+  rows = tx.all<JobRow>("""
+    select * from {access.plan_jobs()}
+    where plan_id = any({plans.map(plan => plan.id.value)}) order by plan_id, position
+    """)
+  by_plan = rows.group_by(each => each.plan_id)
+  plans.map(plan => {
+    own = by_plan.get(plan.id.value) else panic("a plan is saved with its jobs")
+    Plan { id: plan.id, name: plan.name, jobs: own.map(each => each.job) }
+  })
+}
+
+fn list_plans(_: Reader, edit tx: Tx, request: http.Request, paging: Paging) -> Page<Plan> {
+  queries.check_list_names<NoFilter>(request)
+  page = tx.page<PlanRow>(access.plans(), "id", paging.page())
+  Page { items: with_jobs(edit tx, page.items), next: page.next }
+}
+
+fn show_plan(_: Reader, edit tx: Tx, id: Int) -> Plan { find(edit tx, id) }
