@@ -997,6 +997,85 @@ test "a plan that makes no sense is refused, and nothing is saved" {
   })
 }
 
+test "a patch changes a plan's name, its whole list or both, and leaves other plans alone" {
+  with_plant((eve, olga) => {
+    _ = eve.post("/plans", plan_body("May", [`{"cause_id":1,"line_id":2}`, fix_compressor]))
+    other = eve.post("/plans", plan_body("June", [fix_compressor]))
+    expect olga.patch("/plans/1", named("Mine")).status() == 403
+    expect eve.patch("/plans/3", named("July")).status() == 404
+
+    renamed = eve.patch("/plans/1", named("MAY"))
+    expect renamed.text_at("name") == "MAY" and renamed.int_at("jobs.size") == 2
+    expect eve.patch("/plans/1", `{"jobs":[{"equipment_id":2}]}`).body
+      == `{"id":1,"name":"MAY","jobs":[{"equipment_id":2}]}`
+
+    both = eve.patch("/plans/1", plan_body("July", [fix_compressor]))
+    expect both.body == `{"id":1,"name":"July","jobs":[{"equipment_id":1}]}`
+    expect olga.get("/plans").json_at("items") == "[{both.body},{other.body}]"
+    expect eve.post("/plans", plan_body("july", [fix_pipeline])).text_at("code") == "name_taken"
+    expect eve.post("/plans", plan_body("May", [fix_pipeline])).status() == 201
+  })
+}
+
+test "a patch that's refused leaves the plan as it was" {
+  with_plant((eve, _) => {
+    saved = eve.post("/plans", plan_body("May", [fix_compressor]))
+    _ = eve.post("/plans", plan_body("June", [fix_compressor]))
+    for (body, field) in bad_plans() { expect_bad_field(eve.patch("/plans/1", body), field) }
+    expect_bad_field(eve.patch("/plans/1", `{"id":3}`), "id")
+
+    taken = eve.patch("/plans/1", plan_body(" june", [fix_pipeline]))
+    expect taken.status() == 409 and taken.text_at("code") == "name_taken"
+    expect eve.get("/plans/1").body == saved.body
+  })
+}
+
+test "a deleted plan is gone, and its name is free" {
+  with_plant((eve, olga) => {
+    body = plan_body("May shutdown", [fix_compressor])
+    _ = eve.post("/plans", body)
+    other = eve.post("/plans", plan_body("June", [fix_pipeline]))
+    expect olga.delete("/plans/1").status() == 403
+
+    expect eve.delete("/plans/1").status() == 204
+    expect olga.get("/plans/1").status() == 404 and eve.delete("/plans/1").status() == 404
+    expect olga.get("/plans").json_at("items") == "[{other.body}]"
+    expect eve.post("/plans", body).status() == 201
+  })
+}
+
+test "of three engineers who want one name at once, only one gets it" {
+  with_plant((eve, _) => {
+    _ = eve.post("/plans", plan_body("Draft", [fix_compressor]))
+    outcomes = simulate(only: [], () => tasks.map_index(3, task => {
+      body = plan_body("May", [fix_pipeline])
+      reply = if task == 0 { eve.patch("/plans/1", body) } else { eve.post("/plans", body) }
+      if reply.status() is 200 | 201 { "saved" } else { reply.text_at("code") }
+    }))
+
+    expect outcomes.sorted().join(" ") == "name_taken name_taken saved"
+  })
+}
+
+test "patches at once are all kept, and nobody sees a mix of two lists" {
+  with_plant((eve, olga) => {
+    _ = eve.post("/plans", plan_body("May", [fix_compressor]))
+    lists = ["[{fix_pipeline},{fix_pipeline}]", `[{"cause_id":1},{"cause_id":2},{"cause_id":1}]`]
+    patches = lists.map(jobs => "\{\"jobs\":{jobs}}") + [named("June")]
+    _ = simulate(only: [], () => tasks.map_index(4, task => {
+      if task < 3 {
+        expect eve.patch("/plans/1", patches[task]).status() == 200
+      } else {
+        seen = olga.get("/plans/1").json_at("jobs")
+        expect seen == "[{fix_compressor}]" or lists.has(seen)
+      }
+    }))
+
+    plan = olga.get("/plans/1")
+    expect plan.text_at("name") == "June" and lists.has(plan.json_at("jobs"))
+  })
+}
+
 test "a retry doesn't save a plan twice, even if a reply is lost" {
   with_plant((eve, _) => {
     (retrying, body) = (eve.with_header("idempotency-key", "k"), plan_body("May", [fix_pipeline]))
@@ -1213,6 +1292,8 @@ test "no write is saved after its token has ended, whenever it began" {
       ("PATCH", "/limits/1", `{"tonnes_per_day":1}`),
       ("DELETE", "/limits/2", `{}`),
       ("POST", "/plans", plan_body("New", [fix_compressor])),
+      ("PATCH", "/plans/1", named("Newer")),
+      ("DELETE", "/plans/1", `{}`),
     ]
     for (method, path, body) in writes {
       late =
@@ -1247,7 +1328,9 @@ fn set_up_crew(name: Str) -> Customer {
     .int("line_id", line)
     .int("tonnes_per_day", 600)
     .finish()
-  for title in ["{name}", "{name} again"] { _ = engineer.post("/plans", plan_body(title, [job])) }
+  plan = engineer.post("/plans", plan_body(name, [job])).int_at("id")
+  _ = engineer.patch("/plans/{plan}", plan_body("{name} again", [job, job]))
+  _ = engineer.post("/plans", plan_body("{name} too", [job]))
   for path in ["/causes", "/lines/{line}/capacities", "/lines/{line}/outputs", "/plans"] {
     after = operator.get("{path}?limit=1").text_at("next")
     expect operator.get("{path}?after={after}").status() == 200

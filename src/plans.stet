@@ -18,6 +18,8 @@ pub fn add_routes(edit router: Router) {
   router.change("POST /plans", add_plan)
   router.query("GET /plans", list_plans)
   router.query("GET /plans/:id", show_plan)
+  router.change("PATCH /plans/:id", change_plan)
+  router.change("DELETE /plans/:id", remove_plan)
 }
 
 // A job as an engineer writes it. With `tonnes_per_day` it's a partial repair.
@@ -105,3 +107,21 @@ fn list_plans(_: Reader, edit tx: Tx, request: http.Request, paging: Paging) -> 
 }
 
 fn show_plan(_: Reader, edit tx: Tx, id: Int) -> Plan { find(edit tx, id) }
+
+fn change_plan(engineer: Engineer, edit tx: Tx, id: Int, patch: http.Patch<Details>) -> Plan {
+  before = find(edit tx, id)
+  details = patch.applied_to(Details { name: before.name, jobs: before.jobs })
+  details.validate(edit tx)
+  tx.must_change("""
+    update {access.editable_plans(engineer)}
+    set name = {details.name}, name_key = {names.key(details.name)} where id = {id}
+    """)
+  tx.execute("delete from {access.editable_plan_jobs(engineer)} where plan_id = {id}")
+  add_jobs(engineer, edit tx, id, details.jobs)
+  find(edit tx, id)
+}
+
+// The database removes its jobs with it.
+fn remove_plan(engineer: Engineer, edit tx: Tx, id: Int) {
+  tx.must_change("delete from {access.editable_plans(engineer)} where id = {id}")
+}
