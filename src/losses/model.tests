@@ -1,10 +1,12 @@
 // Checks the rules against a slow model, which goes through a day hour by hour and shares no code
 // with them.
 import ./days { Day }
+import ./jobs { Job }
 import ./repairs { Grouping, Repair }
 import ./samples { hour }
-import ./slices { Limit }
+import ./slices { Limit, Rate }
 import ./tally { Tally }
+import ./trials { Trial }
 
 // The model doesn't round. Rates are in steps of 1,440 tonnes an hour, so that a quarter of any
 // hour's loss splits evenly among up to three items, and then among their six limits.
@@ -45,7 +47,8 @@ fn implied_losses(drawn: [Drawn]) -> (Int, Int) {
   )
 }
 
-fn model_estimate(drawn: [Drawn], shortfall: Int, repair: Repair) -> (Int, Int) {
+// `after` gives what some work leaves of a limit, which is none if it removes it.
+fn model_estimate(drawn: [Drawn], shortfall: Int, after: fn(Drawn) -> Drawn?) -> (Int, Int) {
   (stops, slowdowns) = implied_losses(drawn)
   var lost = 0, recoverable = 0
   for at in 0..24 {
@@ -59,14 +62,11 @@ fn model_estimate(drawn: [Drawn], shortfall: Int, repair: Repair) -> (Int, Int) 
 
     tied = drawn.filter(each => hourly_loss([each], at) == implied)
     items = Set.of(tied.map(each => each.equipment))
-    for limit in tied.filter(each => each.is_fixed_by(repair)) {
+    for limit in tied.filter(each => after(each) != each) {
       lost += real / items.size / tied.count(each => each.equipment == limit.equipment)
     }
 
-    recoverable += max(
-      real - hourly_loss(drawn.filter(each => not each.is_fixed_by(repair)), at),
-      0,
-    )
+    recoverable += max(real - hourly_loss(drawn.filter_map(each => after(each)), at), 0)
   }
 
   (lost, recoverable)
@@ -101,25 +101,116 @@ fn every_repair() -> List<Repair> {
   all
 }
 
-test "charges and gains agree with the model" (drawn: DrawnDay, quarters: Quarters) {
-  capacity = capacity_steps * step * 24
+const day_capacity = capacity_steps * step * 24
+
+// The first four quarters are of the stops, and the rest are of the slowdowns.
+fn shortfall_of(drawn: [Drawn], quarters: Quarters) -> Int {
   (stops, slowdowns) = implied_losses(drawn)
-  implied = stops + slowdowns
+  min(stops * min(quarters, 4) / 4 + slowdowns * max(quarters - 4, 0) / 4, day_capacity)
+}
 
-  // The first four quarters are of the stops, and the rest are of the slowdowns.
-  shortfall = min(stops * min(quarters, 4) / 4 + slowdowns * max(quarters - 4, 0) / 4, capacity)
+test "charges and gains agree with the model" (drawn: DrawnDay, quarters: Quarters) {
+  (stops, slowdowns) = implied_losses(drawn)
+  (implied, shortfall) = (stops + slowdowns, shortfall_of(drawn, quarters))
 
-  day = days.explain(logged(drawn, step * 24, capacity - shortfall))
+  day = days.explain(logged(drawn, step * 24, day_capacity - shortfall))
   expect day.implied_loss == implied
   expect day.balance.explained == min(implied, shortfall)
   expect day.balance.unexplained == max(shortfall - implied, 0)
   for repair in every_repair() {
     found = repairs.estimate(day, repair)
-    expect (Int(found.lost), Int(found.recoverable)) == model_estimate(drawn, shortfall, repair)
+    expect (Int(found.lost), Int(found.recoverable))
+      == model_estimate(drawn, shortfall, each => if each.is_fixed_by(repair) {
+        none
+      } else {
+        each
+      })
   }
 }
 
+// `repair` picks one from `every_repair`.
+data DrawnJob { repair: u8, line: Few?, steps: Steps? }
+type DrawnPlan = List<DrawnJob> where it.size <= 8
+
+fn DrawnJob.picked(self) -> Repair { every_repair()[@repair % every_repair().size] }
+
+fn planned(plan: [DrawnJob], rate_per_step: Int) -> List<Job> {
+  plan.map(job => Job {
+    repair: job.picked(),
+    line_id: job.line.map(id => Int(id)),
+    tonnes_per_day: job.steps.map(steps => Rate(steps * rate_per_step)),
+  })
+}
+
+// Does the jobs one after another, to a limit on line 0.
+fn Drawn.after(self, plan: [DrawnJob]) -> Drawn? {
+  var left = self
+  for job in plan {
+    if not @is_fixed_by(job.picked()) or job.line is some(1 | 2) { continue }
+    steps = job.steps else return none
+    if left.steps < steps { left.steps = steps }
+  }
+
+  left
+}
+
+test "what some jobs recover agrees with the model" (
+  drawn: DrawnDay,
+  quarters: Quarters,
+  plan: DrawnPlan,
+) {
+  shortfall = shortfall_of(drawn, quarters)
+  trial = Trial.of(0, logged(drawn, step * 24, day_capacity - shortfall))
+  found = trial.estimate(planned(plan, step * 24))
+  expect (Int(found.lost), Int(found.recoverable))
+    == model_estimate(drawn, shortfall, each => each.after(plan))
+}
+
 // The rest use rates that don't divide evenly.
+
+test "a job with no line or rate has just its repair's figures" (
+  drawn: DrawnDay,
+  rate: u8,
+  output: u8,
+) {
+  trial = Trial.of(0, logged(drawn, rate, output))
+  for repair in every_repair() {
+    expect trial.estimate([Job { repair }]) == repairs.estimate(trial.day, repair)
+  }
+}
+
+test "more jobs never recover less, and their order and repeats change nothing" (
+  drawn: DrawnDay,
+  rate: u8,
+  output: u8,
+  plan: DrawnPlan,
+) {
+  (trial, work) = (Trial.of(0, logged(drawn, rate, output)), planned(plan, rate))
+  whole = trial.estimate(work)
+  for at in 0..work.size {
+    expect trial.estimate(work[..at] + work[at + 1..]).recoverable <= whole.recoverable
+    expect trial.estimate(work[at..].reversed() + work[..at + 1]) == whole
+  }
+}
+
+test "a line that didn't beat its limits isn't taken past what those that are left allow" (
+  drawn: DrawnDay,
+  rate: u8,
+  plan: DrawnPlan,
+) {
+  output = most_under(drawn, rate)
+  found = Trial.of(0, logged(drawn, rate, output)).estimate(planned(plan, rate))
+
+  // The output and the gain are each rounded, so together they may be a tonne over.
+  expect output + found.recoverable
+    <= most_under(drawn.filter_map(each => each.after(plan)), rate) + 1
+}
+
+// The whole tonnes that a line can make in a day under these limits.
+fn most_under(drawn: [Drawn], rate_per_step: Int) -> Size {
+  steps = List.filled_by(24, at => capacity_steps - hourly_loss(drawn, at) / step)
+  steps.sum() * rate_per_step / 24
+}
 
 test "a limit that holds nothing back changes nobody's charge" (
   drawn: DrawnDay,

@@ -45,6 +45,11 @@ pub spec fn Estimate.is_at_least(self, other: Estimate) -> Bool {
 
 pub fn Estimate.zero() -> Estimate { Estimate { lost: 0, recoverable: 0 } }
 
+// The exact gain is never more than the exact loss, but the two may be rounded opposite ways.
+pub fn Estimate.of_day(lost: Size, gained: Parts) -> Estimate {
+  Estimate { lost, recoverable: min(rounding.nearest_tonne(gained), lost) }
+}
+
 pub fn Estimate.plus(self, other: Estimate) -> Estimate {
   Estimate { lost: @lost + other.lost, recoverable: @recoverable + other.recoverable }
 }
@@ -110,8 +115,7 @@ pub fn estimate(day: Explanation, repair: Repair) -> Estimate {
     full_repair_recovers_all(day, repair)
   }
 
-  // The exact gain is never more than the exact loss, but the two may be rounded opposite ways.
-  Estimate { lost, recoverable: min(rounding.nearest_tonne(gained), lost) }
+  Estimate.of_day(lost, gained)
 }
 
 // What the slice lost, less what the limits that are left would still have cost.
