@@ -1,5 +1,6 @@
 // Reads what has been logged for a line, as the days that losses/ explains. Nothing that's worked
 // out is ever stored, so a correction shows in the next report.
+import json { Json }
 import sql { Row }
 import time { Date }
 import server/db { Tx }
@@ -65,6 +66,25 @@ pub fn read(edit tx: Tx, plant: Calendar, line_id: Int, first: Date, last: Date)
   Logbook.of(line_id, limits, capacities, outputs)
 }
 
+// The same for one line, or else for all of them in order of id. Fails with 404 if there's no such
+// line.
+pub fn read_lines(
+  edit tx: Tx,
+  plant: Calendar,
+  line_id: Int?,
+  first: Date,
+  last: Date,
+) -> List<Logbook> {
+  var books = List<Logbook>()
+  for id in line_ids(edit tx, line_id) { books.push(read(edit tx, plant, id, first, last)) }
+  books
+}
+
+fn line_ids(edit tx: Tx, line_id: Int?) -> List<Int> {
+  id = line_id else return tx.all<Int>("select id from {access.lines()} order by id")
+  [lines.find(edit tx, id).id.value]
+}
+
 // Of the capacities that had begun by `date`, the one that began last has this rate.
 spec fn Logbook.is_rated(self, date: Date, rate: Int) -> Bool {
   any capacity in @capacities {
@@ -81,11 +101,17 @@ fn Logbook.capacity_on(self, date: Date) -> Rate? {
   @capacities.last_where(each => each.first_day <= date)?.tonnes_per_day
 }
 
-pub fn Logbook.is_in_service(self, date: Date) -> Bool {
-  @capacity_on(date) is some(rate) and rate > 0
-}
+fn Logbook.is_in_service(self, date: Date) -> Bool { @capacity_on(date) is some(rate) and rate > 0 }
 
-pub fn Logbook.has_output(self, date: Date) -> Bool { @outputs.any(each => each.day == date) }
+fn Logbook.has_output(self, date: Date) -> Bool { @outputs.any(each => each.day == date) }
+
+pub data MissingDay is Json { line_id: Int, day: Date }
+
+pub fn Logbook.missing_days(self, plant: Calendar, now: Moment, dates: [Date]) -> List<MissingDay> {
+  dates
+    .filter(day => not @has_output(day) and plant.has_ended(day, now) and @is_in_service(day))
+    .map(day => MissingDay { line_id: @line_id, day })
+}
 
 // Returns none if the day has no output.
 pub fn Logbook.day(self, plant: Calendar, date: Date) -> Day? {

@@ -1,14 +1,13 @@
 // The report that ranks a month's losses by equipment and by cause.
 import json { Json }
 import time { Date, YearMonth }
-import server/db { Tx }
+import server/db
 import server/http
 import server/verbs { Verbs }
 import ./access { Reader, Router }
 import ./calendar { Calendar }
 import ./catalog { Cause, Equipment, Index }
-import ./lines
-import ./logbook { Logbook }
+import ./logbook { Logbook, MissingDay }
 import ./losses/balance { Balance, Part }
 import ./losses/repairs { Grouping, Repair }
 import ./losses/tally { Figure, Ranked, Tally }
@@ -28,7 +27,6 @@ data Report is Json {
 
 data Entry is Json { equipment: Equipment?, cause: Cause?, lost: Int, recoverable: Int }
 data CountedDay is Json { line_id: Int, day: Date, balance: Balance }
-data MissingDay is Json { line_id: Int, day: Date }
 
 // With no line, the report is for the whole plant.
 data Scope is http.Query { line_id: Int? }
@@ -37,21 +35,12 @@ fn rank_month(_: Reader, request: http.Request, month: YearMonth, scope: Scope) 
   queries.check_names<Scope>(request)
   (plant, now) = (calendar.of_plant(), Clock.now())
   (books, index) = db.snapshot(tx => {
-    var found = List<Logbook>()
-    for line_id in line_ids(edit tx, scope) {
-      found.push(logbook.read(edit tx, plant, line_id, month.first_day(), month.last_day()))
-    }
-
+    found = logbook.read_lines(edit tx, plant, scope.line_id, month.first_day(), month.last_day())
     named = catalog.index_of(edit tx, found.flat_map(book => copy book.limits))
     (found, named)
   })
 
   request.compute(() => report(plant, now, month, books, index))
-}
-
-fn line_ids(edit tx: Tx, scope: Scope) -> List<Int> {
-  id = scope.line_id else return tx.all<Int>("select id from {access.lines()} order by id")
-  [lines.find(edit tx, id).id.value]
 }
 
 // A figure, added up over each of some lines' days that has an output.
@@ -139,7 +128,7 @@ fn report(
     by_cause: show(total, :cause, index),
     by_equipment_and_cause: show(total, :both, index),
     days: counted,
-    missing_days: books.flat_map(book => missing_days(plant, now, book, all_days)),
+    missing_days: books.flat_map(book => book.missing_days(plant, now, all_days)),
   }
 }
 
@@ -179,14 +168,6 @@ fn add_up(plant: Calendar, books: [Logbook], dates: [Date]) -> (Tally, List<Coun
   }
 
   (total, counted)
-}
-
-fn missing_days(plant: Calendar, now: Moment, book: Logbook, dates: [Date]) -> List<MissingDay> {
-  dates
-    .filter(
-      day => not book.has_output(day) and plant.has_ended(day, now) and book.is_in_service(day)
-    )
-    .map(day => MissingDay { line_id: book.line_id, day })
 }
 
 fn show(total: Tally, grouping: Grouping, index: Index) -> List<Entry> {
