@@ -61,7 +61,7 @@ fn list_causes(_: Reader, request: http.Request, paging: Paging) -> Page<Cause> 
   db.page<Cause>(access.causes(), "id", paging.page())
 }
 
-// The equipment and the causes that some limits refer to, for a report to show.
+// The equipment and the causes that some limits or jobs refer to, for a report to show.
 pub type Index { equipment_by_id: Map<Int, Equipment>, causes_by_id: Map<Int, Cause> }
   claim every id, equipment in @equipment_by_id { equipment.id.value == id }
   claim every id, cause in @causes_by_id { cause.id.value == id }
@@ -73,6 +73,10 @@ pub fn index_of(edit tx: Tx, limits: [Limit]) -> Index {
     cause_ids.add(limit.cause_id)
   }
 
+  index_of_ids(edit tx, equipment_ids, cause_ids)
+}
+
+pub fn index_of_ids(edit tx: Tx, equipment_ids: Set<Int>, cause_ids: Set<Int>) -> Index {
   equipment =
     tx.all<Equipment>("select * from {access.equipment()} where id = any({equipment_ids.keys()})")
   causes = tx.all<Cause>("select * from {access.causes()} where id = any({cause_ids.keys()})")
@@ -85,11 +89,11 @@ pub fn index_of(edit tx: Tx, limits: [Limit]) -> Index {
 pub fn Index.equipment(self, id: Int) -> Equipment {
   claim result.id.value == id
 
-  @equipment_by_id.get(id) else panic("the index has each limit's equipment")
+  @equipment_by_id.get(id) else panic("the index has the equipment that a report shows")
 }
 
 pub fn Index.cause(self, id: Int) -> Cause {
   claim result.id.value == id
 
-  @causes_by_id.get(id) else panic("the index has each limit's cause")
+  @causes_by_id.get(id) else panic("the index has the causes that a report shows")
 }

@@ -18,6 +18,7 @@ import ./limits
 import ./lines
 import ./monthly
 import ./outputs
+import ./plan_report
 import ./plans
 
 fn add_routes(edit router: Router) {
@@ -34,6 +35,7 @@ fn add_routes(edit router: Router) {
   daily.add_routes(edit router)
   monthly.add_routes(edit router)
   plans.add_routes(edit router)
+  plan_report.add_routes(edit router)
   router.health("/healthz", () => true)
 }
 

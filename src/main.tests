@@ -1085,6 +1085,199 @@ test "a retry doesn't save a plan twice, even if a reply is lost" {
   })
 }
 
+// ## A plan's report
+
+const fix_fans: Str = `{"equipment_id":3}`
+const large_day_only: Str = "from=2026-02-10&to=2026-02-10&line_id=1"
+
+// A limit on the large train, whose cause has the same id as its equipment.
+fn large_limit(equipment: Int, rate: Int, from: Str, to: Str) -> Period {
+  Period { equipment, cause: equipment, rate, from, to }
+}
+
+// Runs a scene on the large train's day, with a plan 1 for `try_jobs` to change.
+fn with_large_day(periods: [Period], output: Int, scene: fn()) {
+  with_server(() => {
+    set_up_large_train()
+    _ = log_large_day(periods, output)
+    expect admin().post("/plans", plan_body("Plan", [fix_compressor])).status() == 201
+    scene()
+  })
+}
+
+// Gives plan 1 these jobs, and returns its report.
+fn try_jobs(jobs: [Str], query: Str = large_day_only) -> Reply {
+  expect admin().patch("/plans/1", plan_body("Plan", jobs)).status() == 200
+  admin().get("/plans/1/report?{query}")
+}
+
+// The lost and recoverable tonnes, and then each job's alone/so_far/without.
+fn figures_of(report: Reply) -> Text {
+  jobs = List.filled_by(report.int_at("jobs.size"), at => {
+    ["alone", "so_far", "without"].map(name => "{report.int_at("jobs.{at}.{name}")}").join("/")
+  })
+
+  "{report.int_at("lost")}/{report.int_at("recoverable")}: {jobs.join(", ")}"
+}
+
+test "a plan recovers what two items that stopped together can't recover apart" {
+  periods = [
+    large_limit(compressor, 0, "02-10T00", "02-10T12"),
+    large_limit(pipeline, 0, "02-10T00", "02-10T12"),
+    large_limit(fans, 9000, "02-10T00", "02-11T00"),
+  ]
+  with_large_day(periods, 4500, () => {
+    both = try_jobs([fix_compressor, fix_pipeline])
+    expect figures_of(both) == "6000/4500: 0/0/0, 0/4500/0"
+
+    one = try_jobs([fix_compressor])
+    expect figures_of(one) == "3000/0: 0/0/0"
+  })
+}
+
+test "jobs that overlap count a limit once, and recover no unexplained loss" {
+  periods = [
+    large_limit(compressor, 0, "02-10T04", "02-10T12"),
+    large_limit(pipeline, 6000, "02-10T08", "02-10T20"),
+  ]
+  with_large_day(periods, 5500, () => {
+    report = try_jobs([fix_compressor, `{"cause_id":1}`, fix_pipeline])
+    expect balance_of(report) == [12_000, 5500, 6000, 500, 0]
+    expect figures_of(report) == "6000/6000: 3000/3000/6000, 3000/3000/6000, 2000/6000/3000"
+  })
+}
+
+test "partial repairs raise only the limits that are below their rates" {
+  periods = [
+    large_limit(fans, 6000, "02-10T00", "02-10T12"),
+    large_limit(fans, 11_000, "02-10T12", "02-11T00"),
+    large_limit(pipeline, 9000, "02-10T00", "02-10T06"),
+  ]
+  with_large_day(periods, 8500, () => {
+    report = try_jobs([
+      `{"equipment_id":3,"tonnes_per_day":10000}`,
+      `{"cause_id":3,"tonnes_per_day":8000}`,
+    ])
+    expect figures_of(report) == "3000/1750: 1750/1750/1000, 1000/1750/1750"
+    expect figures_of(try_jobs([`{"equipment_id":3,"tonnes_per_day":6000}`])) == "0/0: 0/0/0"
+  })
+}
+
+test "if the line beat its limits, a plan's gain is counted from what it really lost" {
+  periods = [
+    large_limit(compressor, 0, "02-10T00", "02-10T06"),
+    large_limit(fans, 6000, "02-10T06", "02-10T12"),
+    large_limit(pipeline, 9000, "02-10T00", "02-11T00"),
+  ]
+  with_large_day(periods, 8000, () => {
+    report = try_jobs([fix_compressor, fix_fans])
+    expect figures_of(report) == "3500/2250: 2250/2250/0, 0/2250/2250"
+  })
+}
+
+test "a plan's report adds up lines and days, and a job may be for one line" {
+  with_server(() => {
+    set_up_large_train()
+    _ = admin().post("/lines", named("Train 2"))
+    _ = set_capacity(admin(), train_2, "2026-01-01", 12_000)
+    for line in [train_1, train_2] {
+      _ = log_limit(admin(), Period { year: 2026, line, from: "01-31T12", to: "02-02T12" })
+      _ = log_output(admin(), line, "01-31", 6000, year: 2026)
+      _ = log_output(admin(), line, "02-01", 0, year: 2026)
+    }
+
+    _ = log_output(admin(), train_2, "02-02", 6000, year: 2026)
+    _ = admin().post("/plans", plan_body("Plan", [`{"equipment_id":1,"line_id":1}`]))
+
+    plant = admin().get("/plans/1/report?from=2026-01-31&to=2026-02-02")
+    expect balance_of(plant) == [60_000, 18_000, 42_000, 0, 0]
+    expect figures_of(plant) == "18000/18000: 18000/18000/0"
+    expect plant.json_at("missing_days") == `[{"line_id":1,"day":"2026-02-02"}]`
+
+    other = admin().get("/plans/1/report?from=2026-01-31&to=2026-02-02&line_id=2")
+    expect figures_of(other) == "0/0: 0/0/0" and other.json_at("missing_days") == "[]"
+  })
+}
+
+test "a plan's day is rounded once, and not for each job" {
+  periods = [
+    large_limit(compressor, 11_990, "02-10T00", "02-10T01"),
+    large_limit(fans, 11_990, "02-10T01", "02-10T02"),
+  ]
+  with_large_day(periods, 11_999, () => {
+    expect figures_of(try_jobs([fix_compressor, fix_fans])) == "1/1: 0/0/0, 0/1/0"
+  })
+}
+
+test "a report names each job's equipment and cause, even if no limit has them" {
+  with_large_day([], 12_000, () => {
+    report = try_jobs([
+      `{"equipment_id":2,"cause_id":3,"line_id":1,"tonnes_per_day":500}`,
+      `{"cause_id":1}`,
+    ])
+    expect report.json_at("jobs.0")
+      == `{"equipment":{"id":2,"name":"Pipeline","kind":"gas_supply"},"cause":{"id":3,"name":"Fouling"},`
+        + `"line_id":1,"tonnes_per_day":500,"alone":0,"so_far":0,"without":0}`
+    expect report.json_at("jobs.1")
+      == `{"cause":{"id":1,"name":"Trip"},"alone":0,"so_far":0,"without":0}`
+  })
+}
+
+test "an operator reads a plan's report, which follows the logs and changes no other report" {
+  with_plant((eve, olga) => {
+    log_bad_day(olga, train_1, "02-10", 550)
+    others = ["/months/2027-02", "/lines/1/days/2027-02-10", "/limits"]
+    before = others.map(path => olga.get(path).body)
+
+    _ = eve.post("/plans", plan_body("May shutdown", [fix_compressor]))
+    path = "/plans/1/report?from=2027-02-01&to=2027-02-28"
+    expect figures_of(olga.get(path)) == "400/300: 300/300/0"
+    expect others.map(other => olga.get(other).body) == before
+
+    _ = olga.delete("/limits/2")
+    expect figures_of(olga.get(path)) == "400/400: 400/400/0"
+
+    _ = eve.delete("/plans/1")
+    expect olga.get(path).status() == 404
+  })
+}
+
+test "a plan's report covers 1 to 366 days, and refuses any other query" {
+  with_plant(["PLANT_TIME_ZONE={each(PlantZone.all).text}"], (eve, _) => {
+    _ = eve.post("/plans", plan_body("Plan", [fix_compressor]))
+    for query in [
+      "from=2024-01-01&to=2024-12-31",
+      "from=2025-07-01&to=2026-07-01",
+      "from=0001-01-01&to=0001-01-01",
+      "from=9999-01-01&to=9999-12-31",
+    ] {
+      expect admin().get("/plans/1/report?{query}").status() == 200
+    }
+
+    for (query, field) in [
+      ("from=2024-01-01&to=2025-01-01", "to"),
+      ("from=0001-01-01&to=9999-12-31", "to"),
+      ("from=2026-02-11&to=2026-02-10", "to"),
+      ("from=2026-02-10", "to"),
+      ("from=2026-02-10&to=", "to"),
+      ("from=2026-02-10&to=2026-02-30", "to"),
+      ("to=2026-02-10", "from"),
+      ("from=2026-02&to=2026-02-10", "from"),
+      ("from=0000-12-31&to=0001-01-01", "from"),
+      ("", "from"),
+    ] {
+      expect_bad_field(admin().get("/plans/1/report?{query}"), field)
+    }
+
+    good = "from=2026-02-10&to=2026-02-10"
+    expect admin().get("/plans/1/report?{good}&line_id=99").status() == 404
+    expect admin().get("/plans/99/report?{good}").status() == 404
+    for name in ["line", "limit"] {
+      expect_unknown_name(admin().get("/plans/1/report?{good}&{name}=1"), name)
+    }
+  })
+}
+
 // ## The reports against a plain model
 // No proof sees what SQL reads and writes, so this makes entries and corrections in any order, and
 // works each day out again hour by hour.
@@ -1263,6 +1456,7 @@ test "a stranger can't read the plant's records or write to them" {
     paths = [
       "/lines", "/lines/1/capacities", "/lines/1/outputs", "/lines/1/days/2027-02-10", "/equipment",
       "/causes", "/limits", "/limits/1", "/months/2027-02", "/accounts", "/plans", "/plans/1",
+      "/plans/1/report?from=2027-02-10&to=2027-02-10",
     ]
     for stranger in [anonymous(), with_token("mal", "a token that was never issued")] {
       for path in paths { expect stranger.get(path).status() == 401 }
@@ -1331,6 +1525,7 @@ fn set_up_crew(name: Str) -> Customer {
   plan = engineer.post("/plans", plan_body(name, [job])).int_at("id")
   _ = engineer.patch("/plans/{plan}", plan_body("{name} again", [job, job]))
   _ = engineer.post("/plans", plan_body("{name} too", [job]))
+  _ = operator.get("/plans/{plan}/report?from=2027-02-01&to=2027-02-28&line_id={line}")
   for path in ["/causes", "/lines/{line}/capacities", "/lines/{line}/outputs", "/plans"] {
     after = operator.get("{path}?limit=1").text_at("next")
     expect operator.get("{path}?after={after}").status() == 200
@@ -1396,7 +1591,8 @@ test "the month and every list take their own query names, and refuse all others
     ]
     var tried = List<Text>()
     for (method, route) in scenarios.served_routes() {
-      if method != "GET" { continue }
+      // A plan's report needs dates, so its names are tried with its other queries.
+      if method != "GET" or route == "/plans/:id/report" { continue }
       path = route
         .replace(":line_id", "1")
         .replace(":id", "1")

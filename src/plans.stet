@@ -10,6 +10,8 @@ import server/verbs { Verbs }
 import ./access { Engineer, Plans, Reader, Router }
 import ./catalog { Cause, Equipment }
 import ./lines { Line }
+import ./losses/jobs { Job }
+import ./losses/repairs { Repair }
 import ./losses/slices { Rate }
 import ./names { Name }
 import ./queries { NoFilter, Paging }
@@ -32,6 +34,17 @@ pub data JobDetails {
 
 pub JobDetails is Json
 pub JobDetails is Row
+
+pub fn JobDetails.job(self) -> Job {
+  repair: Repair = match (@equipment_id, @cause_id) {
+    (some(equipment), some(cause)) => :both(equipment, cause)
+    (some(equipment), none) => :equipment(equipment)
+    (none, some(cause)) => :cause(cause)
+    (none, none) => never
+  }
+
+  Job { repair, line_id: @line_id, tonnes_per_day: @tonnes_per_day }
+}
 
 type Jobs = List<JobDetails> where 1 <= it.size <= 20, "must have 1 to 20 jobs"
 
