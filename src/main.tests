@@ -1120,6 +1120,15 @@ fn figures_of(report: Reply) -> Text {
   "{report.int_at("lost")}/{report.int_at("recoverable")}: {jobs.join(", ")}"
 }
 
+fn worth_adding(report: Reply) -> Text {
+  List
+    .filled_by(report.int_at("worth_adding.size"), at => {
+      name = report.text_at("worth_adding.{at}.equipment.name")
+      "{name} {report.int_at("worth_adding.{at}.recoverable")}"
+    })
+    .join(", ")
+}
+
 test "a plan recovers what two items that stopped together can't recover apart" {
   periods = [
     large_limit(compressor, 0, "02-10T00", "02-10T12"),
@@ -1129,9 +1138,11 @@ test "a plan recovers what two items that stopped together can't recover apart" 
   with_large_day(periods, 4500, () => {
     both = try_jobs([fix_compressor, fix_pipeline])
     expect figures_of(both) == "6000/4500: 0/0/0, 0/4500/0"
+    expect worth_adding(both) == "Fans 7500"
 
     one = try_jobs([fix_compressor])
     expect figures_of(one) == "3000/0: 0/0/0"
+    expect worth_adding(one) == "Pipeline 4500, Fans 1500"
   })
 }
 
@@ -1144,6 +1155,7 @@ test "jobs that overlap count a limit once, and recover no unexplained loss" {
     report = try_jobs([fix_compressor, `{"cause_id":1}`, fix_pipeline])
     expect balance_of(report) == [12_000, 5500, 6000, 500, 0]
     expect figures_of(report) == "6000/6000: 3000/3000/6000, 3000/3000/6000, 2000/6000/3000"
+    expect report.json_at("worth_adding") == "[]"
   })
 }
 
@@ -1159,6 +1171,7 @@ test "partial repairs raise only the limits that are below their rates" {
       `{"cause_id":3,"tonnes_per_day":8000}`,
     ])
     expect figures_of(report) == "3000/1750: 1750/1750/1000, 1000/1750/1750"
+    expect worth_adding(report) == "Fans 2750, Pipeline 2000"
     expect figures_of(try_jobs([`{"equipment_id":3,"tonnes_per_day":6000}`])) == "0/0: 0/0/0"
   })
 }
@@ -1172,6 +1185,7 @@ test "if the line beat its limits, a plan's gain is counted from what it really 
   with_large_day(periods, 8000, () => {
     report = try_jobs([fix_compressor, fix_fans])
     expect figures_of(report) == "3500/2250: 2250/2250/0, 0/2250/2250"
+    expect worth_adding(report) == "Pipeline 4000"
   })
 }
 
@@ -1192,10 +1206,12 @@ test "a plan's report adds up lines and days, and a job may be for one line" {
     plant = admin().get("/plans/1/report?from=2026-01-31&to=2026-02-02")
     expect balance_of(plant) == [60_000, 18_000, 42_000, 0, 0]
     expect figures_of(plant) == "18000/18000: 18000/18000/0"
+    expect worth_adding(plant) == "Compressor 42000"
     expect plant.json_at("missing_days") == `[{"line_id":1,"day":"2026-02-02"}]`
 
     other = admin().get("/plans/1/report?from=2026-01-31&to=2026-02-02&line_id=2")
     expect figures_of(other) == "0/0: 0/0/0" and other.json_at("missing_days") == "[]"
+    expect worth_adding(other) == "Compressor 24000"
   })
 }
 
@@ -1206,6 +1222,17 @@ test "a plan's day is rounded once, and not for each job" {
   ]
   with_large_day(periods, 11_999, () => {
     expect figures_of(try_jobs([fix_compressor, fix_fans])) == "1/1: 0/0/0, 0/1/0"
+  })
+}
+
+test "items that add the same are listed by id, and one that adds nothing isn't listed" {
+  periods = [
+    large_limit(fans, 0, "02-10T00", "02-10T01"),
+    large_limit(pipeline, 0, "02-10T01", "02-10T02"),
+    large_limit(compressor, 12_000, "02-10T00", "02-11T00"),
+  ]
+  with_large_day(periods, 0, () => {
+    expect worth_adding(try_jobs([`{"cause_id":1}`])) == "Pipeline 500, Fans 500"
   })
 }
 

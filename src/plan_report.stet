@@ -2,7 +2,7 @@
 import error
 import json { Json }
 import time { Date }
-import server/db
+import server/db { Tx }
 import server/http
 import server/verbs { Verbs }
 import ./access { Reader, Router }
@@ -23,6 +23,7 @@ data Report is Json {
   lost: Int,
   recoverable: Int,
   jobs: List<ShownJob>,
+  worth_adding: List<ShownAddition>,
   missing_days: List<MissingDay>,
 }
 
@@ -35,6 +36,8 @@ data ShownJob is Json {
   so_far: Int,
   without: Int,
 }
+
+data ShownAddition is Json { equipment: Equipment, recoverable: Int }
 
 // It includes both days. With no line, the report is for the whole plant.
 data Scope is http.Query { from: KnownDate, to: KnownDate, line_id: Int? }
@@ -58,16 +61,20 @@ fn report_on_plan(_: Reader, request: http.Request, id: Int, scope: Scope) -> Re
   (planned, books, index) = db.snapshot(tx => {
     plan = plans.find(edit tx, id)
     found = logbook.read_lines(edit tx, plant, scope.line_id, scope.from, scope.to)
-    named = catalog.index_of_ids(
-      edit tx,
-      Set.of(plan.jobs.filter_map(job => job.equipment_id)),
-      Set.of(plan.jobs.filter_map(job => job.cause_id)),
-    )
-
+    named = index_of(edit tx, plan.jobs, found)
     (plan.jobs, found, named)
   })
 
   request.compute(() => report(plant, now, dates, planned, books, index))
+}
+
+fn index_of(edit tx: Tx, planned: [JobDetails], books: [Logbook]) -> Index {
+  var equipment_ids = Set.of(planned.filter_map(job => job.equipment_id))
+  for book in books {
+    equipment_ids.extend(book.limits.map(limit => limit.equipment_id))
+  }
+
+  catalog.index_of_ids(edit tx, equipment_ids, Set.of(planned.filter_map(job => job.cause_id)))
 }
 
 fn report(
@@ -84,6 +91,10 @@ fn report(
     lost: outcome.total.lost,
     recoverable: outcome.total.recoverable,
     jobs: List.filled_by(planned.size, at => show_job(planned[at], outcome.by_job[at], index)),
+    worth_adding: outcome.worth_adding().map(each => ShownAddition {
+      equipment: index.equipment(each.equipment_id),
+      recoverable: each.recoverable,
+    }),
     missing_days: books.flat_map(book => book.missing_days(plant, now, dates)),
   }
 }

@@ -2,6 +2,7 @@
 // with them.
 import ./days { Day }
 import ./jobs { Job }
+import ./outcomes { Addition, Outcome }
 import ./repairs { Grouping, Repair }
 import ./samples { hour }
 import ./slices { Limit, Rate }
@@ -191,6 +192,41 @@ test "more jobs never recover less, and their order and repeats change nothing" 
     expect trial.estimate(work[..at] + work[at + 1..]).recoverable <= whole.recoverable
     expect trial.estimate(work[at..].reversed() + work[..at + 1]) == whole
   }
+}
+
+test "a plan's outcome is the sum of its days, and lists just the items that would add to it" (
+  period: List<(Few, DrawnDay, u8)>,
+  rate: u8,
+  plan: DrawnPlan,
+) {
+  tried = period.map(((line, drawn, output)) => Trial.of(line, logged(drawn, rate, output)))
+  work = planned(plan, rate)
+  var outcome = Outcome.empty(work)
+  for trial in tried { outcome.add(trial) }
+
+  expect outcome.balance.explained == tried.sum(trial => trial.day.balance.explained)
+  expect outcome.total.lost == tried.sum(trial => trial.estimate(work).lost)
+  expect outcome.total.recoverable == recovered(tried, work)
+  for at, gains in outcome.by_job {
+    var others = copy work
+    own = others.remove(at)
+    expect gains.alone == recovered(tried, [own]) and gains.without == recovered(tried, others)
+    expect gains.so_far == recovered(tried, work.first_items(at + 1))
+  }
+
+  additions = List.filled_by(3, item => Addition {
+    equipment_id: item,
+    recoverable: recovered(tried, [Job { repair: :equipment(item) }] + work),
+  })
+
+  expect outcome.worth_adding()
+    == additions
+      .filter(each => each.recoverable > outcome.total.recoverable)
+      .sorted_by(each => -each.recoverable)
+}
+
+fn recovered(tried: [Trial], work: [Job]) -> Int {
+  tried.sum(trial => Int(trial.estimate(work).recoverable))
 }
 
 test "a line that didn't beat its limits isn't taken past what those that are left allow" (
