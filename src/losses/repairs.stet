@@ -75,12 +75,12 @@ pub spec fn recovered_by(day: Explanation, repair: Repair) -> Int {
   min(rounding.rounded(exact), charged_to(day, repair))
 }
 
-spec fn exact_gain(capacity: Rate, charged: ChargedSlice, repair: Repair) -> Int {
+pub spec fn exact_gain(capacity: Rate, charged: ChargedSlice, repair: Repair) -> Int {
   left = charged.slice.limits.filter(limit => not repair.is_of(limit))
   max(charged.lost - (capacity - charges.allowed_rate(capacity, left)) * length(charged), 0)
 }
 
-spec fn length(charged: ChargedSlice) -> Int {
+pub spec fn length(charged: ChargedSlice) -> Int {
   charged.slice.ends_at.micros() - charged.slice.starts_at.micros()
 }
 

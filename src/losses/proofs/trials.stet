@@ -1,0 +1,94 @@
+// These tie the rates that a trial looks up by position to the jobs and the limits themselves.
+part of trials
+
+spec fn are_rates_after(
+  rates: [Rate],
+  limits: [Limit],
+  capacity: Rate,
+  line_id: Int,
+  work: [Job],
+) -> Bool {
+  rates.size == limits.size
+    and every i, limit in limits { rates[i] == jobs.best_rate(work, line_id, capacity, limit) }
+}
+
+// The tonnes in the first `count` charges, of those whose limits now have a higher rate.
+spec fn sum_of_raised(charged: ChargedSlice, places: [Size], rates: [Rate], count: Int) -> Int {
+  if not (0 < count <= min(charged.charges.size, places.size)) { return 0 }
+  charge = charged.charges[count - 1]
+  is_raised = rates.get(places[count - 1]) is some(rate) and rate > charge.limit.tonnes_per_day
+  sum_of_raised(charged, places, rates, count - 1) + if is_raised { Int(charge.tonnes) } else { 0 }
+}
+
+proof fn rates_say_what_changed(
+  charged: ChargedSlice,
+  places: Places,
+  limits: [Limit],
+  rates: [Rate],
+  capacity: Rate,
+  line_id: Int,
+  work: [Job],
+  count: Int,
+) {
+  require places.locate(charged, limits) and are_rates_after(rates, limits, capacity, line_id, work)
+  require every charge in charged.charges { charge.limit.tonnes_per_day < capacity }
+  require 0 <= count <= charged.charges.size
+  claim sum_of_raised(charged, places.charged, rates, count)
+    == charged.charges[..count].sum(charge => if jobs.is_changed(work, line_id, charge.limit) {
+      Int(charge.tonnes)
+    } else {
+      0
+    })
+
+  if count > 0 {
+    rates_say_what_changed(charged, places, limits, rates, capacity, line_id, work, count - 1)
+    limit = charged.charges[count - 1].limit
+    prove jobs.is_changed(work, line_id, limit)
+      == (jobs.best_rate(work, line_id, capacity, limit) > limit.tonnes_per_day)
+  }
+}
+
+spec fn is_lowest(rate: Int, capacity: Rate, places: [Size], rates: [Rate]) -> Bool {
+  rate <= capacity
+    and (every place in places { place < rates.size and rate <= rates[place] })
+    and (rate == capacity or any place in places { place < rates.size and rate == rates[place] })
+}
+
+proof fn rates_say_what_is_allowed(
+  charged: ChargedSlice,
+  places: Places,
+  limits: [Limit],
+  rates: [Rate],
+  capacity: Rate,
+  line_id: Int,
+  work: [Job],
+  lowest: Rate,
+) {
+  require places.locate(charged, limits) and are_rates_after(rates, limits, capacity, line_id, work)
+  require is_lowest(lowest, capacity, places.in_force, rates)
+  claim lowest == jobs.allowed_after(work, line_id, capacity, charged.slice.limits)
+
+  prove every i, limit in charged.slice.limits {
+    rates[places.in_force[i]] == jobs.best_rate(work, line_id, capacity, limit)
+  }
+}
+
+proof fn more_jobs_gain_no_less(
+  capacity: Rate,
+  charged: ChargedSlice,
+  line_id: Int,
+  fewer: [Job],
+  more: [Job],
+) {
+  require every job in fewer { more.has(job) }
+  claim exact_gain(capacity, charged, line_id, fewer)
+    <= exact_gain(capacity, charged, line_id, more)
+
+  prove every limit in charged.slice.limits {
+    jobs.best_rate(fewer, line_id, capacity, limit)
+      <= jobs.best_rate(more, line_id, capacity, limit)
+  }
+
+  prove jobs.allowed_after(fewer, line_id, capacity, charged.slice.limits)
+    <= jobs.allowed_after(more, line_id, capacity, charged.slice.limits)
+}
