@@ -44,11 +44,11 @@ fn rank_month(_: Reader, request: http.Request, month: YearMonth, scope: Scope) 
 }
 
 // A figure, added up over each of some lines' days that has an output.
-spec fn sum_of_days(figure: Figure, plant: Calendar, books: [Logbook], dates: [Date]) -> Int {
+pub spec fn sum_of_days(figure: Figure, plant: Calendar, books: [Logbook], dates: [Date]) -> Int {
   books.sum(book => sum_of_line(figure, plant, book, dates))
 }
 
-spec fn sum_of_line(figure: Figure, plant: Calendar, book: Logbook, dates: [Date]) -> Int {
+pub spec fn sum_of_line(figure: Figure, plant: Calendar, book: Logbook, dates: [Date]) -> Int {
   dates.sum(date => if book.explain(plant, date) is some(day) { figure.of_day(day) } else { 0 })
 }
 

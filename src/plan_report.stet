@@ -9,10 +9,13 @@ import ./access { Reader, Router }
 import ./calendar { Calendar }
 import ./catalog { Cause, Equipment, Index }
 import ./logbook { Logbook, MissingDay }
-import ./losses/balance { Balance }
+import ./losses/balance { Balance, Part }
 import ./losses/jobs { Job }
-import ./losses/outcomes { Gains, Outcome }
+import ./losses/outcomes { Figure, Gains, Outcome }
+import ./losses/repairs { Repair }
+import ./losses/slices { Rate }
 import ./losses/trials { Trial }
+import ./monthly
 import ./plans { JobDetails }
 import ./queries
 
@@ -31,7 +34,7 @@ data ShownJob is Json {
   equipment: Equipment?,
   cause: Cause?,
   line_id: Int?,
-  tonnes_per_day: Int?,
+  tonnes_per_day: Rate?,
   alone: Int,
   so_far: Int,
   without: Int,
@@ -77,6 +80,49 @@ fn index_of(edit tx: Tx, planned: [JobDetails], books: [Logbook]) -> Index {
   catalog.index_of_ids(edit tx, equipment_ids, Set.of(planned.filter_map(job => job.cause_id)))
 }
 
+// A figure for a list of jobs, added up over each of some lines' days that has an output.
+spec fn sum_of_days(
+  figure: Figure,
+  work: [Job],
+  plant: Calendar,
+  books: [Logbook],
+  dates: [Date],
+) -> Int {
+  books.sum(book => sum_of_line(figure, work, plant, book, dates))
+}
+
+spec fn sum_of_line(
+  figure: Figure,
+  work: [Job],
+  plant: Calendar,
+  book: Logbook,
+  dates: [Date],
+) -> Int {
+  dates.sum(date => of_date(figure, work, plant, book, date))
+}
+
+spec fn of_date(figure: Figure, work: [Job], plant: Calendar, book: Logbook, date: Date) -> Int {
+  if book.explain(plant, date) is some(day) { figure.of_day(day, book.line_id, work) } else { 0 }
+}
+
+spec fn is_best_first(listed: [ShownAddition]) -> Bool {
+  every j in 0..listed.size {
+    every i in 0..j {
+      listed[i].recoverable > listed[j].recoverable
+        or (listed[i].recoverable == listed[j].recoverable
+          and listed[i].equipment.id.value < listed[j].equipment.id.value)
+    }
+  }
+}
+
+// It names the same equipment, cause, line and rate.
+spec fn ShownJob.shows(self, details: JobDetails) -> Bool {
+  @equipment.map(each => each.id.value) == details.equipment_id
+    and @cause.map(each => each.id.value) == details.cause_id
+    and @line_id == details.line_id
+    and @tonnes_per_day == details.tonnes_per_day
+}
+
 fn report(
   plant: Calendar,
   now: Moment,
@@ -85,6 +131,33 @@ fn report(
   books: [Logbook],
   index: Index,
 ) -> Report {
+  spec work = planned.map(details => details.job())
+  claim every part: Part {
+    part.of(result.balance) == sum_of_days(:balance(part), work, plant, books, dates)
+  }
+
+  claim result.lost == sum_of_days(:lost, work, plant, books, dates)
+  claim result.recoverable == sum_of_days(:recoverable, work, plant, books, dates)
+  claim result.recoverable <= result.lost <= result.balance.explained
+  claim result.jobs.size == planned.size and every at, job in result.jobs {
+    job.shows(planned[at])
+      and job.alone == sum_of_days(:alone(at), work, plant, books, dates)
+      and job.so_far == sum_of_days(:so_far(at), work, plant, books, dates)
+      and job.without == sum_of_days(:without(at), work, plant, books, dates)
+  }
+
+  // An item is listed just if it would add something, even if it was never charged.
+  claim every id: Int {
+    (any each in result.worth_adding { each.equipment.id.value == id })
+      == (sum_of_days(:with_item(id), work, plant, books, dates) > result.recoverable)
+  }
+
+  claim every each in result.worth_adding {
+    each.recoverable == sum_of_days(:with_item(each.equipment.id.value), work, plant, books, dates)
+  }
+
+  claim is_best_first(result.worth_adding)
+
   outcome = add_up(plant, books, dates, planned.map(details => details.job()))
   Report {
     balance: outcome.balance,
@@ -100,9 +173,26 @@ fn report(
 }
 
 fn add_up(plant: Calendar, books: [Logbook], dates: [Date], work: [Job]) -> Outcome {
+  claim result.work == work
+  claim every figure: Figure {
+    figure.of_outcome(result) == sum_of_days(figure, work, plant, books, dates)
+  }
+
   var outcome = Outcome.empty(copy work)
-  for book in books {
-    for date in dates {
+  for done, book in books {
+    invariant outcome.work == work
+    invariant every figure: Figure {
+      figure.of_outcome(outcome) == sum_of_days(figure, work, plant, books[..done], dates)
+    }
+
+    for at, date in dates {
+      invariant outcome.work == work
+      invariant every figure: Figure {
+        figure.of_outcome(outcome)
+          == sum_of_days(figure, work, plant, books[..done], dates)
+            + sum_of_line(figure, work, plant, book, dates[..at])
+      }
+
       day = book.day(plant, date) else continue
       outcome.add(Trial.of(book.line_id, day))
     }
@@ -112,6 +202,11 @@ fn add_up(plant: Calendar, books: [Logbook], dates: [Date], work: [Job]) -> Outc
 }
 
 fn show_job(details: JobDetails, gains: Gains, index: Index) -> ShownJob {
+  claim result.shows(details)
+  claim result.alone == gains.alone
+    and result.so_far == gains.so_far
+    and result.without == gains.without
+
   ShownJob {
     equipment: details.equipment_id.map(id => index.equipment(id)),
     cause: details.cause_id.map(id => index.cause(id)),
@@ -120,5 +215,67 @@ fn show_job(details: JobDetails, gains: Gains, index: Index) -> ShownJob {
     alone: gains.alone,
     so_far: gains.so_far,
     without: gains.without,
+  }
+}
+
+// ## The rules that compare reports
+
+// If two lists have the same jobs, each has all of the other's. So this also shows that their order
+// and any repeats change nothing.
+pub proof fn more_jobs_recover_no_less(
+  fewer: [Job],
+  more: [Job],
+  plant: Calendar,
+  books: [Logbook],
+  dates: [Date],
+) {
+  require every job in fewer { more.has(job) }
+  claim sum_of_days(:recoverable, fewer, plant, books, dates)
+    <= sum_of_days(:recoverable, more, plant, books, dates)
+
+  prove every book in books {
+    sum_of_line(:recoverable, fewer, plant, book, dates)
+      <= sum_of_line(:recoverable, more, plant, book, dates)
+  } by {
+    prove every date in dates {
+      of_date(:recoverable, fewer, plant, book, date)
+        <= of_date(:recoverable, more, plant, book, date)
+    } by {
+      if book.explain(plant, date) is some(day) {
+        trials.more_jobs_recover_no_less(day, book.line_id, fewer, more)
+      }
+    }
+  }
+}
+
+// The sums on the right are what a month's report is proved to show.
+pub proof fn one_job_has_its_ranked_figures(
+  repair: Repair,
+  plant: Calendar,
+  books: [Logbook],
+  dates: [Date],
+) {
+  spec work = [Job { repair }]
+  claim sum_of_days(:lost, work, plant, books, dates)
+    == monthly.sum_of_days(:lost(repair), plant, books, dates)
+  claim sum_of_days(:recoverable, work, plant, books, dates)
+    == monthly.sum_of_days(:recoverable(repair), plant, books, dates)
+
+  prove every book in books {
+    sum_of_line(:lost, work, plant, book, dates)
+        == monthly.sum_of_line(:lost(repair), plant, book, dates)
+      and sum_of_line(:recoverable, work, plant, book, dates)
+        == monthly.sum_of_line(:recoverable(repair), plant, book, dates)
+  } by {
+    prove every date in dates {
+      if book.explain(plant, date) is some(day) {
+        trials.charged_to(day, book.line_id, work) == repairs.charged_to(day, repair)
+          and trials.recovered_by(day, book.line_id, work) == repairs.recovered_by(day, repair)
+      }
+    } by {
+      if book.explain(plant, date) is some(day) {
+        trials.one_job_is_its_repair(day, book.line_id, repair)
+      }
+    }
   }
 }

@@ -12,7 +12,7 @@ import ./catalog { Cause, Equipment }
 import ./lines { Line }
 import ./losses/jobs { Job }
 import ./losses/repairs { Repair }
-import ./losses/slices { Rate }
+import ./losses/slices { Limit, Rate }
 import ./names { Name }
 import ./queries { NoFilter, Paging }
 
@@ -36,6 +36,14 @@ pub JobDetails is Json
 pub JobDetails is Row
 
 pub fn JobDetails.job(self) -> Job {
+  claim every limit: Limit {
+    result.repair.is_of(limit)
+      == ((@equipment_id else limit.equipment_id) == limit.equipment_id
+        and (@cause_id else limit.cause_id) == limit.cause_id)
+  }
+
+  claim result.line_id == @line_id and result.tonnes_per_day == @tonnes_per_day
+
   repair: Repair = match (@equipment_id, @cause_id) {
     (some(equipment), some(cause)) => :both(equipment, cause)
     (some(equipment), none) => :equipment(equipment)

@@ -16,8 +16,12 @@ pub type Trial {
   pub readonly limits: List<Limit>,
   places: List<Places>,
 }
-  claim @places.size == @day.slices.size
+  claim @is_laid_out()
+
+spec fn Trial.is_laid_out(self) -> Bool {
+  @places.size == @day.slices.size
     and every i, each in @day.slices { @places[i].locate(each, @limits) }
+}
 
 // The positions of a slice's limits, and of those that it charges.
 data Places { in_force: List<Size>, charged: List<Size> }
@@ -40,7 +44,14 @@ pub fn Trial.of(line_id: Int, logged: Day) -> Trial {
   }
 
   day = days.explain(logged)
-  places = day.slices.map(each => Places.of(each, place_of))
+  var places = List<Places>()
+  for at, each in day.slices {
+    invariant places.size == at
+      and every i in 0..at { places[i].locate(day.slices[i], logged.limits) }
+
+    places.push(Places.of(each, place_of))
+  }
+
   Trial { line_id, day, limits: logged.limits, places }
 }
 
@@ -203,4 +214,31 @@ pub proof fn one_job_is_its_repair(day: Explanation, line_id: Int, repair: Repai
     exact_gain(day.capacity_per_day, each, line_id, [Job { repair }])
       == repairs.exact_gain(day.capacity_per_day, each, repair)
   }
+}
+
+// An item that has no limit on a day adds nothing to it.
+pub proof fn absent_item_adds_nothing(trial: Trial, work: [Job], item: Int) {
+  require every limit in trial.limits { limit.equipment_id != item }
+
+  spec more = work + [Job { repair: :equipment(item) }]
+  claim recovered_by(trial.day, trial.line_id, more) == recovered_by(trial.day, trial.line_id, work)
+
+  (capacity, line_id) = (trial.day.capacity_per_day, trial.line_id)
+  prove every i, each in trial.day.slices {
+    exact_gain(capacity, each, line_id, more) == exact_gain(capacity, each, line_id, work)
+      and charged_in(each, line_id, more) == charged_in(each, line_id, work)
+  } by {
+    absent_item_leaves_slice(capacity, each, trial.places[i], trial.limits, line_id, work, item)
+  }
+
+  sum_same(
+    trial.day.slices,
+    each => exact_gain(capacity, each, line_id, more),
+    each => exact_gain(capacity, each, line_id, work),
+  )
+  sum_same(
+    trial.day.slices,
+    each => charged_in(each, line_id, more),
+    each => charged_in(each, line_id, work),
+  )
 }

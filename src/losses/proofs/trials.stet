@@ -92,3 +92,31 @@ proof fn more_jobs_gain_no_less(
   prove jobs.allowed_after(fewer, line_id, capacity, charged.slice.limits)
     <= jobs.allowed_after(more, line_id, capacity, charged.slice.limits)
 }
+
+proof fn absent_item_leaves_slice(
+  capacity: Rate,
+  charged: ChargedSlice,
+  places: Places,
+  limits: [Limit],
+  line_id: Int,
+  work: [Job],
+  item: Int,
+) {
+  require places.locate(charged, limits) and every limit in limits { limit.equipment_id != item }
+
+  spec more = work + [Job { repair: :equipment(item) }]
+  claim exact_gain(capacity, charged, line_id, more) == exact_gain(capacity, charged, line_id, work)
+  claim charged_in(charged, line_id, more) == charged_in(charged, line_id, work)
+
+  prove every limit in charged.slice.limits { limit.equipment_id != item }
+  prove every charge in charged.charges { charge.limit.equipment_id != item }
+  prove every limit in charged.slice.limits {
+    jobs.best_rate(more, line_id, capacity, limit) == jobs.best_rate(work, line_id, capacity, limit)
+  }
+
+  prove jobs.allowed_after(more, line_id, capacity, charged.slice.limits)
+    == jobs.allowed_after(work, line_id, capacity, charged.slice.limits)
+  prove every charge in charged.charges {
+    jobs.is_changed(more, line_id, charge.limit) == jobs.is_changed(work, line_id, charge.limit)
+  }
+}
