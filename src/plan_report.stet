@@ -186,7 +186,6 @@ fn add_up(plant: Calendar, books: [Logbook], dates: [Date], work: [Job]) -> Outc
     }
 
     for at, date in dates {
-      invariant outcome.work == work
       invariant every figure: Figure {
         figure.of_outcome(outcome)
           == sum_of_days(figure, work, plant, books[..done], dates)

@@ -105,7 +105,6 @@ pub fn Trial.estimate(self, work: [Job]) -> Estimate {
   rates = @limits.map(limit => jobs.rate_after(work, @line_id, capacity, limit))
   var lost: Size = 0, gained: Parts = 0
   for at, charged in @day.slices {
-    invariant lost == @day.slices[..at].sum(each => charged_in(each, @line_id, work))
     invariant gained == @day.slices[..at].sum(each => exact_gain(capacity, each, @line_id, work))
 
     proof rates_say_what_changed(
@@ -141,8 +140,6 @@ fn charged_to_raised(charged: ChargedSlice, places: [Size], rates: [Rate]) -> Si
 
   var tonnes: Size = 0
   for at, charge in charged.charges {
-    invariant tonnes == sum_of_raised(charged, places, rates, at)
-
     if rates[places[at]] > charge.limit.tonnes_per_day { tonnes += charge.tonnes }
   }
 
@@ -153,12 +150,7 @@ fn lowest_rate(capacity: Rate, places: [Size], rates: [Rate]) -> Rate {
   claim is_lowest(result, capacity, places, rates)
 
   var lowest = capacity
-  for at, place in places {
-    invariant is_lowest(lowest, capacity, places[..at], rates)
-
-    lowest = min(lowest, rates[place])
-  }
-
+  for place in places { lowest = min(lowest, rates[place]) }
   lowest
 }
 

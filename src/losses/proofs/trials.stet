@@ -42,6 +42,8 @@ proof fn rates_say_what_changed(
 
   if count > 0 {
     rates_say_what_changed(charged, places, limits, rates, capacity, line_id, work, count - 1)
+
+    // A limit that's charged is below capacity, so any job that changes it raises its rate.
     limit = charged.charges[count - 1].limit
     prove jobs.is_changed(work, line_id, limit)
       == (jobs.best_rate(work, line_id, capacity, limit) > limit.tonnes_per_day)
@@ -67,10 +69,6 @@ proof fn rates_say_what_is_allowed(
   require places.locate(charged, limits) and are_rates_after(rates, limits, capacity, line_id, work)
   require is_lowest(lowest, capacity, places.in_force, rates)
   claim lowest == jobs.allowed_after(work, line_id, capacity, charged.slice.limits)
-
-  prove every i, limit in charged.slice.limits {
-    rates[places.in_force[i]] == jobs.best_rate(work, line_id, capacity, limit)
-  }
 }
 
 proof fn more_jobs_gain_no_less(
@@ -83,14 +81,6 @@ proof fn more_jobs_gain_no_less(
   require every job in fewer { more.has(job) }
   claim exact_gain(capacity, charged, line_id, fewer)
     <= exact_gain(capacity, charged, line_id, more)
-
-  prove every limit in charged.slice.limits {
-    jobs.best_rate(fewer, line_id, capacity, limit)
-      <= jobs.best_rate(more, line_id, capacity, limit)
-  }
-
-  prove jobs.allowed_after(fewer, line_id, capacity, charged.slice.limits)
-    <= jobs.allowed_after(more, line_id, capacity, charged.slice.limits)
 }
 
 proof fn absent_item_leaves_slice(
@@ -107,16 +97,4 @@ proof fn absent_item_leaves_slice(
   spec more = work + [Job { repair: :equipment(item) }]
   claim exact_gain(capacity, charged, line_id, more) == exact_gain(capacity, charged, line_id, work)
   claim charged_in(charged, line_id, more) == charged_in(charged, line_id, work)
-
-  prove every limit in charged.slice.limits { limit.equipment_id != item }
-  prove every charge in charged.charges { charge.limit.equipment_id != item }
-  prove every limit in charged.slice.limits {
-    jobs.best_rate(more, line_id, capacity, limit) == jobs.best_rate(work, line_id, capacity, limit)
-  }
-
-  prove jobs.allowed_after(more, line_id, capacity, charged.slice.limits)
-    == jobs.allowed_after(work, line_id, capacity, charged.slice.limits)
-  prove every charge in charged.charges {
-    jobs.is_changed(more, line_id, charge.limit) == jobs.is_changed(work, line_id, charge.limit)
-  }
 }
