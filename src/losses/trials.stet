@@ -107,28 +107,10 @@ pub fn Trial.estimate(self, work: [Job]) -> Estimate {
   for at, charged in @day.slices {
     invariant gained == @day.slices[..at].sum(each => exact_gain(capacity, each, @line_id, work))
 
-    proof rates_say_what_changed(
-      charged,
-      @places[at],
-      @limits,
-      rates,
-      capacity,
-      @line_id,
-      work,
-      charged.charges.size,
-    )
+    proof rates_say_what_changed(self, at, work, rates, charged.charges.size)
     lost += charged_to_raised(charged, @places[at].charged, rates)
     allowed = lowest_rate(capacity, @places[at].in_force, rates)
-    proof rates_say_what_is_allowed(
-      charged,
-      @places[at],
-      @limits,
-      rates,
-      capacity,
-      @line_id,
-      work,
-      allowed,
-    )
+    proof rates_say_what_is_allowed(self, at, work, rates, allowed)
     gained += gain(capacity, charged, allowed)
   }
 

@@ -1,15 +1,10 @@
 // These tie the rates that a trial looks up by position to the jobs and the limits themselves.
 part of trials
 
-spec fn are_rates_after(
-  rates: [Rate],
-  limits: [Limit],
-  capacity: Rate,
-  line_id: Int,
-  work: [Job],
-) -> Bool {
-  rates.size == limits.size
-    and every i, limit in limits { rates[i] == jobs.best_rate(work, line_id, capacity, limit) }
+spec fn Trial.has_rates(self, work: [Job], rates: [Rate]) -> Bool {
+  rates.size == @limits.size and every i, limit in @limits {
+    rates[i] == jobs.best_rate(work, @line_id, @day.capacity_per_day, limit)
+  }
 }
 
 // The tonnes in the first `count` charges, of those whose limits now have a higher rate.
@@ -20,33 +15,28 @@ spec fn sum_of_raised(charged: ChargedSlice, places: [Size], rates: [Rate], coun
   sum_of_raised(charged, places, rates, count - 1) + if is_raised { Int(charge.tonnes) } else { 0 }
 }
 
-proof fn rates_say_what_changed(
-  charged: ChargedSlice,
-  places: Places,
-  limits: [Limit],
-  rates: [Rate],
-  capacity: Rate,
-  line_id: Int,
-  work: [Job],
-  count: Int,
-) {
-  require places.locate(charged, limits) and are_rates_after(rates, limits, capacity, line_id, work)
-  require every charge in charged.charges { charge.limit.tonnes_per_day < capacity }
-  require 0 <= count <= charged.charges.size
-  claim sum_of_raised(charged, places.charged, rates, count)
-    == charged.charges[..count].sum(charge => if jobs.is_changed(work, line_id, charge.limit) {
-      Int(charge.tonnes)
-    } else {
-      0
-    })
+proof fn rates_say_what_changed(trial: Trial, at: Size, work: [Job], rates: [Rate], count: Int) {
+  require at < trial.day.slices.size and trial.has_rates(work, rates)
+  require 0 <= count <= trial.day.slices[at].charges.size
+
+  spec charged = trial.day.slices[at]
+  claim sum_of_raised(charged, trial.places[at].charged, rates, count)
+    == charged.charges[..count].sum(
+      charge => if jobs.is_changed(work, trial.line_id, charge.limit) {
+        Int(charge.tonnes)
+      } else {
+        0
+      }
+    )
 
   if count > 0 {
-    rates_say_what_changed(charged, places, limits, rates, capacity, line_id, work, count - 1)
+    rates_say_what_changed(trial, at, work, rates, count - 1)
 
     // A limit that's charged is below capacity, so any job that changes it raises its rate.
     limit = charged.charges[count - 1].limit
-    prove jobs.is_changed(work, line_id, limit)
-      == (jobs.best_rate(work, line_id, capacity, limit) > limit.tonnes_per_day)
+    prove jobs.is_changed(work, trial.line_id, limit)
+      == (jobs.best_rate(work, trial.line_id, trial.day.capacity_per_day, limit)
+        > limit.tonnes_per_day)
   }
 }
 
@@ -57,18 +47,17 @@ spec fn is_lowest(rate: Int, capacity: Rate, places: [Size], rates: [Rate]) -> B
 }
 
 proof fn rates_say_what_is_allowed(
-  charged: ChargedSlice,
-  places: Places,
-  limits: [Limit],
-  rates: [Rate],
-  capacity: Rate,
-  line_id: Int,
+  trial: Trial,
+  at: Size,
   work: [Job],
+  rates: [Rate],
   lowest: Rate,
 ) {
-  require places.locate(charged, limits) and are_rates_after(rates, limits, capacity, line_id, work)
-  require is_lowest(lowest, capacity, places.in_force, rates)
-  claim lowest == jobs.allowed_after(work, line_id, capacity, charged.slice.limits)
+  require at < trial.day.slices.size and trial.has_rates(work, rates)
+  require is_lowest(lowest, trial.day.capacity_per_day, trial.places[at].in_force, rates)
+
+  spec limits = trial.day.slices[at].slice.limits
+  claim lowest == jobs.allowed_after(work, trial.line_id, trial.day.capacity_per_day, limits)
 }
 
 proof fn more_jobs_gain_no_less(
