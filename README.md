@@ -3,7 +3,8 @@
 An HTTP service that explains each day's shortfall in liquefied gas. Operators log each line's
 output, and the periods when equipment or a gas supply limited it. The service slices the day
 wherever the limits change, and charges each slice's loss to its tightest limit. Engineers get
-monthly rankings by equipment and cause, with what fixing each would have recovered.
+monthly rankings by equipment and cause, with what fixing each would have recovered, and can ask
+the same of a whole work list over as much as a year.
 
 ## Running it
 
@@ -63,7 +64,30 @@ have recovered only 3,000, because the pipeline would have taken over at 08:00.
        {"equipment": {"id": 1, "name": "Compressor", "kind": "equipment"}, "lost": 4000, "recoverable": 3000},
        {"equipment": {"id": 2, "name": "Pipeline", "kind": "gas_supply"}, "lost": 2000, "recoverable": 2000}],
 
-Each `recoverable` is for that repair alone, so they can't be added together.
+Each `recoverable` is for that repair alone, so they can't be added together. For that, save a plan.
+This one fixes the compressor, and has low pressure cost a quarter of the train's rate and not half.
+
+    api POST /plans '{"name": "May shutdown",
+      "jobs": [{"equipment_id": 1}, {"cause_id": 2, "tonnes_per_day": 9000}]}'
+    api GET '/plans/1/report?from=2026-02-10&to=2026-02-10'
+
+Apart, the jobs recover 3,000 tonnes and 1,000, but together they recover 4,500.
+
+    {"balance": {"capacity": 12000, "output": 5500, "explained": 6000, "unexplained": 500, "surplus": 0},
+     "lost": 6000,
+     "recoverable": 4500,
+     "jobs": [
+       {"equipment": {"id": 1, "name": "Compressor", "kind": "equipment"},
+        "alone": 3000, "so_far": 3000, "without": 1000},
+       {"cause": {"id": 2, "name": "Low pressure"}, "tonnes_per_day": 9000,
+        "alone": 1000, "so_far": 4500, "without": 3000}],
+     "worth_adding": [
+       {"equipment": {"id": 2, "name": "Pipeline", "kind": "gas_supply"}, "recoverable": 6000}],
+     "missing_days": []}
+
+`lost` is what was charged to the limits that the plan changes. A job's `alone` is what it recovers
+by itself, `so_far` is with the jobs before it, and `without` is what all the others recover.
+`worth_adding` has each item whose full repair would recover more, and the plan's total with it.
 
 ## Routes
 
@@ -86,19 +110,23 @@ Send a token as `Authorization: Bearer …`. An `engineer` may do all that an `o
 | `GET /lines/:id/outputs` | operator | `?from=` |
 | `GET /lines/:id/days/:day` | operator | Returns `balance`, `implied_loss`, and `slices` with their `charges` |
 | `GET /months/:month` | operator | `?line_id=`, or else the whole plant. Returns `balance`, `by_equipment`, `by_cause`, `by_equipment_and_cause`, `days` and `missing_days` |
+| `POST /plans` | engineer | `name`, and 1 to 20 `jobs`. Each has `equipment_id`, `cause_id` or both, and optionally `line_id` and `tonnes_per_day` (what a partial repair raises its limits to) |
+| `PATCH`, `DELETE /plans/:id` | engineer | `name`, the whole list of `jobs`, or both |
+| `GET /plans`, `/plans/:id` | operator | |
+| `GET /plans/:id/report` | operator | `?from=` and `to=`, which are both included and cover up to 366 days, and `line_id=` or else the whole plant |
 | `GET /healthz` | anyone | |
 
 To shut an account out, replace its token and discard the new one. It's still listed with
 `has_token` true, but nobody holds that token.
 
-A list has `items` and `next`, and takes `?limit=` and `after=`. On a list or a month's report, a
-query name that the route doesn't take gets 400, with the code `unknown_name` and that name in
-`field`. A write that's retried with the same `Idempotency-Key` header is done once, except that a
+A list has `items` and `next`, and takes `?limit=` and `after=`. On a list, or a month's or a plan's
+report, a query name that the route doesn't take gets 400, with the code `unknown_name` and that name
+in `field`. A write that's retried with the same `Idempotency-Key` header is done once, except that a
 request for a token always makes a new one. NOTES.md has the finer rules.
 
 ## What's proved, and what's tested
 
-These are proved for any limits, capacities and outputs that were read from the database. The
+These are proved for any limits, capacities, outputs and jobs that were read from the database. The
 numbers are those of the rules in NOTES.md.
 
 - **Finding a day.** It gets its own output, the latest capacity that had begun by then, and every
@@ -126,6 +154,15 @@ numbers are those of the rules in NOTES.md.
 - **Months (5).** Each figure in a month's balance, and each entry's `lost` and `recoverable`, is the
   sum over its days that have an output. The balance is also the sum of the `days` that are listed.
   Each ranking is in order, has no entry twice or with nothing lost, and adds up to the explained loss.
+- **Plans (9 to 11).** Each limit gets the best result of the jobs that match it. A slice's gain is
+  what was lost, less what its limits would then have cost, or else 0. So before rounding, it never
+  takes the line past a limit that's left or only raised. A day's gain is the rounded sum of those,
+  but never more than the charge to the limits that are changed. More jobs never recover less, and
+  their order and repeats change nothing. One job with no line or rate has the `lost` and
+  `recoverable` of its repair's entry in a month's rankings.
+- **A plan's report.** Its balance, `lost`, `recoverable` and each job's three figures are sums over
+  its days that have an output. `worth_adding` has just the items that would add something, each
+  once, with its total and in order.
 - **A day's report** has the balance, the slices' times and the charges that were worked out. A
   slice's charges are listed by their limits' ids, which the database gives out as they're logged.
 - **Strangers (6).** Every route but `/healthz` is registered as needing a signed-in caller.
@@ -144,15 +181,22 @@ Only tested:
   only tested that logging an item's limits another way moves not even a tonne between items, and
   that, without ties, each limit and each item ends the day within a tonne of its exact loss.
 - `missing_days`, the names in a report, and the rest of a day's report, such as `limits_in_force`.
-  Passing a request's line and date to a report, refusing unknown query names, and writing JSON.
+  Passing a request's line, dates and plan to a report, refusing unknown query names, and writing JSON.
+- Saving, changing and deleting plans, and refusing bad ones. That a plan's report reads the same
+  rows as a month's, and that plans change no other report.
 - Checking tokens, including one that's replaced during a write, and what each role may see and
   change (6).
 - Retries, people writing at the same time, and that generated requests never get a 500.
 
 Checked at run time: the database refuses a limit that's logged twice, an output that has no
-capacity, and a stored token for the account that `ADMIN_TOKEN` signs in to.
+capacity, a second plan with one name, and a stored token for the account that `ADMIN_TOKEN` signs in
+to.
 
 A month of six lines with 500 limits a day on each took 3 s and 35 MB. With 1,000 a day on one line,
 about half of them in force at once, it took 5 s. With 900 items tied at once, that day's own report
 ran out of CPU time (500), and with 1,200 its month ran out of memory. A request gets 30 s (or else
 504) and 256 MiB (507).
+
+A plan of twenty jobs over a year of six lines, with 40 limits a day on each, took 1 s and 25 MB. It
+took 5 s when they were all stops that lasted up to a day, and 19 s when each line had about 200
+limits in force at once.
