@@ -131,6 +131,8 @@ fn show_plan(_: Reader, edit tx: Tx, id: Int) -> Plan { find(edit tx, id) }
 
 fn change_plan(engineer: Engineer, edit tx: Tx, id: Int, patch: http.Patch<Details>) -> Plan {
   before = find(edit tx, id)
+
+  // allow(slow-guard): it checks one name, which was checked before it was saved.
   details = patch.applied_to(Details { name: before.name, jobs: before.jobs })
   details.validate(edit tx)
   tx.must_change("""
