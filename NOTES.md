@@ -1,7 +1,11 @@
 # Notes
 
 ## Open questions for the owner
-None.
+- **Should operators be able to send a day's own capacity?** It goes in with the output, which
+  operators log, but it's what the line is measured against, and rule 6 keeps that for engineers.
+  An operator who could lower it could make a day's loss vanish. So for now an operator gets 403 for
+  adding, changing or removing one. If operators are to enter the morning report's two figures, rule 6
+  needs an exception.
 
 ## Rules that must always hold
 1. Only the tightest limit in a slice is charged. Nobody is blamed for a time when their limit
@@ -28,6 +32,9 @@ None.
     changes the total.
 11. Over a month, a plan of one job with no line or rate has just the figures of that repair's entry
     in the rankings.
+12. A day's own capacity changes no figure of any other day or line.
+13. A day with its own capacity has just the figures that it would have if the line's usual capacity
+    were that rate, in every report.
 
 ## Other rules
 - If a line made more than its limits allow, only the real shortfall is charged. Slices whose
@@ -69,12 +76,17 @@ None.
 - `PLANT_TIME_ZONE` has to have the stored zone's own name, so `Etc/UTC` differs from `UTC`.
   `DAY_STARTS_AT` is compared as a time, so `06:00` is the same as `06:00:00`. The zone's rules come
   with the build, so a newer one may correct them.
-- Output can only be logged for a day that has ended (409 `day_not_over`) and has a capacity (409).
+- Output can only be logged for a day that has ended (409 `day_not_over`) and has a usual capacity
+  (409), even if it's sent with its own.
+- Only an engineer may add, change or remove a day's own capacity, even one that equals the usual
+  capacity. An operator may correct that day's tonnes by sending its capacity again unchanged, but
+  gets 403 for leaving it out or for deleting the output, and nothing is saved.
 - A day with no output has no report (404 `no_output`), and counts for nothing in its month. It's in
-  `missing_days` if it has ended and the line's capacity was above 0.
+  `missing_days` if it has ended and the line's usual capacity was above 0.
 - One day's or line's surplus never cancels another's loss.
-- Months are never closed. Any operator may correct or remove any limit or output, and the reports
-  follow at once. `logged_by` is the account that wrote it last, and earlier values aren't kept.
+- Months are never closed. Any operator may correct or remove any limit or output, so long as that
+  leaves a day's own capacity as it was, and the reports follow at once. `logged_by` is the account
+  that wrote it last, and earlier values aren't kept.
 - Account 1's only token is `ADMIN_TOKEN`, so it can't be sent a new one (409 `token_is_a_setting`).
 - Only admins can list the accounts. Account 1 is always listed as having a token.
 - `/healthz` only says that the service is running. While the database is down it answers 200, and
