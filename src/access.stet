@@ -13,6 +13,7 @@ import server/http { SignedIn, Staff }
 import server/row_ids { Id }
 import server/tables
 import server/verbs
+import ./losses/slices { Rate }
 
 // ## Callers
 
@@ -55,7 +56,7 @@ fn find_owner(token_hash: [u8; 32]) -> auth.LookupResult<Identity> {
 pub type Reader = SignedIn<Identity>
 
 // A write needs one of these. Each has at least that role, and a token that its transaction saw.
-pub check Operator { pub readonly account_id: Int }
+pub check Operator { pub readonly account_id: Int, is_engineer: Bool }
 pub check Engineer {}
 pub check Admin {}
 
@@ -63,7 +64,7 @@ pub Operator is verbs.Caller<Identity> {
   checks = ["token"]
   fn admit(take by: SignedIn<Identity>, _: (), edit tx: Tx) -> Operator {
     check_token(edit tx, by.id)
-    Operator { account_id: by.id.account_id }
+    Operator { account_id: by.id.account_id, is_engineer: by.role >= Int(Role.engineer) }
   }
 }
 
@@ -167,7 +168,20 @@ pub type Outputs {}
 Outputs is tables.Shared { name = "output" }
 
 pub fn outputs() -> sql.Rows<Outputs> { Outputs.rows().read_only() }
+
+// A write that touches `capacity_per_day` also has to pass `check_capacity_change`.
 pub fn editable_outputs(_: Operator) -> sql.Writable<Outputs, sql.Everyone> { Outputs.rows() }
+
+// A day's own capacity is what its line is measured against, so only an engineer may add, change or
+// remove it. Anyone else fails with 403, which rolls back their transaction.
+pub fn check_capacity_change(caller: Operator, before: Rate?, after: Rate?) {
+  if after != before and not caller.is_engineer {
+    fail error.with_field(
+      error.forbidden("Only an engineer may add, change or remove a day's own capacity."),
+      "capacity_per_day",
+    )
+  }
+}
 
 pub type Plans {}
 Plans is tables.Shared { name = "plan" }

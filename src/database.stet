@@ -134,5 +134,12 @@ pub Migrations is db.Schema {
           check (equipment_id is not null or cause_id is not null))
         """,
     ),
+    db.step(
+      "add_output_capacity",
+      """
+        alter table output
+          add column capacity_per_day bigint check (capacity_per_day between 0 and 1000000)
+        """,
+    ),
   ]
 }

@@ -1305,6 +1305,113 @@ test "a plan's report covers 1 to 366 days, and refuses any other query" {
   })
 }
 
+// ## A day's own capacity
+
+// Logs an output on the large train, on a day of 2026. `capacity` is JSON, so it can be malformed.
+fn log_with_capacity(client: TestClient, day: Str, tonnes: Int, capacity: Str) -> Reply {
+  client.put(
+    "/lines/1/outputs/2026-{day}",
+    "\{\"tonnes\":{tonnes},\"capacity_per_day\":{capacity}}",
+  )
+}
+
+// Each of the large train's outputs, as its tonnes and any capacity of its own.
+fn listed_outputs() -> Text {
+  list = json.parse(admin().get("/lines/1/outputs").body)
+  var entries = List<Text>()
+  for item in list.at("items").items() {
+    own = item.at("capacity_per_day").opt_int().map(rate => " of {rate}") else ""
+    entries.push("{item.at("tonnes").int()}{own}")
+  }
+
+  entries.join(", ")
+}
+
+// Runs a scene on the large train, with an engineer and an operator.
+fn with_large_train(settings: [Str] = [], scene: fn(TestClient, TestClient)) {
+  with_server_set_to(settings, () => {
+    set_up_large_train()
+    scene(add_person("eve", "engineer"), add_person("olga", "operator"))
+  })
+}
+
+test "a day's own capacity is listed with its output, and isn't one of the line's" {
+  with_large_train((eve, olga) => {
+    _ = log_output(eve, train_1, "02-09", 11_400, year: 2026)
+    expect log_with_capacity(eve, "02-10", 11_400, "11400").status() == 204
+    expect log_with_capacity(eve, "02-11", 11_400, "null").status() == 204
+    expect olga.get("/lines/1/outputs").json_at("items")
+      == `[{"day":"2026-02-09","tonnes":11400,"logged_by":2},`
+        + `{"day":"2026-02-10","tonnes":11400,"capacity_per_day":11400,"logged_by":2},`
+        + `{"day":"2026-02-11","tonnes":11400,"logged_by":2}]`
+    expect olga.get("/lines/1/capacities").json_at("items")
+      == `[{"first_day":"2026-01-01","tonnes_per_day":12000}]`
+  })
+}
+
+test "a bad capacity is refused, and a good one still needs an ended day with a usual capacity" {
+  with_large_train((eve, _) => {
+    _ = log_with_capacity(eve, "02-10", 11_400, "11400")
+    for bad in ["-1", "1000001", "11400.5", `"hot"`, `"11400"`, `""`, "true", "[]"] {
+      expect_bad_field(log_with_capacity(eve, "02-10", 9000, bad), "capacity_per_day")
+    }
+
+    good = `{"tonnes":9000,"capacity_per_day":11400}`
+    too_early = eve.put("/lines/1/outputs/2025-12-31", good)
+    expect too_early.status() == 409
+    expect too_early.body == eve.put("/lines/1/outputs/2025-12-31", `{"tonnes":9000}`).body
+
+    unfinished = eve.put("/lines/1/outputs/2027-03-01", good)
+    expect unfinished.status() == 409 and unfinished.text_at("code") == "day_not_over"
+    expect eve.delete("/lines/1/capacities/2026-01-01").status() == 409
+    expect listed_outputs() == "11400 of 11400"
+  })
+}
+
+test "an operator can't add, change or remove a day's own capacity, but can correct its tonnes" {
+  with_large_train((eve, olga) => {
+    expect log_with_capacity(olga, "02-09", 100, "null").status() == 204
+    expect log_with_capacity(eve, "02-10", 200, "11400").status() == 204
+    expect log_with_capacity(admin(), "02-11", 300, "0").status() == 204
+    before = olga.get("/lines/1/outputs").body
+
+    for refused in [
+      log_with_capacity(olga, "02-08", 1, "11400"),
+      log_with_capacity(olga, "02-09", 1, "12000"),
+      log_with_capacity(olga, "02-10", 1, "11401"),
+      log_with_capacity(olga, "02-10", 1, "null"),
+      log_output(olga, train_1, "02-11", 1, year: 2026),
+      olga.delete("/lines/1/outputs/2026-02-10"),
+      olga.delete("/lines/1/outputs/2026-02-11"),
+    ] {
+      expect refused.status() == 403 and refused.text_at("field") == "capacity_per_day"
+    }
+
+    expect olga.get("/lines/1/outputs").body == before
+
+    expect log_with_capacity(olga, "02-10", 250, "11400").status() == 204
+    expect olga.delete("/lines/1/outputs/2026-02-09").status() == 204
+    expect eve.delete("/lines/1/outputs/2026-02-11").status() == 204
+    expect listed_outputs() == "250 of 11400"
+  })
+}
+
+test "an operator who writes at the same time as an engineer never undoes their capacity" {
+  with_large_train((eve, olga) => {
+    _ = log_with_capacity(eve, "02-09", 100, "11000")
+    _ = simulate(only: [], () => tasks.map_index(5, task => match task {
+      0 => expect log_with_capacity(eve, "02-09", 200, "11400").status() == 204
+      1 => expect log_with_capacity(olga, "02-09", 1, "11000").status() is 204 | 403
+      2 => expect log_with_capacity(eve, "02-10", 300, "11500").status() == 204
+      3 => expect log_output(olga, train_1, "02-10", 1, year: 2026).status() is 204 | 403
+      else => expect olga.delete("/lines/1/outputs/2026-02-10").status() is 204 | 403 | 404
+    }))
+
+    // Each of the operator's writes came before the engineer's, or else was refused.
+    expect listed_outputs() == "200 of 11400, 300 of 11500"
+  })
+}
+
 // ## The reports against a plain model
 // No proof sees what SQL reads and writes, so this makes entries and corrections in any order, and
 // works each day out again hour by hour.
@@ -1540,6 +1647,10 @@ fn set_up_crew(name: Str) -> Customer {
   _ = engineer.delete("/lines/{line}/capacities/2027-02-01")
   _ = log_limit(operator, Period { line, equipment, cause, from: "02-10T04" })
   for day in ["02-10", "02-11"] { _ = log_output(operator, line, day, 0) }
+  for client in [engineer, operator] {
+    _ = client.put("/lines/{line}/outputs/2027-02-12", `{"tonnes":0,"capacity_per_day":1100}`)
+  }
+
   _ = operator.get("/lines/{line}/days/2027-02-10")
   _ = operator.get("/months/2027-02")
   _ = engineer.post("/causes", named("{name} again"))
@@ -1565,6 +1676,7 @@ fn set_up_crew(name: Str) -> Customer {
     never_changes: [
       ([operator], "select * from line"),
       ([operator], "select * from capacity"),
+      ([operator], "select line_id, day, capacity_per_day from output where capacity_per_day >= 0"),
       ([operator], "select * from equipment"),
       ([operator], "select * from cause"),
       ([operator], "select * from plan"),

@@ -5,6 +5,7 @@ import sql { Row }
 import time { Date }
 import server/db { Page, Tx }
 import server/http
+import server/row
 import server/verbs { Verbs }
 import ./access { Operator, Reader, Router }
 import ./calendar
@@ -18,7 +19,9 @@ pub fn add_routes(edit router: Router) {
   router.query("GET /lines/:line_id/outputs", list_outputs)
 }
 
-data NewOutput is Json { tonnes: Rate }
+// `capacity_per_day` replaces the line's usual capacity for that day alone.
+data NewOutput is Json { tonnes: Rate, capacity_per_day: Rate? = none }
+data OwnCapacity is Row { capacity_per_day: Rate? }
 
 fn log_output(operator: Operator, edit tx: Tx, line_id: Int, day: Date, new: NewOutput) {
   line = lines.find(edit tx, line_id)
@@ -28,20 +31,34 @@ fn log_output(operator: Operator, edit tx: Tx, line_id: Int, day: Date, new: New
     fail error.conflict("That day hasn't ended yet.", code: "day_not_over")
   }
 
-  tx.execute("""
-    insert into {access.editable_outputs(operator)} (line_id, day, tonnes, logged_by)
+  // This returns the capacity that the day had, since it only writes the rest of the entry.
+  rows = access.editable_outputs(operator)
+  before = row.required(tx.execute_one<OwnCapacity>("""
+    insert into {rows} (line_id, day, tonnes, logged_by)
     values ({line.id}, {day}, {new.tonnes}, {operator.account_id})
     on conflict (line_id, day) do update set tonnes = excluded.tonnes, logged_by = excluded.logged_by
-    """)
+    returning capacity_per_day
+    """))
+
+  access.check_capacity_change(operator, before.capacity_per_day, new.capacity_per_day)
+  if new.capacity_per_day != before.capacity_per_day {
+    tx.execute("""
+      update {rows} set capacity_per_day = {new.capacity_per_day}
+      where line_id = {line.id} and day = {day}
+      """)
+  }
 }
 
 fn remove_output(operator: Operator, edit tx: Tx, line_id: Int, day: Date) {
-  tx.must_change(
-    "delete from {access.editable_outputs(operator)} where line_id = {line_id} and day = {day}"
-  )
+  before = error.found(tx.execute_one<OwnCapacity>("""
+    delete from {access.editable_outputs(operator)} where line_id = {line_id} and day = {day}
+    returning capacity_per_day
+    """))
+
+  access.check_capacity_change(operator, before.capacity_per_day, none)
 }
 
-data Output is Json, Row { day: Date, tonnes: Rate, logged_by: Int }
+data Output is Json, Row { day: Date, tonnes: Rate, capacity_per_day: Rate?, logged_by: Int }
 data Filter is http.Query { from: Date? }
 
 fn list_outputs(

@@ -80,7 +80,9 @@ def set_up_plant():
         (*limit[:3], limit.rate * MINUTES, *(YEAR_START + timedelta(minutes=at) for at in limit[4:]), "", 1)
         for limit in limits
     ])
-    load("output", [(line, YEAR_START.date() + timedelta(day), 0, 1) for line in LINES for day in range(DAYS)])
+    load("output (line_id, day, tonnes, logged_by)", [
+        (line, YEAR_START.date() + timedelta(day), 0, 1) for line in LINES for day in range(DAYS)
+    ])
     return limits
 
 
