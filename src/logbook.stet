@@ -10,7 +10,7 @@ import ./lines { Capacity }
 import ./losses/days { Day, Explanation }
 import ./losses/slices { Limit, Rate }
 
-data Output is Row { day: Date, tonnes: Rate }
+data Output is Row { day: Date, tonnes: Rate, capacity_per_day: Rate? }
 
 pub type Logbook {
   pub readonly line_id: Int,
@@ -60,7 +60,7 @@ pub fn read(edit tx: Tx, plant: Calendar, line_id: Int, first: Date, last: Date)
     where line_id = {line_id} and first_day <= {last}
     """)
   outputs = tx.all<Output>("""
-    select day, tonnes from {access.outputs()}
+    select day, tonnes, capacity_per_day from {access.outputs()}
     where line_id = {line_id} and day between {first} and {last}
     """)
   Logbook.of(line_id, limits, capacities, outputs)
@@ -116,12 +116,21 @@ pub fn Logbook.missing_days(self, plant: Calendar, now: Moment, dates: [Date]) -
 // Returns none if the day has no output.
 pub fn Logbook.day(self, plant: Calendar, date: Date) -> Day? {
   claim (result is none) == every output in @outputs { output.day != date }
+
+  // A day is measured against the capacity that came with its output, or else the usual one.
   claim if result is some(day) {
-    any output in @outputs { output.day == date and output.tonnes == day.output }
+    any output in @outputs {
+      output.day == date
+        and output.tonnes == day.output
+        and if output.capacity_per_day is some(own) {
+          day.capacity_per_day == own
+        } else {
+          @is_rated(date, day.capacity_per_day)
+        }
+    }
   }
 
-  // A day is measured against its own capacity, and lasts until the next day starts.
-  claim if result is some(day) { @is_rated(date, day.capacity_per_day) }
+  // It lasts until the next day starts.
   claim if result is some(day) {
     day.starts_at == plant.start_of(date)
       and date.plus_days(1) is some(next)
@@ -146,11 +155,11 @@ pub fn Logbook.day(self, plant: Calendar, date: Date) -> Day? {
   output = try @outputs.first_where(each => each.day == date)
   starts_at = plant.start_of(date)
   ends_at = plant.end_of(date) else panic("only a day that has ended has an output")
+  usual = @capacity_on(date) else panic("the database keeps a capacity for each output")
   Day {
     starts_at,
     ends_at,
-    capacity_per_day: @capacity_on(date)
-      else panic("the database keeps a capacity for each output"),
+    capacity_per_day: output.capacity_per_day else usual,
     output: output.tonnes,
     limits: @limits.filter(
       limit => limit.starts_at < ends_at and starts_at < (limit.ends_at else ends_at)

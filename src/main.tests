@@ -1412,6 +1412,129 @@ test "an operator who writes at the same time as an engineer never undoes their 
   })
 }
 
+test "a day's own capacity is for that line and day alone, and outlasts a new usual one" {
+  with_large_train((eve, _) => {
+    _ = eve.post("/lines", named("Train 2"))
+    _ = set_capacity(eve, train_2, "2026-01-01", 12_000)
+    days = ["02-09", "02-10", "02-11"]
+    for day in days {
+      for line in [train_1, train_2] { _ = log_output(eve, line, day, 11_400, year: 2026) }
+    }
+
+    other_line = eve.get("/months/2026-02?line_id=2").body
+    expect log_with_capacity(eve, "02-10", 11_400, "11400").status() == 204
+    expect days.map(day => balance_of(eve.get("/lines/1/days/2026-{day}")))
+      == [[12_000, 11_400, 0, 600, 0], [11_400, 11_400, 0, 0, 0], [12_000, 11_400, 0, 600, 0]]
+    expect balance_of(eve.get("/months/2026-02?line_id=1")) == [35_400, 34_200, 0, 1200, 0]
+    expect eve.get("/months/2026-02?line_id=2").body == other_line
+
+    expect set_capacity(eve, train_1, "2026-02-10", 13_000).status() == 204
+    expect days.map(day => eve.get("/lines/1/days/2026-{day}").int_at("balance.capacity"))
+      == [12_000, 11_400, 13_000]
+  })
+}
+
+fn log_trip_and_low_pressure() {
+  periods = [
+    large_limit(compressor, 0, "02-10T04", "02-10T12"),
+    large_limit(pipeline, 6000, "02-10T08", "02-10T20"),
+  ]
+  _ = log_large_day(periods, 5500)
+  jobs = [fix_compressor, `{"equipment_id":2,"tonnes_per_day":9000}`]
+  expect admin().post("/plans", plan_body("Plan", jobs)).status() == 201
+}
+
+test "a day's own capacity is used in its report, its month and a plan's report" {
+  with_large_train((eve, _) => {
+    log_trip_and_low_pressure()
+    expect log_with_capacity(eve, "02-10", 5500, "10800").status() == 204
+    expect balance_of(large_day()) == [10_800, 5500, 5200, 100, 0]
+    expect large_ranking() == "Compressor 3600/2800, Pipeline 1600/1600"
+
+    plan = eve.get("/plans/1/report?{large_day_only}")
+    expect plan.int_at("lost") == 5200 and plan.int_at("recoverable") == 4300
+  })
+}
+
+test "every report reads just as it would if the day's own capacity were the usual one" {
+  with_large_train((eve, _) => {
+    log_trip_and_low_pressure()
+    paths = [
+      "/lines/1/days/2026-02-10", "/months/2026-02",
+      "/plans/1/report?from=2026-02-09&to=2026-02-11",
+    ]
+    _ = set_capacity(eve, train_1, "2026-02-11", 12_000)
+
+    // These are around the output, a limit's rate and a job's, and at the ends of the range.
+    for (own, usual) in [
+      (0, 12_000),
+      (5499, 12_000),
+      (6000, 12_000),
+      (6001, 12_000),
+      (8999, 12_000),
+      (9001, 0),
+      (1_000_000, 0),
+    ] {
+      _ = set_capacity(eve, train_1, "2026-02-10", own)
+      expect log_output(eve, train_1, "02-10", 5500, year: 2026).status() == 204
+      expected = paths.map(path => eve.get(path).body)
+
+      _ = set_capacity(eve, train_1, "2026-02-10", usual)
+      expect log_with_capacity(eve, "02-10", 5500, "{own}").status() == 204
+      expect paths.map(path => eve.get(path).body) == expected
+    }
+  })
+}
+
+test "a limit keeps its rate, so it's only charged if the day's own capacity is above that" {
+  with_large_train((eve, _) => {
+    _ = log_large_day([large_limit(fans, 12_000, "02-10T00", "02-11T00")], 11_500)
+    _ = log_with_capacity(eve, "02-10", 11_500, "12600")
+    expect balance_of(large_day()) == [12_600, 11_500, 600, 500, 0]
+    expect large_ranking() == "Fans 600/600"
+
+    _ = log_with_capacity(eve, "02-10", 11_500, "11800")
+    expect balance_of(large_day()) == [11_800, 11_500, 0, 300, 0]
+    expect large_ranking() == ""
+  })
+}
+
+test "an output that's sent again without a capacity returns its day to the usual one" {
+  (is_deleted_first, body) = each(
+    (false, `{"tonnes":300}`),
+    (false, `{"tonnes":300,"capacity_per_day":null}`),
+    (true, `{"tonnes":300}`),
+  )
+  with_large_train((eve, _) => {
+    _ = log_with_capacity(eve, "02-10", 300, "0")
+    expect balance_of(large_day()) == [0, 300, 0, 0, 300] and listed_outputs() == "300 of 0"
+
+    path = "/lines/1/outputs/2026-02-10"
+    if is_deleted_first { expect eve.delete(path).status() == 204 }
+    expect eve.put(path, body).status() == 204
+    expect balance_of(large_day()) == [12_000, 300, 0, 11_700, 0] and listed_outputs() == "300"
+  })
+}
+
+test "a day's own capacity follows the day's length" {
+  with_large_train(["PLANT_TIME_ZONE=America/Chicago"], (eve, _) => {
+    _ = log_with_capacity(eve, "03-08", 11_000, "11520")
+    expect balance_of(eve.get("/lines/1/days/2026-03-08")) == [11_040, 11_000, 0, 40, 0]
+  })
+}
+
+test "an output from before days had their own capacities keeps the usual one" {
+  earlier = database.Migrations.steps[..12]  // Those before add_output_capacity.
+  logged: Sql = """
+    insert into line (name, name_key) values ('Train 1', 'train 1');
+    insert into capacity values (1, '2026-01-01', 12000);
+    insert into output values (1, '2026-02-10', 11000, 1)
+    """
+  test_db.run(main, earlier, inserts: [logged], () => {
+    expect balance_of(large_day()) == [12_000, 11_000, 0, 1000, 0] and listed_outputs() == "11000"
+  })
+}
+
 // ## The reports against a plain model
 // No proof sees what SQL reads and writes, so this makes entries and corrections in any order, and
 // works each day out again hour by hour.
@@ -1436,6 +1559,7 @@ data Stop { line: Line, item: Item, hourly: Hourly, day: PlantDay, offset: Offse
 type Entry =
   | rerate(Line, PlantDay, Hourly?)
   | output(Line, PlantDay, Made?)
+  | output_with_capacity(Line, PlantDay, Made, Hourly)
   | limit(Stop)
   | correct_oldest_limit(Stop?)
 
@@ -1467,7 +1591,7 @@ fn Stop.repeats(self, other: Stop) -> Bool {
 
 data Logs {
   capacities: Map<(Int, PlantDay), Int> = Map(),
-  outputs: Map<(Int, PlantDay), Int> = Map(),
+  outputs: Map<(Int, PlantDay), (Int, Int?)> = Map(),  // The tonnes, and the day's own capacity.
   limits: List<(Int, Stop)> = [],
 }
 
@@ -1484,7 +1608,12 @@ fn Logs.enter(edit self, client: TestClient, entry: Entry) {
     }
     :output(line, day, some(tonnes)) => {
       expect log_output(client, line, day.date[5..], tonnes, year: 2026).status() == 204
-      @outputs[(line, day)] = tonnes
+      @outputs[(line, day)] = (tonnes, none)
+    }
+    :output_with_capacity(line, day, tonnes, hourly) => {
+      body = json.object().int("tonnes", tonnes).int("capacity_per_day", hourly * 24).finish()
+      expect client.put("/lines/{line}/outputs/{day.date}", body).status() == 204
+      @outputs[(line, day)] = (tonnes, hourly)
     }
     :output(line, day, none) => {
       status = client.delete("/lines/{line}/outputs/{day.date}").status()
@@ -1510,9 +1639,10 @@ fn Logs.enter(edit self, client: TestClient, entry: Entry) {
 
 // In the order of `balance_of`.
 fn Logs.balance(self, line: Int, day: PlantDay) -> List<Int>? {
-  output = try @outputs.get((line, day))
+  (output, own_hourly) = try @outputs.get((line, day))
   var hourly = 50, implied = 0
   for since in PlantDay.all[..Int(day) + 1] { hourly = @capacities.get((line, since)) else hourly }
+  hourly = own_hourly else hourly
   for hour in day.first_hour..day.first_hour + day.hours {
     var worst = 0
     for (_, stop) in @limits {
