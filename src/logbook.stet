@@ -173,3 +173,46 @@ pub fn Logbook.explain(self, plant: Calendar, date: Date) -> Explanation? {
 
   days.explain(try @day(plant, date))
 }
+
+// ## The rules for a day's own capacity
+// Every report takes its figures from `Logbook.day`, so days that are equal there report the same.
+
+// The books differ at most in their entry for `changed`.
+pub proof fn own_capacity_changes_no_other_day(
+  before: Logbook,
+  after: Logbook,
+  changed: Date,
+  plant: Calendar,
+  date: Date,
+) {
+  require after.limits == before.limits and after.capacities == before.capacities
+  require after.outputs.size == before.outputs.size and every i, output in before.outputs {
+    after.outputs[i] == output or after.outputs[i].day == output.day == changed
+  }
+
+  claim if date != changed { after.day(plant, date) == before.day(plant, date) }
+}
+
+// The output for `date` is `tonnes`, and came with this capacity.
+spec fn Logbook.has_entry(self, date: Date, tonnes: Rate, capacity: Rate?) -> Bool {
+  (any output in @outputs { output.day == date }) and every output in @outputs {
+    output.day != date or (output.tonnes == tonnes and output.capacity_per_day == capacity)
+  }
+}
+
+// In one book `rate` is the day's own capacity, and in the other it's the line's usual one.
+pub proof fn own_capacity_acts_as_the_usual_one(
+  own: Logbook,
+  usual: Logbook,
+  plant: Calendar,
+  date: Date,
+  tonnes: Rate,
+  rate: Rate,
+) {
+  require own.limits == usual.limits and own.has_entry(date, tonnes, rate)
+  require usual.has_entry(date, tonnes, none) and usual.capacity_on(date) == rate
+
+  // Only a day that ends, and that has a usual capacity, can have an output.
+  require plant.end_of(date) is not none and own.capacity_on(date) is not none
+  claim own.day(plant, date) == usual.day(plant, date)
+}
