@@ -19,6 +19,7 @@ LONGEST = int(os.environ.get("LONGEST", 600))
 ITEMS = int(os.environ.get("ITEMS", 60))
 CAUSES = 12
 LINES = range(1, 7)
+CORRECTED_LINES = range(4, 7)  # These only reach CAPACITY by each day's own.
 DAYS = 366
 MINUTES = 1440
 CAPACITY = 100  # Rates here are in tonnes a minute, so nothing has to be rounded.
@@ -73,15 +74,17 @@ def set_up_plant():
         for n in range(count):
             call("POST", path, {"name": f"Number {n + 1}"})
     for line in LINES:
-        call("PUT", f"/lines/{line}/capacities/2024-01-01", {"tonnes_per_day": CAPACITY * MINUTES})
+        usual = CAPACITY // 2 if line in CORRECTED_LINES else CAPACITY
+        call("PUT", f"/lines/{line}/capacities/2024-01-01", {"tonnes_per_day": usual * MINUTES})
 
     limits = [limit for line in LINES for limit in draw_limits(line)]
     load("line_limit (line_id, equipment_id, cause_id, tonnes_per_day, starts_at, ends_at, note, logged_by)", [
         (*limit[:3], limit.rate * MINUTES, *(YEAR_START + timedelta(minutes=at) for at in limit[4:]), "", 1)
         for limit in limits
     ])
-    load("output (line_id, day, tonnes, logged_by)", [
-        (line, YEAR_START.date() + timedelta(day), 0, 1) for line in LINES for day in range(DAYS)
+    load("output (line_id, day, tonnes, capacity_per_day, logged_by)", [
+        (line, YEAR_START.date() + timedelta(day), 0, CAPACITY * MINUTES if line in CORRECTED_LINES else r"\N", 1)
+        for line in LINES for day in range(DAYS)
     ])
     return limits
 
