@@ -89,6 +89,21 @@ Apart, the jobs recover 3,000 tonnes and 1,000, but together they recover 4,500.
 by itself, `so_far` is with the jobs before it, and `without` is what all the others recover.
 `worth_adding` has each item whose full repair would recover more, and the plan's total with it.
 
+Suppose that day was hot, and the morning report corrects the train's capacity to 10,800. An
+engineer sends both figures together.
+
+    api PUT /lines/1/outputs/2026-02-10 '{"tonnes": 5500, "capacity_per_day": 10800}'
+    api GET /lines/1/days/2026-02-10
+
+Every report now measures that line's day against 10,800, and its other days stay as they were.
+
+    "balance": {"capacity": 10800, "output": 5500, "explained": 5200, "unexplained": 100, "surplus": 0}
+
+Like any capacity, it's a rate for 24 hours. It still holds if the line's usual capacities change. A
+`PUT` replaces the whole entry, so one without it, or with null, returns the day to the usual
+capacity. Only an engineer may add, change or remove it, so an operator who corrects that day's
+tonnes has to send the same `capacity_per_day` again, and can't delete the entry (403).
+
 ## Routes
 
 Send a token as `Authorization: Bearer …`. An `engineer` may do all that an `operator` may, and an
@@ -102,12 +117,12 @@ Send a token as `Authorization: Bearer …`. An `engineer` may do all that an `o
 | `POST /lines`, `POST /causes` | engineer | `name` |
 | `POST /equipment` | engineer | `name`, and `kind`, which is `equipment` (the default) or `gas_supply` |
 | `PUT`, `DELETE /lines/:id/capacities/:first_day` | engineer | `tonnes_per_day`, which holds until the next capacity |
-| `PUT`, `DELETE /lines/:id/outputs/:day` | operator | `tonnes` |
+| `PUT`, `DELETE /lines/:id/outputs/:day` | operator | `tonnes`, and optionally `capacity_per_day` for that day alone, which only an engineer may add, change or remove |
 | `POST /limits` | operator | `line_id`, `equipment_id`, `cause_id`, `tonnes_per_day` (what the line could still make), `starts_at`, and optionally `ends_at` and `note` |
 | `GET`, `PATCH`, `DELETE /limits/:id` | operator | Any of those fields |
 | `GET /limits` | operator | `?line_id=`, `from=`, `to=`, `has_end=` |
 | `GET /lines`, `/equipment`, `/causes`, `/lines/:id/capacities` | operator | |
-| `GET /lines/:id/outputs` | operator | `?from=` |
+| `GET /lines/:id/outputs` | operator | `?from=`. An entry shows `capacity_per_day` if it has one |
 | `GET /lines/:id/days/:day` | operator | Returns `balance`, `implied_loss`, and `slices` with their `charges` |
 | `GET /months/:month` | operator | `?line_id=`, or else the whole plant. Returns `balance`, `by_equipment`, `by_cause`, `by_equipment_and_cause`, `days` and `missing_days` |
 | `POST /plans` | engineer | `name`, and 1 to 20 `jobs`. Each has `equipment_id`, `cause_id` or both, and optionally `line_id` and `tonnes_per_day` (what a partial repair raises its limits to) |
@@ -129,8 +144,11 @@ request for a token always makes a new one. NOTES.md has the finer rules.
 These are proved for any limits, capacities, outputs and jobs that were read from the database. The
 numbers are those of the rules in NOTES.md.
 
-- **Finding a day.** It gets its own output, the latest capacity that had begun by then, and every
-  limit that was in force during it, in the order they were logged. It ends when the next day starts.
+- **Finding a day.** It gets its own output, and the capacity that came with that, or else the latest
+  that had begun by then. It has every limit that was in force during it, in the order they were
+  logged, and ends when the next day starts.
+- **A day's own capacity (12, 13).** It changes nothing that's found for the line's other days. What's
+  found for its own day is just what would be if the usual capacity were that rate.
 - **Blame (1).** The slices cover the day, with no gap or overlap, and no limit starts or ends inside
   one. A limit is charged for a slice just if it was in force throughout, was below capacity, and no
   other was tighter.
@@ -175,6 +193,8 @@ Only tested:
 - That SQL saves what was sent, and reads the right rows at one moment. So it's only tested that a
   month, and the day reports that are asked for separately, start from the same rows. Generated
   entries and corrections are compared with an hour-by-hour model, across a change of the clocks.
+- That a day's own capacity leaves other lines alone (12), since each line's rows are read apart, and
+  that whole replies are the same as with that usual capacity (13).
 - When a day starts by the plant's clock, and that a tonne a day is the same as a tonne in 24 hours.
   That a restart never moves a day (8), on generated series of starts.
 - Who gets a tie's odd tonne, beyond what's said above, and which slice gets a rounded one. So it's
@@ -185,12 +205,12 @@ Only tested:
 - Saving, changing and deleting plans, and refusing bad ones. That a plan's report reads the same
   rows as a month's, and that plans change no other report.
 - Checking tokens, including one that's replaced during a write, and what each role may see and
-  change (6).
+  change (6), including a day's own capacity.
 - Retries, people writing at the same time, and that generated requests never get a 500.
 
 Checked at run time: the database refuses a limit that's logged twice, an output that has no
-capacity, a second plan with one name, and a stored token for the account that `ADMIN_TOKEN` signs in
-to.
+usual capacity, a second plan with one name, and a stored token for the account that `ADMIN_TOKEN`
+signs in to.
 
 A month of six lines with 500 limits a day on each took 3 s and 35 MB. With 1,000 a day on one line,
 about half of them in force at once, it took 5 s. With 900 items tied at once, that day's own report
