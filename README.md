@@ -141,61 +141,64 @@ request for a token always makes a new one. NOTES.md has the finer rules.
 
 ## What's proved, and what's tested
 
-These are proved for any limits, capacities, outputs and jobs that were read from the database. The
-numbers are those of the rules in NOTES.md.
+The rules below are proved for any limits, capacities, outputs and jobs that were read from the
+database. Their numbers are those in NOTES.md. A line *beat its limits* if it made more than they
+allow. A slice is a *stop* if its tightest limit is 0, and a *slowdown* if that's higher.
 
-- **Finding a day.** It gets its own output, and the capacity that came with that, or else the latest
-  that had begun by then. It has every limit that was in force during it, in the order they were
-  logged, and ends when the next day starts.
-- **A day's own capacity (12, 13).** It changes nothing that's found for the line's other days. What's
-  found for its own day is just what would be if the usual capacity were that rate.
+- **What a day is worked out from.** It uses that day's output, and every limit that was in force
+  during it, in the order logged. Its capacity is the one sent with the output, or else the line's
+  usual one for that date. It ends when the next day starts.
+- **A day's own capacity (12, 13).** That day is worked out just as if the line's usual capacity were
+  that rate. The line's other days aren't affected.
 - **Blame (1).** The slices cover the day, with no gap or overlap, and no limit starts or ends inside
-  one. A limit is charged for a slice just if it was in force throughout, was below capacity, and no
-  other was tighter.
-- **Ties (2).** In a slice, the tied items' parts differ by at most a tonne, however many limits each
-  has, and so do the charges of one item's limits. Two items that are tightest in just the same slices
-  end the day level, or with the lower id a tonne ahead. So do two limits of one item with the same
-  rate and times.
+  one. A slice is charged to every limit that was in force throughout it, was below capacity and had
+  none tighter, and to no other. A charge may be 0 tonnes.
+- **Ties (2).** In a slice, the tied items' shares differ by at most a tonne, however many limits each
+  has. So do the charges of one item's tied limits. Two items that are tightest in just the same
+  slices end the day level, or with the lower id charged a tonne more. So do two limits of one item
+  with the same rate and times. That tonne can go to the same one every day of a month.
 - **The balance (3).** Output + explained + unexplained = capacity + surplus, for a day and for a
-  month. A day's surplus is its output above capacity. The explained loss is the sum of the charges,
-  and is all that the limits imply, up to the shortfall. A slice's charges add up to within a tonne
-  of its loss.
-- **Stops (7).** If the line beat its limits, the full stops shrink in one proportion, and only to fit
-  the shortfall. The other slices shrink in another, to fit the rest. If a slowdown is charged a
-  tonne, every stop has kept its whole loss, and the stops' charges add up to at least that loss,
-  rounded to the nearest tonne.
-- **Repairs (4).** A repair removes just the limits with its equipment, its cause or both. Its gain
-  in a slice is exactly what was lost, less what the limits that are left would have cost, or else 0.
-  So before rounding, it never takes the line past a limit that's left, and doesn't stop short of the
-  next. A day's gain is the rounded sum of those, but never more than the loss charged to it, and nor
-  is a month's. A repair that leaves no limit recovers all of the explained loss.
+  month. A day's surplus is its output above capacity. Its explained loss is what the limits imply,
+  or the shortfall if that's less, and its charges add up to exactly that. A slice's charges add up
+  to within a tonne of its loss.
+- **Stops come first (7).** If the line beat its limits, the stops keep their whole loss, and the
+  slowdowns shrink in proportion to fit the rest of the shortfall. If the stops alone exceed it, they
+  shrink in proportion, and the slowdowns are charged nothing. Together, the stops are charged at
+  least the loss that they keep, rounded to the nearest tonne.
+- **Repairs (4).** A repair removes just the limits with its equipment, its cause or both. In each
+  slice it gains what was lost, less what the limits that are left would have cost, and never less
+  than 0. A day's gain is the sum of those, rounded, but never more than the loss charged to the
+  repair. Nor is a month's. A repair that leaves no limit recovers all of the explained loss.
 - **Months (5).** Each figure in a month's balance, and each entry's `lost` and `recoverable`, is the
   sum over its days that have an output. The balance is also the sum of the `days` that are listed.
-  Each ranking is in order, has no entry twice or with nothing lost, and adds up to the explained loss.
-- **Plans (9 to 11).** Each limit gets the best result of the jobs that match it. A slice's gain is
-  what was lost, less what its limits would then have cost, or else 0. So before rounding, it never
-  takes the line past a limit that's left or only raised. A day's gain is the rounded sum of those,
-  but never more than the charge to the limits that are changed. More jobs never recover less, and
-  their order and repeats change nothing. One job with no line or rate has the `lost` and
-  `recoverable` of its repair's entry in a month's rankings.
+  Each ranking is in order, and adds up to the explained loss. No entry appears twice, or with
+  nothing lost.
+- **Plans (9 to 11).** Each limit gets the best result of the jobs that match it. The gain is then
+  counted as a repair's is, and is never more than the charge to the limits that the plan changes.
+  Adding a job never lowers it, and the jobs' order and repeats don't change it. A plan of one job
+  with no line or rate has the same `lost` and `recoverable` as that repair in a month's rankings.
 - **A plan's report.** Its balance, `lost`, `recoverable` and each job's three figures are sums over
-  its days that have an output. `worth_adding` has just the items that would add something, each
-  once, with its total and in order.
-- **A day's report** has the balance, the slices' times and the charges that were worked out. A
-  slice's charges are listed by their limits' ids, which the database gives out as they're logged.
+  its days that have an output. `worth_adding` lists each item that would add something once, with
+  the plan's new total, highest first. It lists no others.
+- **A day's report** shows the balance, the slices' times and the charges just as they were worked
+  out. A slice's charges are in order of their limits' ids, which are given out as they're logged.
 - **Strangers (6).** Every route but `/healthz` is registered as needing a signed-in caller.
 
-The proofs begin at the rows that were read, and end at a report's record. They're about calls that
-return, so they don't rule out an overflow or a panic, which would fail the request.
+That a gain stops where the next limit takes over (4, 9) is proved for each slice, before rounding.
+It doesn't hold for a whole day. If the line beat a limit in other slices, its output plus the gain
+can be more than that limit allows in a day.
+
+The proofs begin once the rows have been read, and end before a report is written as JSON. They don't
+rule out an overflow or a panic, which would fail the request.
 
 Only tested:
 
-- That SQL saves what was sent, and reads the right rows at one moment. So it's only tested that a
-  month, and the day reports that are asked for separately, start from the same rows. Generated
-  entries and corrections are compared with an hour-by-hour model, across a change of the clocks.
+- That SQL saves what was sent, and reads the right rows at one moment. That includes reading the
+  same rows for a month as for its days' own reports. Generated entries and corrections are compared
+  with an hour-by-hour model, across a change of the clocks.
 - That a day's own capacity leaves other lines alone (12), since each line's rows are read apart, and
   that whole replies are the same as with that usual capacity (13).
-- When a day starts by the plant's clock, and that a tonne a day is the same as a tonne in 24 hours.
+- When a day starts by the plant's clock, and that a rate in tonnes a day is counted over 24 hours.
   That a restart never moves a day (8), on generated series of starts.
 - Who gets a tie's odd tonne, beyond what's said above, and which slice gets a rounded one. So it's
   only tested that logging an item's limits another way moves not even a tonne between items, and
