@@ -1724,12 +1724,19 @@ fn Logs.enter(edit self, client: TestClient, entry: Entry) {
   }
 }
 
+// What the line could make in an hour of that day.
+fn Logs.hourly(self, line: Int, day: PlantDay) -> Int {
+  if @outputs.get((line, day)) is some((_, some(own))) { return own }
+  var hourly = 50
+  for since in PlantDay.all[..Int(day) + 1] { hourly = @capacities.get((line, since)) else hourly }
+  hourly
+}
+
 // In the order of `balance_of`.
 fn Logs.balance(self, line: Int, day: PlantDay) -> List<Int>? {
-  (output, own_hourly) = try @outputs.get((line, day))
-  var hourly = 50, implied = 0
-  for since in PlantDay.all[..Int(day) + 1] { hourly = @capacities.get((line, since)) else hourly }
-  hourly = own_hourly else hourly
+  (output, _) = try @outputs.get((line, day))
+  hourly = @hourly(line, day)
+  var implied = 0
   for hour in day.first_hour..day.first_hour + day.hours {
     var worst = 0
     for (_, stop) in @limits {
@@ -1796,6 +1803,57 @@ test "the reports agree with a plain model of the logs" (entries: Entries) {
 
     for entry in entries { logs.enter(eve, entry) }
     for month in ["2026-03", "2026-04"] { logs.check_month(eve, month) }
+  })
+}
+
+// How much of the day's output, up to its capacity, couldn't have been made in the hours when the
+// line was logged as running.
+fn Logs.made_while_stopped(self, line: Int, day: PlantDay) -> Int {
+  (output, _) = @outputs.get((line, day)) else return 0
+  hourly = @hourly(line, day)
+  var left = min(output, hourly * day.hours)
+  for hour in day.first_hour..day.first_hour + day.hours {
+    is_stopped = @limits.any(
+      ((_, stop)) => stop.line == line and stop.hourly == 0 and stop.from() <= hour < stop.to()
+    )
+    if not is_stopped { left = max(left - hourly, 0) }
+  }
+
+  left
+}
+
+// Checks the list in a report whose dates start with `prefix`.
+fn Logs.check_doubtful_days(self, report: Reply, prefix: Str) {
+  var expected = List<Text>()
+  for line in [train_1, train_2] {
+    for day in PlantDay.all.filter(each => each.date.starts_with(prefix)) {
+      tonnes = @made_while_stopped(line, day)
+      if tonnes > 0 { expected.push(doubt(line, day.date[5..], tonnes)) }
+    }
+  }
+
+  expect report.json_at("doubtful_days") == "[{expected.join(",")}]"
+}
+
+test "reports list just the days on which a line made something while it was logged as stopped" (
+  entries: Entries,
+  forgotten: Stop,
+) {
+  set_time_limit(120s)
+  with_plant(["PLANT_TIME_ZONE=Europe/Oslo", "DAY_STARTS_AT=06:00"], (eve, _) => {
+    var logs = Logs {}
+    for line in [train_1, train_2] {
+      for day in PlantDay.all { logs.enter(eve, :output(line, day, 1000)) }
+    }
+
+    logs.enter(eve, :limit(Stop { ..forgotten, hourly: 0 }))
+    for entry in entries { logs.enter(eve, entry) }
+    for month in ["2026-03", "2026-04"] {
+      logs.check_doubtful_days(eve.get("/months/{month}"), month)
+    }
+
+    _ = eve.post("/plans", plan_body("Plan", [fix_compressor]))
+    logs.check_doubtful_days(eve.get("/plans/1/report?from=2026-03-28&to=2026-04-01"), "2026")
   })
 }
 
