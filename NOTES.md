@@ -35,6 +35,8 @@
 12. A day's own capacity changes no figure of any other day or line.
 13. A day with its own capacity has just the figures that it would have if the line's usual capacity
     were that rate, in every report.
+14. A report lists as doubtful just those of its days whose stops exceed the shortfall by a tonne or
+    more. Being doubtful changes none of a day's figures.
 
 ## Other rules
 - If a line made more than its limits allow, only the real shortfall is charged. Slices whose

@@ -83,7 +83,8 @@ Apart, the jobs recover 3,000 tonnes and 1,000, but together they recover 4,500.
         "alone": 1000, "so_far": 4500, "without": 3000}],
      "worth_adding": [
        {"equipment": {"id": 2, "name": "Pipeline", "kind": "gas_supply"}, "recoverable": 6000}],
-     "missing_days": []}
+     "missing_days": [],
+     "doubtful_days": []}
 
 `lost` is what was charged to the limits that the plan changes. A job's `alone` is what it recovers
 by itself, `so_far` is with the jobs before it, and `without` is what all the others recover.
@@ -103,6 +104,27 @@ Like any capacity, it's a rate for 24 hours. It still holds if the line's usual 
 `PUT` replaces the whole entry, so one without it, or with null, returns the day to the usual
 capacity. Only an engineer may add, change or remove it, so an operator who corrects that day's
 tonnes has to send the same `capacity_per_day` again, and can't delete the entry (403).
+
+## Doubtful days
+
+A stop that nobody ended takes the blame for every later loss. So a month's report, and a plan's
+whatever its jobs, lists each day on which a line's stops would have cost at least a tonne more than
+it really fell short. This line was logged as stopped all day, and made 9,000 tonnes.
+
+    "doubtful_days": [{"line_id": 1, "day": "2026-02-10", "tonnes": 9000}]
+
+`tonnes` is the whole loss of the slices whose tightest limit is 0, less the day's shortfall (0 if it
+has a surplus), rounded down. The list is in order of line and then day.
+
+The log can't say whether the stop or the output is wrong, so the day still counts as it was logged.
+Before you act on the report, check these for each listed day, and correct whichever is wrong:
+
+- **Its stops.** The day's own report shows them. Look for one that has no end, or that has the wrong
+  times or line. `GET /limits?has_end=false` lists every limit that's still open.
+- **Its output,** and any `capacity_per_day` that was sent with it.
+
+A forgotten slowdown isn't caught, since only limits of 0 count. Nor is a wrong stop on a day whose
+shortfall is large enough to cover it.
 
 ## Routes
 
@@ -124,7 +146,7 @@ Send a token as `Authorization: Bearer …`. An `engineer` may do all that an `o
 | `GET /lines`, `/equipment`, `/causes`, `/lines/:id/capacities` | operator | |
 | `GET /lines/:id/outputs` | operator | `?from=`. An entry shows `capacity_per_day` if it has one |
 | `GET /lines/:id/days/:day` | operator | Returns `balance`, `implied_loss`, and `slices` with their `charges` |
-| `GET /months/:month` | operator | `?line_id=`, or else the whole plant. Returns `balance`, `by_equipment`, `by_cause`, `by_equipment_and_cause`, `days` and `missing_days` |
+| `GET /months/:month` | operator | `?line_id=`, or else the whole plant. Returns `balance`, `by_equipment`, `by_cause`, `by_equipment_and_cause`, `days`, `missing_days` and `doubtful_days` |
 | `POST /plans` | engineer | `name`, and 1 to 20 `jobs`. Each has `equipment_id`, `cause_id` or both, and optionally `line_id` and `tonnes_per_day` (what a partial repair raises its limits to) |
 | `PATCH`, `DELETE /plans/:id` | engineer | `name`, the whole list of `jobs`, or both |
 | `GET /plans`, `/plans/:id` | operator | |

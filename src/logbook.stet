@@ -113,6 +113,14 @@ pub fn Logbook.missing_days(self, plant: Calendar, now: Moment, dates: [Date]) -
     .map(day => MissingDay { line_id: @line_id, day })
 }
 
+pub data DoubtfulDay is Json { line_id: Int, day: Date, tonnes: Int }
+
+// Returns none unless the day's stops exceed its shortfall by a tonne or more.
+pub fn DoubtfulDay.of(line_id: Int, day: Date, explained: Explanation) -> DoubtfulDay? {
+  tonnes = explained.doubtful_tonnes()
+  if tonnes > 0 { DoubtfulDay { line_id, day, tonnes } } else { none }
+}
+
 // Returns none if the day has no output.
 pub fn Logbook.day(self, plant: Calendar, date: Date) -> Day? {
   claim (result is none) == every output in @outputs { output.day != date }

@@ -7,7 +7,7 @@ import server/verbs { Verbs }
 import ./access { Reader, Router }
 import ./calendar { Calendar }
 import ./catalog { Cause, Equipment, Index }
-import ./logbook { Logbook, MissingDay }
+import ./logbook { DoubtfulDay, Logbook, MissingDay }
 import ./losses/balance { Balance, Part }
 import ./losses/repairs { Grouping, Repair }
 import ./losses/tally { Figure, Ranked, Tally }
@@ -23,6 +23,7 @@ data Report is Json {
   by_equipment_and_cause: List<Entry>,
   days: List<CountedDay>,
   missing_days: List<MissingDay>,
+  doubtful_days: List<DoubtfulDay>,
 }
 
 data Entry is Json { equipment: Equipment?, cause: Cause?, lost: Int, recoverable: Int }
@@ -120,7 +121,7 @@ fn report(
   claim is_ranking(result.by_equipment_and_cause, result.balance.explained)
 
   all_days = month.first_day().through(month.last_day())
-  (total, counted) = add_up(plant, books, all_days)
+  (total, counted, doubtful_days) = add_up(plant, books, all_days)
   Report {
     month,
     balance: total.balance,
@@ -129,10 +130,15 @@ fn report(
     by_equipment_and_cause: show(total, :both, index),
     days: counted,
     missing_days: books.flat_map(book => book.missing_days(plant, now, all_days)),
+    doubtful_days,
   }
 }
 
-fn add_up(plant: Calendar, books: [Logbook], dates: [Date]) -> (Tally, List<CountedDay>) {
+fn add_up(
+  plant: Calendar,
+  books: [Logbook],
+  dates: [Date],
+) -> (Tally, List<CountedDay>, List<DoubtfulDay>) {
   claim every figure: Figure {
     figure.of_tally(result.0) == sum_of_days(figure, plant, books, dates)
   }
@@ -143,7 +149,7 @@ fn add_up(plant: Calendar, books: [Logbook], dates: [Date]) -> (Tally, List<Coun
 
   claim every day in result.1 { day.is_from(plant, books) }
 
-  var total = Tally.empty(), counted = List<CountedDay>()
+  var total = Tally.empty(), counted = List<CountedDay>(), doubtful = List<DoubtfulDay>()
   for done, book in books {
     // The tally is the sum of the lines that are done, and below, of this line's days so far too.
     invariant every figure: Figure {
@@ -164,10 +170,11 @@ fn add_up(plant: Calendar, books: [Logbook], dates: [Date]) -> (Tally, List<Coun
       explained = book.explain(plant, day) else continue
       total.add(explained)
       counted.push(CountedDay { line_id: book.line_id, day, balance: explained.balance })
+      if DoubtfulDay.of(book.line_id, day, explained) is some(found) { doubtful.push(found) }
     }
   }
 
-  (total, counted)
+  (total, counted, doubtful)
 }
 
 fn show(total: Tally, grouping: Grouping, index: Index) -> List<Entry> {

@@ -8,7 +8,7 @@ import server/verbs { Verbs }
 import ./access { Reader, Router }
 import ./calendar { Calendar }
 import ./catalog { Cause, Equipment, Index }
-import ./logbook { Logbook, MissingDay }
+import ./logbook { DoubtfulDay, Logbook, MissingDay }
 import ./losses/balance { Balance, Part }
 import ./losses/jobs { Job }
 import ./losses/outcomes { Figure, Gains, Outcome }
@@ -28,6 +28,7 @@ data Report is Json {
   jobs: List<ShownJob>,
   worth_adding: List<ShownAddition>,
   missing_days: List<MissingDay>,
+  doubtful_days: List<DoubtfulDay>,
 }
 
 data ShownJob is Json {
@@ -158,7 +159,7 @@ fn report(
 
   claim is_best_first(result.worth_adding)
 
-  outcome = add_up(plant, books, dates, planned.map(details => details.job()))
+  (outcome, doubtful_days) = add_up(plant, books, dates, planned.map(details => details.job()))
   Report {
     balance: outcome.balance,
     lost: outcome.total.lost,
@@ -169,16 +170,22 @@ fn report(
       recoverable: each.recoverable,
     }),
     missing_days: books.flat_map(book => book.missing_days(plant, now, dates)),
+    doubtful_days,
   }
 }
 
-fn add_up(plant: Calendar, books: [Logbook], dates: [Date], work: [Job]) -> Outcome {
-  claim result.work == work
+fn add_up(
+  plant: Calendar,
+  books: [Logbook],
+  dates: [Date],
+  work: [Job],
+) -> (Outcome, List<DoubtfulDay>) {
+  claim result.0.work == work
   claim every figure: Figure {
-    figure.of_outcome(result) == sum_of_days(figure, work, plant, books, dates)
+    figure.of_outcome(result.0) == sum_of_days(figure, work, plant, books, dates)
   }
 
-  var outcome = Outcome.empty(copy work)
+  var outcome = Outcome.empty(copy work), doubtful = List<DoubtfulDay>()
   for done, book in books {
     invariant outcome.work == work
     invariant every figure: Figure {
@@ -193,11 +200,13 @@ fn add_up(plant: Calendar, books: [Logbook], dates: [Date], work: [Job]) -> Outc
       }
 
       day = book.day(plant, date) else continue
-      outcome.add(Trial.of(book.line_id, day))
+      trial = Trial.of(book.line_id, day)
+      outcome.add(trial)
+      if DoubtfulDay.of(book.line_id, date, trial.day) is some(found) { doubtful.push(found) }
     }
   }
 
-  outcome
+  (outcome, doubtful)
 }
 
 fn show_job(details: JobDetails, gains: Gains, index: Index) -> ShownJob {

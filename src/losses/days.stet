@@ -246,6 +246,19 @@ pub fn explain(day: Day) -> Explanation {
   }
 }
 
+// The whole tonnes by which the full stops, before any shrinking, cost more than the day's
+// shortfall. If that's above 0, either a stop or the output was logged wrongly.
+pub fn Explanation.doubtful_tonnes(self) -> Size {
+  stopped = @slices.sum(each => if each.slice.is_stop() {
+    implied_loss(@capacity_per_day, each.slice.limits, each.slice)
+  } else {
+    0
+  })
+
+  shortfall = max(@balance.capacity - @balance.output, 0)
+  max(stopped / parts_per_tonne - shortfall, 0)
+}
+
 // What the full stops have of some amounts, or else what the other slices have.
 spec fn total_in(cuts: [Slice], amounts: [Parts], stops: Bool) -> Int {
   range_list(0, min(cuts.size, amounts.size))
