@@ -202,6 +202,10 @@ allow. A slice is a *stop* if its tightest limit is 0, and a *slowdown* if that'
 - **A plan's report.** Its balance, `lost`, `recoverable` and each job's three figures are sums over
   its days that have an output. `worth_adding` lists each item that would add something once, with
   the plan's new total, highest first. It lists no others.
+- **Doubtful days (14).** A month's report and a plan's list just those of their days that have an
+  output, and whose stops would cost at least a tonne more than the shortfall. Each is listed once, in
+  order of date within its line, with that excess rounded down. A day is never listed if the line
+  could have made its output in the time that it wasn't stopped.
 - **A day's report** shows the balance, the slices' times and the charges just as they were worked
   out. A slice's charges are in order of their limits' ids, which are given out as they're logged.
 - **Strangers (6).** Every route but `/healthz` is registered as needing a signed-in caller.
@@ -225,6 +229,7 @@ Only tested:
 - Who gets a tie's odd tonne, beyond what's said above, and which slice gets a rounded one. So it's
   only tested that logging an item's limits another way moves not even a tonne between items, and
   that, without ties, each limit and each item ends the day within a tonne of its exact loss.
+- That a report's lines are in order of id.
 - `missing_days`, the names in a report, and the rest of a day's report, such as `limits_in_force`.
   Passing a request's line, dates and plan to a report, refusing unknown query names, and writing JSON.
 - Saving, changing and deleting plans, and refusing bad ones. That a plan's report reads the same

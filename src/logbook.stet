@@ -117,8 +117,22 @@ pub data DoubtfulDay is Json { line_id: Int, day: Date, tonnes: Int }
 
 // Returns none unless the day's stops exceed its shortfall by a tonne or more.
 pub fn DoubtfulDay.of(line_id: Int, day: Date, explained: Explanation) -> DoubtfulDay? {
+  claim (result is not none) == (explained.doubtful_tonnes() > 0)
+  claim if result is some(found) {
+    found.line_id == line_id and found.day == day and found.tonnes == explained.doubtful_tonnes()
+  }
+
   tonnes = explained.doubtful_tonnes()
   if tonnes > 0 { DoubtfulDay { line_id, day, tonnes } } else { none }
+}
+
+// Each doubtful day of some lines, in the order of the books and then of the dates.
+pub spec fn doubtful_days(plant: Calendar, books: [Logbook], dates: [Date]) -> [DoubtfulDay] {
+  books.flat_map(book => book.doubtful_days(plant, dates))
+}
+
+pub spec fn Logbook.doubtful_days(self, plant: Calendar, dates: [Date]) -> [DoubtfulDay] {
+  dates.filter_map(date => DoubtfulDay.of(@line_id, date, try @explain(plant, date)))
 }
 
 // Returns none if the day has no output.

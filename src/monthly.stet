@@ -103,6 +103,7 @@ fn report(
   }
 
   claim every day in result.days { day.is_from(plant, books) }
+  claim result.doubtful_days == logbook.doubtful_days(plant, books, dates)
   claim every entry in result.by_equipment {
     entry.repair() is some(:equipment(_)) and entry.is_sum_of(plant, books, dates)
   }
@@ -148,6 +149,7 @@ fn add_up(
   }
 
   claim every day in result.1 { day.is_from(plant, books) }
+  claim result.2 == logbook.doubtful_days(plant, books, dates)
 
   var total = Tally.empty(), counted = List<CountedDay>(), doubtful = List<DoubtfulDay>()
   for done, book in books {
@@ -160,12 +162,18 @@ fn add_up(
       Figure.balance(part).of_tally(total) == counted.sum(day => part.of(day.balance))
     }
 
+    invariant doubtful == logbook.doubtful_days(plant, books[..done], dates)
+
     for at, day in dates {
       invariant every figure: Figure {
         figure.of_tally(total)
           == sum_of_days(figure, plant, books[..done], dates)
             + sum_of_line(figure, plant, book, dates[..at])
       }
+
+      invariant doubtful
+        == logbook.doubtful_days(plant, books[..done], dates)
+          + book.doubtful_days(plant, dates[..at])
 
       explained = book.explain(plant, day) else continue
       total.add(explained)

@@ -158,6 +158,7 @@ fn report(
   }
 
   claim is_best_first(result.worth_adding)
+  claim result.doubtful_days == logbook.doubtful_days(plant, books, dates)
 
   (outcome, doubtful_days) = add_up(plant, books, dates, planned.map(details => details.job()))
   Report {
@@ -185,6 +186,8 @@ fn add_up(
     figure.of_outcome(result.0) == sum_of_days(figure, work, plant, books, dates)
   }
 
+  claim result.1 == logbook.doubtful_days(plant, books, dates)
+
   var outcome = Outcome.empty(copy work), doubtful = List<DoubtfulDay>()
   for done, book in books {
     invariant outcome.work == work
@@ -192,12 +195,18 @@ fn add_up(
       figure.of_outcome(outcome) == sum_of_days(figure, work, plant, books[..done], dates)
     }
 
+    invariant doubtful == logbook.doubtful_days(plant, books[..done], dates)
+
     for at, date in dates {
       invariant every figure: Figure {
         figure.of_outcome(outcome)
           == sum_of_days(figure, work, plant, books[..done], dates)
             + sum_of_line(figure, work, plant, book, dates[..at])
       }
+
+      invariant doubtful
+        == logbook.doubtful_days(plant, books[..done], dates)
+          + book.doubtful_days(plant, dates[..at])
 
       day = book.day(plant, date) else continue
       trial = Trial.of(book.line_id, day)
