@@ -82,11 +82,15 @@ def allowed(limits):
     return min([CAPACITY] + [rate for _, rate in limits])
 
 
+def stopped_loss(minutes):
+    return Fraction(CAPACITY * sum(allowed(limits) == 0 for limits in minutes), MINUTES)
+
+
 def count_day(minutes, output, lost, gained, stretches):
     """Adds a day to each equipment's exact totals, and returns its exact explained loss."""
     implied = Fraction(sum(CAPACITY - allowed(limits) for limits in minutes), MINUTES)
     explained = min(implied, max(CAPACITY - output, 0))
-    stopped = Fraction(CAPACITY * sum(allowed(limits) == 0 for limits in minutes), MINUTES)
+    stopped = stopped_loss(minutes)
     before = None
     for limits in minutes:
         rate = allowed(limits)
@@ -111,7 +115,7 @@ def check_balance(b):
 def check_month():
     equipment = [call("POST", "/equipment", {"name": f"Item {n}"})["id"] for n in range(40)]
     causes = [call("POST", "/causes", {"name": f"Cause {n}"})["id"] for n in range(10)]
-    lost, gained, stretches, explained = Counter(), Counter(), Counter(), []
+    lost, gained, stretches, explained, doubtful = Counter(), Counter(), Counter(), [], []
     for n in range(TRAINS):
         line = call("POST", "/lines", {"name": f"Train {n}"})["id"]
         call("PUT", f"/lines/{line}/capacities/2026-01-01", {"tonnes_per_day": CAPACITY})
@@ -122,12 +126,16 @@ def check_month():
         for day, output in enumerate(outputs):
             minutes = in_force[day * MINUTES:(day + 1) * MINUTES]
             explained.append(int(count_day(minutes, output, lost, gained, stretches) + Fraction(1, 2)))
+            excess = stopped_loss(minutes) - max(CAPACITY - output, 0)
+            if excess >= 1:
+                doubtful.append({"line_id": line, "day": f"2026-01-{day + 1:02}", "tonnes": int(excess)})
         connection.close()
 
     month = timed_get("/months/2026-01")
     check_balance(month["balance"])
     assert [day["balance"]["explained"] for day in month["days"]] == explained
     assert month["missing_days"] == []
+    assert doubtful and month["doubtful_days"] == doubtful
     for ranking in ["by_equipment", "by_cause", "by_equipment_and_cause"]:
         losses = [entry["lost"] for entry in month[ranking]]
         assert sum(losses) == sum(explained) and losses == sorted(losses, reverse=True)

@@ -124,7 +124,7 @@ def check_year(limits):
 
     before = most_made(limits, [])
     assert report["balance"]["explained"] == len(LINES) * DAYS * MINUTES * CAPACITY - before
-    assert report["missing_days"] == []
+    assert report["missing_days"] == [] and report["doubtful_days"] == []
     assert report["recoverable"] <= report["lost"] <= report["balance"]["explained"]
 
     best = report["worth_adding"][0]
@@ -151,6 +151,7 @@ def check_month():
             report = report_on([job], "from=2024-02-01&to=2024-02-29")
             assert (report["lost"], report["recoverable"]) == (entry["lost"], entry["recoverable"])
             assert (report["balance"], report["missing_days"]) == (month["balance"], month["missing_days"])
+            assert report["doubtful_days"] == month["doubtful_days"] != []
 
 
 with open("server.log", "w") as log:
