@@ -154,6 +154,33 @@ test "while the database is down, a token is neither accepted nor called wrong" 
   })
 }
 
+// ## Replacing every token
+
+// Follows README.md's steps for when an admin leaves, and returns the first admin as they are then.
+fn shut_out(account: Int) -> TestClient {
+  _ = renew(account)
+  admin()
+}
+
+fn issue_token(issuer: TestClient, account: Int) -> TestClient {
+  with_token("account {account}", issuer.post("/accounts/{account}/token", "").text_at("token"))
+}
+
+test "a dismissed admin can't get in with a token that they asked for in someone else's name" {
+  with_server(() => {
+    bob = add_person("Bob", "admin")
+    ann = admin().post("/accounts", `{"name":"Ann","role":"engineer"}`).int_at("id")
+    third = bob.post("/accounts", `{"name":"Third","role":"admin"}`).int_at("id")
+    kept = [issue_token(bob, ann), issue_token(bob, third)]
+    _ = renew(2)
+    for client in kept { expect client.get("/lines").status() == 200 }
+
+    first = shut_out(2)
+    for client in kept[..] + [bob, admin()] { expect client.get("/lines").status() == 401 }
+    expect issue_token(first, ann).get("/lines").status() == 200
+  })
+}
+
 // ## Lines
 
 test "engineers add lines, each with a name of its own" {
