@@ -156,9 +156,17 @@ test "while the database is down, a token is neither accepted nor called wrong" 
 
 // ## Replacing every token
 
+fn run_sql(statement: Sql) {
+  with db.Pool = db.new_pool(), db.Db = test_db.of_scene() {
+    _ = db.execute(db.unchecked(statement))
+  }
+}
+
 // Follows README.md's steps for when an admin leaves, and returns the first admin as they are then.
-fn shut_out(account: Int) -> TestClient {
+// `meanwhile` runs after each step.
+fn shut_out(account: Int, meanwhile: fn()) -> TestClient {
   _ = renew(account)
+  meanwhile()
   admin()
 }
 
@@ -175,9 +183,59 @@ test "a dismissed admin can't get in with a token that they asked for in someone
     _ = renew(2)
     for client in kept { expect client.get("/lines").status() == 200 }
 
-    first = shut_out(2)
+    first = shut_out(2, () => {})
     for client in kept[..] + [bob, admin()] { expect client.get("/lines").status() == 401 }
     expect issue_token(first, ann).get("/lines").status() == 200
+  })
+}
+
+type AccountId = Int where 2 <= it <= 5
+type Ploy = add_admin | ask_for_token(AccountId)
+type Ploys = List<Ploy> where it.size <= 4
+
+// Tries each ploy with every token that's held, and keeps any token that it gets.
+fn try_ploys(edit held: List<TestClient>, ploys: [Ploy]) {
+  for ploy in ploys {
+    for client in copy held {
+      reply = match ploy {
+        :add_admin => client.post("/accounts", `{"name":"Ann","role":"admin"}`)
+        :ask_for_token(id) => client.post("/accounts/{id}/token", "")
+      }
+
+      if reply.end is :status(201) {
+        if ploy is :ask_for_token(_) { held.push(with_token("mal", reply.text_at("token"))) }
+        break
+      }
+    }
+  }
+}
+
+test "after README.md's steps no earlier token works, whatever was done before or during them" (
+  before_backup: Ploys,
+  after_backup: Ploys,
+  is_restored: Bool,
+  during: Ploys,
+) {
+  set_time_limit(120s)
+  with_server(() => {
+    var held: List<TestClient> = [
+      add_person("Bob", "admin"),
+      add_person("Ann", "engineer"),
+      admin(),
+    ]
+    try_ploys(edit held, before_backup)
+    run_sql("create table backup as select * from account")
+    try_ploys(edit held, after_backup)
+    if is_restored {
+      run_sql(
+        "update account set token_hash = (select token_hash from backup where id = account.id)"
+      )
+    }
+
+    first = shut_out(2, () => try_ploys(edit held, during))
+    ann = issue_token(first, 3)
+    for client in held { expect client.get("/lines").status() == 401 }
+    expect ann.get("/lines").status() == 200
   })
 }
 
