@@ -37,6 +37,8 @@
     were that rate, in every report.
 14. A report lists as doubtful just those of its days whose stops exceed the shortfall by a tonne or
     more. Being doubtful changes none of a day's figures.
+15. After README.md's steps for when an admin leaves or a backup is restored, no earlier token works,
+    whatever its holder did before or during them.
 
 ## Other rules
 - If a line made more than its limits allow, only the real shortfall is charged. Slices whose

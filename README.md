@@ -32,6 +32,29 @@ with your own values, and start it with the new settings or with none:
 
     psql "$DATABASE_URL" -c "update plant_clock set time_zone = 'Asia/Qatar', day_starts_at = '07:00'"
 
+## When an admin leaves, or a backup is restored
+
+Replace every token, `ADMIN_TOKEN` included. An admin can ask for a token for any account but the
+first, and can add more admins, and the service can't know who holds a token. A backup brings back
+the tokens of its time, even those that have been replaced since.
+
+Keep to this order. While the service runs, one admin's token that's left is enough to get new ones.
+
+1. Stop every copy of the service, and wait until they've all exited. If you're restoring a backup,
+   do that now, and don't start a copy yet.
+2. End every stored token. If the admin who left knew the database's password, change that first.
+
+       psql "$DATABASE_URL" -c "update account set token_hash = null"
+
+3. Make a new `ADMIN_TOKEN`, put it wherever the old one was kept, and start every copy with it.
+
+       export ADMIN_TOKEN=$(openssl rand -hex 16)
+       tmp/main &
+
+4. With that token, list the accounts by `GET /accounts`, and call `POST /accounts/:id/token` for each
+   person who should still get in. Check the account's id and role as well as its name, since two
+   accounts can have one name. Leave the others with no token.
+
 ## An example
 
 A train can make 12,000 tonnes a day. Its compressor trips from 04:00 to 12:00, and low gas pressure
@@ -153,8 +176,9 @@ Send a token as `Authorization: Bearer …`. An `engineer` may do all that an `o
 | `GET /plans/:id/report` | operator | `?from=` and `to=`, which are both included and cover up to 366 days, and `line_id=` or else the whole plant |
 | `GET /healthz` | anyone | |
 
-To shut an account out, replace its token and discard the new one. It's still listed with
-`has_token` true, but nobody holds that token.
+To shut an operator or an engineer out, replace their token and discard the new one. The account is
+still listed with `has_token` true, but nobody holds that token. That isn't enough for an admin: see
+[When an admin leaves, or a backup is restored](#when-an-admin-leaves-or-a-backup-is-restored).
 
 A list has `items` and `next`, and takes `?limit=` and `after=`. On a list, or a month's or a plan's
 report, a query name that the route doesn't take gets 400, with the code `unknown_name` and that name
@@ -235,7 +259,8 @@ Only tested:
 - Saving, changing and deleting plans, and refusing bad ones. That a plan's report reads the same
   rows as a month's, and that plans change no other report.
 - Checking tokens, including one that's replaced during a write, and what each role may see and
-  change (6), including a day's own capacity.
+  change (6), including a day's own capacity. That no earlier token outlasts the steps for when an
+  admin leaves or a backup is restored.
 - Retries, people writing at the same time, and that generated requests never get a 500.
 
 Checked at run time: the database refuses a limit that's logged twice, an output that has no

@@ -162,12 +162,21 @@ fn run_sql(statement: Sql) {
   }
 }
 
-// Follows README.md's steps for when an admin leaves, and returns the first admin as they are then.
-// `meanwhile` runs after each step.
-fn shut_out(account: Int, meanwhile: fn()) -> TestClient {
-  _ = renew(account)
+// Follows README.md's steps until the service is running again, and returns the first admin with
+// their new token. `meanwhile` runs after each step.
+fn end_every_token(meanwhile: fn()) -> TestClient {
+  scenarios.kill()
   meanwhile()
-  admin()
+
+  run_sql("update account set token_hash = null")
+  meanwhile()
+
+  new_token = "the admin's next token for tests"
+  Keys.put("ADMIN_TOKEN", new_token.bytes)
+  scenarios.start([])
+  meanwhile()
+
+  with_token("admin", new_token)
 }
 
 fn issue_token(issuer: TestClient, account: Int) -> TestClient {
@@ -183,7 +192,7 @@ test "a dismissed admin can't get in with a token that they asked for in someone
     _ = renew(2)
     for client in kept { expect client.get("/lines").status() == 200 }
 
-    first = shut_out(2, () => {})
+    first = end_every_token(() => {})
     for client in kept[..] + [bob, admin()] { expect client.get("/lines").status() == 401 }
     expect issue_token(first, ann).get("/lines").status() == 200
   })
@@ -232,7 +241,7 @@ test "after README.md's steps no earlier token works, whatever was done before o
       )
     }
 
-    first = shut_out(2, () => try_ploys(edit held, during))
+    first = end_every_token(() => try_ploys(edit held, during))
     ann = issue_token(first, 3)
     for client in held { expect client.get("/lines").status() == 401 }
     expect ann.get("/lines").status() == 200
