@@ -2081,6 +2081,28 @@ test "a mistyped query is refused, and isn't answered for the whole plant" {
   })
 }
 
+test "an empty filter is refused, and isn't answered for the whole plant" {
+  with_plant((eve, olga) => {
+    _ = eve.post("/plans", plan_body("May", [fix_compressor]))
+    for (path, field) in [
+      ("/months/2026-02?line_id=", "line_id"),
+      ("/months/2026-02?line_id", "line_id"),
+      ("/limits?line_id=", "line_id"),
+      ("/plans/1/report?from=2026-02-01&to=2026-02-28&line_id=", "line_id"),
+      ("/limits?has_end=", "has_end"),
+      ("/lines/1/outputs?from=", "from"),
+    ] {
+      expect_bad_field(olga.get(path), field)
+    }
+
+    for query in ["line=", "line_id=&line=1", "line=1&line_id="] {
+      expect_unknown_name(olga.get("/months/2026-02?{query}"), "line")
+    }
+
+    expect olga.get("/lines?after=").int_at("items.size") == 2
+  })
+}
+
 // The query names that README.md gives each route, apart from a list's `limit` and `after`.
 table filters_of(route: Str) -> [Str] {
   "/limits"                 => ["line_id", "from", "to", "has_end"]
