@@ -2108,11 +2108,20 @@ table filters_of(route: Str) -> [Str] {
   "/limits"                 => ["line_id", "from", "to", "has_end"]
   "/lines/:line_id/outputs" => ["from"]
   "/months/:month"          => ["line_id"]
+  "/plans/:id/report"       => ["line_id", "from", "to"]
   else                      => []
 }
 
+table good_value(route: Str, name: Str) -> Str {
+  "/limits" | "from" or "to" => "2027-02-10T06:00:00Z"
+  _         | "from" or "to" => "2027-02-10"
+  _         | "has_end"      => "true"
+  _         | "limit"        => "1000"
+  _         | _              => "1"
+}
+
 // This finds each list by itself, including any that's added later.
-test "the month and every list take their own query names, and refuse all others" {
+test "the reports and every list take their own query names with a value, and refuse all else" {
   with_plant((eve, olga) => {
     log_bad_day(olga, train_1, "02-10", 550)
     _ = eve.post("/plans", plan_body("May", [fix_compressor]))
@@ -2121,29 +2130,41 @@ test "the month and every list take their own query names, and refuse all others
     ]
     var tried = List<Text>()
     for (method, route) in scenarios.served_routes() {
-      // A plan's report needs dates, so its names are tried with its other queries.
-      if method != "GET" or route == "/plans/:id/report" { continue }
+      if method != "GET" { continue }
       path = route
         .replace(":line_id", "1")
         .replace(":id", "1")
         .replace(":day", "2027-02-10")
         .replace(":month", "2027-02")
-      plain = admin().get(path)
+      dates: List<Text> = if route == "/plans/:id/report" {
+        ["from=2027-02-10", "to=2027-02-10"]
+      } else {
+        []
+      }
+
+      plain = admin().get("{path}?{dates.join("&")}")
       expect plain.status() == 200
       is_list = plain.body.starts_with(`{"items":`)
-      if not is_list and route != "/months/:month" { continue }
+      if not is_list and filters_of(route).is_empty() { continue }
 
       tried.push(route)
       for name in names {
-        // A name with no value filters nothing, and a client may escape any letter of a name.
+        // A client may escape any letter of a name.
         escaped = name.bytes.map(byte => "%{Int(byte).hex(2)}").join("")
-        value = if name == "limit" { "=1000" } else { "" }
-        for query in ["{name.percent_encode()}{value}", "&{escaped}{value}"] {
-          reply = admin().get("{path}?{query}")
-          if filters_of(route).has(name) or (is_list and name is "limit" | "after") {
-            expect reply.body == plain.body
+        others = dates.filter(date => not date.starts_with("{name}=")).join("&")
+        for start in ["{path}?{name.percent_encode()}", "{path}?&{escaped}"] {
+          given = admin().get("{start}={good_value(route, name)}&{others}")
+          empty = ["", "="].map(rest => admin().get("{start}{rest}&{others}"))
+          if is_list and name == "after" {
+            for reply in empty { expect reply.body == plain.body }
+          } else if filters_of(route).has(name) or (is_list and name == "limit") {
+            expect if name == "limit" { given.body == plain.body } else { given.status() == 200 }
+            for reply in empty {
+              expect_bad_field(reply, name)
+              expect not reply.contains("unknown_name")
+            }
           } else {
-            expect_unknown_name(reply, name)
+            for reply in empty[..] + [given] { expect_unknown_name(reply, name) }
           }
         }
       }
@@ -2153,7 +2174,7 @@ test "the month and every list take their own query names, and refuse all others
       }
     }
 
-    expect tried.size >= 9
+    expect tried.size >= 10
   })
 }
 
