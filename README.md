@@ -182,8 +182,11 @@ still listed with `has_token` true, but nobody holds that token. That isn't enou
 
 A list has `items` and `next`, and takes `?limit=` and `after=`. On a list, or a month's or a plan's
 report, a query name that the route doesn't take gets 400, with the code `unknown_name` and that name
-in `field`. A write that's retried with the same `Idempotency-Key` header is done once, except that a
-request for a token always makes a new one. NOTES.md has the finer rules.
+in `field`. One that it does take gets 400 too, with that name in `field`, if its value is empty or
+it has no `=`. The one exception is an empty `after`, which means the first page.
+
+A write that's retried with the same `Idempotency-Key` header is done once, except that a request for
+a token always makes a new one. NOTES.md has the finer rules.
 
 ## What's proved, and what's tested
 
@@ -255,7 +258,8 @@ Only tested:
   that, without ties, each limit and each item ends the day within a tonne of its exact loss.
 - That a report's lines are in order of id.
 - `missing_days`, the names in a report, and the rest of a day's report, such as `limits_in_force`.
-  Passing a request's line, dates and plan to a report, refusing unknown query names, and writing JSON.
+  Passing a request's line, dates and plan to a report, refusing unknown or empty query names, and
+  writing JSON.
 - Saving, changing and deleting plans, and refusing bad ones. That a plan's report reads the same
   rows as a month's, and that plans change no other report.
 - Checking tokens, including one that's replaced during a write, and what each role may see and
