@@ -97,5 +97,7 @@
   the other routes 503.
 - Lines, equipment and causes can't be renamed or removed. Within each, and among plans, names that
   differ only in case or in spaces at the ends are the same name (409 `name_taken`).
+- A plan whose stored name has an invisible character can be patched, so long as the patch leaves
+  the name out or gives a good one. Sending the stored name again gets 400.
 - Rates and outputs are whole numbers from 0 to 1,000,000. A name has up to 100 characters, and a
   note up to 2,000.

@@ -185,6 +185,12 @@ report, a query name that the route doesn't take gets 400, with the code `unknow
 in `field`. One that it does take gets 400 too, with that name in `field`, if its value is empty or
 it has no `=`. The one exception is an empty `after`, which means the first page.
 
+A name that's sent for a line, an item of equipment, a cause, a plan or an account gets 400, with the
+field `name`, if it has an invisible character anywhere. That means a control character, such as a tab
+or a newline, or one that Unicode calls default ignorable, such as a zero-width space, a soft hyphen,
+or the joiners in some emoji and scripts. Other look-alikes, such as a Latin and a Cyrillic K, still
+count as different names. A name that was stored before this rule stays as it is, and keeps working.
+
 A write that's retried with the same `Idempotency-Key` header is done once, except that a request for
 a token always makes a new one. NOTES.md has the finer rules.
 
@@ -260,6 +266,7 @@ Only tested:
 - `missing_days`, the names in a report, and the rest of a day's report, such as `limits_in_force`.
   Passing a request's line, dates and plan to a report, refusing unknown or empty query names, and
   writing JSON.
+- Refusing invisible characters in names, for which every Unicode character is tried.
 - Saving, changing and deleting plans, and refusing bad ones. That a plan's report reads the same
   rows as a month's, and that plans change no other report.
 - Checking tokens, including one that's replaced during a write, and what each role may see and

@@ -1076,6 +1076,7 @@ fn bad_plans() -> List<(Text, Text)> {
     (plan_body("New", [`{"cause_id":1,"tonnes_per_day":-1}`]), "jobs[0].tonnes_per_day"),
     (plan_body("New", [`{"cause_id":1,"tonnes_per_day":1000001}`]), "jobs[0].tonnes_per_day"),
     (plan_body("  ", [fix_pipeline]), "name"),
+    (plan_body("  ", []), "name"),
     (plan_body("n".repeat(101), [fix_pipeline]), "name"),
   ]
 }

@@ -63,8 +63,8 @@ data PlanRow is Row { id: Id<Plans>, name: Text }
 data JobRow is Row { plan_id: Int, position: Int, job: JobDetails }
 
 // The database refuses these too, but wouldn't name the field.
-fn Details.validate(self, edit tx: Tx) {
-  for at, job in @jobs {
+fn validate(edit tx: Tx, jobs: [JobDetails]) {
+  for at, job in jobs {
     if job.equipment_id is some(id) {
       check_exists("jobs[{at}].equipment_id", tx.find<Equipment>(access.equipment(), id))
     }
@@ -89,7 +89,7 @@ pub fn reword(take e: error.Error) -> error.Error {
 }
 
 fn add_plan(engineer: Engineer, edit tx: Tx, new: Details) -> Created<Plan> {
-  new.validate(edit tx)
+  validate(edit tx, new.jobs)
   id = row.required(tx.execute_one<Int>("""
     insert into {access.editable_plans(engineer)} (name, name_key)
     values ({new.name}, {names.key(new.name)}) returning id
@@ -129,18 +129,21 @@ fn list_plans(_: Reader, edit tx: Tx, request: http.Request, paging: Paging) -> 
 
 fn show_plan(_: Reader, edit tx: Tx, id: Int) -> Plan { find(edit tx, id) }
 
-fn change_plan(engineer: Engineer, edit tx: Tx, id: Int, patch: http.Patch<Details>) -> Plan {
-  before = find(edit tx, id)
+// Just what a patch sends. It isn't merged with the saved plan, whose name needn't be a `Name`.
+data Changes { name: Name?, jobs: Jobs? }
+Changes is Json { null_is_none = false }
 
-  // allow(slow-guard): it checks one name, which was checked before it was saved.
-  details = patch.applied_to(Details { name: before.name, jobs: before.jobs })
-  details.validate(edit tx)
+fn change_plan(engineer: Engineer, edit tx: Tx, id: Int, patch: http.Patch<Changes>) -> Plan {
+  before = find(edit tx, id)
+  changes = patch.applied_to(Changes { name: none, jobs: none })
+  (name, jobs) = (changes.name else before.name, changes.jobs else before.jobs)
+  validate(edit tx, jobs)
   tx.must_change("""
     update {access.editable_plans(engineer)}
-    set name = {details.name}, name_key = {names.key(details.name)} where id = {id}
+    set name = {name}, name_key = {names.key(name)} where id = {id}
     """)
   tx.execute("delete from {access.editable_plan_jobs(engineer)} where plan_id = {id}")
-  add_jobs(engineer, edit tx, id, details.jobs)
+  add_jobs(engineer, edit tx, id, jobs)
   find(edit tx, id)
 }
 
