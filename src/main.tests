@@ -445,6 +445,27 @@ test "limits are listed by line, by time and by whether they have an end" {
   })
 }
 
+// The hours count from the start of 2027-02-10.
+fn limits_between(client: TestClient, from: Int, to: Int) -> Reply {
+  client.get(
+    "/limits?from=2027-02-10T{from.zero_pad(2)}:00:00Z&to=2027-02-10T{to.zero_pad(2)}:00:00Z"
+  )
+}
+
+fn ids_of(page: Reply) -> List<Int> {
+  List.filled_by(page.int_at("items.size"), at => page.int_at("items.{at}.id"))
+}
+
+test "a backward range of limits is refused, and one with equal times isn't" {
+  with_plant((_, olga) => {
+    _ = log_limit(olga, Period { from: "02-10T00", to: "02-11T00" })
+    _ = log_limit(olga, Period { equipment: pipeline, rate: 900, from: "02-10T07", to: "02-10T08" })
+    expect_bad_field(limits_between(olga, 12, 6), "to")
+    expect ids_of(limits_between(olga, 6, 12)) == [1, 2]
+    expect ids_of(limits_between(olga, 6, 6)) == [1]
+  })
+}
+
 // ## Outputs
 
 // The day is written as in "02-10".
