@@ -466,6 +466,50 @@ test "a backward range of limits is refused, and one with equal times isn't" {
   })
 }
 
+type EarlyHour = Int where 0 <= it <= 6
+type HoursAhead = Int where -9 <= it <= 9
+data Spell { from: EarlyHour, to: EarlyHour? } where from < (to else 7)
+type Spells = List<Spell> where it.size <= 4
+
+// Writes an hour of 2027-02-10 UTC by a clock that's `ahead` of UTC, for a query.
+fn written(hour: Int, ahead: Int) -> Text {
+  local = (time.parse("2027-02-10T00:00:00Z") else panic("that's a time")) + 1h * (hour + ahead)
+  sign = if ahead < 0 { "-" } else { "%2B" }
+  "{time.format(local).trim_suffix("Z")}{sign}{ahead.abs().zero_pad(2)}:00"
+}
+
+test "any range lists every limit that was in force during it, or else runs backward" (
+  spells: Spells,
+  from_ahead: HoursAhead,
+  to_ahead: HoursAhead,
+) {
+  set_time_limit(120s)
+  with_plant((_, olga) => {
+    for rate, spell in spells {
+      (from, to) = ("02-10T0{spell.from}", spell.to.map(hour => "02-10T0{hour}"))
+      expect log_limit(olga, Period { rate, from, to }).status() == 201
+    }
+
+    for from in 1..=5 {
+      for to in 1..=5 {
+        reply = olga.get("/limits?from={written(from, from_ahead)}&to={written(to, to_ahead)}")
+        if to < from {
+          expect_bad_field(reply, "to")
+          continue
+        }
+
+        // With equal times, a limit has to be in force on both sides of that moment.
+        listed = ids_of(reply)
+        for at, spell in spells {
+          hours = List.filled_by(7, hour => spell.from <= hour < (spell.to else 7))
+          expect listed.has(at + 1)
+            == if from == to { hours[from - 1] and hours[from] } else { hours[from..to].has(true) }
+        }
+      }
+    }
+  })
+}
+
 // ## Outputs
 
 // The day is written as in "02-10".
