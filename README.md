@@ -165,7 +165,7 @@ Send a token as `Authorization: Bearer …`. An `engineer` may do all that an `o
 | `PUT`, `DELETE /lines/:id/outputs/:day` | operator | `tonnes`, and optionally `capacity_per_day` for that day alone, which only an engineer may add, change or remove |
 | `POST /limits` | operator | `line_id`, `equipment_id`, `cause_id`, `tonnes_per_day` (what the line could still make), `starts_at`, and optionally `ends_at` and `note` |
 | `GET`, `PATCH`, `DELETE /limits/:id` | operator | Any of those fields |
-| `GET /limits` | operator | `?line_id=`, `from=`, `to=`, `has_end=` |
+| `GET /limits` | operator | `?line_id=`, `from=`, `to=`, `has_end=`. A `to` that's before `from` gets 400 |
 | `GET /lines`, `/equipment`, `/causes`, `/lines/:id/capacities` | operator | |
 | `GET /lines/:id/outputs` | operator | `?from=`. An entry shows `capacity_per_day` if it has one |
 | `GET /lines/:id/days/:day` | operator | Returns `balance`, `implied_loss`, and `slices` with their `charges` |
@@ -264,8 +264,8 @@ Only tested:
   that, without ties, each limit and each item ends the day within a tonne of its exact loss.
 - That a report's lines are in order of id.
 - `missing_days`, the names in a report, and the rest of a day's report, such as `limits_in_force`.
-  Passing a request's line, dates and plan to a report, refusing unknown or empty query names, and
-  writing JSON.
+  Passing a request's line, dates and plan to a report, refusing unknown or empty query names and
+  backward ranges, and writing JSON.
 - Refusing invisible characters in names, for which every Unicode character is tried.
 - Saving, changing and deleting plans, and refusing bad ones. That a plan's report reads the same
   rows as a month's, and that plans change no other report.

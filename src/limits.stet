@@ -81,6 +81,10 @@ data Filter is http.Query { line_id: Int?, from: Moment?, to: Moment?, has_end: 
 
 fn list_limits(_: Reader, request: http.Request, filter: Filter, paging: Paging) -> Page<Entry> {
   queries.check_list_names<Filter>(request)
+  if filter.from is some(from) and filter.to is some(to) and to < from {
+    fail error.with_field(error.bad_request("A range can't end before it starts."), "to")
+  }
+
   var rows = access.limits()
   if filter.line_id is some(id) { rows = rows.where("line_id = {id}") }
   if filter.from is some(from) { rows = rows.where("ends_at is null or ends_at > {from}") }
