@@ -1,12 +1,5 @@
 # Notes
 
-## Open questions for the owner
-- **Should operators be able to send a day's own capacity?** It goes in with the output, which
-  operators log, but it's what the line is measured against, and rule 6 keeps that for engineers.
-  An operator who could lower it could make a day's loss vanish. So for now an operator gets 403 for
-  adding, changing or removing one. If operators are to enter the morning report's two figures, rule 6
-  needs an exception.
-
 ## Rules that must always hold
 1. Only the tightest limit in a slice is charged. Nobody is blamed for a time when their limit
    wasn't in force, or when another was tighter.

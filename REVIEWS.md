@@ -1,5 +1,8 @@
 # Reviews
 
+Of the things for the owner to decide below, 1, 2, 6, 9, 12 and 16 have since been settled. README.md
+and NOTES.md say what holds now.
+
 ## 2027-01-07, at b429ced: no bug found
 
 ### What was tried
