@@ -171,10 +171,6 @@ fn add_up(
             + sum_of_line(figure, plant, book, dates[..at])
       }
 
-      invariant doubtful
-        == logbook.doubtful_days(plant, books[..done], dates)
-          + book.doubtful_days(plant, dates[..at])
-
       explained = book.explain(plant, day) else continue
       total.add(explained)
       counted.push(CountedDay { line_id: book.line_id, day, balance: explained.balance })

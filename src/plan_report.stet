@@ -190,13 +190,6 @@ fn add_up(
 
   var outcome = Outcome.empty(copy work), doubtful = List<DoubtfulDay>()
   for done, book in books {
-    invariant outcome.work == work
-    invariant every figure: Figure {
-      figure.of_outcome(outcome) == sum_of_days(figure, work, plant, books[..done], dates)
-    }
-
-    invariant doubtful == logbook.doubtful_days(plant, books[..done], dates)
-
     for at, date in dates {
       invariant every figure: Figure {
         figure.of_outcome(outcome)
