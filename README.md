@@ -112,6 +112,10 @@ Apart, the jobs recover 3,000 tonnes and 1,000, but together they recover 4,500.
 `lost` is what was charged to the limits that the plan changes. A job's `alone` is what it recovers
 by itself, `so_far` is with the jobs before it, and `without` is what all the others recover.
 `worth_adding` has each item whose full repair would recover more, and the plan's total with it.
+That can be one that was never charged, or that already has a job that's partial or on one line.
+
+A job with a `line_id` is only done on that line. One with `tonnes_per_day` is a partial repair, which
+only changes the limits below that rate.
 
 Suppose that day was hot, and the morning report corrects the train's capacity to 10,800. An
 engineer sends both figures together.
@@ -125,8 +129,9 @@ Every report now measures that line's day against 10,800, and its other days sta
 
 Like any capacity, it's a rate for 24 hours. It still holds if the line's usual capacities change. A
 `PUT` replaces the whole entry, so one without it, or with null, returns the day to the usual
-capacity. Only an engineer may add, change or remove it, so an operator who corrects that day's
-tonnes has to send the same `capacity_per_day` again, and can't delete the entry (403).
+capacity. Only an engineer may add, change or remove it, even if it equals the usual capacity. So an
+operator who corrects that day's tonnes has to send the same `capacity_per_day` again, and can't
+delete the entry. Otherwise they get 403, and nothing is saved.
 
 ## Doubtful days
 
@@ -203,7 +208,7 @@ allow. A slice is a *stop* if its tightest limit is 0, and a *slowdown* if that'
 - **What a day is worked out from.** It uses that day's output, and every limit that was in force
   during it, in the order logged. Its capacity is the one sent with the output, or else the line's
   usual one for that date. It ends when the next day starts.
-- **A day's own capacity (12, 13).** That day is worked out just as if the line's usual capacity were
+- **A day's own capacity (11).** That day is worked out just as if the line's usual capacity were
   that rate. The line's other days aren't affected.
 - **Blame (1).** The slices cover the day, with no gap or overlap, and no limit starts or ends inside
   one. A slice is charged to every limit that was in force throughout it, was below capacity and had
@@ -222,20 +227,20 @@ allow. A slice is a *stop* if its tightest limit is 0, and a *slowdown* if that'
   least the loss that they keep, rounded to the nearest tonne.
 - **Repairs (4).** A repair removes just the limits with its equipment, its cause or both. In each
   slice it gains what was lost, less what the limits that are left would have cost, and never less
-  than 0. A day's gain is the sum of those, rounded, but never more than the loss charged to the
-  repair. Nor is a month's. A repair that leaves no limit recovers all of the explained loss.
+  than 0. A day's gain is the sum of those, to the nearest tonne, but never more than the loss charged
+  to the repair. Nor is a month's. A repair that leaves no limit recovers all of the explained loss.
 - **Months (5).** Each figure in a month's balance, and each entry's `lost` and `recoverable`, is the
   sum over its days that have an output. The balance is also the sum of the `days` that are listed.
   Each ranking is in order, and adds up to the explained loss. No entry appears twice, or with
   nothing lost.
-- **Plans (9 to 11).** Each limit gets the best result of the jobs that match it. The gain is then
+- **Plans (4, 9, 10).** Each limit gets the best result of the jobs that match it. The gain is then
   counted as a repair's is, and is never more than the charge to the limits that the plan changes.
   Adding a job never lowers it, and the jobs' order and repeats don't change it. A plan of one job
   with no line or rate has the same `lost` and `recoverable` as that repair in a month's rankings.
 - **A plan's report.** Its balance, `lost`, `recoverable` and each job's three figures are sums over
   its days that have an output. `worth_adding` lists each item that would add something once, with
   the plan's new total, highest first. It lists no others.
-- **Doubtful days (14).** A month's report and a plan's list just those of their days that have an
+- **Doubtful days (12).** A month's report and a plan's list just those of their days that have an
   output, and whose stops would cost at least a tonne more than the shortfall. Each is listed once, in
   order of date within its line, with that excess rounded down. A day is never listed if the line
   could have made its output in the time that it wasn't stopped.
@@ -243,7 +248,7 @@ allow. A slice is a *stop* if its tightest limit is 0, and a *slowdown* if that'
   out. A slice's charges are in order of their limits' ids, which are given out as they're logged.
 - **Strangers (6).** Every route but `/healthz` is registered as needing a signed-in caller.
 
-That a gain stops where the next limit takes over (4, 9) is proved for each slice, before rounding.
+That a gain stops where the next limit takes over (4) is proved for each slice, before rounding.
 It doesn't hold for a whole day. If the line beat a limit in other slices, its output plus the gain
 can be more than that limit allows in a day.
 
@@ -255,8 +260,8 @@ Only tested:
 - That SQL saves what was sent, and reads the right rows at one moment. That includes reading the
   same rows for a month as for its days' own reports. Generated entries and corrections are compared
   with an hour-by-hour model, across a change of the clocks.
-- That a day's own capacity leaves other lines alone (12), since each line's rows are read apart, and
-  that whole replies are the same as with that usual capacity (13).
+- That a day's own capacity leaves other lines alone (11), since each line's rows are read apart, and
+  that whole replies are the same as with that usual capacity.
 - When a day starts by the plant's clock, and that a rate in tonnes a day is counted over 24 hours.
   That a restart never moves a day (8), on generated series of starts.
 - Who gets a tie's odd tonne, beyond what's said above, and which slice gets a rounded one. So it's
@@ -269,15 +274,16 @@ Only tested:
 - Refusing invisible characters in names, for which every Unicode character is tried.
 - Saving, changing and deleting plans, and refusing bad ones. That a plan's report reads the same
   rows as a month's, and that plans change no other report.
-- Checking tokens, including one that's replaced during a write, and what each role may see and
+- Checking tokens, including one that's replaced during a write (13), and what each role may see and
   change (6), including a day's own capacity. That no earlier token outlasts the steps for when an
-  admin leaves or a backup is restored.
+  admin leaves or a backup is restored (13).
 - Retries, people writing at the same time, and that generated requests never get a 500.
 
 Checked at run time: the database refuses a limit that's logged twice, an output that has no
 usual capacity, a second plan with one name, and a stored token for the account that `ADMIN_TOKEN`
 signs in to.
 
+Nothing caps how many limits are in force at once.
 A month of six lines with 500 limits a day on each took 3 s and 35 MB. With 1,000 a day on one line,
 about half of them in force at once, it took 5 s. With 900 items tied at once, that day's own report
 ran out of CPU time (500), and with 1,200 its month ran out of memory. A request gets 30 s (or else
