@@ -30,14 +30,18 @@ fn with_token(name: Str, token: Str) -> TestClient {
 
 fn admin() -> TestClient { with_token("admin", admin_token) }
 
-fn add_person(name: Str, role: Str) -> TestClient {
-  body = json.object().text("name", name).text("role", role).finish()
-  id = admin().post("/accounts", body).int_at("id")
-  with_token(name, admin().post("/accounts/{id}/token", "").text_at("token"))
+// Returns the account's id. It has no token yet.
+fn add_account(by: TestClient, name: Str, role: Str) -> Int {
+  by.post("/accounts", json.object().text("name", name).text("role", role).finish()).int_at("id")
 }
 
-fn renew(account: Int) -> TestClient {
-  with_token("account {account}", admin().post("/accounts/{account}/token", "").text_at("token"))
+// Ends the account's last token, and returns a client who holds the new one.
+fn issue_token(by: TestClient, account: Int) -> TestClient {
+  with_token("account {account}", by.post("/accounts/{account}/token", "").text_at("token"))
+}
+
+fn add_person(name: Str, role: Str) -> TestClient {
+  issue_token(admin(), add_account(admin(), name, role))
 }
 
 fn named(name: Str) -> Text { json.object().text("name", name).finish() }
@@ -59,7 +63,7 @@ test "a new token is for one account, and carries that account's role" {
   with_server(() => {
     (olga, ada, eve) =
       (add_person("olga", "operator"), add_person("ada", "admin"), add_person("eve", "engineer"))
-    renewed = with_token("olga", ada.post("/accounts/2/token", "").text_at("token"))
+    renewed = issue_token(ada, 2)
     expect olga.get("/lines").status() == 401 and renewed.get("/lines").status() == 200
     expect renewed.post("/lines", named("Train 1")).status() == 403
     expect ada.post("/lines", named("Train 1")).status() == 201
@@ -74,7 +78,7 @@ test "admins list the accounts, and see which have a token" {
     expect admin().get("/accounts").json_at("items")
       == "[{first}," + `{"id":2,"name":"Ann","role":"engineer","has_token":false}]`
 
-    ann = renew(2)
+    ann = issue_token(admin(), 2)
     (olga, ada) = (add_person("olga", "operator"), add_person("ada", "admin"))
     page = ada.get("/accounts?limit=2")
     expect page.json_at("items")
@@ -179,17 +183,13 @@ fn end_every_token(meanwhile: fn()) -> TestClient {
   with_token("admin", new_token)
 }
 
-fn issue_token(issuer: TestClient, account: Int) -> TestClient {
-  with_token("account {account}", issuer.post("/accounts/{account}/token", "").text_at("token"))
-}
-
 test "a dismissed admin can't get in with a token that they asked for in someone else's name" {
   with_server(() => {
     bob = add_person("Bob", "admin")
-    ann = admin().post("/accounts", `{"name":"Ann","role":"engineer"}`).int_at("id")
-    third = bob.post("/accounts", `{"name":"Third","role":"admin"}`).int_at("id")
+    ann = add_account(admin(), "Ann", "engineer")
+    third = add_account(bob, "Third", "admin")
     kept = [issue_token(bob, ann), issue_token(bob, third)]
-    _ = renew(2)
+    _ = issue_token(admin(), 2)
     for client in kept { expect client.get("/lines").status() == 200 }
 
     first = end_every_token(() => {})
@@ -2110,7 +2110,7 @@ test "no write is saved after its token has ended, whenever it began" {
   with_plant((eve, olga) => {
     log_bad_day(olga, train_1, "02-10", 550)
     _ = set_capacity(eve, train_1, "2027-01-01", 900)
-    account = admin().post("/accounts", `{"name":"mal","role":"admin"}`).int_at("id")
+    account = add_account(admin(), "mal", "admin")
     stop = Stop { line: 2, item: 1, hourly: 0, day: :day_after, offset: 0, hours: 1 }
     writes: List<(Text, Text, Text)> = [
       ("POST", "/accounts", `{"name":"friend","role":"admin"}`),
@@ -2130,12 +2130,13 @@ test "no write is saved after its token has ended, whenever it began" {
       ("DELETE", "/plans/1", `{}`),
     ]
     for (method, path, body) in writes {
-      late =
-        status_if_revoked_during(account, renew(account), slow => slow.call(method, path, body))
-      expect late == 401
+      revoked = issue_token(admin(), account)
+      expect status_if_revoked_during(account, revoked, slow => slow.call(method, path, body))
+        == 401
 
       // The same request is fine from someone whose token lasts.
-      expect renew(account).with_slow_body(500ms).call(method, path, body).status() is 200..=204
+      lasting = issue_token(admin(), account)
+      expect lasting.with_slow_body(500ms).call(method, path, body).status() is 200..=204
     }
   })
 }
