@@ -149,7 +149,7 @@ test "while the database is down, a token is neither accepted nor called wrong" 
     eve = add_person("eve", "engineer")
     set_peer("sql", :down)
     expect eve.post("/lines", named("Train 1")).status() == 503
-    expect eve.get("/months/2027-02").status() == 503
+    expect eve.get("/months/2026-02").status() == 503
     expect anonymous().get("/healthz").status() == 200
 
     set_peer("sql", :ok)
@@ -271,23 +271,23 @@ test "engineers set, correct and remove a line's capacities" {
     line = eve.post("/lines", named("Train 1")).int_at("id")
     expect olga.get("/lines").text_at("items.0.name") == "Train 1"
 
-    expect set_capacity(olga, line, "2027-01-01", 1).status() == 403
-    expect set_capacity(eve, line + 1, "2027-01-01", 1).status() == 404
-    expect set_capacity(eve, line, "2027-02-30", 1).status() == 404
+    expect set_capacity(olga, line, "2026-01-01", 1).status() == 403
+    expect set_capacity(eve, line + 1, "2026-01-01", 1).status() == 404
+    expect set_capacity(eve, line, "2026-02-30", 1).status() == 404
     expect set_capacity(eve, line, "0000-01-01", 1).status() == 400
     for rate in [-1, 1_000_001] {
-      expect set_capacity(eve, line, "2027-01-01", rate).status() == 400
+      expect set_capacity(eve, line, "2026-01-01", rate).status() == 400
     }
 
     for rate in [120, 1200] {
-      expect set_capacity(eve, line, "2027-01-01", rate).status() == 204
+      expect set_capacity(eve, line, "2026-01-01", rate).status() == 204
     }
 
-    expect set_capacity(eve, line, "2026-01-01", 900).status() == 204
-    expect olga.delete("/lines/{line}/capacities/2026-01-01").status() == 403
-    expect eve.delete("/lines/{line}/capacities/2026-01-01").status() == 204
+    expect set_capacity(eve, line, "2025-01-01", 900).status() == 204
+    expect olga.delete("/lines/{line}/capacities/2025-01-01").status() == 403
+    expect eve.delete("/lines/{line}/capacities/2025-01-01").status() == 204
     expect olga.get("/lines/{line}/capacities").json_at("items")
-      == `[{"first_day":"2027-01-01","tonnes_per_day":1200}]`
+      == `[{"first_day":"2026-01-01","tonnes_per_day":1200}]`
   })
 }
 
@@ -337,9 +337,8 @@ fn with_plant(settings: [Str] = [], scene: fn(TestClient, TestClient)) {
   })
 }
 
-// Times are in UTC, as in "02-10T04".
+// A limit to log. Its times are in 2026 UTC, as in "02-10T04".
 data Period {
-  year: Int = 2027,
   line: Int = train_1,
   equipment: Int = compressor,
   cause: Int = trip,
@@ -354,8 +353,8 @@ fn log_limit(client: TestClient, period: Period) -> Reply {
     .int("equipment_id", period.equipment)
     .int("cause_id", period.cause)
     .int("tonnes_per_day", period.rate)
-    .text("starts_at", "{period.year}-{period.from}:00:00Z")
-  if period.to is some(to) { body = body.text("ends_at", "{period.year}-{to}:00:00Z") }
+    .text("starts_at", "2026-{period.from}:00:00Z")
+  if period.to is some(to) { body = body.text("ends_at", "2026-{to}:00:00Z") }
   client.post("/limits", body.finish())
 }
 
@@ -366,8 +365,8 @@ test "an operator logs a limit, and someone else ends it, reopens it and removes
     expect logged.int_at("logged_by") == 3
 
     path = "/limits/{logged.int_at("id")}"
-    ended = eve.patch(path, `{"ends_at":"2027-02-10T20:00:00+08:00"}`)
-    expect ended.text_at("ends_at") == "2027-02-10T12:00:00.000Z" and ended.int_at("logged_by") == 2
+    ended = eve.patch(path, `{"ends_at":"2026-02-10T20:00:00+08:00"}`)
+    expect ended.text_at("ends_at") == "2026-02-10T12:00:00.000Z" and ended.int_at("logged_by") == 2
     expect olga.get(path).body == ended.body
     expect olga.patch(path, `{"ends_at":null}`).body == logged.body
 
@@ -386,7 +385,7 @@ test "a limit that makes no sense is refused, whether it's new or a correction" 
     expect log_limit(olga, Period { ..good, to: "02-10T04" }).text_at("field") == "ends_at"
 
     path = "/limits/{log_limit(olga, good).int_at("id")}"
-    expect olga.patch(path, `{"starts_at":"2027-02-11T00:00:00Z"}`).text_at("field") == "ends_at"
+    expect olga.patch(path, `{"starts_at":"2026-02-11T00:00:00Z"}`).text_at("field") == "ends_at"
     expect olga.patch(path, `{"logged_by":1}`).status() == 400
   })
 }
@@ -399,7 +398,7 @@ test "the same limit can't be logged twice for one time, even by two people at o
     expect log_limit(olga, Period { from: "02-10T11" }).text_at("code") == "already_logged"
 
     next = log_limit(olga, Period { from: "02-10T12" }).int_at("id")
-    moved = olga.patch("/limits/{next}", `{"starts_at":"2027-02-10T11:00:00Z"}`)
+    moved = olga.patch("/limits/{next}", `{"starts_at":"2026-02-10T11:00:00Z"}`)
     expect moved.text_at("code") == "already_logged"
 
     expect log_limit(olga, Period { ..stop, line: train_2 }).status() == 201
@@ -434,10 +433,10 @@ test "limits are listed by line, by time and by whether they have an end" {
     _ = log_limit(olga, Period { line: train_2, from: "02-10T12" })
     for (query, id) in [
       ("line_id=1", 1),
-      ("to=2027-02-10T12:00:00Z", 1),
-      ("from=2027-02-10T12:00:00Z", 2),
+      ("to=2026-02-10T12:00:00Z", 1),
+      ("from=2026-02-10T12:00:00Z", 2),
       ("has_end=false", 2),
-      ("line_id=1&from=2027-02-10T11:00:00Z", 1),
+      ("line_id=1&from=2026-02-10T11:00:00Z", 1),
     ] {
       found = olga.get("/limits?{query}")
       expect found.int_at("items.size") == 1 and found.int_at("items.0.id") == id
@@ -445,10 +444,10 @@ test "limits are listed by line, by time and by whether they have an end" {
   })
 }
 
-// The hours count from the start of 2027-02-10.
+// The hours count from the start of 2026-02-10.
 fn limits_between(client: TestClient, from: Int, to: Int) -> Reply {
   client.get(
-    "/limits?from=2027-02-10T{from.zero_pad(2)}:00:00Z&to=2027-02-10T{to.zero_pad(2)}:00:00Z"
+    "/limits?from=2026-02-10T{from.zero_pad(2)}:00:00Z&to=2026-02-10T{to.zero_pad(2)}:00:00Z"
   )
 }
 
@@ -471,9 +470,9 @@ type HoursAhead = Int where -9 <= it <= 9
 data Spell { from: EarlyHour, to: EarlyHour? } where from < (to else 7)
 type Spells = List<Spell> where it.size <= 4
 
-// Writes an hour of 2027-02-10 UTC by a clock that's `ahead` of UTC, for a query.
+// Writes an hour of 2026-02-10 UTC by a clock that's `ahead` of UTC, for a query.
 fn written(hour: Int, ahead: Int) -> Text {
-  local = (time.parse("2027-02-10T00:00:00Z") else panic("that's a time")) + 1h * (hour + ahead)
+  local = (time.parse("2026-02-10T00:00:00Z") else panic("that's a time")) + 1h * (hour + ahead)
   sign = if ahead < 0 { "-" } else { "%2B" }
   "{time.format(local).trim_suffix("Z")}{sign}{ahead.abs().zero_pad(2)}:00"
 }
@@ -512,31 +511,32 @@ test "any range lists every limit that was in force during it, or else runs back
 
 // ## Outputs
 
-// The day is written as in "02-10".
-fn log_output(client: TestClient, line: Int, day: Str, tonnes: Int, year: Int = 2027) -> Reply {
-  client.put("/lines/{line}/outputs/{year}-{day}", json.object().int("tonnes", tonnes).finish())
+// The day is in 2026, as in "02-10".
+fn log_output(client: TestClient, line: Int, day: Str, tonnes: Int) -> Reply {
+  client.put("/lines/{line}/outputs/2026-{day}", json.object().int("tonnes", tonnes).finish())
 }
 
 test "an operator logs, corrects and removes a day's output" {
   with_plant((eve, olga) => {
     for day in ["02-09", "02-10"] { expect log_output(olga, train_1, day, 60).status() == 204 }
     expect log_output(eve, train_1, "02-10", 600).status() == 204
-    expect olga.get("/lines/1/outputs?from=2027-02-10").json_at("items")
-      == `[{"day":"2027-02-10","tonnes":600,"logged_by":2}]`
+    expect olga.get("/lines/1/outputs?from=2026-02-10").json_at("items")
+      == `[{"day":"2026-02-10","tonnes":600,"logged_by":2}]`
 
     expect log_output(olga, train_1, "02-10", -1).status() == 400
-    expect olga.put("/lines/1/outputs/2027-02-10", `{"tonnes":1.5}`).status() == 400
+    expect olga.put("/lines/1/outputs/2026-02-10", `{"tonnes":1.5}`).status() == 400
     expect log_output(olga, 9, "02-10", 600).status() == 404
-    expect olga.delete("/lines/2/outputs/2027-02-10").status() == 404
-    expect olga.delete("/lines/1/outputs/2027-02-10").status() == 204
+    expect olga.delete("/lines/2/outputs/2026-02-10").status() == 404
+    expect olga.delete("/lines/1/outputs/2026-02-10").status() == 204
     expect olga.get("/lines/1/outputs").int_at("items.size") == 1
   })
 }
 
 test "a day's output can't be logged until the day has ended" {
   with_plant((_, olga) => {
-    expect log_output(olga, train_1, "02-28", 600).status() == 204
-    expect log_output(olga, train_1, "03-01", 600).text_at("code") == "day_not_over"
+    expect olga.put("/lines/1/outputs/2027-02-28", `{"tonnes":600}`).status() == 204
+    today = olga.put("/lines/1/outputs/2027-03-01", `{"tonnes":600}`)
+    expect today.text_at("code") == "day_not_over"
   })
 }
 
@@ -559,13 +559,13 @@ test "removing a capacity, an output or a limit leaves its neighbors alone" {
   with_plant((eve, olga) => {
     for line in [train_1, train_2] {
       for day in ["02-09", "02-10", "02-11"] {
-        _ = set_capacity(eve, line, "2027-{day}", 1200)
+        _ = set_capacity(eve, line, "2026-{day}", 1200)
         _ = log_output(olga, line, day, 600)
         _ = log_limit(olga, Period { line, from: "{day}T04", to: "{day}T12" })
       }
     }
 
-    for path in ["/lines/1/capacities/2027-02-10", "/lines/1/outputs/2027-02-10", "/limits/2"] {
+    for path in ["/lines/1/capacities/2026-02-10", "/lines/1/outputs/2026-02-10", "/limits/2"] {
       expect eve.delete(path).status() == 204
     }
 
@@ -605,12 +605,12 @@ fn balance_of(report: Reply) -> List<Int> {
 test "a day's report charges each slice to its tightest limit" {
   with_plant((_, olga) => {
     log_bad_day(olga, train_1, "02-10", 550)
-    report = olga.get("/lines/1/days/2027-02-10")
+    report = olga.get("/lines/1/days/2026-02-10")
     expect balance_of(report) == [1200, 550, 600, 50, 0] and report.int_at("slices.size") == 5
     expect report.json_at("slices.0.charges") == "[]"
 
-    expect report.text_at("slices.2.starts_at") == "2027-02-10T08:00:00.000Z"
-    expect report.text_at("slices.2.ends_at") == "2027-02-10T12:00:00.000Z"
+    expect report.text_at("slices.2.starts_at") == "2026-02-10T08:00:00.000Z"
+    expect report.text_at("slices.2.ends_at") == "2026-02-10T12:00:00.000Z"
     expect report.json_at("slices.2.limits_in_force") == "[1,2]"
     expect report.int_at("slices.2.charges.size") == 1
     expect report.text_at("slices.2.charges.0.equipment.name") == "Compressor"
@@ -626,11 +626,11 @@ test "a day's report charges each slice to its tightest limit" {
 test "a day with no output has no report" {
   with_plant((_, olga) => {
     log_bad_day(olga, train_1, "02-10", 550)
-    for path in ["1/days/2027-02-11", "2/days/2027-02-10", "1/days/9999-12-31"] {
+    for path in ["1/days/2026-02-11", "2/days/2026-02-10", "1/days/9999-12-31"] {
       expect olga.get("/lines/{path}").text_at("code") == "no_output"
     }
 
-    expect olga.get("/lines/9/days/2027-02-10").status() == 404
+    expect olga.get("/lines/9/days/2026-02-10").status() == 404
   })
 }
 
@@ -646,8 +646,8 @@ test "a limit counts on each day that it touches, on its own line alone" {
       ("02-12", 0),
     ] {
       for line in [train_1, train_2] { _ = log_output(olga, line, day, 0) }
-      expect olga.get("/lines/1/days/2027-{day}").int_at("balance.explained") == explained
-      expect olga.get("/lines/2/days/2027-{day}").int_at("balance.explained") == 1200
+      expect olga.get("/lines/1/days/2026-{day}").int_at("balance.explained") == explained
+      expect olga.get("/lines/2/days/2026-{day}").int_at("balance.explained") == 1200
     }
   })
 }
@@ -655,15 +655,15 @@ test "a limit counts on each day that it touches, on its own line alone" {
 test "a report follows corrections, and a new capacity leaves earlier days alone" {
   with_plant((eve, olga) => {
     log_bad_day(olga, train_1, "02-10", 900)
-    path = "/lines/1/days/2027-02-10"
+    path = "/lines/1/days/2026-02-10"
     expect balance_of(olga.get(path)) == [1200, 900, 300, 0, 0]
     expect olga.get(path).int_at("implied_loss") == 600
 
     _ = olga.delete("/limits/2")
-    _ = set_capacity(eve, train_1, "2027-02-11", 800)
+    _ = set_capacity(eve, train_1, "2026-02-11", 800)
     expect olga.get(path).int_at("implied_loss") == 400
 
-    _ = set_capacity(eve, train_1, "2027-02-10", 850)
+    _ = set_capacity(eve, train_1, "2026-02-10", 850)
     expect balance_of(olga.get(path)) == [850, 900, 0, 0, 50]
   })
 }
@@ -671,22 +671,24 @@ test "a report follows corrections, and a new capacity leaves earlier days alone
 test "days follow the plant's time zone and starting time" {
   with_plant(["PLANT_TIME_ZONE=America/Chicago", "DAY_STARTS_AT=04:00"], (_, olga) => {
     log_bad_day(olga, train_1, "02-10", 0)
-    report = olga.get("/lines/1/days/2027-02-10")
-    expect report.text_at("starts_at") == "2027-02-10T10:00:00.000Z"
+    report = olga.get("/lines/1/days/2026-02-10")
+    expect report.text_at("starts_at") == "2026-02-10T10:00:00.000Z"
     expect balance_of(report) == [1200, 0, 300, 900, 0]
-    expect log_output(olga, train_1, "02-28", 0).text_at("code") == "day_not_over"
+
+    unfinished = olga.put("/lines/1/outputs/2027-02-28", `{"tonnes":0}`)
+    expect unfinished.text_at("code") == "day_not_over"
   })
 }
 
 test "a report follows the length of a day on which the clocks change" {
   with_plant(["PLANT_TIME_ZONE=Europe/Oslo", "DAY_STARTS_AT=06:00"], (_, olga) => {
     for (day, next_day, ends_at, stop, capacity) in [
-      ("03-28", "03-29", "04", Period { year: 2026, from: "03-29T03", to: "03-29T06" }, 1150),
-      ("10-24", "10-25", "05", Period { year: 2026, from: "10-25T04", to: "10-25T07" }, 1250),
+      ("03-28", "03-29", "04", Period { from: "03-29T03", to: "03-29T06" }, 1150),
+      ("10-24", "10-25", "05", Period { from: "10-25T04", to: "10-25T07" }, 1250),
     ] {
       // The stop takes the day's last hour, and the next day's first two.
       expect log_limit(olga, stop).status() == 201
-      for each in [day, next_day] { _ = log_output(olga, train_1, each, 1000, year: 2026) }
+      for each in [day, next_day] { _ = log_output(olga, train_1, each, 1000) }
 
       report = olga.get("/lines/1/days/2026-{day}")
       expect report.text_at("ends_at") == "2026-{next_day}T{ends_at}:00:00.000Z"
@@ -716,10 +718,10 @@ test "a tie's odd tonne goes to the first item, and within one to the limit that
     expect olga.patch("/limits/1", `{"note":"A correction keeps its place."}`).status() == 200
     _ = log_output(olga, train_1, "02-10", 1)
 
-    report = olga.get("/lines/1/days/2027-02-10")
+    report = olga.get("/lines/1/days/2026-02-10")
     expect report.json_at("slices.0.limits_in_force") == "[1,2]"
     expect charges_of(report, 0) == shares
-    expect ranking_of(olga.get("/months/2027-02"), "by_cause", "cause") == by_cause
+    expect ranking_of(olga.get("/months/2026-02"), "by_cause", "cause") == by_cause
   })
 }
 
@@ -754,7 +756,7 @@ test "a month ranks equipment and causes, with what fixing each would have recov
     _ = log_output(olga, train_2, "02-27", 1210)
     log_bad_day(olga, train_1, "01-31", 0)
 
-    report = eve.get("/months/2027-02")
+    report = eve.get("/months/2026-02")
     expect balance_of(report) == [3600, 2360, 1200, 50, 10]
     expect ranking_of(report, "by_equipment", "equipment") == "Compressor 700/300, Pipeline 500/200"
     expect ranking_of(report, "by_cause", "cause") == "Low pressure 800/800, Trip 400/300"
@@ -764,18 +766,18 @@ test "a month ranks equipment and causes, with what fixing each would have recov
       == "Low pressure 500/200, Trip 400/300, Low pressure 300/0"
     expect report.int_at("days.size") == 3
     expect report.json_at("days.0.balance")
-      == eve.get("/lines/1/days/2027-02-01").json_at("balance")
+      == eve.get("/lines/1/days/2026-02-01").json_at("balance")
 
-    one_line = eve.get("/months/2027-02?line_id=1")
+    one_line = eve.get("/months/2026-02?line_id=1")
     expect balance_of(one_line) == [1200, 550, 600, 50, 0]
     expect ranking_of(one_line, "by_cause", "cause") == "Trip 400/300, Low pressure 200/200"
-    expect eve.get("/months/2027-02?line_id=9").status() == 404
+    expect eve.get("/months/2026-02?line_id=9").status() == 404
   })
 }
 
 test "each day of a month has its own capacity, in whatever order those were entered" {
   with_plant((eve, olga) => {
-    for (first_day, rate) in [("2027-02-20", 600), ("2027-02-10", 2400), ("2025-01-01", 300)] {
+    for (first_day, rate) in [("2026-02-20", 600), ("2026-02-10", 2400), ("2025-01-01", 300)] {
       expect set_capacity(eve, train_1, first_day, rate).status() == 204
     }
 
@@ -789,11 +791,11 @@ test "each day of a month has its own capacity, in whatever order those were ent
     ]
     for (day, _) in days { _ = log_output(olga, train_1, day, 550) }
 
-    month = eve.get("/months/2027-02")
+    month = eve.get("/months/2026-02")
     expect balance_of(month) == [6600, 2200, 3300, 1100, 0]
     expect ranking_of(month, "by_cause", "cause") == "Trip 3300/3300"
     for at, (day, expected) in days {
-      report = eve.get("/lines/1/days/2027-{day}")
+      report = eve.get("/lines/1/days/2026-{day}")
       expect balance_of(report) == expected
       expect month.json_at("days.{at}.balance") == report.json_at("balance")
     }
@@ -808,8 +810,8 @@ test "a month has the limits of its first and last hours, on either side of UTC"
     _ = log_limit(olga, Period { from: "03-01T04", to: "03-01T07" })
     for date in ["02-01", "02-28"] { _ = log_output(olga, train_1, date, 0) }
 
-    expect eve.get("/months/2027-02").int_at("balance.explained") == explained
-    expect eve.get("/lines/1/days/2027-{day}").int_at("balance.explained") == explained
+    expect eve.get("/months/2026-02").int_at("balance.explained") == explained
+    expect eve.get("/lines/1/days/2026-{day}").int_at("balance.explained") == explained
   })
 }
 
@@ -817,12 +819,12 @@ test "a day with no output is listed as missing, and isn't counted as lost" {
   with_plant((eve, olga) => {
     _ = log_limit(olga, Period { from: "02-01T00" })
     _ = log_output(olga, train_1, "02-01", 0)
-    _ = set_capacity(eve, train_2, "2027-02-03", 0)  // It's taken out of service.
+    _ = set_capacity(eve, train_2, "2026-02-03", 0)  // It's taken out of service.
 
-    report = eve.get("/months/2027-02")
+    report = eve.get("/months/2026-02")
     expect balance_of(report) == [1200, 0, 1200, 0, 0]
     expect report.int_at("missing_days.size") == 27 + 2
-    expect report.json_at("missing_days.0") == `{"line_id":1,"day":"2027-02-02"}`
+    expect report.json_at("missing_days.0") == `{"line_id":1,"day":"2026-02-02"}`
 
     // These are before the lines had a capacity, or haven't happened yet.
     for month in ["0001-01", "2025-12", "2027-03", "9999-12"] {
@@ -844,7 +846,7 @@ test "a month sees the logs at one moment, even while a limit moves between line
           expect olga.patch("/limits/1", json.object().int("line_id", line).finish()).status()
             == 200
         } else {
-          expect balance_of(eve.get("/months/2027-02")) == [2400, 0, 400, 2000, 0]
+          expect balance_of(eve.get("/months/2026-02")) == [2400, 0, 400, 2000, 0]
         }
       }
     }))
@@ -887,11 +889,9 @@ fn set_up_large_train() {
 
 // Returns the report for 2026-02-10, once the large train has these limits and this output.
 fn log_large_day(periods: [Period], output: Int) -> Reply {
-  for period in periods {
-    expect log_limit(admin(), Period { ..period, year: 2026 }).status() == 201
-  }
+  for period in periods { expect log_limit(admin(), period).status() == 201 }
 
-  expect log_output(admin(), train_1, "02-10", output, year: 2026).status() == 204
+  expect log_output(admin(), train_1, "02-10", output).status() == 204
   large_day()
 }
 
@@ -1426,12 +1426,12 @@ test "a plan's report adds up lines and days, and a job may be for one line" {
     _ = admin().post("/lines", named("Train 2"))
     _ = set_capacity(admin(), train_2, "2026-01-01", 12_000)
     for line in [train_1, train_2] {
-      _ = log_limit(admin(), Period { year: 2026, line, from: "01-31T12", to: "02-02T12" })
-      _ = log_output(admin(), line, "01-31", 6000, year: 2026)
-      _ = log_output(admin(), line, "02-01", 0, year: 2026)
+      _ = log_limit(admin(), Period { line, from: "01-31T12", to: "02-02T12" })
+      _ = log_output(admin(), line, "01-31", 6000)
+      _ = log_output(admin(), line, "02-01", 0)
     }
 
-    _ = log_output(admin(), train_2, "02-02", 6000, year: 2026)
+    _ = log_output(admin(), train_2, "02-02", 6000)
     _ = admin().post("/plans", plan_body("Plan", [`{"equipment_id":1,"line_id":1}`]))
 
     plant = admin().get("/plans/1/report?from=2026-01-31&to=2026-02-02")
@@ -1484,11 +1484,11 @@ test "a report names each job's equipment and cause, even if no limit has them" 
 test "an operator reads a plan's report, which follows the logs and changes no other report" {
   with_plant((eve, olga) => {
     log_bad_day(olga, train_1, "02-10", 550)
-    others = ["/months/2027-02", "/lines/1/days/2027-02-10", "/limits"]
+    others = ["/months/2026-02", "/lines/1/days/2026-02-10", "/limits"]
     before = others.map(path => olga.get(path).body)
 
     _ = eve.post("/plans", plan_body("May shutdown", [fix_compressor]))
-    path = "/plans/1/report?from=2027-02-01&to=2027-02-28"
+    path = "/plans/1/report?from=2026-02-01&to=2026-02-28"
     expect figures_of(olga.get(path)) == "400/300: 300/300/0"
     expect others.map(other => olga.get(other).body) == before
 
@@ -1568,7 +1568,7 @@ fn with_large_train(settings: [Str] = [], scene: fn(TestClient, TestClient)) {
 
 test "a day's own capacity is listed with its output, and isn't one of the line's" {
   with_large_train((eve, olga) => {
-    _ = log_output(eve, train_1, "02-09", 11_400, year: 2026)
+    _ = log_output(eve, train_1, "02-09", 11_400)
     expect log_with_capacity(eve, "02-10", 11_400, "11400").status() == 204
     expect log_with_capacity(eve, "02-11", 11_400, "null").status() == 204
     expect olga.get("/lines/1/outputs").json_at("items")
@@ -1611,7 +1611,7 @@ test "an operator can't add, change or remove a day's own capacity, but can corr
       log_with_capacity(olga, "02-09", 1, "12000"),
       log_with_capacity(olga, "02-10", 1, "11401"),
       log_with_capacity(olga, "02-10", 1, "null"),
-      log_output(olga, train_1, "02-11", 1, year: 2026),
+      log_output(olga, train_1, "02-11", 1),
       olga.delete("/lines/1/outputs/2026-02-10"),
       olga.delete("/lines/1/outputs/2026-02-11"),
     ] {
@@ -1634,7 +1634,7 @@ test "an operator who writes at the same time as an engineer never undoes their 
       0 => expect log_with_capacity(eve, "02-09", 200, "11400").status() == 204
       1 => expect log_with_capacity(olga, "02-09", 1, "11000").status() is 204 | 403
       2 => expect log_with_capacity(eve, "02-10", 300, "11500").status() == 204
-      3 => expect log_output(olga, train_1, "02-10", 1, year: 2026).status() is 204 | 403
+      3 => expect log_output(olga, train_1, "02-10", 1).status() is 204 | 403
       else => expect olga.delete("/lines/1/outputs/2026-02-10").status() is 204 | 403 | 404
     }))
 
@@ -1649,7 +1649,7 @@ test "a day's own capacity is for that line and day alone, and outlasts a new us
     _ = set_capacity(eve, train_2, "2026-01-01", 12_000)
     days = ["02-09", "02-10", "02-11"]
     for day in days {
-      for line in [train_1, train_2] { _ = log_output(eve, line, day, 11_400, year: 2026) }
+      for line in [train_1, train_2] { _ = log_output(eve, line, day, 11_400) }
     }
 
     other_line = eve.get("/months/2026-02?line_id=2").body
@@ -1707,7 +1707,7 @@ test "every report reads just as it would if the day's own capacity were the usu
       (1_000_000, 0),
     ] {
       _ = set_capacity(eve, train_1, "2026-02-10", own)
-      expect log_output(eve, train_1, "02-10", 5500, year: 2026).status() == 204
+      expect log_output(eve, train_1, "02-10", 5500).status() == 204
       expected = paths.map(path => eve.get(path).body)
 
       _ = set_capacity(eve, train_1, "2026-02-10", usual)
@@ -1814,12 +1814,12 @@ test "neither part of a tonne nor a slowdown that the line beat makes a day doub
   with_large_day(periods, 11_959, () => {
     // Five minutes cost 41 2/3 tonnes.
     _ = admin().patch("/limits/1", `{"ends_at":"2026-02-10T00:05:00Z"}`)
-    _ = log_limit(admin(), Period { year: 2026, from: "02-11T00", to: "02-11T06" })
-    _ = log_output(admin(), train_1, "02-11", 8000, year: 2026)
+    _ = log_limit(admin(), Period { from: "02-11T00", to: "02-11T06" })
+    _ = log_output(admin(), train_1, "02-11", 8000)
     expect admin().get("/lines/1/days/2026-02-11").int_at("implied_loss") == 5250
     expect doubtful_days() == "[]"
 
-    _ = log_output(admin(), train_1, "02-10", 11_960, year: 2026)
+    _ = log_output(admin(), train_1, "02-10", 11_960)
     expect doubtful_days() == "[{doubt(train_1, "02-10", 1)}]"
   })
 }
@@ -1835,11 +1835,11 @@ test "doubtful days are listed by line and then day, and stops that overlap coun
       (train_1, "02-10", 6000),
     ] {
       for (equipment, from, to) in [(compressor, "00", "08"), (pipeline, "04", "12")] {
-        stop = Period { year: 2026, line, equipment, from: "{day}T{from}", to: "{day}T{to}" }
+        stop = Period { line, equipment, from: "{day}T{from}", to: "{day}T{to}" }
         expect log_limit(admin(), stop).status() == 201
       }
 
-      _ = log_output(admin(), line, day, output, year: 2026)
+      _ = log_output(admin(), line, day, output)
     }
 
     all = [
@@ -1925,7 +1925,7 @@ fn Logs.enter(edit self, client: TestClient, entry: Entry) {
       expect status == if @capacities.swap_remove((line, day)) is none { 404 } else { 204 }
     }
     :output(line, day, some(tonnes)) => {
-      expect log_output(client, line, day.date[5..], tonnes, year: 2026).status() == 204
+      expect log_output(client, line, day.date[5..], tonnes).status() == 204
       @outputs[(line, day)] = (tonnes, none)
     }
     :output_with_capacity(line, day, tonnes, hourly) => {
@@ -2094,9 +2094,9 @@ test "a stranger can't read the plant's records or write to them" {
   with_plant((_, olga) => {
     log_bad_day(olga, train_1, "02-10", 550)
     paths = [
-      "/lines", "/lines/1/capacities", "/lines/1/outputs", "/lines/1/days/2027-02-10", "/equipment",
-      "/causes", "/limits", "/limits/1", "/months/2027-02", "/accounts", "/plans", "/plans/1",
-      "/plans/1/report?from=2027-02-10&to=2027-02-10",
+      "/lines", "/lines/1/capacities", "/lines/1/outputs", "/lines/1/days/2026-02-10", "/equipment",
+      "/causes", "/limits", "/limits/1", "/months/2026-02", "/accounts", "/plans", "/plans/1",
+      "/plans/1/report?from=2026-02-10&to=2026-02-10",
     ]
     for stranger in [anonymous(), with_token("mal", "a token that was never issued")] {
       for path in paths { expect stranger.get(path).status() == 401 }
@@ -2109,7 +2109,7 @@ test "a stranger can't read the plant's records or write to them" {
 test "no write is saved after its token has ended, whenever it began" {
   with_plant((eve, olga) => {
     log_bad_day(olga, train_1, "02-10", 550)
-    _ = set_capacity(eve, train_1, "2027-01-01", 900)
+    _ = set_capacity(eve, train_1, "2026-01-15", 900)
     account = add_account(admin(), "mal", "admin")
     stop = Stop { line: 2, item: 1, hourly: 0, day: :day_after, offset: 0, hours: 1 }
     writes: List<(Text, Text, Text)> = [
@@ -2118,10 +2118,10 @@ test "no write is saved after its token has ended, whenever it began" {
       ("POST", "/lines", named("New")),
       ("POST", "/equipment", named("New")),
       ("POST", "/causes", named("New")),
-      ("PUT", "/lines/1/capacities/2027-02-01", `{"tonnes_per_day":1}`),
-      ("DELETE", "/lines/1/capacities/2027-01-01", `{}`),
-      ("PUT", "/lines/1/outputs/2027-02-11", `{"tonnes":1}`),
-      ("DELETE", "/lines/1/outputs/2027-02-10", `{}`),
+      ("PUT", "/lines/1/capacities/2026-02-01", `{"tonnes_per_day":1}`),
+      ("DELETE", "/lines/1/capacities/2026-01-15", `{}`),
+      ("PUT", "/lines/1/outputs/2026-02-11", `{"tonnes":1}`),
+      ("DELETE", "/lines/1/outputs/2026-02-10", `{}`),
       ("POST", "/limits", stop.body()),
       ("PATCH", "/limits/1", `{"tonnes_per_day":1}`),
       ("DELETE", "/limits/2", `{}`),
@@ -2147,19 +2147,19 @@ fn set_up_crew(name: Str) -> Customer {
   line = engineer.post("/lines", named(name)).int_at("id")
   equipment = engineer.post("/equipment", named(name)).int_at("id")
   cause = engineer.post("/causes", named(name)).int_at("id")
-  for day in ["2026-01-01", "2027-01-01", "2027-02-01"] {
+  for day in ["2025-01-01", "2026-01-01", "2026-02-01"] {
     _ = set_capacity(engineer, line, day, 1200)
   }
 
-  _ = engineer.delete("/lines/{line}/capacities/2027-02-01")
+  _ = engineer.delete("/lines/{line}/capacities/2026-02-01")
   _ = log_limit(operator, Period { line, equipment, cause, from: "02-10T04" })
   for day in ["02-10", "02-11"] { _ = log_output(operator, line, day, 0) }
   for client in [engineer, operator] {
-    _ = client.put("/lines/{line}/outputs/2027-02-12", `{"tonnes":0,"capacity_per_day":1100}`)
+    _ = client.put("/lines/{line}/outputs/2026-02-12", `{"tonnes":0,"capacity_per_day":1100}`)
   }
 
-  _ = operator.get("/lines/{line}/days/2027-02-10")
-  _ = operator.get("/months/2027-02")
+  _ = operator.get("/lines/{line}/days/2026-02-10")
+  _ = operator.get("/months/2026-02")
   _ = engineer.post("/causes", named("{name} again"))
   job = json.object()
     .int("equipment_id", equipment)
@@ -2170,7 +2170,7 @@ fn set_up_crew(name: Str) -> Customer {
   plan = engineer.post("/plans", plan_body(name, [job])).int_at("id")
   _ = engineer.patch("/plans/{plan}", plan_body("{name} again", [job, job]))
   _ = engineer.post("/plans", plan_body("{name} too", [job]))
-  _ = operator.get("/plans/{plan}/report?from=2027-02-01&to=2027-02-28&line_id={line}")
+  _ = operator.get("/plans/{plan}/report?from=2026-02-01&to=2026-02-28&line_id={line}")
   for path in ["/causes", "/lines/{line}/capacities", "/lines/{line}/outputs", "/plans"] {
     after = operator.get("{path}?limit=1").text_at("next")
     expect operator.get("{path}?after={after}").status() == 200
@@ -2251,8 +2251,8 @@ table filters_of(route: Str) -> [Str] {
 }
 
 table good_value(route: Str, name: Str) -> Str {
-  "/limits" | "from" or "to" => "2027-02-10T06:00:00Z"
-  _         | "from" or "to" => "2027-02-10"
+  "/limits" | "from" or "to" => "2026-02-10T06:00:00Z"
+  _         | "from" or "to" => "2026-02-10"
   _         | "has_end"      => "true"
   _         | "limit"        => "1000"
   _         | _              => "1"
@@ -2272,10 +2272,10 @@ test "the reports and every list take their own query names with a value, and re
       path = route
         .replace(":line_id", "1")
         .replace(":id", "1")
-        .replace(":day", "2027-02-10")
-        .replace(":month", "2027-02")
+        .replace(":day", "2026-02-10")
+        .replace(":month", "2026-02")
       dates: List<Text> = if route == "/plans/:id/report" {
-        ["from=2027-02-10", "to=2027-02-10"]
+        ["from=2026-02-10", "to=2026-02-10"]
       } else {
         []
       }
