@@ -312,28 +312,35 @@ test "engineers list equipment and causes, each under a name of its own" {
 
 // ## Limits
 
-// The ids that `with_plant` gives out.
+// The ids that `set_up_plant` gives out.
 const train_1 = 1
 const train_2 = 2
 const compressor = 1
 const pipeline = 2
+const fans = 3
 const trip = 1
 const low_pressure = 2
+const fouling = 3
 
-// Runs a scene with an engineer and an operator. Each train can make 1,200 tonnes a day, or 50 an
-// hour. The clock starts on 2027-03-01, just after 09:00 UTC.
+// Each train can make 12,000 tonnes a day, or 500 an hour, from the start of 2026.
+fn set_up_plant() {
+  for name in ["Train 1", "Train 2"] {
+    line = admin().post("/lines", named(name)).int_at("id")
+    expect set_capacity(admin(), line, "2026-01-01", 12_000).status() == 204
+  }
+
+  _ = admin().post("/equipment", named("Compressor"))
+  _ = admin().post("/equipment", `{"name":"Pipeline","kind":"gas_supply"}`)
+  _ = admin().post("/equipment", named("Fans"))
+  for name in ["Trip", "Low pressure", "Fouling"] { _ = admin().post("/causes", named(name)) }
+}
+
+// Runs a scene on that plant with an engineer and an operator, whose accounts are 2 and 3. The
+// clock starts on 2027-03-01, just after 09:00 UTC.
 fn with_plant(settings: [Str] = [], scene: fn(TestClient, TestClient)) {
   with_server_set_to(settings, () => {
-    eve = add_person("eve", "engineer")
-    for name in ["Train 1", "Train 2"] {
-      line = eve.post("/lines", named(name)).int_at("id")
-      expect set_capacity(eve, line, "2026-01-01", 1200).status() == 204
-    }
-
-    _ = eve.post("/equipment", named("Compressor"))
-    _ = eve.post("/equipment", `{"name":"Pipeline","kind":"gas_supply"}`)
-    for name in ["Trip", "Low pressure"] { _ = eve.post("/causes", named(name)) }
-    scene(eve, add_person("olga", "operator"))
+    set_up_plant()
+    scene(add_person("eve", "engineer"), add_person("olga", "operator"))
   })
 }
 
@@ -586,7 +593,7 @@ fn log_bad_day(client: TestClient, line: Int, day: Str, output: Int) {
     line,
     equipment: pipeline,
     cause: low_pressure,
-    rate: 600,
+    rate: 6000,
     from: "{day}T08",
     to: "{day}T20",
   }
@@ -604,9 +611,9 @@ fn balance_of(report: Reply) -> List<Int> {
 
 test "a day's report charges each slice to its tightest limit" {
   with_plant((_, olga) => {
-    log_bad_day(olga, train_1, "02-10", 550)
+    log_bad_day(olga, train_1, "02-10", 5500)
     report = olga.get("/lines/1/days/2026-02-10")
-    expect balance_of(report) == [1200, 550, 600, 50, 0] and report.int_at("slices.size") == 5
+    expect balance_of(report) == [12_000, 5500, 6000, 500, 0] and report.int_at("slices.size") == 5
     expect report.json_at("slices.0.charges") == "[]"
 
     expect report.text_at("slices.2.starts_at") == "2026-02-10T08:00:00.000Z"
@@ -614,18 +621,18 @@ test "a day's report charges each slice to its tightest limit" {
     expect report.json_at("slices.2.limits_in_force") == "[1,2]"
     expect report.int_at("slices.2.charges.size") == 1
     expect report.text_at("slices.2.charges.0.equipment.name") == "Compressor"
-    expect report.int_at("slices.2.charges.0.tonnes") == 200
+    expect report.int_at("slices.2.charges.0.tonnes") == 2000
 
-    expect report.int_at("slices.3.allowed_tonnes_per_day") == 600
+    expect report.int_at("slices.3.allowed_tonnes_per_day") == 6000
     expect report.int_at("slices.3.charges.0.limit_id") == 2
     expect report.text_at("slices.3.charges.0.cause.name") == "Low pressure"
-    expect report.int_at("slices.3.charges.0.tonnes") == 200
+    expect report.int_at("slices.3.charges.0.tonnes") == 2000
   })
 }
 
 test "a day with no output has no report" {
   with_plant((_, olga) => {
-    log_bad_day(olga, train_1, "02-10", 550)
+    log_bad_day(olga, train_1, "02-10", 5500)
     for path in ["1/days/2026-02-11", "2/days/2026-02-10", "1/days/9999-12-31"] {
       expect olga.get("/lines/{path}").text_at("code") == "no_output"
     }
@@ -640,31 +647,31 @@ test "a limit counts on each day that it touches, on its own line alone" {
     _ = log_limit(olga, Period { line: train_2, from: "01-05T00" })
     for (day, explained) in [
       ("02-08", 0),
-      ("02-09", 100),
-      ("02-10", 1200),
-      ("02-11", 150),
+      ("02-09", 1000),
+      ("02-10", 12_000),
+      ("02-11", 1500),
       ("02-12", 0),
     ] {
       for line in [train_1, train_2] { _ = log_output(olga, line, day, 0) }
       expect olga.get("/lines/1/days/2026-{day}").int_at("balance.explained") == explained
-      expect olga.get("/lines/2/days/2026-{day}").int_at("balance.explained") == 1200
+      expect olga.get("/lines/2/days/2026-{day}").int_at("balance.explained") == 12_000
     }
   })
 }
 
 test "a report follows corrections, and a new capacity leaves earlier days alone" {
   with_plant((eve, olga) => {
-    log_bad_day(olga, train_1, "02-10", 900)
+    log_bad_day(olga, train_1, "02-10", 9000)
     path = "/lines/1/days/2026-02-10"
-    expect balance_of(olga.get(path)) == [1200, 900, 300, 0, 0]
-    expect olga.get(path).int_at("implied_loss") == 600
+    expect balance_of(olga.get(path)) == [12_000, 9000, 3000, 0, 0]
+    expect olga.get(path).int_at("implied_loss") == 6000
 
     _ = olga.delete("/limits/2")
-    _ = set_capacity(eve, train_1, "2026-02-11", 800)
-    expect olga.get(path).int_at("implied_loss") == 400
+    _ = set_capacity(eve, train_1, "2026-02-11", 8000)
+    expect olga.get(path).int_at("implied_loss") == 4000
 
-    _ = set_capacity(eve, train_1, "2026-02-10", 850)
-    expect balance_of(olga.get(path)) == [850, 900, 0, 0, 50]
+    _ = set_capacity(eve, train_1, "2026-02-10", 8500)
+    expect balance_of(olga.get(path)) == [8500, 9000, 0, 0, 500]
   })
 }
 
@@ -673,7 +680,7 @@ test "days follow the plant's time zone and starting time" {
     log_bad_day(olga, train_1, "02-10", 0)
     report = olga.get("/lines/1/days/2026-02-10")
     expect report.text_at("starts_at") == "2026-02-10T10:00:00.000Z"
-    expect balance_of(report) == [1200, 0, 300, 900, 0]
+    expect balance_of(report) == [12_000, 0, 3000, 9000, 0]
 
     unfinished = olga.put("/lines/1/outputs/2027-02-28", `{"tonnes":0}`)
     expect unfinished.text_at("code") == "day_not_over"
@@ -683,30 +690,30 @@ test "days follow the plant's time zone and starting time" {
 test "a report follows the length of a day on which the clocks change" {
   with_plant(["PLANT_TIME_ZONE=Europe/Oslo", "DAY_STARTS_AT=06:00"], (_, olga) => {
     for (day, next_day, ends_at, stop, capacity) in [
-      ("03-28", "03-29", "04", Period { from: "03-29T03", to: "03-29T06" }, 1150),
-      ("10-24", "10-25", "05", Period { from: "10-25T04", to: "10-25T07" }, 1250),
+      ("03-28", "03-29", "04", Period { from: "03-29T03", to: "03-29T06" }, 11_500),
+      ("10-24", "10-25", "05", Period { from: "10-25T04", to: "10-25T07" }, 12_500),
     ] {
       // The stop takes the day's last hour, and the next day's first two.
       expect log_limit(olga, stop).status() == 201
-      for each in [day, next_day] { _ = log_output(olga, train_1, each, 1000) }
+      for each in [day, next_day] { _ = log_output(olga, train_1, each, 10_000) }
 
       report = olga.get("/lines/1/days/2026-{day}")
       expect report.text_at("ends_at") == "2026-{next_day}T{ends_at}:00:00.000Z"
-      expect balance_of(report) == [capacity, 1000, 50, capacity - 1050, 0]
+      expect balance_of(report) == [capacity, 10_000, 500, capacity - 10_500, 0]
 
       next = olga.get("/lines/1/days/2026-{next_day}")
       expect next.text_at("starts_at") == report.text_at("ends_at")
-      expect balance_of(next) == [1200, 1000, 100, 100, 0]
+      expect balance_of(next) == [12_000, 10_000, 1000, 1000, 0]
       expect balance_of(olga.get("/months/2026-{day[..2]}"))
-        == [capacity + 1200, 2000, 150, capacity - 950, 0]
+        == [capacity + 12_000, 20_000, 1500, capacity - 9500, 0]
     }
   })
 }
 
 test "a tie's odd tonne goes to the first item, and within one to the limit that was logged first" {
   (item, shares, by_cause) = each(
-    (pipeline, [(1, 599), (2, 600)], "Trip 600/0, Low pressure 599/0"),
-    (compressor, [(1, 600), (2, 599)], "Low pressure 600/0, Trip 599/0"),
+    (pipeline, [(1, 5999), (2, 6000)], "Trip 6000/0, Low pressure 5999/0"),
+    (compressor, [(1, 6000), (2, 5999)], "Low pressure 6000/0, Trip 5999/0"),
   )
   with_plant((_, olga) => {
     // The first to be logged is the last to start and to end, and has the higher cause.
@@ -739,7 +746,7 @@ fn ranking_of(report: Reply, list: Str, part: Str) -> Text {
 
 test "a month ranks equipment and causes, with what fixing each would have recovered" {
   with_plant((eve, olga) => {
-    log_bad_day(olga, train_1, "02-01", 550)
+    log_bad_day(olga, train_1, "02-01", 5500)
 
     // On the other train, the compressor and the gas supply tie at half rate for a day.
     for equipment in [compressor, pipeline] {
@@ -747,53 +754,54 @@ test "a month ranks equipment and causes, with what fixing each would have recov
         line: train_2,
         equipment,
         cause: low_pressure,
-        rate: 600,
+        rate: 6000,
         from: "02-28T00",
       })
     }
 
-    _ = log_output(olga, train_2, "02-28", 600)
-    _ = log_output(olga, train_2, "02-27", 1210)
+    _ = log_output(olga, train_2, "02-28", 6000)
+    _ = log_output(olga, train_2, "02-27", 12_100)
     log_bad_day(olga, train_1, "01-31", 0)
 
     report = eve.get("/months/2026-02")
-    expect balance_of(report) == [3600, 2360, 1200, 50, 10]
-    expect ranking_of(report, "by_equipment", "equipment") == "Compressor 700/300, Pipeline 500/200"
-    expect ranking_of(report, "by_cause", "cause") == "Low pressure 800/800, Trip 400/300"
+    expect balance_of(report) == [36_000, 23_600, 12_000, 500, 100]
+    expect ranking_of(report, "by_equipment", "equipment")
+      == "Compressor 7000/3000, Pipeline 5000/2000"
+    expect ranking_of(report, "by_cause", "cause") == "Low pressure 8000/8000, Trip 4000/3000"
     expect ranking_of(report, "by_equipment_and_cause", "equipment")
-      == "Pipeline 500/200, Compressor 400/300, Compressor 300/0"
+      == "Pipeline 5000/2000, Compressor 4000/3000, Compressor 3000/0"
     expect ranking_of(report, "by_equipment_and_cause", "cause")
-      == "Low pressure 500/200, Trip 400/300, Low pressure 300/0"
+      == "Low pressure 5000/2000, Trip 4000/3000, Low pressure 3000/0"
     expect report.int_at("days.size") == 3
     expect report.json_at("days.0.balance")
       == eve.get("/lines/1/days/2026-02-01").json_at("balance")
 
     one_line = eve.get("/months/2026-02?line_id=1")
-    expect balance_of(one_line) == [1200, 550, 600, 50, 0]
-    expect ranking_of(one_line, "by_cause", "cause") == "Trip 400/300, Low pressure 200/200"
+    expect balance_of(one_line) == [12_000, 5500, 6000, 500, 0]
+    expect ranking_of(one_line, "by_cause", "cause") == "Trip 4000/3000, Low pressure 2000/2000"
     expect eve.get("/months/2026-02?line_id=9").status() == 404
   })
 }
 
 test "each day of a month has its own capacity, in whatever order those were entered" {
   with_plant((eve, olga) => {
-    for (first_day, rate) in [("2026-02-20", 600), ("2026-02-10", 2400), ("2025-01-01", 300)] {
+    for (first_day, rate) in [("2026-02-20", 6000), ("2026-02-10", 24_000), ("2025-01-01", 3000)] {
       expect set_capacity(eve, train_1, first_day, rate).status() == 204
     }
 
-    // This holds the line back only while it's rated above 900.
-    _ = log_limit(olga, Period { rate: 900, from: "02-01T00" })
+    // This holds the line back only while it's rated above 9000.
+    _ = log_limit(olga, Period { rate: 9000, from: "02-01T00" })
     days = [
-      ("02-09", [1200, 550, 300, 350, 0]),
-      ("02-10", [2400, 550, 1500, 350, 0]),
-      ("02-19", [2400, 550, 1500, 350, 0]),
-      ("02-20", [600, 550, 0, 50, 0]),
+      ("02-09", [12_000, 5500, 3000, 3500, 0]),
+      ("02-10", [24_000, 5500, 15_000, 3500, 0]),
+      ("02-19", [24_000, 5500, 15_000, 3500, 0]),
+      ("02-20", [6000, 5500, 0, 500, 0]),
     ]
-    for (day, _) in days { _ = log_output(olga, train_1, day, 550) }
+    for (day, _) in days { _ = log_output(olga, train_1, day, 5500) }
 
     month = eve.get("/months/2026-02")
-    expect balance_of(month) == [6600, 2200, 3300, 1100, 0]
-    expect ranking_of(month, "by_cause", "cause") == "Trip 3300/3300"
+    expect balance_of(month) == [66_000, 22_000, 33_000, 11_000, 0]
+    expect ranking_of(month, "by_cause", "cause") == "Trip 33000/33000"
     for at, (day, expected) in days {
       report = eve.get("/lines/1/days/2026-{day}")
       expect balance_of(report) == expected
@@ -804,7 +812,8 @@ test "each day of a month has its own capacity, in whatever order those were ent
 
 test "a month has the limits of its first and last hours, on either side of UTC" {
   // February runs from 16:00 UTC on 01-31 in Perth, and until 06:00 UTC on 03-01 in Chicago.
-  (zone, day, explained) = each(("Australia/Perth", "02-01", 50), ("America/Chicago", "02-28", 100))
+  (zone, day, explained) =
+    each(("Australia/Perth", "02-01", 500), ("America/Chicago", "02-28", 1000))
   with_plant(["PLANT_TIME_ZONE={zone}"], (eve, olga) => {
     _ = log_limit(olga, Period { from: "01-31T15", to: "01-31T17" })
     _ = log_limit(olga, Period { from: "03-01T04", to: "03-01T07" })
@@ -822,7 +831,7 @@ test "a day with no output is listed as missing, and isn't counted as lost" {
     _ = set_capacity(eve, train_2, "2026-02-03", 0)  // It's taken out of service.
 
     report = eve.get("/months/2026-02")
-    expect balance_of(report) == [1200, 0, 1200, 0, 0]
+    expect balance_of(report) == [12_000, 0, 12_000, 0, 0]
     expect report.int_at("missing_days.size") == 27 + 2
     expect report.json_at("missing_days.0") == `{"line_id":1,"day":"2026-02-02"}`
 
@@ -846,7 +855,7 @@ test "a month sees the logs at one moment, even while a limit moves between line
           expect olga.patch("/limits/1", json.object().int("line_id", line).finish()).status()
             == 200
         } else {
-          expect balance_of(eve.get("/months/2026-02")) == [2400, 0, 400, 2000, 0]
+          expect balance_of(eve.get("/months/2026-02")) == [24_000, 0, 4000, 20_000, 0]
         }
       }
     }))
@@ -877,16 +886,6 @@ fn expect_refusal(settings: Str, name: Str, stored: Str) {
   expect server.stderr().contains(name) and server.stderr().contains(stored)
 }
 
-// Adds a line that can make 12,000 tonnes a day.
-fn set_up_large_train() {
-  _ = admin().post("/lines", named("Train 1"))
-  expect set_capacity(admin(), train_1, "2026-01-01", 12_000).status() == 204
-  _ = admin().post("/equipment", named("Compressor"))
-  _ = admin().post("/equipment", `{"name":"Pipeline","kind":"gas_supply"}`)
-  _ = admin().post("/equipment", named("Fans"))
-  for name in ["Trip", "Low pressure", "Fouling"] { _ = admin().post("/causes", named(name)) }
-}
-
 // Returns the report for 2026-02-10, once the large train has these limits and this output.
 fn log_large_day(periods: [Period], output: Int) -> Reply {
   for period in periods { expect log_limit(admin(), period).status() == 201 }
@@ -900,7 +899,7 @@ fn large_day() -> Reply { admin().get("/lines/1/days/2026-02-10") }
 test "a restart without the clock's settings keeps them, and one with others is refused" {
   without_server(() => {
     while_started_with(perth, () => {
-      set_up_large_train()
+      set_up_plant()
       report = log_large_day([Period { from: "02-09T22", to: "02-10T00" }], 11_000)
       expect balance_of(report) == [12_000, 11_000, 1000, 0, 0]
     })
@@ -946,7 +945,7 @@ test "the clock can be changed on purpose, as README.md says" {
   without_server([stored, change], () => {
     expect_refusal("PLANT_TIME_ZONE=UTC", "PLANT_TIME_ZONE", "Asia/Qatar")
     while_started_with("DAY_STARTS_AT=07:00", () => {
-      set_up_large_train()
+      set_up_plant()
       expect log_large_day([], 0).text_at("starts_at") == "2026-02-10T04:00:00.000Z"
     })
   })
@@ -986,7 +985,7 @@ test "no restart moves a day, whatever its settings" (first: Startup, later: Res
   starts_at = time.format(midnight + day_start.after_midnight - zone.offset)
   without_server(() => {
     while_started_with(first.settings(), () => {
-      set_up_large_train()
+      set_up_plant()
       expect log_large_day([], 0).text_at("starts_at") == starts_at
     })
 
@@ -1007,9 +1006,6 @@ test "no restart moves a day, whatever its settings" (first: Startup, later: Res
 
 // ## Ties and stops
 
-const fans = 3
-const fouling = 3
-
 fn large_ranking() -> Text {
   ranking_of(admin().get("/months/2026-02"), "by_equipment", "equipment")
 }
@@ -1023,8 +1019,7 @@ fn charges_of(report: Reply, slice: Int) -> List<(Int, Int)> {
 }
 
 test "two items that tie all day share equally, though one is logged anew each hour" {
-  with_server(() => {
-    set_up_large_train()
+  with_plant((_, _) => {
     hours = List.filled_by(25, hour => "02-{10 + hour / 24}T{(hour % 24).zero_pad(2)}")
     hourly = List.filled_by(24, at => {
       Period { equipment: pipeline, rate: 11_976, from: hours[at], to: hours[at + 1] }
@@ -1040,8 +1035,7 @@ test "an item with two tied limits pays one share, and charges are listed as the
     (0, [(1, 3000), (2, 6000), (3, 3000)], "Compressor 6000/0, Pipeline 6000/0"),
     (11_991, [(1, 3), (2, 4), (3, 2)], "Compressor 5/0, Pipeline 4/0"),
   )
-  with_server(() => {
-    set_up_large_train()
+  with_plant((_, _) => {
     periods = [(compressor, trip), (pipeline, low_pressure), (compressor, fouling)].map(
       ((equipment, cause)) => Period { equipment, cause, rate, from: "02-10T00", to: "02-11T00" }
     )
@@ -1052,8 +1046,7 @@ test "an item with two tied limits pays one share, and charges are listed as the
 }
 
 test "a stop is charged in full before a slowdown that the line beat" {
-  with_server(() => {
-    set_up_large_train()
+  with_plant((_, _) => {
     periods = [
       Period { from: "02-10T00", to: "02-10T12" },
       Period { equipment: fans, rate: 9000, from: "02-10T12", to: "02-11T00" },
@@ -1068,8 +1061,7 @@ test "a stop is charged in full before a slowdown that the line beat" {
 }
 
 test "slowdowns share what a stop leaves of the shortfall, and gains are counted as before" {
-  with_server(() => {
-    set_up_large_train()
+  with_plant((_, _) => {
     periods = [
       Period { from: "02-10T00", to: "02-10T06" },
       Period { equipment: fans, rate: 6000, from: "02-10T06", to: "02-10T12" },
@@ -1328,8 +1320,7 @@ fn large_limit(equipment: Int, rate: Int, from: Str, to: Str) -> Period {
 
 // Runs a scene on the large train's day, with a plan 1 for `try_jobs` to change.
 fn with_large_day(periods: [Period], output: Int, scene: fn()) {
-  with_server(() => {
-    set_up_large_train()
+  with_plant((_, _) => {
     _ = log_large_day(periods, output)
     expect admin().post("/plans", plan_body("Plan", [fix_compressor])).status() == 201
     scene()
@@ -1421,10 +1412,7 @@ test "if the line beat its limits, a plan's gain is counted from what it really 
 }
 
 test "a plan's report adds up lines and days, and a job may be for one line" {
-  with_server(() => {
-    set_up_large_train()
-    _ = admin().post("/lines", named("Train 2"))
-    _ = set_capacity(admin(), train_2, "2026-01-01", 12_000)
+  with_plant((_, _) => {
     for line in [train_1, train_2] {
       _ = log_limit(admin(), Period { line, from: "01-31T12", to: "02-02T12" })
       _ = log_output(admin(), line, "01-31", 6000)
@@ -1483,17 +1471,17 @@ test "a report names each job's equipment and cause, even if no limit has them" 
 
 test "an operator reads a plan's report, which follows the logs and changes no other report" {
   with_plant((eve, olga) => {
-    log_bad_day(olga, train_1, "02-10", 550)
+    log_bad_day(olga, train_1, "02-10", 5500)
     others = ["/months/2026-02", "/lines/1/days/2026-02-10", "/limits"]
     before = others.map(path => olga.get(path).body)
 
     _ = eve.post("/plans", plan_body("May shutdown", [fix_compressor]))
     path = "/plans/1/report?from=2026-02-01&to=2026-02-28"
-    expect figures_of(olga.get(path)) == "400/300: 300/300/0"
+    expect figures_of(olga.get(path)) == "4000/3000: 3000/3000/0"
     expect others.map(other => olga.get(other).body) == before
 
     _ = olga.delete("/limits/2")
-    expect figures_of(olga.get(path)) == "400/400: 400/400/0"
+    expect figures_of(olga.get(path)) == "4000/4000: 4000/4000/0"
 
     _ = eve.delete("/plans/1")
     expect olga.get(path).status() == 404
@@ -1558,16 +1546,8 @@ fn listed_outputs() -> Text {
   entries.join(", ")
 }
 
-// Runs a scene on the large train, with an engineer and an operator.
-fn with_large_train(settings: [Str] = [], scene: fn(TestClient, TestClient)) {
-  with_server_set_to(settings, () => {
-    set_up_large_train()
-    scene(add_person("eve", "engineer"), add_person("olga", "operator"))
-  })
-}
-
 test "a day's own capacity is listed with its output, and isn't one of the line's" {
-  with_large_train((eve, olga) => {
+  with_plant((eve, olga) => {
     _ = log_output(eve, train_1, "02-09", 11_400)
     expect log_with_capacity(eve, "02-10", 11_400, "11400").status() == 204
     expect log_with_capacity(eve, "02-11", 11_400, "null").status() == 204
@@ -1581,7 +1561,7 @@ test "a day's own capacity is listed with its output, and isn't one of the line'
 }
 
 test "a bad capacity is refused, and a good one still needs an ended day with a usual capacity" {
-  with_large_train((eve, _) => {
+  with_plant((eve, _) => {
     _ = log_with_capacity(eve, "02-10", 11_400, "11400")
     for bad in ["-1", "1000001", "11400.5", `"hot"`, `"11400"`, `""`, "true", "[]"] {
       expect_bad_field(log_with_capacity(eve, "02-10", 9000, bad), "capacity_per_day")
@@ -1600,7 +1580,7 @@ test "a bad capacity is refused, and a good one still needs an ended day with a 
 }
 
 test "an operator can't add, change or remove a day's own capacity, but can correct its tonnes" {
-  with_large_train((eve, olga) => {
+  with_plant((eve, olga) => {
     expect log_with_capacity(olga, "02-09", 100, "null").status() == 204
     expect log_with_capacity(eve, "02-10", 200, "11400").status() == 204
     expect log_with_capacity(admin(), "02-11", 300, "0").status() == 204
@@ -1628,7 +1608,7 @@ test "an operator can't add, change or remove a day's own capacity, but can corr
 }
 
 test "an operator who writes at the same time as an engineer never undoes their capacity" {
-  with_large_train((eve, olga) => {
+  with_plant((eve, olga) => {
     _ = log_with_capacity(eve, "02-09", 100, "11000")
     _ = simulate(only: [], () => tasks.map_index(5, task => match task {
       0 => expect log_with_capacity(eve, "02-09", 200, "11400").status() == 204
@@ -1644,9 +1624,7 @@ test "an operator who writes at the same time as an engineer never undoes their 
 }
 
 test "a day's own capacity is for that line and day alone, and outlasts a new usual one" {
-  with_large_train((eve, _) => {
-    _ = eve.post("/lines", named("Train 2"))
-    _ = set_capacity(eve, train_2, "2026-01-01", 12_000)
+  with_plant((eve, _) => {
     days = ["02-09", "02-10", "02-11"]
     for day in days {
       for line in [train_1, train_2] { _ = log_output(eve, line, day, 11_400) }
@@ -1676,7 +1654,7 @@ fn log_trip_and_low_pressure() {
 }
 
 test "a day's own capacity is used in its report, its month and a plan's report" {
-  with_large_train((eve, _) => {
+  with_plant((eve, _) => {
     log_trip_and_low_pressure()
     expect log_with_capacity(eve, "02-10", 5500, "10800").status() == 204
     expect balance_of(large_day()) == [10_800, 5500, 5200, 100, 0]
@@ -1688,7 +1666,7 @@ test "a day's own capacity is used in its report, its month and a plan's report"
 }
 
 test "every report reads just as it would if the day's own capacity were the usual one" {
-  with_large_train((eve, _) => {
+  with_plant((eve, _) => {
     log_trip_and_low_pressure()
     paths = [
       "/lines/1/days/2026-02-10", "/months/2026-02",
@@ -1718,7 +1696,7 @@ test "every report reads just as it would if the day's own capacity were the usu
 }
 
 test "a limit keeps its rate, so it's only charged if the day's own capacity is above that" {
-  with_large_train((eve, _) => {
+  with_plant((eve, _) => {
     _ = log_large_day([large_limit(fans, 12_000, "02-10T00", "02-11T00")], 11_500)
     _ = log_with_capacity(eve, "02-10", 11_500, "12600")
     expect balance_of(large_day()) == [12_600, 11_500, 600, 500, 0]
@@ -1736,7 +1714,7 @@ test "an output that's sent again without a capacity returns its day to the usua
     (false, `{"tonnes":300,"capacity_per_day":null}`),
     (true, `{"tonnes":300}`),
   )
-  with_large_train((eve, _) => {
+  with_plant((eve, _) => {
     _ = log_with_capacity(eve, "02-10", 300, "0")
     expect balance_of(large_day()) == [0, 300, 0, 0, 300] and listed_outputs() == "300 of 0"
 
@@ -1748,7 +1726,7 @@ test "an output that's sent again without a capacity returns its day to the usua
 }
 
 test "a day's own capacity follows the day's length" {
-  with_large_train(["PLANT_TIME_ZONE=America/Chicago"], (eve, _) => {
+  with_plant(["PLANT_TIME_ZONE=America/Chicago"], (eve, _) => {
     _ = log_with_capacity(eve, "03-08", 11_000, "11520")
     expect balance_of(eve.get("/lines/1/days/2026-03-08")) == [11_040, 11_000, 0, 40, 0]
   })
@@ -1826,8 +1804,6 @@ test "neither part of a tonne nor a slowdown that the line beat makes a day doub
 
 test "doubtful days are listed by line and then day, and stops that overlap count once" {
   with_large_day([], 0, () => {
-    _ = admin().post("/lines", named("Train 2"))
-    _ = set_capacity(admin(), train_2, "2026-01-01", 12_000)
     for (line, day, output) in [
       (train_2, "02-11", 6500),
       (train_2, "02-10", 8000),
@@ -2024,14 +2000,23 @@ fn Logs.check_month(self, client: TestClient, month: Str) {
   expect Map.of_pairs(ranked) == charged
 }
 
-test "the reports agree with a plain model of the logs" (entries: Entries) {
-  set_time_limit(120s)
+// Runs a scene in Oslo, where each train can make 50 tonnes an hour, and has made `output` on each
+// of the model's days.
+fn with_logs(output: Made, scene: fn(TestClient, edit Logs)) {
   with_plant(["PLANT_TIME_ZONE=Europe/Oslo", "DAY_STARTS_AT=06:00"], (eve, _) => {
     var logs = Logs {}
     for line in [train_1, train_2] {
-      for day in PlantDay.all { logs.enter(eve, :output(line, day, 100)) }
+      expect set_capacity(eve, line, "2026-01-01", 1200).status() == 204
+      for day in PlantDay.all { logs.enter(eve, :output(line, day, output)) }
     }
 
+    scene(eve, edit logs)
+  })
+}
+
+test "the reports agree with a plain model of the logs" (entries: Entries) {
+  set_time_limit(120s)
+  with_logs(100, (eve, logs) => {
     for entry in entries { logs.enter(eve, entry) }
     for month in ["2026-03", "2026-04"] { logs.check_month(eve, month) }
   })
@@ -2071,12 +2056,7 @@ test "reports list just the days on which a line made something while it was log
   forgotten: Stop,
 ) {
   set_time_limit(120s)
-  with_plant(["PLANT_TIME_ZONE=Europe/Oslo", "DAY_STARTS_AT=06:00"], (eve, _) => {
-    var logs = Logs {}
-    for line in [train_1, train_2] {
-      for day in PlantDay.all { logs.enter(eve, :output(line, day, 1000)) }
-    }
-
+  with_logs(1000, (eve, logs) => {
     logs.enter(eve, :limit(Stop { ..forgotten, hourly: 0 }))
     for entry in entries { logs.enter(eve, entry) }
     for month in ["2026-03", "2026-04"] {
@@ -2092,7 +2072,7 @@ test "reports list just the days on which a line made something while it was log
 
 test "a stranger can't read the plant's records or write to them" {
   with_plant((_, olga) => {
-    log_bad_day(olga, train_1, "02-10", 550)
+    log_bad_day(olga, train_1, "02-10", 5500)
     paths = [
       "/lines", "/lines/1/capacities", "/lines/1/outputs", "/lines/1/days/2026-02-10", "/equipment",
       "/causes", "/limits", "/limits/1", "/months/2026-02", "/accounts", "/plans", "/plans/1",
@@ -2108,7 +2088,7 @@ test "a stranger can't read the plant's records or write to them" {
 
 test "no write is saved after its token has ended, whenever it began" {
   with_plant((eve, olga) => {
-    log_bad_day(olga, train_1, "02-10", 550)
+    log_bad_day(olga, train_1, "02-10", 5500)
     _ = set_capacity(eve, train_1, "2026-01-15", 900)
     account = add_account(admin(), "mal", "admin")
     stop = Stop { line: 2, item: 1, hourly: 0, day: :day_after, offset: 0, hours: 1 }
@@ -2261,7 +2241,7 @@ table good_value(route: Str, name: Str) -> Str {
 // This finds each list by itself, including any that's added later.
 test "the reports and every list take their own query names with a value, and refuse all else" {
   with_plant((eve, olga) => {
-    log_bad_day(olga, train_1, "02-10", 550)
+    log_bad_day(olga, train_1, "02-10", 5500)
     _ = eve.post("/plans", plan_body("May", [fix_compressor]))
     names = [
       "line_id", "from", "to", "has_end", "limit", "after", "line", "LINE_ID", "line_id[]", "é",
