@@ -518,9 +518,17 @@ test "any range lists every limit that was in force during it, or else runs back
 
 // ## Outputs
 
-// The day is in 2026, as in "02-10".
-fn log_output(client: TestClient, line: Int, day: Str, tonnes: Int) -> Reply {
-  client.put("/lines/{line}/outputs/2026-{day}", json.object().int("tonnes", tonnes).finish())
+// The day is in 2026, as in "02-10". Its own `capacity` is JSON, so that it can be null or
+// malformed.
+fn log_output(
+  client: TestClient,
+  line: Int,
+  day: Str,
+  tonnes: Int,
+  capacity: Str? = none,
+) -> Reply {
+  own = capacity.map(value => ",\"capacity_per_day\":{value}") else ""
+  client.put("/lines/{line}/outputs/2026-{day}", "\{\"tonnes\":{tonnes}{own}}")
 }
 
 test "an operator logs, corrects and removes a day's output" {
@@ -886,27 +894,26 @@ fn expect_refusal(settings: Str, name: Str, stored: Str) {
   expect server.stderr().contains(name) and server.stderr().contains(stored)
 }
 
-// Returns the report for 2026-02-10, once the large train has these limits and this output.
-fn log_large_day(periods: [Period], output: Int) -> Reply {
-  for period in periods { expect log_limit(admin(), period).status() == 201 }
-
-  expect log_output(admin(), train_1, "02-10", output).status() == 204
-  large_day()
+// Logs these limits, and Train 1's output for 2026-02-10.
+fn log_day(client: TestClient, periods: [Period], output: Int) {
+  for period in periods { expect log_limit(client, period).status() == 201 }
+  expect log_output(client, train_1, "02-10", output).status() == 204
 }
 
-fn large_day() -> Reply { admin().get("/lines/1/days/2026-02-10") }
+// Train 1's report for that day.
+fn day_report() -> Reply { admin().get("/lines/1/days/2026-02-10") }
 
 test "a restart without the clock's settings keeps them, and one with others is refused" {
   without_server(() => {
     while_started_with(perth, () => {
       set_up_plant()
-      report = log_large_day([Period { from: "02-09T22", to: "02-10T00" }], 11_000)
-      expect balance_of(report) == [12_000, 11_000, 1000, 0, 0]
+      log_day(admin(), [Period { from: "02-09T22", to: "02-10T00" }], 11_000)
+      expect balance_of(day_report()) == [12_000, 11_000, 1000, 0, 0]
     })
 
-    while_started_with("", () => expect balance_of(large_day()) == [12_000, 11_000, 1000, 0, 0])
+    while_started_with("", () => expect balance_of(day_report()) == [12_000, 11_000, 1000, 0, 0])
     expect_refusal("DAY_STARTS_AT=07:00", "DAY_STARTS_AT", "06:00")
-    while_started_with(perth, () => expect balance_of(large_day()) == [12_000, 11_000, 1000, 0, 0])
+    while_started_with(perth, () => expect balance_of(day_report()) == [12_000, 11_000, 1000, 0, 0])
   })
 }
 
@@ -920,7 +927,7 @@ test "a database from before the clock was stored gets it at its next start" {
   test_db.run(main, earlier, autostart: false, inserts: [logged], () => {
     for settings in [perth, ""] {
       while_started_with(settings, () => {
-        expect large_day().text_at("starts_at") == "2026-02-09T22:00:00.000Z"
+        expect day_report().text_at("starts_at") == "2026-02-09T22:00:00.000Z"
       })
     }
   })
@@ -946,7 +953,8 @@ test "the clock can be changed on purpose, as README.md says" {
     expect_refusal("PLANT_TIME_ZONE=UTC", "PLANT_TIME_ZONE", "Asia/Qatar")
     while_started_with("DAY_STARTS_AT=07:00", () => {
       set_up_plant()
-      expect log_large_day([], 0).text_at("starts_at") == "2026-02-10T04:00:00.000Z"
+      log_day(admin(), [], 0)
+      expect day_report().text_at("starts_at") == "2026-02-10T04:00:00.000Z"
     })
   })
 }
@@ -986,7 +994,8 @@ test "no restart moves a day, whatever its settings" (first: Startup, later: Res
   without_server(() => {
     while_started_with(first.settings(), () => {
       set_up_plant()
-      expect log_large_day([], 0).text_at("starts_at") == starts_at
+      log_day(admin(), [], 0)
+      expect day_report().text_at("starts_at") == starts_at
     })
 
     for next in later {
@@ -997,7 +1006,7 @@ test "no restart moves a day, whatever its settings" (first: Startup, later: Res
       } else {
         while_started_with(
           next.settings(),
-          () => expect large_day().text_at("starts_at") == starts_at,
+          () => expect day_report().text_at("starts_at") == starts_at,
         )
       }
     }
@@ -1006,7 +1015,8 @@ test "no restart moves a day, whatever its settings" (first: Startup, later: Res
 
 // ## Ties and stops
 
-fn large_ranking() -> Text {
+// The whole plant's equipment in February 2026.
+fn month_ranking() -> Text {
   ranking_of(admin().get("/months/2026-02"), "by_equipment", "equipment")
 }
 
@@ -1019,14 +1029,14 @@ fn charges_of(report: Reply, slice: Int) -> List<(Int, Int)> {
 }
 
 test "two items that tie all day share equally, though one is logged anew each hour" {
-  with_plant((_, _) => {
+  with_plant((_, olga) => {
     hours = List.filled_by(25, hour => "02-{10 + hour / 24}T{(hour % 24).zero_pad(2)}")
     hourly = List.filled_by(24, at => {
       Period { equipment: pipeline, rate: 11_976, from: hours[at], to: hours[at + 1] }
     })
 
-    _ = log_large_day([Period { rate: 11_976, from: hours[0], to: hours[24] }] + hourly, 11_976)
-    expect large_ranking() == "Compressor 12/0, Pipeline 12/0"
+    log_day(olga, [Period { rate: 11_976, from: hours[0], to: hours[24] }] + hourly, 11_976)
+    expect month_ranking() == "Compressor 12/0, Pipeline 12/0"
   })
 }
 
@@ -1035,40 +1045,43 @@ test "an item with two tied limits pays one share, and charges are listed as the
     (0, [(1, 3000), (2, 6000), (3, 3000)], "Compressor 6000/0, Pipeline 6000/0"),
     (11_991, [(1, 3), (2, 4), (3, 2)], "Compressor 5/0, Pipeline 4/0"),
   )
-  with_plant((_, _) => {
+  with_plant((_, olga) => {
     periods = [(compressor, trip), (pipeline, low_pressure), (compressor, fouling)].map(
       ((equipment, cause)) => Period { equipment, cause, rate, from: "02-10T00", to: "02-11T00" }
     )
 
-    expect charges_of(log_large_day(periods, rate), 0) == charges
-    expect large_ranking() == ranking
+    log_day(olga, periods, rate)
+    expect charges_of(day_report(), 0) == charges
+    expect month_ranking() == ranking
   })
 }
 
 test "a stop is charged in full before a slowdown that the line beat" {
-  with_plant((_, _) => {
+  with_plant((_, olga) => {
     periods = [
       Period { from: "02-10T00", to: "02-10T12" },
       Period { equipment: fans, rate: 9000, from: "02-10T12", to: "02-11T00" },
     ]
-    report = log_large_day(periods, 5700)
+    log_day(olga, periods, 5700)
+    report = day_report()
     expect report.int_at("balance.explained") == 6300 and report.int_at("implied_loss") == 7500
-    expect large_ranking() == "Compressor 6000/6000, Fans 300/300"
+    expect month_ranking() == "Compressor 6000/6000, Fans 300/300"
 
-    expect charges_of(log_large_day([], 7000), 1) == [(2, 0)]
-    expect large_ranking() == "Compressor 5000/5000"
+    log_day(olga, [], 7000)
+    expect charges_of(day_report(), 1) == [(2, 0)]
+    expect month_ranking() == "Compressor 5000/5000"
   })
 }
 
 test "slowdowns share what a stop leaves of the shortfall, and gains are counted as before" {
-  with_plant((_, _) => {
+  with_plant((_, olga) => {
     periods = [
       Period { from: "02-10T00", to: "02-10T06" },
       Period { equipment: fans, rate: 6000, from: "02-10T06", to: "02-10T12" },
       Period { equipment: pipeline, rate: 9000, from: "02-10T00", to: "02-11T00" },
     ]
-    _ = log_large_day(periods, 8000)
-    expect large_ranking() == "Compressor 3000/2250, Pipeline 500/500, Fans 500/0"
+    log_day(olga, periods, 8000)
+    expect month_ranking() == "Compressor 3000/2250, Pipeline 500/500, Fans 500/0"
   })
 }
 
@@ -1079,6 +1092,13 @@ const fix_pipeline: Str = `{"equipment_id":2}`
 
 fn plan_body(name: Str, jobs: [Str]) -> Text {
   "\{\"name\":{json.quote(name)},\"jobs\":[{jobs.join(",")}]}"
+}
+
+// Returns the plan's id.
+fn save_plan(client: TestClient, name: Str, jobs: [Str]) -> Int {
+  saved = client.post("/plans", plan_body(name, jobs))
+  expect saved.status() == 201
+  saved.int_at("id")
 }
 
 test "an engineer saves a plan under a name of its own, and anyone signed in reads it" {
@@ -1152,7 +1172,7 @@ test "a plan that makes no sense is refused, and nothing is saved" {
 
 test "a patch changes a plan's name, its whole list or both, and leaves other plans alone" {
   with_plant((eve, olga) => {
-    _ = eve.post("/plans", plan_body("May", [`{"cause_id":1,"line_id":2}`, fix_compressor]))
+    _ = save_plan(eve, "May", [`{"cause_id":1,"line_id":2}`, fix_compressor])
     other = eve.post("/plans", plan_body("June", [fix_compressor]))
     expect olga.patch("/plans/1", named("Mine")).status() == 403
     expect eve.patch("/plans/3", named("July")).status() == 404
@@ -1173,7 +1193,7 @@ test "a patch changes a plan's name, its whole list or both, and leaves other pl
 test "a patch that's refused leaves the plan as it was" {
   with_plant((eve, _) => {
     saved = eve.post("/plans", plan_body("May", [fix_compressor]))
-    _ = eve.post("/plans", plan_body("June", [fix_compressor]))
+    _ = save_plan(eve, "June", [fix_compressor])
     for (body, field) in bad_plans() { expect_bad_field(eve.patch("/plans/1", body), field) }
     expect_bad_field(eve.patch("/plans/1", `{"id":3}`), "id")
 
@@ -1199,7 +1219,7 @@ test "a deleted plan is gone, and its name is free" {
 
 test "of three engineers who want one name at once, only one gets it" {
   with_plant((eve, _) => {
-    _ = eve.post("/plans", plan_body("Draft", [fix_compressor]))
+    _ = save_plan(eve, "Draft", [fix_compressor])
     outcomes = simulate(only: [], () => tasks.map_index(3, task => {
       body = plan_body("May", [fix_pipeline])
       reply = if task == 0 { eve.patch("/plans/1", body) } else { eve.post("/plans", body) }
@@ -1212,7 +1232,7 @@ test "of three engineers who want one name at once, only one gets it" {
 
 test "patches at once are all kept, and nobody sees a mix of two lists" {
   with_plant((eve, olga) => {
-    _ = eve.post("/plans", plan_body("May", [fix_compressor]))
+    _ = save_plan(eve, "May", [fix_compressor])
     lists = ["[{fix_pipeline},{fix_pipeline}]", `[{"cause_id":1},{"cause_id":2},{"cause_id":1}]`]
     patches = lists.map(jobs => "\{\"jobs\":{jobs}}") + [named("June")]
     _ = simulate(only: [], () => tasks.map_index(4, task => {
@@ -1256,7 +1276,7 @@ const named_lists: List<Str> = ["/lines", "/equipment", "/causes", "/plans", "/a
 
 test "a name with an invisible character is refused, and nothing is saved" {
   with_plant((eve, _) => {
-    _ = eve.post("/plans", plan_body("May", [fix_compressor]))
+    _ = save_plan(eve, "May", [fix_compressor])
     expect eve.post("/equipment", named("K-101")).status() == 201
     before = named_lists.map(path => admin().get(path).body)
 
@@ -1296,12 +1316,13 @@ test "a name that was stored with an invisible character keeps working, but can'
 
     engineer = with_token("twin", "old")
     expect set_capacity(engineer, train_1, "2026-01-01", 12_000).status() == 204
-    _ = log_large_day([Period { from: "02-10T00", to: "02-10T12" }], 6000)
-    expect large_ranking() == "{twin} 6000/6000"
+    log_day(admin(), [Period { from: "02-10T00", to: "02-10T12" }], 6000)
+    expect month_ranking() == "{twin} 6000/6000"
 
     patched = engineer.patch("/plans/1", `{"jobs":[{"equipment_id":1}]}`)
     expect patched.status() == 200 and patched.text_at("name") == twin
-    expect engineer.get("/plans/1/report?{large_day_only}").text_at("jobs.0.equipment.name") == twin
+    report = engineer.get("/plans/1/report?from=2026-02-10&to=2026-02-10&line_id=1")
+    expect report.text_at("jobs.0.equipment.name") == twin
 
     expect_bad_field(engineer.patch("/plans/1", plan_body(twin, [fix_compressor])), "name")
     expect engineer.patch("/plans/1", named("K-101")).text_at("name") == "K-101"
@@ -1311,26 +1332,11 @@ test "a name that was stored with an invisible character keeps working, but can'
 // ## A plan's report
 
 const fix_fans: Str = `{"equipment_id":3}`
-const large_day_only: Str = "from=2026-02-10&to=2026-02-10&line_id=1"
 
-// A limit on the large train, whose cause has the same id as its equipment.
-fn large_limit(equipment: Int, rate: Int, from: Str, to: Str) -> Period {
-  Period { equipment, cause: equipment, rate, from, to }
-}
-
-// Runs a scene on the large train's day, with a plan 1 for `try_jobs` to change.
-fn with_large_day(periods: [Period], output: Int, scene: fn()) {
-  with_plant((_, _) => {
-    _ = log_large_day(periods, output)
-    expect admin().post("/plans", plan_body("Plan", [fix_compressor])).status() == 201
-    scene()
-  })
-}
-
-// Gives plan 1 these jobs, and returns its report.
-fn try_jobs(jobs: [Str], query: Str = large_day_only) -> Reply {
-  expect admin().patch("/plans/1", plan_body("Plan", jobs)).status() == 200
-  admin().get("/plans/1/report?{query}")
+// Saves a new plan with these jobs, and returns its report on Train 1's 2026-02-10.
+fn try_jobs(jobs: [Str]) -> Reply {
+  id = save_plan(admin(), "Plan {admin().get("/plans").int_at("items.size") + 1}", jobs)
+  admin().get("/plans/{id}/report?from=2026-02-10&to=2026-02-10&line_id=1")
 }
 
 // The lost and recoverable tonnes, and then each job's alone/so_far/without.
@@ -1353,11 +1359,12 @@ fn worth_adding(report: Reply) -> Text {
 
 test "a plan recovers what two items that stopped together can't recover apart" {
   periods = [
-    large_limit(compressor, 0, "02-10T00", "02-10T12"),
-    large_limit(pipeline, 0, "02-10T00", "02-10T12"),
-    large_limit(fans, 9000, "02-10T00", "02-11T00"),
+    Period { from: "02-10T00", to: "02-10T12" },
+    Period { equipment: pipeline, from: "02-10T00", to: "02-10T12" },
+    Period { equipment: fans, rate: 9000, from: "02-10T00", to: "02-11T00" },
   ]
-  with_large_day(periods, 4500, () => {
+  with_plant((_, olga) => {
+    log_day(olga, periods, 4500)
     both = try_jobs([fix_compressor, fix_pipeline])
     expect figures_of(both) == "6000/4500: 0/0/0, 0/4500/0"
     expect worth_adding(both) == "Fans 7500"
@@ -1369,11 +1376,8 @@ test "a plan recovers what two items that stopped together can't recover apart" 
 }
 
 test "jobs that overlap count a limit once, and recover no unexplained loss" {
-  periods = [
-    large_limit(compressor, 0, "02-10T04", "02-10T12"),
-    large_limit(pipeline, 6000, "02-10T08", "02-10T20"),
-  ]
-  with_large_day(periods, 5500, () => {
+  with_plant((_, olga) => {
+    log_bad_day(olga, train_1, "02-10", 5500)
     report = try_jobs([fix_compressor, `{"cause_id":1}`, fix_pipeline])
     expect balance_of(report) == [12_000, 5500, 6000, 500, 0]
     expect figures_of(report) == "6000/6000: 3000/3000/6000, 3000/3000/6000, 2000/6000/3000"
@@ -1383,11 +1387,12 @@ test "jobs that overlap count a limit once, and recover no unexplained loss" {
 
 test "partial repairs raise only the limits that are below their rates" {
   periods = [
-    large_limit(fans, 6000, "02-10T00", "02-10T12"),
-    large_limit(fans, 11_000, "02-10T12", "02-11T00"),
-    large_limit(pipeline, 9000, "02-10T00", "02-10T06"),
+    Period { equipment: fans, cause: fouling, rate: 6000, from: "02-10T00", to: "02-10T12" },
+    Period { equipment: fans, cause: fouling, rate: 11_000, from: "02-10T12", to: "02-11T00" },
+    Period { equipment: pipeline, rate: 9000, from: "02-10T00", to: "02-10T06" },
   ]
-  with_large_day(periods, 8500, () => {
+  with_plant((_, olga) => {
+    log_day(olga, periods, 8500)
     report = try_jobs([
       `{"equipment_id":3,"tonnes_per_day":10000}`,
       `{"cause_id":3,"tonnes_per_day":8000}`,
@@ -1400,11 +1405,12 @@ test "partial repairs raise only the limits that are below their rates" {
 
 test "if the line beat its limits, a plan's gain is counted from what it really lost" {
   periods = [
-    large_limit(compressor, 0, "02-10T00", "02-10T06"),
-    large_limit(fans, 6000, "02-10T06", "02-10T12"),
-    large_limit(pipeline, 9000, "02-10T00", "02-11T00"),
+    Period { from: "02-10T00", to: "02-10T06" },
+    Period { equipment: fans, rate: 6000, from: "02-10T06", to: "02-10T12" },
+    Period { equipment: pipeline, rate: 9000, from: "02-10T00", to: "02-11T00" },
   ]
-  with_large_day(periods, 8000, () => {
+  with_plant((_, olga) => {
+    log_day(olga, periods, 8000)
     report = try_jobs([fix_compressor, fix_fans])
     expect figures_of(report) == "3500/2250: 2250/2250/0, 0/2250/2250"
     expect worth_adding(report) == "Pipeline 4000"
@@ -1412,15 +1418,15 @@ test "if the line beat its limits, a plan's gain is counted from what it really 
 }
 
 test "a plan's report adds up lines and days, and a job may be for one line" {
-  with_plant((_, _) => {
+  with_plant((eve, olga) => {
     for line in [train_1, train_2] {
-      _ = log_limit(admin(), Period { line, from: "01-31T12", to: "02-02T12" })
-      _ = log_output(admin(), line, "01-31", 6000)
-      _ = log_output(admin(), line, "02-01", 0)
+      _ = log_limit(olga, Period { line, from: "01-31T12", to: "02-02T12" })
+      _ = log_output(olga, line, "01-31", 6000)
+      _ = log_output(olga, line, "02-01", 0)
     }
 
-    _ = log_output(admin(), train_2, "02-02", 6000)
-    _ = admin().post("/plans", plan_body("Plan", [`{"equipment_id":1,"line_id":1}`]))
+    _ = log_output(olga, train_2, "02-02", 6000)
+    _ = save_plan(eve, "Plan", [`{"equipment_id":1,"line_id":1}`])
 
     plant = admin().get("/plans/1/report?from=2026-01-31&to=2026-02-02")
     expect balance_of(plant) == [60_000, 18_000, 42_000, 0, 0]
@@ -1436,27 +1442,30 @@ test "a plan's report adds up lines and days, and a job may be for one line" {
 
 test "a plan's day is rounded once, and not for each job" {
   periods = [
-    large_limit(compressor, 11_990, "02-10T00", "02-10T01"),
-    large_limit(fans, 11_990, "02-10T01", "02-10T02"),
+    Period { rate: 11_990, from: "02-10T00", to: "02-10T01" },
+    Period { equipment: fans, rate: 11_990, from: "02-10T01", to: "02-10T02" },
   ]
-  with_large_day(periods, 11_999, () => {
+  with_plant((_, olga) => {
+    log_day(olga, periods, 11_999)
     expect figures_of(try_jobs([fix_compressor, fix_fans])) == "1/1: 0/0/0, 0/1/0"
   })
 }
 
 test "items that add the same are listed by id, and one that adds nothing isn't listed" {
   periods = [
-    large_limit(fans, 0, "02-10T00", "02-10T01"),
-    large_limit(pipeline, 0, "02-10T01", "02-10T02"),
-    large_limit(compressor, 12_000, "02-10T00", "02-11T00"),
+    Period { equipment: fans, cause: fouling, from: "02-10T00", to: "02-10T01" },
+    Period { equipment: pipeline, cause: low_pressure, from: "02-10T01", to: "02-10T02" },
+    Period { rate: 12_000, from: "02-10T00", to: "02-11T00" },
   ]
-  with_large_day(periods, 0, () => {
+  with_plant((_, olga) => {
+    log_day(olga, periods, 0)
     expect worth_adding(try_jobs([`{"cause_id":1}`])) == "Pipeline 500, Fans 500"
   })
 }
 
 test "a report names each job's equipment and cause, even if no limit has them" {
-  with_large_day([], 12_000, () => {
+  with_plant((_, olga) => {
+    log_day(olga, [], 12_000)
     report = try_jobs([
       `{"equipment_id":2,"cause_id":3,"line_id":1,"tonnes_per_day":500}`,
       `{"cause_id":1}`,
@@ -1475,13 +1484,16 @@ test "an operator reads a plan's report, which follows the logs and changes no o
     others = ["/months/2026-02", "/lines/1/days/2026-02-10", "/limits"]
     before = others.map(path => olga.get(path).body)
 
-    _ = eve.post("/plans", plan_body("May shutdown", [fix_compressor]))
+    _ = save_plan(eve, "May shutdown", [fix_compressor])
     path = "/plans/1/report?from=2026-02-01&to=2026-02-28"
     expect figures_of(olga.get(path)) == "4000/3000: 3000/3000/0"
     expect others.map(other => olga.get(other).body) == before
 
     _ = olga.delete("/limits/2")
     expect figures_of(olga.get(path)) == "4000/4000: 4000/4000/0"
+
+    _ = eve.patch("/plans/1", plan_body("May shutdown", [fix_pipeline]))
+    expect figures_of(olga.get(path)) == "0/0: 0/0/0"
 
     _ = eve.delete("/plans/1")
     expect olga.get(path).status() == 404
@@ -1490,7 +1502,7 @@ test "an operator reads a plan's report, which follows the logs and changes no o
 
 test "a plan's report covers 1 to 366 days, and refuses any other query" {
   with_plant(["PLANT_TIME_ZONE={each(PlantZone.all).text}"], (eve, _) => {
-    _ = eve.post("/plans", plan_body("Plan", [fix_compressor]))
+    _ = save_plan(eve, "Plan", [fix_compressor])
     for query in [
       "from=2024-01-01&to=2024-12-31",
       "from=2025-07-01&to=2026-07-01",
@@ -1526,15 +1538,7 @@ test "a plan's report covers 1 to 366 days, and refuses any other query" {
 
 // ## A day's own capacity
 
-// Logs an output on the large train, on a day of 2026. `capacity` is JSON, so it can be malformed.
-fn log_with_capacity(client: TestClient, day: Str, tonnes: Int, capacity: Str) -> Reply {
-  client.put(
-    "/lines/1/outputs/2026-{day}",
-    "\{\"tonnes\":{tonnes},\"capacity_per_day\":{capacity}}",
-  )
-}
-
-// Each of the large train's outputs, as its tonnes and any capacity of its own.
+// Each of Train 1's outputs, as its tonnes and any capacity of its own.
 fn listed_outputs() -> Text {
   list = json.parse(admin().get("/lines/1/outputs").body)
   var entries = List<Text>()
@@ -1549,8 +1553,8 @@ fn listed_outputs() -> Text {
 test "a day's own capacity is listed with its output, and isn't one of the line's" {
   with_plant((eve, olga) => {
     _ = log_output(eve, train_1, "02-09", 11_400)
-    expect log_with_capacity(eve, "02-10", 11_400, "11400").status() == 204
-    expect log_with_capacity(eve, "02-11", 11_400, "null").status() == 204
+    expect log_output(eve, train_1, "02-10", 11_400, capacity: "11400").status() == 204
+    expect log_output(eve, train_1, "02-11", 11_400, capacity: "null").status() == 204
     expect olga.get("/lines/1/outputs").json_at("items")
       == `[{"day":"2026-02-09","tonnes":11400,"logged_by":2},`
         + `{"day":"2026-02-10","tonnes":11400,"capacity_per_day":11400,"logged_by":2},`
@@ -1562,9 +1566,9 @@ test "a day's own capacity is listed with its output, and isn't one of the line'
 
 test "a bad capacity is refused, and a good one still needs an ended day with a usual capacity" {
   with_plant((eve, _) => {
-    _ = log_with_capacity(eve, "02-10", 11_400, "11400")
+    _ = log_output(eve, train_1, "02-10", 11_400, capacity: "11400")
     for bad in ["-1", "1000001", "11400.5", `"hot"`, `"11400"`, `""`, "true", "[]"] {
-      expect_bad_field(log_with_capacity(eve, "02-10", 9000, bad), "capacity_per_day")
+      expect_bad_field(log_output(eve, train_1, "02-10", 9000, capacity: bad), "capacity_per_day")
     }
 
     good = `{"tonnes":9000,"capacity_per_day":11400}`
@@ -1581,16 +1585,16 @@ test "a bad capacity is refused, and a good one still needs an ended day with a 
 
 test "an operator can't add, change or remove a day's own capacity, but can correct its tonnes" {
   with_plant((eve, olga) => {
-    expect log_with_capacity(olga, "02-09", 100, "null").status() == 204
-    expect log_with_capacity(eve, "02-10", 200, "11400").status() == 204
-    expect log_with_capacity(admin(), "02-11", 300, "0").status() == 204
+    expect log_output(olga, train_1, "02-09", 100, capacity: "null").status() == 204
+    expect log_output(eve, train_1, "02-10", 200, capacity: "11400").status() == 204
+    expect log_output(admin(), train_1, "02-11", 300, capacity: "0").status() == 204
     before = olga.get("/lines/1/outputs").body
 
     for refused in [
-      log_with_capacity(olga, "02-08", 1, "11400"),
-      log_with_capacity(olga, "02-09", 1, "12000"),
-      log_with_capacity(olga, "02-10", 1, "11401"),
-      log_with_capacity(olga, "02-10", 1, "null"),
+      log_output(olga, train_1, "02-08", 1, capacity: "11400"),
+      log_output(olga, train_1, "02-09", 1, capacity: "12000"),
+      log_output(olga, train_1, "02-10", 1, capacity: "11401"),
+      log_output(olga, train_1, "02-10", 1, capacity: "null"),
       log_output(olga, train_1, "02-11", 1),
       olga.delete("/lines/1/outputs/2026-02-10"),
       olga.delete("/lines/1/outputs/2026-02-11"),
@@ -1600,7 +1604,7 @@ test "an operator can't add, change or remove a day's own capacity, but can corr
 
     expect olga.get("/lines/1/outputs").body == before
 
-    expect log_with_capacity(olga, "02-10", 250, "11400").status() == 204
+    expect log_output(olga, train_1, "02-10", 250, capacity: "11400").status() == 204
     expect olga.delete("/lines/1/outputs/2026-02-09").status() == 204
     expect eve.delete("/lines/1/outputs/2026-02-11").status() == 204
     expect listed_outputs() == "250 of 11400"
@@ -1609,11 +1613,11 @@ test "an operator can't add, change or remove a day's own capacity, but can corr
 
 test "an operator who writes at the same time as an engineer never undoes their capacity" {
   with_plant((eve, olga) => {
-    _ = log_with_capacity(eve, "02-09", 100, "11000")
+    _ = log_output(eve, train_1, "02-09", 100, capacity: "11000")
     _ = simulate(only: [], () => tasks.map_index(5, task => match task {
-      0 => expect log_with_capacity(eve, "02-09", 200, "11400").status() == 204
-      1 => expect log_with_capacity(olga, "02-09", 1, "11000").status() is 204 | 403
-      2 => expect log_with_capacity(eve, "02-10", 300, "11500").status() == 204
+      0 => expect log_output(eve, train_1, "02-09", 200, capacity: "11400").status() == 204
+      1 => expect log_output(olga, train_1, "02-09", 1, capacity: "11000").status() is 204 | 403
+      2 => expect log_output(eve, train_1, "02-10", 300, capacity: "11500").status() == 204
       3 => expect log_output(olga, train_1, "02-10", 1).status() is 204 | 403
       else => expect olga.delete("/lines/1/outputs/2026-02-10").status() is 204 | 403 | 404
     }))
@@ -1631,7 +1635,7 @@ test "a day's own capacity is for that line and day alone, and outlasts a new us
     }
 
     other_line = eve.get("/months/2026-02?line_id=2").body
-    expect log_with_capacity(eve, "02-10", 11_400, "11400").status() == 204
+    expect log_output(eve, train_1, "02-10", 11_400, capacity: "11400").status() == 204
     expect days.map(day => balance_of(eve.get("/lines/1/days/2026-{day}")))
       == [[12_000, 11_400, 0, 600, 0], [11_400, 11_400, 0, 0, 0], [12_000, 11_400, 0, 600, 0]]
     expect balance_of(eve.get("/months/2026-02?line_id=1")) == [35_400, 34_200, 0, 1200, 0]
@@ -1643,31 +1647,24 @@ test "a day's own capacity is for that line and day alone, and outlasts a new us
   })
 }
 
-fn log_trip_and_low_pressure() {
-  periods = [
-    large_limit(compressor, 0, "02-10T04", "02-10T12"),
-    large_limit(pipeline, 6000, "02-10T08", "02-10T20"),
-  ]
-  _ = log_large_day(periods, 5500)
-  jobs = [fix_compressor, `{"equipment_id":2,"tonnes_per_day":9000}`]
-  expect admin().post("/plans", plan_body("Plan", jobs)).status() == 201
-}
+const ease_pipeline: Str = `{"equipment_id":2,"tonnes_per_day":9000}`
 
 test "a day's own capacity is used in its report, its month and a plan's report" {
   with_plant((eve, _) => {
-    log_trip_and_low_pressure()
-    expect log_with_capacity(eve, "02-10", 5500, "10800").status() == 204
-    expect balance_of(large_day()) == [10_800, 5500, 5200, 100, 0]
-    expect large_ranking() == "Compressor 3600/2800, Pipeline 1600/1600"
+    log_bad_day(eve, train_1, "02-10", 5500)
+    expect log_output(eve, train_1, "02-10", 5500, capacity: "10800").status() == 204
+    expect balance_of(day_report()) == [10_800, 5500, 5200, 100, 0]
+    expect month_ranking() == "Compressor 3600/2800, Pipeline 1600/1600"
 
-    plan = eve.get("/plans/1/report?{large_day_only}")
+    plan = try_jobs([fix_compressor, ease_pipeline])
     expect plan.int_at("lost") == 5200 and plan.int_at("recoverable") == 4300
   })
 }
 
 test "every report reads just as it would if the day's own capacity were the usual one" {
   with_plant((eve, _) => {
-    log_trip_and_low_pressure()
+    log_bad_day(eve, train_1, "02-10", 5500)
+    _ = save_plan(eve, "Plan", [fix_compressor, ease_pipeline])
     paths = [
       "/lines/1/days/2026-02-10", "/months/2026-02",
       "/plans/1/report?from=2026-02-09&to=2026-02-11",
@@ -1689,7 +1686,7 @@ test "every report reads just as it would if the day's own capacity were the usu
       expected = paths.map(path => eve.get(path).body)
 
       _ = set_capacity(eve, train_1, "2026-02-10", usual)
-      expect log_with_capacity(eve, "02-10", 5500, "{own}").status() == 204
+      expect log_output(eve, train_1, "02-10", 5500, capacity: "{own}").status() == 204
       expect paths.map(path => eve.get(path).body) == expected
     }
   })
@@ -1697,14 +1694,18 @@ test "every report reads just as it would if the day's own capacity were the usu
 
 test "a limit keeps its rate, so it's only charged if the day's own capacity is above that" {
   with_plant((eve, _) => {
-    _ = log_large_day([large_limit(fans, 12_000, "02-10T00", "02-11T00")], 11_500)
-    _ = log_with_capacity(eve, "02-10", 11_500, "12600")
-    expect balance_of(large_day()) == [12_600, 11_500, 600, 500, 0]
-    expect large_ranking() == "Fans 600/600"
+    log_day(
+      eve,
+      [Period { equipment: fans, rate: 12_000, from: "02-10T00", to: "02-11T00" }],
+      11_500,
+    )
+    _ = log_output(eve, train_1, "02-10", 11_500, capacity: "12600")
+    expect balance_of(day_report()) == [12_600, 11_500, 600, 500, 0]
+    expect month_ranking() == "Fans 600/600"
 
-    _ = log_with_capacity(eve, "02-10", 11_500, "11800")
-    expect balance_of(large_day()) == [11_800, 11_500, 0, 300, 0]
-    expect large_ranking() == ""
+    _ = log_output(eve, train_1, "02-10", 11_500, capacity: "11800")
+    expect balance_of(day_report()) == [11_800, 11_500, 0, 300, 0]
+    expect month_ranking() == ""
   })
 }
 
@@ -1715,19 +1716,19 @@ test "an output that's sent again without a capacity returns its day to the usua
     (true, `{"tonnes":300}`),
   )
   with_plant((eve, _) => {
-    _ = log_with_capacity(eve, "02-10", 300, "0")
-    expect balance_of(large_day()) == [0, 300, 0, 0, 300] and listed_outputs() == "300 of 0"
+    _ = log_output(eve, train_1, "02-10", 300, capacity: "0")
+    expect balance_of(day_report()) == [0, 300, 0, 0, 300] and listed_outputs() == "300 of 0"
 
     path = "/lines/1/outputs/2026-02-10"
     if is_deleted_first { expect eve.delete(path).status() == 204 }
     expect eve.put(path, body).status() == 204
-    expect balance_of(large_day()) == [12_000, 300, 0, 11_700, 0] and listed_outputs() == "300"
+    expect balance_of(day_report()) == [12_000, 300, 0, 11_700, 0] and listed_outputs() == "300"
   })
 }
 
 test "a day's own capacity follows the day's length" {
   with_plant(["PLANT_TIME_ZONE=America/Chicago"], (eve, _) => {
-    _ = log_with_capacity(eve, "03-08", 11_000, "11520")
+    _ = log_output(eve, train_1, "03-08", 11_000, capacity: "11520")
     expect balance_of(eve.get("/lines/1/days/2026-03-08")) == [11_040, 11_000, 0, 40, 0]
   })
 }
@@ -1740,7 +1741,7 @@ test "an output from before days had their own capacities keeps the usual one" {
     insert into output values (1, '2026-02-10', 11000, 1)
     """
   test_db.run(main, earlier, inserts: [logged], () => {
-    expect balance_of(large_day()) == [12_000, 11_000, 0, 1000, 0] and listed_outputs() == "11000"
+    expect balance_of(day_report()) == [12_000, 11_000, 0, 1000, 0] and listed_outputs() == "11000"
   })
 }
 
@@ -1761,19 +1762,25 @@ fn doubt(line: Int, day: Str, tonnes: Int) -> Text {
 }
 
 test "a stop that nobody ended is still charged, but its day is listed as doubtful" {
-  periods = [Period { from: "02-01T00" }, large_limit(fans, 9000, "02-10T00", "02-11T00")]
-  with_large_day(periods, 9000, () => {
-    _ = try_jobs([fix_pipeline])
-    expect large_ranking() == "Compressor 3000/0"
+  periods = [
+    Period { from: "02-01T00" },
+    Period { equipment: fans, rate: 9000, from: "02-10T00", to: "02-11T00" },
+  ]
+  with_plant((eve, olga) => {
+    log_day(olga, periods, 9000)
+    _ = save_plan(eve, "Plan", [fix_pipeline])
+    expect month_ranking() == "Compressor 3000/0"
     expect doubtful_days() == `[{"line_id":1,"day":"2026-02-10","tonnes":9000}]`
 
     expect admin().patch("/limits/1", `{"ends_at":"2026-02-01T06:00:00Z"}`).status() == 200
-    expect large_ranking() == "Fans 3000/3000" and doubtful_days() == "[]"
+    expect month_ranking() == "Fans 3000/3000" and doubtful_days() == "[]"
   })
 }
 
 test "a day is doubtful by what its stops cost beyond its shortfall, at its own capacity" {
-  with_large_day([Period { from: "02-10T00", to: "02-10T12" }], 6000, () => {
+  with_plant((eve, olga) => {
+    log_day(olga, [Period { from: "02-10T00", to: "02-10T12" }], 6000)
+    _ = save_plan(eve, "Plan", [fix_compressor])
     expect doubtful_days() == "[]"
     for (output, capacity, listed) in [
       (6001, "null", doubt(train_1, "02-10", 1)),
@@ -1781,15 +1788,21 @@ test "a day is doubtful by what its stops cost beyond its shortfall, at its own 
       (6000, "11400", doubt(train_1, "02-10", 300)),
       (6000, "0", ""),
     ] {
-      expect log_with_capacity(admin(), "02-10", output, capacity).status() == 204
+      expect log_output(admin(), train_1, "02-10", output, capacity: capacity).status() == 204
       expect doubtful_days() == "[{listed}]"
     }
   })
 }
 
 test "neither part of a tonne nor a slowdown that the line beat makes a day doubtful" {
-  periods = [Period { from: "02-10T00" }, large_limit(pipeline, 9000, "02-11T00", "02-12T00")]
-  with_large_day(periods, 11_959, () => {
+  periods = [
+    Period { from: "02-10T00" },
+    Period { equipment: pipeline, rate: 9000, from: "02-11T00", to: "02-12T00" },
+  ]
+  with_plant((eve, olga) => {
+    log_day(olga, periods, 11_959)
+    _ = save_plan(eve, "Plan", [fix_compressor])
+
     // Five minutes cost 41 2/3 tonnes.
     _ = admin().patch("/limits/1", `{"ends_at":"2026-02-10T00:05:00Z"}`)
     _ = log_limit(admin(), Period { from: "02-11T00", to: "02-11T06" })
@@ -1803,7 +1816,8 @@ test "neither part of a tonne nor a slowdown that the line beat makes a day doub
 }
 
 test "doubtful days are listed by line and then day, and stops that overlap count once" {
-  with_large_day([], 0, () => {
+  with_plant((eve, olga) => {
+    _ = save_plan(eve, "Plan", [fix_compressor])
     for (line, day, output) in [
       (train_2, "02-11", 6500),
       (train_2, "02-10", 8000),
@@ -1812,10 +1826,10 @@ test "doubtful days are listed by line and then day, and stops that overlap coun
     ] {
       for (equipment, from, to) in [(compressor, "00", "08"), (pipeline, "04", "12")] {
         stop = Period { line, equipment, from: "{day}T{from}", to: "{day}T{to}" }
-        expect log_limit(admin(), stop).status() == 201
+        expect log_limit(olga, stop).status() == 201
       }
 
-      _ = log_output(admin(), line, day, output)
+      _ = log_output(olga, line, day, output)
     }
 
     all = [
@@ -1905,8 +1919,7 @@ fn Logs.enter(edit self, client: TestClient, entry: Entry) {
       @outputs[(line, day)] = (tonnes, none)
     }
     :output_with_capacity(line, day, tonnes, hourly) => {
-      body = json.object().int("tonnes", tonnes).int("capacity_per_day", hourly * 24).finish()
-      expect client.put("/lines/{line}/outputs/{day.date}", body).status() == 204
+      expect log_output(client, line, day.date[5..], tonnes, "{hourly * 24}").status() == 204
       @outputs[(line, day)] = (tonnes, hourly)
     }
     :output(line, day, none) => {
@@ -2063,7 +2076,7 @@ test "reports list just the days on which a line made something while it was log
       logs.check_doubtful_days(eve.get("/months/{month}"), month)
     }
 
-    _ = eve.post("/plans", plan_body("Plan", [fix_compressor]))
+    _ = save_plan(eve, "Plan", [fix_compressor])
     logs.check_doubtful_days(eve.get("/plans/1/report?from=2026-03-28&to=2026-04-01"), "2026")
   })
 }
@@ -2134,9 +2147,7 @@ fn set_up_crew(name: Str) -> Customer {
   _ = engineer.delete("/lines/{line}/capacities/2026-02-01")
   _ = log_limit(operator, Period { line, equipment, cause, from: "02-10T04" })
   for day in ["02-10", "02-11"] { _ = log_output(operator, line, day, 0) }
-  for client in [engineer, operator] {
-    _ = client.put("/lines/{line}/outputs/2026-02-12", `{"tonnes":0,"capacity_per_day":1100}`)
-  }
+  for client in [engineer, operator] { _ = log_output(client, line, "02-12", 0, capacity: "1100") }
 
   _ = operator.get("/lines/{line}/days/2026-02-10")
   _ = operator.get("/months/2026-02")
@@ -2147,9 +2158,9 @@ fn set_up_crew(name: Str) -> Customer {
     .int("line_id", line)
     .int("tonnes_per_day", 600)
     .finish()
-  plan = engineer.post("/plans", plan_body(name, [job])).int_at("id")
+  plan = save_plan(engineer, name, [job])
   _ = engineer.patch("/plans/{plan}", plan_body("{name} again", [job, job]))
-  _ = engineer.post("/plans", plan_body("{name} too", [job]))
+  _ = save_plan(engineer, "{name} too", [job])
   _ = operator.get("/plans/{plan}/report?from=2026-02-01&to=2026-02-28&line_id={line}")
   for path in ["/causes", "/lines/{line}/capacities", "/lines/{line}/outputs", "/plans"] {
     after = operator.get("{path}?limit=1").text_at("next")
@@ -2201,7 +2212,7 @@ test "a mistyped query is refused, and isn't answered for the whole plant" {
 
 test "an empty filter is refused, and isn't answered for the whole plant" {
   with_plant((eve, olga) => {
-    _ = eve.post("/plans", plan_body("May", [fix_compressor]))
+    _ = save_plan(eve, "May", [fix_compressor])
     for (path, field) in [
       ("/months/2026-02?line_id=", "line_id"),
       ("/months/2026-02?line_id", "line_id"),
@@ -2242,7 +2253,7 @@ table good_value(route: Str, name: Str) -> Str {
 test "the reports and every list take their own query names with a value, and refuse all else" {
   with_plant((eve, olga) => {
     log_bad_day(olga, train_1, "02-10", 5500)
-    _ = eve.post("/plans", plan_body("May", [fix_compressor]))
+    _ = save_plan(eve, "May", [fix_compressor])
     names = [
       "line_id", "from", "to", "has_end", "limit", "after", "line", "LINE_ID", "line_id[]", "é",
     ]
