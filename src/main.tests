@@ -18,10 +18,25 @@ const admin_token: Str = "the admin's token for tests"
 with Keys, KeyChecks =
   FakeKeys.with_keys([("DATABASE_URL", "".bytes), ("ADMIN_TOKEN", admin_token.bytes)])
 
-fn with_server(scene: fn()) { with_server_set_to([], scene) }
+// Runs a scene beside a database that has had `migrations` and then `inserts`. The server runs any
+// later migrations as it starts. Without `autostart`, the scene has to start it.
+fn with_server(
+  settings: [Str] = [],
+  migrations: [db.Step] = database.Migrations.steps,
+  inserts: [Sql] = [],
+  autostart: Bool = true,
+  scene: fn(),
+) {
+  test_db.run(main, migrations, autostart: autostart, settings: settings, inserts: inserts, scene)
+}
 
-fn with_server_set_to(settings: [Str], scene: fn()) {
-  test_db.run(main, database.Migrations.steps, settings: settings, scene)
+// The migrations of a build from before the one that has this SQL.
+fn migrations_before(statement: Str) -> List<db.Step> {
+  steps = database.Migrations.steps
+  at = steps.find_where(step => step.statement().with_placeholders().contains(statement))
+    else panic("a migration has that statement")
+
+  copy steps[..at]
 }
 
 fn with_token(name: Str, token: Str) -> TestClient {
@@ -97,12 +112,12 @@ test "the first admin can't be given a token that would outlast a change of ADMI
 }
 
 test "an upgrade ends a token that was stored for the first admin, and nobody else's" {
-  earlier = database.Migrations.steps[..9]  // Those before first_admin_has_no_stored_token.
+  earlier = migrations_before("add constraint first_admin_has_no_stored_token")
   tokens: Sql = """
     insert into account (name, role) values ('ada', 'admin');
     update account set token_hash = sha256(name::bytea)
     """
-  test_db.run(main, earlier, inserts: [tokens], () => {
+  with_server(migrations: earlier, inserts: [tokens], () => {
     expect with_token("admin", "admin").get("/lines").status() == 401
     expect with_token("ada", "ada").get("/lines").status() == 200
     expect admin().get("/lines").status() == 200
@@ -338,7 +353,7 @@ fn set_up_plant() {
 // Runs a scene on that plant with an engineer and an operator, whose accounts are 2 and 3. The
 // clock starts on 2027-03-01, just after 09:00 UTC.
 fn with_plant(settings: [Str] = [], scene: fn(TestClient, TestClient)) {
-  with_server_set_to(settings, () => {
+  with_server(settings, () => {
     set_up_plant()
     scene(add_person("eve", "engineer"), add_person("olga", "operator"))
   })
@@ -874,10 +889,6 @@ test "a month sees the logs at one moment, even while a limit moves between line
 
 const perth: Str = "PLANT_TIME_ZONE=Australia/Perth DAY_STARTS_AT=06:00"
 
-fn without_server(inserts: [Sql] = [], scene: fn()) {
-  test_db.run(main, database.Migrations.steps, autostart: false, inserts: inserts, scene)
-}
-
 // Runs a server with just these settings until `steps` ends. A scene's own `start` would keep the
 // settings of the one before.
 fn while_started_with(settings: Str, steps: fn()) {
@@ -904,7 +915,7 @@ fn log_day(client: TestClient, periods: [Period], output: Int) {
 fn day_report() -> Reply { admin().get("/lines/1/days/2026-02-10") }
 
 test "a restart without the clock's settings keeps them, and one with others is refused" {
-  without_server(() => {
+  with_server(autostart: false, () => {
     while_started_with(perth, () => {
       set_up_plant()
       log_day(admin(), [Period { from: "02-09T22", to: "02-10T00" }], 11_000)
@@ -918,13 +929,13 @@ test "a restart without the clock's settings keeps them, and one with others is 
 }
 
 test "a database from before the clock was stored gets it at its next start" {
-  earlier = database.Migrations.steps[..10]  // Those before create_plant_clock.
+  earlier = migrations_before("create table plant_clock")
   logged: Sql = """
     insert into line (name, name_key) values ('Train 1', 'train 1');
     insert into capacity values (1, '2026-01-01', 12000);
     insert into output values (1, '2026-02-10', 11000, 1)
     """
-  test_db.run(main, earlier, autostart: false, inserts: [logged], () => {
+  with_server(migrations: earlier, inserts: [logged], autostart: false, () => {
     for settings in [perth, ""] {
       while_started_with(settings, () => {
         expect day_report().text_at("starts_at") == "2026-02-09T22:00:00.000Z"
@@ -934,7 +945,7 @@ test "a database from before the clock was stored gets it at its next start" {
 }
 
 test "of two copies that first start together with different clocks, only one runs" {
-  without_server(() => {
+  with_server(autostart: false, () => {
     copies = simulate(only: [], () => {
       started = [1, 2].map(n => scenarios.start_command("PORT=900{n} DAY_STARTS_AT=0{n}:00"))
       wait(1m)
@@ -949,7 +960,7 @@ test "of two copies that first start together with different clocks, only one ru
 test "the clock can be changed on purpose, as README.md says" {
   stored: Sql = "insert into plant_clock (time_zone, day_starts_at) values ('UTC', '00:00')"
   change: Sql = "update plant_clock set time_zone = 'Asia/Qatar', day_starts_at = '07:00'"
-  without_server([stored, change], () => {
+  with_server(inserts: [stored, change], autostart: false, () => {
     expect_refusal("PLANT_TIME_ZONE=UTC", "PLANT_TIME_ZONE", "Asia/Qatar")
     while_started_with("DAY_STARTS_AT=07:00", () => {
       set_up_plant()
@@ -961,7 +972,11 @@ test "the clock can be changed on purpose, as README.md says" {
 
 test "a stored zone that doesn't exist stops the service, and isn't taken for UTC" {
   mistyped: Sql = "insert into plant_clock (time_zone, day_starts_at) values ('Qatar', '00:00')"
-  without_server([mistyped], () => expect_refusal("", "PLANT_TIME_ZONE", "Qatar"))
+  with_server(
+    inserts: [mistyped],
+    autostart: false,
+    () => expect_refusal("", "PLANT_TIME_ZONE", "Qatar"),
+  )
 }
 
 // These are the offsets from UTC in February.
@@ -991,7 +1006,7 @@ test "no restart moves a day, whatever its settings" (first: Startup, later: Res
   (zone, day_start) = (first.zone else :utc, first.day_start else :midnight)
   midnight = time.parse("2026-02-10T00:00:00Z") else panic("that's a time")
   starts_at = time.format(midnight + day_start.after_midnight - zone.offset)
-  without_server(() => {
+  with_server(autostart: false, () => {
     while_started_with(first.settings(), () => {
       set_up_plant()
       log_day(admin(), [], 0)
@@ -1311,7 +1326,7 @@ test "a name that was stored with an invisible character keeps working, but can'
     insert into plan_job (plan_id, position, cause_id) values (1, 0, 1);
     insert into account (name, role, token_hash) select name, 'engineer', sha256('old') from equipment
     """
-  test_db.run(main, database.Migrations.steps, inserts: [stored], () => {
+  with_server(inserts: [stored], () => {
     for path in named_lists { expect admin().get(path).contains(twin) }
 
     engineer = with_token("twin", "old")
@@ -1734,13 +1749,13 @@ test "a day's own capacity follows the day's length" {
 }
 
 test "an output from before days had their own capacities keeps the usual one" {
-  earlier = database.Migrations.steps[..12]  // Those before add_output_capacity.
+  earlier = migrations_before("add column capacity_per_day")
   logged: Sql = """
     insert into line (name, name_key) values ('Train 1', 'train 1');
     insert into capacity values (1, '2026-01-01', 12000);
     insert into output values (1, '2026-02-10', 11000, 1)
     """
-  test_db.run(main, earlier, inserts: [logged], () => {
+  with_server(migrations: earlier, inserts: [logged], () => {
     expect balance_of(day_report()) == [12_000, 11_000, 0, 1000, 0] and listed_outputs() == "11000"
   })
 }
@@ -2188,7 +2203,12 @@ fn set_up_crew(name: Str) -> Customer {
 // plant, so all of its records are shared.
 test "no route lets a role change what it may not" {
   set_time_limit(5m)
-  access_test.run(with_server, set_up_crew, [:shared("/*")], read_rows: test_db.rows)
+  access_test.run(
+    scene => with_server(scene),
+    set_up_crew,
+    [:shared("/*")],
+    read_rows: test_db.rows,
+  )
 }
 
 // ## Odd requests
@@ -2309,5 +2329,5 @@ test "the reports and every list take their own query names with a value, and re
 
 test "no sequence of requests panics or gets a 500" (seed: request_search.Seed) {
   set_time_limit(5m)
-  request_search.run(with_server, seed, set_up_crew, requests: 150)
+  request_search.run(scene => with_server(scene), seed, set_up_crew, requests: 150)
 }
