@@ -369,16 +369,18 @@ data Period {
   to: Str? = none,
 }
 
-fn log_limit(client: TestClient, period: Period) -> Reply {
+fn Period.body(self) -> Text {
   var body = json.object()
-    .int("line_id", period.line)
-    .int("equipment_id", period.equipment)
-    .int("cause_id", period.cause)
-    .int("tonnes_per_day", period.rate)
-    .text("starts_at", "2026-{period.from}:00:00Z")
-  if period.to is some(to) { body = body.text("ends_at", "2026-{to}:00:00Z") }
-  client.post("/limits", body.finish())
+    .int("line_id", @line)
+    .int("equipment_id", @equipment)
+    .int("cause_id", @cause)
+    .int("tonnes_per_day", @rate)
+    .text("starts_at", "2026-{@from}:00:00Z")
+  if @to is some(to) { body = body.text("ends_at", "2026-{to}:00:00Z") }
+  body.finish()
 }
+
+fn log_limit(client: TestClient, period: Period) -> Reply { client.post("/limits", period.body()) }
 
 test "an operator logs a limit, and someone else ends it, reopens it and removes it" {
   with_plant((eve, olga) => {
@@ -1088,7 +1090,7 @@ test "a stop is charged in full before a slowdown that the line beat" {
   })
 }
 
-test "slowdowns share what a stop leaves of the shortfall, and gains are counted as before" {
+test "slowdowns share what a stop leaves of the shortfall, and a gain stops at the next limit" {
   with_plant((_, olga) => {
     periods = [
       Period { from: "02-10T00", to: "02-10T06" },
@@ -1877,14 +1879,21 @@ type Offset = Int where -3 <= it <= 26
 type Hours = Int where 1 <= it <= 60
 type Made = Int where 0 <= it <= 1500
 
-data Stop { line: Line, item: Item, hourly: Hourly, day: PlantDay, offset: Offset, hours: Hours? }
+data DrawnLimit {
+  line: Line,
+  item: Item,
+  hourly: Hourly,
+  day: PlantDay,
+  offset: Offset,
+  hours: Hours?,
+}
 
 type Entry =
   | rerate(Line, PlantDay, Hourly?)
   | output(Line, PlantDay, Made?)
   | output_with_capacity(Line, PlantDay, Made, Hourly)
-  | limit(Stop)
-  | correct_oldest_limit(Stop?)
+  | limit(DrawnLimit)
+  | correct_oldest_limit(DrawnLimit?)
 
 type Entries = List<Entry> where it.size <= 12
 
@@ -1893,10 +1902,10 @@ fn moment_of(hour: Int) -> Text {
   time.format(first + 1h * hour)
 }
 
-fn Stop.from(self) -> Int { @day.first_hour + @offset }
-fn Stop.to(self) -> Int { @from() + (@hours else 999) }
+fn DrawnLimit.from(self) -> Int { @day.first_hour + @offset }
+fn DrawnLimit.to(self) -> Int { @from() + (@hours else 999) }
 
-fn Stop.body(self) -> Text {
+fn DrawnLimit.body(self) -> Text {
   json.object()
     .int("line_id", @line)
     .int("equipment_id", @item)
@@ -1907,7 +1916,7 @@ fn Stop.body(self) -> Text {
     .finish()
 }
 
-fn Stop.repeats(self, other: Stop) -> Bool {
+fn DrawnLimit.repeats(self, other: DrawnLimit) -> Bool {
   (@line, @item, @hourly) == (other.line, other.item, other.hourly)
     and max(@from(), other.from()) < min(@to(), other.to())
 }
@@ -1915,7 +1924,7 @@ fn Stop.repeats(self, other: Stop) -> Bool {
 data Logs {
   capacities: Map<(Int, PlantDay), Int> = Map(),
   outputs: Map<(Int, PlantDay), (Int, Int?)> = Map(),  // The tonnes, and the day's own capacity.
-  limits: List<(Int, Stop)> = [],
+  limits: List<(Int, DrawnLimit)> = [],
 }
 
 // Makes an entry both here and on the server. A none removes what was there.
@@ -1941,17 +1950,17 @@ fn Logs.enter(edit self, client: TestClient, entry: Entry) {
       status = client.delete("/lines/{line}/outputs/{day.date}").status()
       expect status == if @outputs.swap_remove((line, day)) is none { 404 } else { 204 }
     }
-    :limit(stop) => {
-      reply = client.post("/limits", stop.body())
-      is_repeat = @limits.any(((_, other)) => stop.repeats(other))
+    :limit(limit) => {
+      reply = client.post("/limits", limit.body())
+      is_repeat = @limits.any(((_, other)) => limit.repeats(other))
       expect reply.status() == if is_repeat { 409 } else { 201 }
-      if not is_repeat { @limits.push((reply.int_at("id"), stop)) }
+      if not is_repeat { @limits.push((reply.int_at("id"), limit)) }
     }
-    :correct_oldest_limit(some(stop)) => if not @limits.is_empty() {
-      is_repeat = @limits[1..].any(((_, other)) => stop.repeats(other))
-      status = client.patch("/limits/{@limits[0].0}", stop.body()).status()
+    :correct_oldest_limit(some(limit)) => if not @limits.is_empty() {
+      is_repeat = @limits[1..].any(((_, other)) => limit.repeats(other))
+      status = client.patch("/limits/{@limits[0].0}", limit.body()).status()
       expect status == if is_repeat { 409 } else { 200 }
-      if not is_repeat { @limits[0].1 = stop }
+      if not is_repeat { @limits[0].1 = limit }
     }
     :correct_oldest_limit(none) => if not @limits.is_empty() {
       expect client.delete("/limits/{@limits.remove(0).0}").status() == 204
@@ -1974,9 +1983,9 @@ fn Logs.balance(self, line: Int, day: PlantDay) -> List<Int>? {
   var implied = 0
   for hour in day.first_hour..day.first_hour + day.hours {
     var worst = 0
-    for (_, stop) in @limits {
-      if stop.line == line and stop.from() <= hour < stop.to() {
-        worst = max(worst, hourly - stop.hourly)
+    for (_, limit) in @limits {
+      if limit.line == line and limit.from() <= hour < limit.to() {
+        worst = max(worst, hourly - limit.hourly)
       }
     }
 
@@ -2058,7 +2067,7 @@ fn Logs.made_while_stopped(self, line: Int, day: PlantDay) -> Int {
   var left = min(output, hourly * day.hours)
   for hour in day.first_hour..day.first_hour + day.hours {
     is_stopped = @limits.any(
-      ((_, stop)) => stop.line == line and stop.hourly == 0 and stop.from() <= hour < stop.to()
+      ((_, limit)) => limit.line == line and limit.hourly == 0 and limit.from() <= hour < limit.to()
     )
     if not is_stopped { left = max(left - hourly, 0) }
   }
@@ -2081,11 +2090,11 @@ fn Logs.check_doubtful_days(self, report: Reply, prefix: Str) {
 
 test "reports list just the days on which a line made something while it was logged as stopped" (
   entries: Entries,
-  forgotten: Stop,
+  forgotten: DrawnLimit,
 ) {
   set_time_limit(120s)
   with_logs(1000, (eve, logs) => {
-    logs.enter(eve, :limit(Stop { ..forgotten, hourly: 0 }))
+    logs.enter(eve, :limit(DrawnLimit { ..forgotten, hourly: 0 }))
     for entry in entries { logs.enter(eve, entry) }
     for month in ["2026-03", "2026-04"] {
       logs.check_doubtful_days(eve.get("/months/{month}"), month)
@@ -2119,7 +2128,7 @@ test "no write is saved after its token has ended, whenever it began" {
     log_bad_day(olga, train_1, "02-10", 5500)
     _ = set_capacity(eve, train_1, "2026-01-15", 900)
     account = add_account(admin(), "mal", "admin")
-    stop = Stop { line: 2, item: 1, hourly: 0, day: :day_after, offset: 0, hours: 1 }
+    stop = Period { line: train_2, from: "03-29T04", to: "03-29T05" }
     writes: List<(Text, Text, Text)> = [
       ("POST", "/accounts", `{"name":"friend","role":"admin"}`),
       ("POST", "/accounts/2/token", `{}`),
