@@ -7,12 +7,22 @@ import time
 import server/access_test { Customer }
 import server/db { Schema }
 import server/request_search
-import server/scenarios { Reply, TestClient, anonymous, as_user, set_peer, wait }
+import server/scenarios { Reply, TestClient, anonymous, set_peer, wait }
 import server/test_db
+import ./scenes/helpers/people { add_account, add_person, admin, issue_token, with_token }
+import ./scenes/helpers/plant {
+  Period, compressor, fans, fix_compressor, fix_fans, fix_pipeline, fouling, log_bad_day, log_day,
+  log_limit, log_output, low_pressure, named, pipeline, plan_body, save_plan, set_capacity,
+  set_up_plant, train_1, train_2, trip, with_plant,
+}
+import ./scenes/helpers/reports {
+  balance_of, charges_of, day_report, doubt, month_ranking, ranking_of, try_jobs,
+}
+import ./scenes/helpers/refusals { expect_bad_field, expect_unknown_name }
 
 with scenarios
 
-const admin_token: Str = "the admin's token for tests"
+pub const admin_token: Str = "the admin's token for tests"
 
 // The test database accepts any client, so its password is empty.
 with Keys, KeyChecks =
@@ -20,7 +30,7 @@ with Keys, KeyChecks =
 
 // Runs a scene beside a database that has had `migrations` and then `inserts`. The server runs any
 // later migrations as it starts. Without `autostart`, the scene has to start it.
-fn with_server(
+pub fn with_server(
   settings: [Str] = [],
   migrations: [db.Step] = database.Migrations.steps,
   inserts: [Sql] = [],
@@ -31,35 +41,13 @@ fn with_server(
 }
 
 // The migrations of a build from before the one that has this SQL.
-fn migrations_before(statement: Str) -> List<db.Step> {
+pub fn migrations_before(statement: Str) -> List<db.Step> {
   steps = database.Migrations.steps
   at = steps.find_where(step => step.statement().with_placeholders().contains(statement))
     else panic("a migration has that statement")
 
   copy steps[..at]
 }
-
-fn with_token(name: Str, token: Str) -> TestClient {
-  as_user(name).with_header("authorization", "Bearer {token}")
-}
-
-fn admin() -> TestClient { with_token("admin", admin_token) }
-
-// Returns the account's id. It has no token yet.
-fn add_account(by: TestClient, name: Str, role: Str) -> Int {
-  by.post("/accounts", json.object().text("name", name).text("role", role).finish()).int_at("id")
-}
-
-// Ends the account's last token, and returns a client who holds the new one.
-fn issue_token(by: TestClient, account: Int) -> TestClient {
-  with_token("account {account}", by.post("/accounts/{account}/token", "").text_at("token"))
-}
-
-fn add_person(name: Str, role: Str) -> TestClient {
-  issue_token(admin(), add_account(admin(), name, role))
-}
-
-fn named(name: Str) -> Text { json.object().text("name", name).finish() }
 
 // ## Accounts
 
@@ -275,11 +263,6 @@ test "engineers add lines, each with a name of its own" {
   })
 }
 
-fn set_capacity(client: TestClient, line: Int, first_day: Str, tonnes_per_day: Int) -> Reply {
-  body = json.object().int("tonnes_per_day", tonnes_per_day).finish()
-  client.put("/lines/{line}/capacities/{first_day}", body)
-}
-
 test "engineers set, correct and remove a line's capacities" {
   with_server(() => {
     (eve, olga) = (add_person("eve", "engineer"), add_person("olga", "operator"))
@@ -326,61 +309,6 @@ test "engineers list equipment and causes, each under a name of its own" {
 }
 
 // ## Limits
-
-// The ids that `set_up_plant` gives out.
-const train_1 = 1
-const train_2 = 2
-const compressor = 1
-const pipeline = 2
-const fans = 3
-const trip = 1
-const low_pressure = 2
-const fouling = 3
-
-// Each train can make 12,000 tonnes a day, or 500 an hour, from the start of 2026.
-fn set_up_plant() {
-  for name in ["Train 1", "Train 2"] {
-    line = admin().post("/lines", named(name)).int_at("id")
-    expect set_capacity(admin(), line, "2026-01-01", 12_000).status() == 204
-  }
-
-  _ = admin().post("/equipment", named("Compressor"))
-  _ = admin().post("/equipment", `{"name":"Pipeline","kind":"gas_supply"}`)
-  _ = admin().post("/equipment", named("Fans"))
-  for name in ["Trip", "Low pressure", "Fouling"] { _ = admin().post("/causes", named(name)) }
-}
-
-// Runs a scene on that plant with an engineer and an operator, whose accounts are 2 and 3. The
-// clock starts on 2027-03-01, just after 09:00 UTC.
-fn with_plant(settings: [Str] = [], scene: fn(TestClient, TestClient)) {
-  with_server(settings, () => {
-    set_up_plant()
-    scene(add_person("eve", "engineer"), add_person("olga", "operator"))
-  })
-}
-
-// A limit to log. Its times are in 2026 UTC, as in "02-10T04".
-data Period {
-  line: Int = train_1,
-  equipment: Int = compressor,
-  cause: Int = trip,
-  rate: Int = 0,
-  from: Str,
-  to: Str? = none,
-}
-
-fn Period.body(self) -> Text {
-  var body = json.object()
-    .int("line_id", @line)
-    .int("equipment_id", @equipment)
-    .int("cause_id", @cause)
-    .int("tonnes_per_day", @rate)
-    .text("starts_at", "2026-{@from}:00:00Z")
-  if @to is some(to) { body = body.text("ends_at", "2026-{to}:00:00Z") }
-  body.finish()
-}
-
-fn log_limit(client: TestClient, period: Period) -> Reply { client.post("/limits", period.body()) }
 
 test "an operator logs a limit, and someone else ends it, reopens it and removes it" {
   with_plant((eve, olga) => {
@@ -535,19 +463,6 @@ test "any range lists every limit that was in force during it, or else runs back
 
 // ## Outputs
 
-// The day is in 2026, as in "02-10". Its own `capacity` is JSON, so that it can be null or
-// malformed.
-fn log_output(
-  client: TestClient,
-  line: Int,
-  day: Str,
-  tonnes: Int,
-  capacity: Str? = none,
-) -> Reply {
-  own = capacity.map(value => ",\"capacity_per_day\":{value}") else ""
-  client.put("/lines/{line}/outputs/2026-{day}", "\{\"tonnes\":{tonnes}{own}}")
-}
-
 test "an operator logs, corrects and removes a day's output" {
   with_plant((eve, olga) => {
     for day in ["02-09", "02-10"] { expect log_output(olga, train_1, day, 60).status() == 204 }
@@ -610,29 +525,6 @@ test "removing a capacity, an output or a limit leaves its neighbors alone" {
 }
 
 // ## A day's report
-
-// The compressor trips from 04:00 to 12:00, and the gas supply halves the line from 08:00 to 20:00.
-fn log_bad_day(client: TestClient, line: Int, day: Str, output: Int) {
-  stop = Period { line, from: "{day}T04", to: "{day}T12" }
-  supply = Period {
-    line,
-    equipment: pipeline,
-    cause: low_pressure,
-    rate: 6000,
-    from: "{day}T08",
-    to: "{day}T20",
-  }
-
-  for period in [stop, supply] { expect log_limit(client, period).status() == 201 }
-  expect log_output(client, line, day, output).status() == 204
-}
-
-// The capacity, the output, the explained and unexplained losses, and the surplus.
-fn balance_of(report: Reply) -> List<Int> {
-  ["capacity", "output", "explained", "unexplained", "surplus"].map(
-    name => report.int_at("balance.{name}")
-  )
-}
 
 test "a day's report charges each slice to its tightest limit" {
   with_plant((_, olga) => {
@@ -758,16 +650,6 @@ test "a tie's odd tonne goes to the first item, and within one to the limit that
 }
 
 // ## A month's report
-
-// Each entry's name, with its lost and recoverable tonnes.
-fn ranking_of(report: Reply, list: Str, part: Str) -> Text {
-  List
-    .filled_by(report.int_at("{list}.size"), i => {
-      name = report.text_at("{list}.{i}.{part}.name")
-      "{name} {report.int_at("{list}.{i}.lost")}/{report.int_at("{list}.{i}.recoverable")}"
-    })
-    .join(", ")
-}
 
 test "a month ranks equipment and causes, with what fixing each would have recovered" {
   with_plant((eve, olga) => {
@@ -907,15 +789,6 @@ fn expect_refusal(settings: Str, name: Str, stored: Str) {
   expect server.stderr().contains(name) and server.stderr().contains(stored)
 }
 
-// Logs these limits, and Train 1's output for 2026-02-10.
-fn log_day(client: TestClient, periods: [Period], output: Int) {
-  for period in periods { expect log_limit(client, period).status() == 201 }
-  expect log_output(client, train_1, "02-10", output).status() == 204
-}
-
-// Train 1's report for that day.
-fn day_report() -> Reply { admin().get("/lines/1/days/2026-02-10") }
-
 test "a restart without the clock's settings keeps them, and one with others is refused" {
   with_server(autostart: false, () => {
     while_started_with(perth, () => {
@@ -1032,19 +905,6 @@ test "no restart moves a day, whatever its settings" (first: Startup, later: Res
 
 // ## Ties and stops
 
-// The whole plant's equipment in February 2026.
-fn month_ranking() -> Text {
-  ranking_of(admin().get("/months/2026-02"), "by_equipment", "equipment")
-}
-
-// The id and tonnes of each charge in one of a day's slices.
-fn charges_of(report: Reply, slice: Int) -> List<(Int, Int)> {
-  list = "slices.{slice}.charges"
-  List.filled_by(report.int_at("{list}.size"), at => {
-    (report.int_at("{list}.{at}.limit_id"), report.int_at("{list}.{at}.tonnes"))
-  })
-}
-
 test "two items that tie all day share equally, though one is logged anew each hour" {
   with_plant((_, olga) => {
     hours = List.filled_by(25, hour => "02-{10 + hour / 24}T{(hour % 24).zero_pad(2)}")
@@ -1104,20 +964,6 @@ test "slowdowns share what a stop leaves of the shortfall, and a gain stops at t
 
 // ## Plans
 
-const fix_compressor: Str = `{"equipment_id":1}`
-const fix_pipeline: Str = `{"equipment_id":2}`
-
-fn plan_body(name: Str, jobs: [Str]) -> Text {
-  "\{\"name\":{json.quote(name)},\"jobs\":[{jobs.join(",")}]}"
-}
-
-// Returns the plan's id.
-fn save_plan(client: TestClient, name: Str, jobs: [Str]) -> Int {
-  saved = client.post("/plans", plan_body(name, jobs))
-  expect saved.status() == 201
-  saved.int_at("id")
-}
-
 test "an engineer saves a plan under a name of its own, and anyone signed in reads it" {
   with_plant((eve, olga) => {
     jobs = [
@@ -1173,10 +1019,6 @@ fn bad_plans() -> List<(Text, Text)> {
     (plan_body("  ", []), "name"),
     (plan_body("n".repeat(101), [fix_pipeline]), "name"),
   ]
-}
-
-fn expect_bad_field(reply: Reply, field: Str) {
-  expect reply.status() == 400 and reply.text_at("field") == field
 }
 
 test "a plan that makes no sense is refused, and nothing is saved" {
@@ -1347,14 +1189,6 @@ test "a name that was stored with an invisible character keeps working, but can'
 }
 
 // ## A plan's report
-
-const fix_fans: Str = `{"equipment_id":3}`
-
-// Saves a new plan with these jobs, and returns its report on Train 1's 2026-02-10.
-fn try_jobs(jobs: [Str]) -> Reply {
-  id = save_plan(admin(), "Plan {admin().get("/plans").int_at("items.size") + 1}", jobs)
-  admin().get("/plans/{id}/report?from=2026-02-10&to=2026-02-10&line_id=1")
-}
 
 // The lost and recoverable tonnes, and then each job's alone/so_far/without.
 fn figures_of(report: Reply) -> Text {
@@ -1771,11 +1605,6 @@ fn doubtful_days(line: Int? = none) -> Text {
   plan = admin().get("/plans/1/report?from=2026-02-01&to=2026-02-28&{scope}")
   expect plan.json_at("doubtful_days") == listed
   listed
-}
-
-// The day is written as in "02-10".
-fn doubt(line: Int, day: Str, tonnes: Int) -> Text {
-  json.object().int("line_id", line).text("day", "2026-{day}").int("tonnes", tonnes).finish()
 }
 
 test "a stop that nobody ended is still charged, but its day is listed as doubtful" {
@@ -2221,11 +2050,6 @@ test "no route lets a role change what it may not" {
 }
 
 // ## Odd requests
-
-fn expect_unknown_name(reply: Reply, name: Str) {
-  expect reply.status() == 400
-  expect reply.text_at("code") == "unknown_name" and reply.text_at("field") == name
-}
 
 test "a mistyped query is refused, and isn't answered for the whole plant" {
   with_plant((_, olga) => {
