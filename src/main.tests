@@ -1,11 +1,10 @@
 // These tests run the real server beside an empty database, on a simulated network and clock.
 import json
-import keys { FakeKeys }
 import sql
 import tasks
 import time
 import server/access_test { Customer }
-import server/db { Schema }
+import server/db
 import server/request_search
 import server/scenarios { Reply, TestClient, anonymous, set_peer, wait }
 import server/test_db
@@ -20,34 +19,7 @@ import ./scenes/helpers/reports {
 }
 import ./scenes/helpers/refusals { expect_bad_field, expect_unknown_name }
 
-with scenarios
-
-pub const admin_token: Str = "the admin's token for tests"
-
-// The test database accepts any client, so its password is empty.
-with Keys, KeyChecks =
-  FakeKeys.with_keys([("DATABASE_URL", "".bytes), ("ADMIN_TOKEN", admin_token.bytes)])
-
-// Runs a scene beside a database that has had `migrations` and then `inserts`. The server runs any
-// later migrations as it starts. Without `autostart`, the scene has to start it.
-pub fn with_server(
-  settings: [Str] = [],
-  migrations: [db.Step] = database.Migrations.steps,
-  inserts: [Sql] = [],
-  autostart: Bool = true,
-  scene: fn(),
-) {
-  test_db.run(main, migrations, autostart: autostart, settings: settings, inserts: inserts, scene)
-}
-
-// The migrations of a build from before the one that has this SQL.
-pub fn migrations_before(statement: Str) -> List<db.Step> {
-  steps = database.Migrations.steps
-  at = steps.find_where(step => step.statement().with_placeholders().contains(statement))
-    else panic("a migration has that statement")
-
-  copy steps[..at]
-}
+with main
 
 // ## Accounts
 
@@ -179,7 +151,7 @@ fn end_every_token(meanwhile: fn()) -> TestClient {
   meanwhile()
 
   new_token = "the admin's next token for tests"
-  Keys.put("ADMIN_TOKEN", new_token.bytes)
+  set_admin_token(new_token)
   scenarios.start([])
   meanwhile()
 
