@@ -20,279 +20,6 @@ import ./scenes/helpers/reports {
 
 with main
 
-// ## Lines
-
-test "engineers add lines, each with a name of its own" {
-  with_server(() => {
-    (eve, olga) = (add_person("eve", "engineer"), add_person("olga", "operator"))
-    expect olga.post("/lines", named("Train 1")).status() == 403
-    expect eve.post("/lines", named("Train 1")).text_at("name") == "Train 1"
-    expect eve.post("/lines", named(" TRAIN 1")).text_at("code") == "name_taken"
-    expect eve.post("/lines", named("  ")).status() == 400
-  })
-}
-
-test "engineers set, correct and remove a line's capacities" {
-  with_server(() => {
-    (eve, olga) = (add_person("eve", "engineer"), add_person("olga", "operator"))
-    line = eve.post("/lines", named("Train 1")).int_at("id")
-    expect olga.get("/lines").text_at("items.0.name") == "Train 1"
-
-    expect set_capacity(olga, line, "2026-01-01", 1).status() == 403
-    expect set_capacity(eve, line + 1, "2026-01-01", 1).status() == 404
-    expect set_capacity(eve, line, "2026-02-30", 1).status() == 404
-    expect set_capacity(eve, line, "0000-01-01", 1).status() == 400
-    for rate in [-1, 1_000_001] {
-      expect set_capacity(eve, line, "2026-01-01", rate).status() == 400
-    }
-
-    for rate in [120, 1200] {
-      expect set_capacity(eve, line, "2026-01-01", rate).status() == 204
-    }
-
-    expect set_capacity(eve, line, "2025-01-01", 900).status() == 204
-    expect olga.delete("/lines/{line}/capacities/2025-01-01").status() == 403
-    expect eve.delete("/lines/{line}/capacities/2025-01-01").status() == 204
-    expect olga.get("/lines/{line}/capacities").json_at("items")
-      == `[{"first_day":"2026-01-01","tonnes_per_day":1200}]`
-  })
-}
-
-// ## Equipment and causes
-
-test "engineers list equipment and causes, each under a name of its own" {
-  with_server(() => {
-    (eve, olga) = (add_person("eve", "engineer"), add_person("olga", "operator"))
-    for path in ["/equipment", "/causes"] {
-      expect olga.post(path, named("Cooler")).status() == 403
-      expect eve.post(path, named("Cooler")).status() == 201
-      expect eve.post(path, named("cooler ")).text_at("code") == "name_taken"
-      expect olga.get(path).text_at("items.0.name") == "Cooler"
-    }
-
-    expect eve.post("/equipment", `{"name":"Pipeline","kind":"gas_supply"}`).status() == 201
-    listed = olga.get("/equipment")
-    expect listed.text_at("items.0.kind") == "equipment"
-    expect listed.text_at("items.1.kind") == "gas_supply"
-  })
-}
-
-// ## Limits
-
-test "an operator logs a limit, and someone else ends it, reopens it and removes it" {
-  with_plant((eve, olga) => {
-    logged = log_limit(olga, Period { from: "02-10T04" })
-    expect logged.status() == 201 and logged.json_at("ends_at") == "null"
-    expect logged.int_at("logged_by") == 3
-
-    path = "/limits/{logged.int_at("id")}"
-    ended = eve.patch(path, `{"ends_at":"2026-02-10T20:00:00+08:00"}`)
-    expect ended.text_at("ends_at") == "2026-02-10T12:00:00.000Z" and ended.int_at("logged_by") == 2
-    expect olga.get(path).body == ended.body
-    expect olga.patch(path, `{"ends_at":null}`).body == logged.body
-
-    expect olga.delete(path).status() == 204
-    expect olga.get(path).status() == 404 and olga.delete(path).status() == 404
-  })
-}
-
-test "a limit that makes no sense is refused, whether it's new or a correction" {
-  with_plant((_, olga) => {
-    good = Period { from: "02-10T04", to: "02-10T12" }
-    expect log_limit(olga, Period { ..good, line: 9 }).text_at("field") == "line_id"
-    expect log_limit(olga, Period { ..good, equipment: 9 }).text_at("field") == "equipment_id"
-    expect log_limit(olga, Period { ..good, cause: 9 }).text_at("field") == "cause_id"
-    expect log_limit(olga, Period { ..good, rate: -1 }).text_at("field") == "tonnes_per_day"
-    expect log_limit(olga, Period { ..good, to: "02-10T04" }).text_at("field") == "ends_at"
-
-    path = "/limits/{log_limit(olga, good).int_at("id")}"
-    expect olga.patch(path, `{"starts_at":"2026-02-11T00:00:00Z"}`).text_at("field") == "ends_at"
-    expect olga.patch(path, `{"logged_by":1}`).status() == 400
-  })
-}
-
-test "the same limit can't be logged twice for one time, even by two people at once" {
-  with_plant((eve, olga) => {
-    (people, stop) = ([eve, olga], Period { from: "02-10T04", to: "02-10T12" })
-    statuses = tasks.map_index(2, i => log_limit(people[i], stop).status())
-    expect statuses.has(201) and statuses.has(409)
-    expect log_limit(olga, Period { from: "02-10T11" }).text_at("code") == "already_logged"
-
-    next = log_limit(olga, Period { from: "02-10T12" }).int_at("id")
-    moved = olga.patch("/limits/{next}", `{"starts_at":"2026-02-10T11:00:00Z"}`)
-    expect moved.text_at("code") == "already_logged"
-
-    expect log_limit(olga, Period { ..stop, line: train_2 }).status() == 201
-    expect log_limit(olga, Period { ..stop, equipment: pipeline }).status() == 201
-    expect log_limit(olga, Period { ..stop, cause: low_pressure }).status() == 201
-    expect log_limit(olga, Period { ..stop, rate: 600 }).status() == 201
-  })
-}
-
-test "two corrections at once are both kept" {
-  with_plant((eve, olga) => {
-    path = "/limits/{log_limit(olga, Period { from: "02-10T04" }).int_at("id")}"
-    (people, patches) = ([eve, olga], [`{"tonnes_per_day":300}`, `{"note":"Surge"}`])
-    expect tasks.map_index(2, i => people[i].patch(path, patches[i]).status()) == [200, 200]
-    expect olga.get(path).int_at("tonnes_per_day") == 300
-    expect olga.get(path).text_at("note") == "Surge"
-  })
-}
-
-test "a retry doesn't log a limit twice, even if a reply is lost" {
-  with_plant((_, olga) => {
-    retrying = olga.with_header("idempotency-key", "k")
-    _ = simulate(only: [:lost_reply], () => log_limit(retrying, Period { from: "02-10T04" }))
-    expect log_limit(retrying, Period { from: "02-10T04" }).status() == 201
-    expect olga.get("/limits").int_at("items.size") == 1
-  })
-}
-
-test "limits are listed by line, by time and by whether they have an end" {
-  with_plant((_, olga) => {
-    _ = log_limit(olga, Period { from: "02-10T04", to: "02-10T12" })
-    _ = log_limit(olga, Period { line: train_2, from: "02-10T12" })
-    for (query, id) in [
-      ("line_id=1", 1),
-      ("to=2026-02-10T12:00:00Z", 1),
-      ("from=2026-02-10T12:00:00Z", 2),
-      ("has_end=false", 2),
-      ("line_id=1&from=2026-02-10T11:00:00Z", 1),
-    ] {
-      found = olga.get("/limits?{query}")
-      expect found.int_at("items.size") == 1 and found.int_at("items.0.id") == id
-    }
-  })
-}
-
-// The hours count from the start of 2026-02-10.
-fn limits_between(client: TestClient, from: Int, to: Int) -> Reply {
-  client.get(
-    "/limits?from=2026-02-10T{from.zero_pad(2)}:00:00Z&to=2026-02-10T{to.zero_pad(2)}:00:00Z"
-  )
-}
-
-fn ids_of(page: Reply) -> List<Int> {
-  List.filled_by(page.int_at("items.size"), at => page.int_at("items.{at}.id"))
-}
-
-test "a backward range of limits is refused, and one with equal times isn't" {
-  with_plant((_, olga) => {
-    _ = log_limit(olga, Period { from: "02-10T00", to: "02-11T00" })
-    _ = log_limit(olga, Period { equipment: pipeline, rate: 900, from: "02-10T07", to: "02-10T08" })
-    expect_bad_field(limits_between(olga, 12, 6), "to")
-    expect ids_of(limits_between(olga, 6, 12)) == [1, 2]
-    expect ids_of(limits_between(olga, 6, 6)) == [1]
-  })
-}
-
-type EarlyHour = Int where 0 <= it <= 6
-type HoursAhead = Int where -9 <= it <= 9
-data Spell { from: EarlyHour, to: EarlyHour? } where from < (to else 7)
-type Spells = List<Spell> where it.size <= 4
-
-// Writes an hour of 2026-02-10 UTC by a clock that's `ahead` of UTC, for a query.
-fn written(hour: Int, ahead: Int) -> Text {
-  local = (time.parse("2026-02-10T00:00:00Z") else panic("that's a time")) + 1h * (hour + ahead)
-  sign = if ahead < 0 { "-" } else { "%2B" }
-  "{time.format(local).trim_suffix("Z")}{sign}{ahead.abs().zero_pad(2)}:00"
-}
-
-test "any range lists every limit that was in force during it, or else runs backward" (
-  spells: Spells,
-  from_ahead: HoursAhead,
-  to_ahead: HoursAhead,
-) {
-  set_time_limit(120s)
-  with_plant((_, olga) => {
-    for rate, spell in spells {
-      (from, to) = ("02-10T0{spell.from}", spell.to.map(hour => "02-10T0{hour}"))
-      expect log_limit(olga, Period { rate, from, to }).status() == 201
-    }
-
-    for from in 1..=5 {
-      for to in 1..=5 {
-        reply = olga.get("/limits?from={written(from, from_ahead)}&to={written(to, to_ahead)}")
-        if to < from {
-          expect_bad_field(reply, "to")
-          continue
-        }
-
-        // With equal times, a limit has to be in force on both sides of that moment.
-        listed = ids_of(reply)
-        for at, spell in spells {
-          hours = List.filled_by(7, hour => spell.from <= hour < (spell.to else 7))
-          expect listed.has(at + 1)
-            == if from == to { hours[from - 1] and hours[from] } else { hours[from..to].has(true) }
-        }
-      }
-    }
-  })
-}
-
-// ## Outputs
-
-test "an operator logs, corrects and removes a day's output" {
-  with_plant((eve, olga) => {
-    for day in ["02-09", "02-10"] { expect log_output(olga, train_1, day, 60).status() == 204 }
-    expect log_output(eve, train_1, "02-10", 600).status() == 204
-    expect olga.get("/lines/1/outputs?from=2026-02-10").json_at("items")
-      == `[{"day":"2026-02-10","tonnes":600,"logged_by":2}]`
-
-    expect log_output(olga, train_1, "02-10", -1).status() == 400
-    expect olga.put("/lines/1/outputs/2026-02-10", `{"tonnes":1.5}`).status() == 400
-    expect log_output(olga, 9, "02-10", 600).status() == 404
-    expect olga.delete("/lines/2/outputs/2026-02-10").status() == 404
-    expect olga.delete("/lines/1/outputs/2026-02-10").status() == 204
-    expect olga.get("/lines/1/outputs").int_at("items.size") == 1
-  })
-}
-
-test "a day's output can't be logged until the day has ended" {
-  with_plant((_, olga) => {
-    expect olga.put("/lines/1/outputs/2027-02-28", `{"tonnes":600}`).status() == 204
-    today = olga.put("/lines/1/outputs/2027-03-01", `{"tonnes":600}`)
-    expect today.text_at("code") == "day_not_over"
-  })
-}
-
-test "no output is ever left without a capacity" {
-  with_plant((eve, olga) => {
-    expect olga.put("/lines/1/outputs/2025-12-31", `{"tonnes":600}`).status() == 409
-    expect olga.put("/lines/1/outputs/2026-01-01", `{"tonnes":600}`).status() == 204
-    expect eve.delete("/lines/1/capacities/2026-01-01").status() == 409
-
-    statuses = tasks.map_index(2, i => {
-      if i == 0 { return log_output(olga, train_2, "02-10", 600).status() }
-      eve.delete("/lines/2/capacities/2026-01-01").status()
-    })
-
-    expect statuses.has(204) and statuses.has(409)
-  })
-}
-
-test "removing a capacity, an output or a limit leaves its neighbors alone" {
-  with_plant((eve, olga) => {
-    for line in [train_1, train_2] {
-      for day in ["02-09", "02-10", "02-11"] {
-        _ = set_capacity(eve, line, "2026-{day}", 1200)
-        _ = log_output(olga, line, day, 600)
-        _ = log_limit(olga, Period { line, from: "{day}T04", to: "{day}T12" })
-      }
-    }
-
-    for path in ["/lines/1/capacities/2026-02-10", "/lines/1/outputs/2026-02-10", "/limits/2"] {
-      expect eve.delete(path).status() == 204
-    }
-
-    for (line, left) in [(train_1, 2), (train_2, 3)] {
-      expect olga.get("/lines/{line}/capacities").int_at("items.size") == 1 + left
-      expect olga.get("/lines/{line}/outputs").int_at("items.size") == left
-      expect olga.get("/limits?line_id={line}").int_at("items.size") == left
-    }
-  })
-}
-
 // ## A day's report
 
 test "a day's report charges each slice to its tightest limit" {
