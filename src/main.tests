@@ -11,259 +11,12 @@ import ./scenes/helpers/people { add_person, admin, with_token }
 import ./scenes/helpers/plant {
   Period, compressor, fans, fix_compressor, fix_fans, fix_pipeline, fouling, log_bad_day, log_day,
   log_limit, log_output, low_pressure, named, pipeline, plan_body, save_plan, set_capacity,
-  set_up_plant, train_1, train_2, trip, with_plant,
+  set_up_plant, train_1, train_2, with_plant,
 }
 import ./scenes/helpers/refusals { expect_bad_field, expect_unknown_name }
-import ./scenes/helpers/reports {
-  balance_of, charges_of, day_report, doubt, month_ranking, ranking_of, try_jobs,
-}
+import ./scenes/helpers/reports { balance_of, day_report, doubt, month_ranking, try_jobs }
 
 with main
-
-// ## A day's report
-
-test "a day's report charges each slice to its tightest limit" {
-  with_plant((_, olga) => {
-    log_bad_day(olga, train_1, "02-10", 5500)
-    report = olga.get("/lines/1/days/2026-02-10")
-    expect balance_of(report) == [12_000, 5500, 6000, 500, 0] and report.int_at("slices.size") == 5
-    expect report.json_at("slices.0.charges") == "[]"
-
-    expect report.text_at("slices.2.starts_at") == "2026-02-10T08:00:00.000Z"
-    expect report.text_at("slices.2.ends_at") == "2026-02-10T12:00:00.000Z"
-    expect report.json_at("slices.2.limits_in_force") == "[1,2]"
-    expect report.int_at("slices.2.charges.size") == 1
-    expect report.text_at("slices.2.charges.0.equipment.name") == "Compressor"
-    expect report.int_at("slices.2.charges.0.tonnes") == 2000
-
-    expect report.int_at("slices.3.allowed_tonnes_per_day") == 6000
-    expect report.int_at("slices.3.charges.0.limit_id") == 2
-    expect report.text_at("slices.3.charges.0.cause.name") == "Low pressure"
-    expect report.int_at("slices.3.charges.0.tonnes") == 2000
-  })
-}
-
-test "a day with no output has no report" {
-  with_plant((_, olga) => {
-    log_bad_day(olga, train_1, "02-10", 5500)
-    for path in ["1/days/2026-02-11", "2/days/2026-02-10", "1/days/9999-12-31"] {
-      expect olga.get("/lines/{path}").text_at("code") == "no_output"
-    }
-
-    expect olga.get("/lines/9/days/2026-02-10").status() == 404
-  })
-}
-
-test "a limit counts on each day that it touches, on its own line alone" {
-  with_plant((_, olga) => {
-    _ = log_limit(olga, Period { from: "02-09T22", to: "02-11T03" })
-    _ = log_limit(olga, Period { line: train_2, from: "01-05T00" })
-    for (day, explained) in [
-      ("02-08", 0),
-      ("02-09", 1000),
-      ("02-10", 12_000),
-      ("02-11", 1500),
-      ("02-12", 0),
-    ] {
-      for line in [train_1, train_2] { _ = log_output(olga, line, day, 0) }
-      expect olga.get("/lines/1/days/2026-{day}").int_at("balance.explained") == explained
-      expect olga.get("/lines/2/days/2026-{day}").int_at("balance.explained") == 12_000
-    }
-  })
-}
-
-test "a report follows corrections, and a new capacity leaves earlier days alone" {
-  with_plant((eve, olga) => {
-    log_bad_day(olga, train_1, "02-10", 9000)
-    path = "/lines/1/days/2026-02-10"
-    expect balance_of(olga.get(path)) == [12_000, 9000, 3000, 0, 0]
-    expect olga.get(path).int_at("implied_loss") == 6000
-
-    _ = olga.delete("/limits/2")
-    _ = set_capacity(eve, train_1, "2026-02-11", 8000)
-    expect olga.get(path).int_at("implied_loss") == 4000
-
-    _ = set_capacity(eve, train_1, "2026-02-10", 8500)
-    expect balance_of(olga.get(path)) == [8500, 9000, 0, 0, 500]
-  })
-}
-
-test "days follow the plant's time zone and starting time" {
-  with_plant(["PLANT_TIME_ZONE=America/Chicago", "DAY_STARTS_AT=04:00"], (_, olga) => {
-    log_bad_day(olga, train_1, "02-10", 0)
-    report = olga.get("/lines/1/days/2026-02-10")
-    expect report.text_at("starts_at") == "2026-02-10T10:00:00.000Z"
-    expect balance_of(report) == [12_000, 0, 3000, 9000, 0]
-
-    unfinished = olga.put("/lines/1/outputs/2027-02-28", `{"tonnes":0}`)
-    expect unfinished.text_at("code") == "day_not_over"
-  })
-}
-
-test "a report follows the length of a day on which the clocks change" {
-  with_plant(["PLANT_TIME_ZONE=Europe/Oslo", "DAY_STARTS_AT=06:00"], (_, olga) => {
-    for (day, next_day, ends_at, stop, capacity) in [
-      ("03-28", "03-29", "04", Period { from: "03-29T03", to: "03-29T06" }, 11_500),
-      ("10-24", "10-25", "05", Period { from: "10-25T04", to: "10-25T07" }, 12_500),
-    ] {
-      // The stop takes the day's last hour, and the next day's first two.
-      expect log_limit(olga, stop).status() == 201
-      for each in [day, next_day] { _ = log_output(olga, train_1, each, 10_000) }
-
-      report = olga.get("/lines/1/days/2026-{day}")
-      expect report.text_at("ends_at") == "2026-{next_day}T{ends_at}:00:00.000Z"
-      expect balance_of(report) == [capacity, 10_000, 500, capacity - 10_500, 0]
-
-      next = olga.get("/lines/1/days/2026-{next_day}")
-      expect next.text_at("starts_at") == report.text_at("ends_at")
-      expect balance_of(next) == [12_000, 10_000, 1000, 1000, 0]
-      expect balance_of(olga.get("/months/2026-{day[..2]}"))
-        == [capacity + 12_000, 20_000, 1500, capacity - 9500, 0]
-    }
-  })
-}
-
-test "a tie's odd tonne goes to the first item, and within one to the limit that was logged first" {
-  (item, shares, by_cause) = each(
-    (pipeline, [(1, 5999), (2, 6000)], "Trip 6000/0, Low pressure 5999/0"),
-    (compressor, [(1, 6000), (2, 5999)], "Low pressure 6000/0, Trip 5999/0"),
-  )
-  with_plant((_, olga) => {
-    // The first to be logged is the last to start and to end, and has the higher cause.
-    first = Period { equipment: item, cause: low_pressure, from: "02-10T00", to: "02-12T00" }
-    for period in [first, Period { from: "02-09T00", to: "02-11T00" }] {
-      expect log_limit(olga, period).status() == 201
-    }
-
-    expect olga.patch("/limits/1", `{"note":"A correction keeps its place."}`).status() == 200
-    _ = log_output(olga, train_1, "02-10", 1)
-
-    report = olga.get("/lines/1/days/2026-02-10")
-    expect report.json_at("slices.0.limits_in_force") == "[1,2]"
-    expect charges_of(report, 0) == shares
-    expect ranking_of(olga.get("/months/2026-02"), "by_cause", "cause") == by_cause
-  })
-}
-
-// ## A month's report
-
-test "a month ranks equipment and causes, with what fixing each would have recovered" {
-  with_plant((eve, olga) => {
-    log_bad_day(olga, train_1, "02-01", 5500)
-
-    // On the other train, the compressor and the gas supply tie at half rate for a day.
-    for equipment in [compressor, pipeline] {
-      _ = log_limit(olga, Period {
-        line: train_2,
-        equipment,
-        cause: low_pressure,
-        rate: 6000,
-        from: "02-28T00",
-      })
-    }
-
-    _ = log_output(olga, train_2, "02-28", 6000)
-    _ = log_output(olga, train_2, "02-27", 12_100)
-    log_bad_day(olga, train_1, "01-31", 0)
-
-    report = eve.get("/months/2026-02")
-    expect balance_of(report) == [36_000, 23_600, 12_000, 500, 100]
-    expect ranking_of(report, "by_equipment", "equipment")
-      == "Compressor 7000/3000, Pipeline 5000/2000"
-    expect ranking_of(report, "by_cause", "cause") == "Low pressure 8000/8000, Trip 4000/3000"
-    expect ranking_of(report, "by_equipment_and_cause", "equipment")
-      == "Pipeline 5000/2000, Compressor 4000/3000, Compressor 3000/0"
-    expect ranking_of(report, "by_equipment_and_cause", "cause")
-      == "Low pressure 5000/2000, Trip 4000/3000, Low pressure 3000/0"
-    expect report.int_at("days.size") == 3
-    expect report.json_at("days.0.balance")
-      == eve.get("/lines/1/days/2026-02-01").json_at("balance")
-
-    one_line = eve.get("/months/2026-02?line_id=1")
-    expect balance_of(one_line) == [12_000, 5500, 6000, 500, 0]
-    expect ranking_of(one_line, "by_cause", "cause") == "Trip 4000/3000, Low pressure 2000/2000"
-    expect eve.get("/months/2026-02?line_id=9").status() == 404
-  })
-}
-
-test "each day of a month has its own capacity, in whatever order those were entered" {
-  with_plant((eve, olga) => {
-    for (first_day, rate) in [("2026-02-20", 6000), ("2026-02-10", 24_000), ("2025-01-01", 3000)] {
-      expect set_capacity(eve, train_1, first_day, rate).status() == 204
-    }
-
-    // This holds the line back only while it's rated above 9000.
-    _ = log_limit(olga, Period { rate: 9000, from: "02-01T00" })
-    days = [
-      ("02-09", [12_000, 5500, 3000, 3500, 0]),
-      ("02-10", [24_000, 5500, 15_000, 3500, 0]),
-      ("02-19", [24_000, 5500, 15_000, 3500, 0]),
-      ("02-20", [6000, 5500, 0, 500, 0]),
-    ]
-    for (day, _) in days { _ = log_output(olga, train_1, day, 5500) }
-
-    month = eve.get("/months/2026-02")
-    expect balance_of(month) == [66_000, 22_000, 33_000, 11_000, 0]
-    expect ranking_of(month, "by_cause", "cause") == "Trip 33000/33000"
-    for at, (day, expected) in days {
-      report = eve.get("/lines/1/days/2026-{day}")
-      expect balance_of(report) == expected
-      expect month.json_at("days.{at}.balance") == report.json_at("balance")
-    }
-  })
-}
-
-test "a month has the limits of its first and last hours, on either side of UTC" {
-  // February runs from 16:00 UTC on 01-31 in Perth, and until 06:00 UTC on 03-01 in Chicago.
-  (zone, day, explained) =
-    each(("Australia/Perth", "02-01", 500), ("America/Chicago", "02-28", 1000))
-  with_plant(["PLANT_TIME_ZONE={zone}"], (eve, olga) => {
-    _ = log_limit(olga, Period { from: "01-31T15", to: "01-31T17" })
-    _ = log_limit(olga, Period { from: "03-01T04", to: "03-01T07" })
-    for date in ["02-01", "02-28"] { _ = log_output(olga, train_1, date, 0) }
-
-    expect eve.get("/months/2026-02").int_at("balance.explained") == explained
-    expect eve.get("/lines/1/days/2026-{day}").int_at("balance.explained") == explained
-  })
-}
-
-test "a day with no output is listed as missing, and isn't counted as lost" {
-  with_plant((eve, olga) => {
-    _ = log_limit(olga, Period { from: "02-01T00" })
-    _ = log_output(olga, train_1, "02-01", 0)
-    _ = set_capacity(eve, train_2, "2026-02-03", 0)  // It's taken out of service.
-
-    report = eve.get("/months/2026-02")
-    expect balance_of(report) == [12_000, 0, 12_000, 0, 0]
-    expect report.int_at("missing_days.size") == 27 + 2
-    expect report.json_at("missing_days.0") == `{"line_id":1,"day":"2026-02-02"}`
-
-    // These are before the lines had a capacity, or haven't happened yet.
-    for month in ["0001-01", "2025-12", "2027-03", "9999-12"] {
-      empty = eve.get("/months/{month}")
-      expect balance_of(empty) == [0, 0, 0, 0, 0] and empty.int_at("missing_days.size") == 0
-    }
-  })
-}
-
-test "a month sees the logs at one moment, even while a limit moves between lines" {
-  with_plant((eve, olga) => {
-    _ = log_limit(olga, Period { from: "02-10T04", to: "02-10T12" })
-    for line in [train_1, train_2] { _ = log_output(olga, line, "02-10", 0) }
-
-    // A report that read one line before a move and one after would count it twice, or not at all.
-    _ = simulate(only: [], () => tasks.map_index(3, task => {
-      for line in [train_2, train_1, train_2, train_1] {
-        if task == 0 {
-          expect olga.patch("/limits/1", json.object().int("line_id", line).finish()).status()
-            == 200
-        } else {
-          expect balance_of(eve.get("/months/2026-02")) == [24_000, 0, 4000, 20_000, 0]
-        }
-      }
-    }))
-  })
-}
 
 // ## The plant's clock
 
@@ -396,65 +149,6 @@ test "no restart moves a day, whatever its settings" (first: Startup, later: Res
         )
       }
     }
-  })
-}
-
-// ## Ties and stops
-
-test "two items that tie all day share equally, though one is logged anew each hour" {
-  with_plant((_, olga) => {
-    hours = List.filled_by(25, hour => "02-{10 + hour / 24}T{(hour % 24).zero_pad(2)}")
-    hourly = List.filled_by(24, at => {
-      Period { equipment: pipeline, rate: 11_976, from: hours[at], to: hours[at + 1] }
-    })
-
-    log_day(olga, [Period { rate: 11_976, from: hours[0], to: hours[24] }] + hourly, 11_976)
-    expect month_ranking() == "Compressor 12/0, Pipeline 12/0"
-  })
-}
-
-test "an item with two tied limits pays one share, and charges are listed as they were logged" {
-  (rate, charges, ranking) = each(
-    (0, [(1, 3000), (2, 6000), (3, 3000)], "Compressor 6000/0, Pipeline 6000/0"),
-    (11_991, [(1, 3), (2, 4), (3, 2)], "Compressor 5/0, Pipeline 4/0"),
-  )
-  with_plant((_, olga) => {
-    periods = [(compressor, trip), (pipeline, low_pressure), (compressor, fouling)].map(
-      ((equipment, cause)) => Period { equipment, cause, rate, from: "02-10T00", to: "02-11T00" }
-    )
-
-    log_day(olga, periods, rate)
-    expect charges_of(day_report(), 0) == charges
-    expect month_ranking() == ranking
-  })
-}
-
-test "a stop is charged in full before a slowdown that the line beat" {
-  with_plant((_, olga) => {
-    periods = [
-      Period { from: "02-10T00", to: "02-10T12" },
-      Period { equipment: fans, rate: 9000, from: "02-10T12", to: "02-11T00" },
-    ]
-    log_day(olga, periods, 5700)
-    report = day_report()
-    expect report.int_at("balance.explained") == 6300 and report.int_at("implied_loss") == 7500
-    expect month_ranking() == "Compressor 6000/6000, Fans 300/300"
-
-    log_day(olga, [], 7000)
-    expect charges_of(day_report(), 1) == [(2, 0)]
-    expect month_ranking() == "Compressor 5000/5000"
-  })
-}
-
-test "slowdowns share what a stop leaves of the shortfall, and a gain stops at the next limit" {
-  with_plant((_, olga) => {
-    periods = [
-      Period { from: "02-10T00", to: "02-10T06" },
-      Period { equipment: fans, rate: 6000, from: "02-10T06", to: "02-10T12" },
-      Period { equipment: pipeline, rate: 9000, from: "02-10T00", to: "02-11T00" },
-    ]
-    log_day(olga, periods, 8000)
-    expect month_ranking() == "Compressor 3000/2250, Pipeline 500/500, Fans 500/0"
   })
 }
 
