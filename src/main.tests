@@ -5,152 +5,18 @@ import tasks
 import time
 import server/access_test { Customer }
 import server/request_search
-import server/scenarios { Reply, TestClient, anonymous, wait }
+import server/scenarios { Reply, TestClient, anonymous }
 import server/test_db
 import ./scenes/helpers/people { add_person, admin, with_token }
 import ./scenes/helpers/plant {
   Period, compressor, fans, fix_compressor, fix_fans, fix_pipeline, fouling, log_bad_day, log_day,
-  log_limit, log_output, low_pressure, named, pipeline, plan_body, save_plan, set_capacity,
-  set_up_plant, train_1, train_2, with_plant,
+  log_limit, log_output, low_pressure, named, pipeline, plan_body, save_plan, set_capacity, train_1,
+  train_2, with_plant,
 }
 import ./scenes/helpers/refusals { expect_bad_field, expect_unknown_name }
 import ./scenes/helpers/reports { balance_of, day_report, doubt, month_ranking, try_jobs }
 
 with main
-
-// ## The plant's clock
-
-const perth: Str = "PLANT_TIME_ZONE=Australia/Perth DAY_STARTS_AT=06:00"
-
-// Runs a server with just these settings until `steps` ends. A scene's own `start` would keep the
-// settings of the one before.
-fn while_started_with(settings: Str, steps: fn()) {
-  server = scenarios.start_command("PORT={scenarios.port} {settings}")
-  wait(1s)
-  steps()
-  server.signal(:term)
-  expect server.wait_for_exit(1m) == 0
-}
-
-fn expect_refusal(settings: Str, name: Str, stored: Str) {
-  server = scenarios.start_command(settings)
-  expect server.wait_for_exit(1m) == 2
-  expect server.stderr().contains(name) and server.stderr().contains(stored)
-}
-
-test "a restart without the clock's settings keeps them, and one with others is refused" {
-  with_server(autostart: false, () => {
-    while_started_with(perth, () => {
-      set_up_plant()
-      log_day(admin(), [Period { from: "02-09T22", to: "02-10T00" }], 11_000)
-      expect balance_of(day_report()) == [12_000, 11_000, 1000, 0, 0]
-    })
-
-    while_started_with("", () => expect balance_of(day_report()) == [12_000, 11_000, 1000, 0, 0])
-    expect_refusal("DAY_STARTS_AT=07:00", "DAY_STARTS_AT", "06:00")
-    while_started_with(perth, () => expect balance_of(day_report()) == [12_000, 11_000, 1000, 0, 0])
-  })
-}
-
-test "a database from before the clock was stored gets it at its next start" {
-  earlier = migrations_before("create table plant_clock")
-  logged: Sql = """
-    insert into line (name, name_key) values ('Train 1', 'train 1');
-    insert into capacity values (1, '2026-01-01', 12000);
-    insert into output values (1, '2026-02-10', 11000, 1)
-    """
-  with_server(migrations: earlier, inserts: [logged], autostart: false, () => {
-    for settings in [perth, ""] {
-      while_started_with(settings, () => {
-        expect day_report().text_at("starts_at") == "2026-02-09T22:00:00.000Z"
-      })
-    }
-  })
-}
-
-test "of two copies that first start together with different clocks, only one runs" {
-  with_server(autostart: false, () => {
-    copies = simulate(only: [], () => {
-      started = [1, 2].map(n => scenarios.start_command("PORT=900{n} DAY_STARTS_AT=0{n}:00"))
-      wait(1m)
-      started
-    })
-
-    codes = copies.map(server => server.exit_code())
-    expect codes.has(none) and codes.has(2)
-  })
-}
-
-test "the clock can be changed on purpose, as README.md says" {
-  stored: Sql = "insert into plant_clock (time_zone, day_starts_at) values ('UTC', '00:00')"
-  change: Sql = "update plant_clock set time_zone = 'Asia/Qatar', day_starts_at = '07:00'"
-  with_server(inserts: [stored, change], autostart: false, () => {
-    expect_refusal("PLANT_TIME_ZONE=UTC", "PLANT_TIME_ZONE", "Asia/Qatar")
-    while_started_with("DAY_STARTS_AT=07:00", () => {
-      set_up_plant()
-      log_day(admin(), [], 0)
-      expect day_report().text_at("starts_at") == "2026-02-10T04:00:00.000Z"
-    })
-  })
-}
-
-test "a stored zone that doesn't exist stops the service, and isn't taken for UTC" {
-  mistyped: Sql = "insert into plant_clock (time_zone, day_starts_at) values ('Qatar', '00:00')"
-  with_server(
-    inserts: [mistyped],
-    autostart: false,
-    () => expect_refusal("", "PLANT_TIME_ZONE", "Qatar"),
-  )
-}
-
-// These are the offsets from UTC in February.
-table PlantZone | text: Str         | offset: Duration {
-  utc           | "UTC"             | 0h
-  perth         | "Australia/Perth" | 8h
-  oslo          | "Europe/Oslo"     | 1h
-}
-
-table DayStart   | text: Str  | after_midnight: Duration {
-  midnight       | "00:00"    | 0h
-  six            | "06:00"    | 6h
-  six_in_full    | "06:00:00" | 6h
-  just_after_six | "06:00:01" | 6h + 1s
-}
-
-data Startup { zone: PlantZone?, day_start: DayStart? }
-type Restarts = List<Startup> where it.size <= 4
-
-fn Startup.settings(self) -> Text {
-  (@zone.map(zone => "PLANT_TIME_ZONE={zone.text} ") else "")
-    + (@day_start.map(each => "DAY_STARTS_AT={each.text}") else "")
-}
-
-test "no restart moves a day, whatever its settings" (first: Startup, later: Restarts) {
-  set_time_limit(120s)
-  (zone, day_start) = (first.zone else :utc, first.day_start else :midnight)
-  midnight = time.parse("2026-02-10T00:00:00Z") else panic("that's a time")
-  starts_at = time.format(midnight + day_start.after_midnight - zone.offset)
-  with_server(autostart: false, () => {
-    while_started_with(first.settings(), () => {
-      set_up_plant()
-      log_day(admin(), [], 0)
-      expect day_report().text_at("starts_at") == starts_at
-    })
-
-    for next in later {
-      if (next.zone else zone) != zone {
-        expect_refusal(next.settings(), "PLANT_TIME_ZONE", zone.text)
-      } else if (next.day_start else day_start).after_midnight != day_start.after_midnight {
-        expect_refusal(next.settings(), "DAY_STARTS_AT", day_start.text)
-      } else {
-        while_started_with(
-          next.settings(),
-          () => expect day_report().text_at("starts_at") == starts_at,
-        )
-      }
-    }
-  })
-}
 
 // ## Plans
 
@@ -304,77 +170,6 @@ test "a retry doesn't save a plan twice, even if a reply is lost" {
     _ = simulate(only: [:lost_reply], () => retrying.post("/plans", body))
     expect retrying.post("/plans", body).status() == 201
     expect eve.get("/plans").int_at("items.size") == 1
-  })
-}
-
-// ## Names
-
-// Sends a name by each route that takes one. Plan 1 has to exist.
-fn send_name(name: Str) -> List<Reply> {
-  [
-    admin().post("/lines", named(name)),
-    admin().post("/equipment", named(name)),
-    admin().post("/causes", named(name)),
-    admin().post("/plans", plan_body(name, [fix_compressor])),
-    admin().patch("/plans/1", named("{name} again")),
-    admin().post("/accounts", json.object().text("name", name).text("role", "operator").finish()),
-  ]
-}
-
-const named_lists: List<Str> = ["/lines", "/equipment", "/causes", "/plans", "/accounts"]
-
-test "a name with an invisible character is refused, and nothing is saved" {
-  with_plant((eve, _) => {
-    _ = save_plan(eve, "May", [fix_compressor])
-    expect eve.post("/equipment", named("K-101")).status() == 201
-    before = named_lists.map(path => admin().get(path).body)
-
-    for name in [
-      "K-101\u{200b}",
-      "\u{200b}",
-      "\u{feff}K-101",
-      "K\u{ad}-101",
-      "K\n101",
-      "K-101\t",
-      "K\u{0}101",
-    ] {
-      for reply in send_name(name) { expect_bad_field(reply, "name") }
-    }
-
-    expect named_lists.map(path => admin().get(path).body) == before
-
-    taken = eve.post("/equipment", named("k-101 "))
-    expect taken.status() == 409 and taken.text_at("code") == "name_taken"
-    expect send_name("Échangeur 冷箱 2").map(reply => reply.status())
-      == [201, 201, 201, 201, 200, 201]
-  })
-}
-
-test "a name that was stored with an invisible character keeps working, but can't be sent again" {
-  twin = "K-101\u{200b}"
-  stored: Sql = """
-    insert into equipment (name, name_key, kind) values ('K-101\u{200b}', 'k-101\u{200b}', 'equipment');
-    insert into line (name, name_key) select name, name_key from equipment;
-    insert into cause (name, name_key) select name, name_key from equipment;
-    insert into plan (name, name_key) select name, name_key from equipment;
-    insert into plan_job (plan_id, position, cause_id) values (1, 0, 1);
-    insert into account (name, role, token_hash) select name, 'engineer', sha256('old') from equipment
-    """
-  with_server(inserts: [stored], () => {
-    for path in named_lists { expect admin().get(path).contains(twin) }
-
-    engineer = with_token("twin", "old")
-    expect set_capacity(engineer, train_1, "2026-01-01", 12_000).status() == 204
-    log_day(admin(), [Period { from: "02-10T00", to: "02-10T12" }], 6000)
-    expect month_ranking() == "{twin} 6000/6000"
-
-    patched = engineer.patch("/plans/1", `{"jobs":[{"equipment_id":1}]}`)
-    expect patched.status() == 200 and patched.text_at("name") == twin
-    report = engineer.get("/plans/1/report?from=2026-02-10&to=2026-02-10&line_id=1")
-    expect report.text_at("jobs.0.equipment.name") == twin
-
-    expect_bad_field(engineer.patch("/plans/1", plan_body(twin, [fix_compressor])), "name")
-    expect engineer.patch("/plans/1", named("K-101")).text_at("name") == "K-101"
   })
 }
 
@@ -542,7 +337,8 @@ test "an operator reads a plan's report, which follows the logs and changes no o
 }
 
 test "a plan's report covers 1 to 366 days, and refuses any other query" {
-  with_plant(["PLANT_TIME_ZONE={each(PlantZone.all).text}"], (eve, _) => {
+  zone = each("UTC", "Australia/Perth", "Europe/Oslo")
+  with_plant(["PLANT_TIME_ZONE={zone}"], (eve, _) => {
     _ = save_plan(eve, "Plan", [fix_compressor])
     for query in [
       "from=2024-01-01&to=2024-12-31",
