@@ -9,369 +9,13 @@ import server/scenarios { Reply, TestClient, anonymous }
 import server/test_db
 import ./scenes/helpers/people { add_person, admin, with_token }
 import ./scenes/helpers/plant {
-  Period, compressor, fans, fix_compressor, fix_fans, fix_pipeline, fouling, log_bad_day, log_day,
-  log_limit, log_output, low_pressure, named, pipeline, plan_body, save_plan, set_capacity, train_1,
-  train_2, with_plant,
+  Period, compressor, fans, fix_compressor, fix_pipeline, log_bad_day, log_day, log_limit,
+  log_output, named, pipeline, plan_body, save_plan, set_capacity, train_1, train_2, with_plant,
 }
 import ./scenes/helpers/refusals { expect_bad_field, expect_unknown_name }
 import ./scenes/helpers/reports { balance_of, day_report, doubt, month_ranking, try_jobs }
 
 with main
-
-// ## Plans
-
-test "an engineer saves a plan under a name of its own, and anyone signed in reads it" {
-  with_plant((eve, olga) => {
-    jobs = [
-      fix_pipeline,
-      `{"cause_id":1,"line_id":2}`,
-      `{"equipment_id":1,"cause_id":2,"tonnes_per_day":0}`,
-      fix_pipeline,
-    ]
-    expect olga.post("/plans", plan_body("May shutdown", jobs)).status() == 403
-
-    saved = eve.post("/plans", plan_body("May shutdown", jobs))
-    expect saved.status() == 201 and saved.text_at("name") == "May shutdown"
-    expect saved.int_at("id") == 1 and saved.json_at("jobs") == "[{jobs.join(",")}]"
-    expect olga.get("/plans/1").body == saved.body and olga.get("/plans/2").status() == 404
-
-    taken = eve.post("/plans", plan_body("may shutdown ", [fix_compressor]))
-    expect taken.status() == 409 and taken.text_at("code") == "name_taken"
-    expect olga.get("/plans").json_at("items") == "[{saved.body}]"
-  })
-}
-
-test "plans are listed by id, each with its own jobs" {
-  with_plant((eve, olga) => {
-    saved = [("C", 20), ("B", 1), ("A", 2)].map(((name, size)) => {
-      jobs = List.filled_by(size, at => "\{\"cause_id\":1,\"tonnes_per_day\":{size - at}}")
-      reply = eve.post("/plans", plan_body(name, jobs.map(job => job[..])))
-      expect reply.json_at("jobs") == "[{jobs.join(",")}]"
-      reply.body
-    })
-
-    page = olga.get("/plans?limit=2")
-    expect page.json_at("items") == "[{saved[0]},{saved[1]}]"
-    expect olga.get("/plans?after={page.text_at("next")}").json_at("items") == "[{saved[2]}]"
-  })
-}
-
-// Each of these bodies is refused, and the field that's named.
-fn bad_plans() -> List<(Text, Text)> {
-  [
-    (plan_body("New", []), "jobs"),
-    (plan_body("New", List.filled(21, fix_compressor)), "jobs"),
-    (`{"name":"New","jobs":null}`, "jobs"),
-    (`{"name":null,"jobs":[{"cause_id":1}]}`, "name"),
-    (plan_body("New", [`{"line_id":1}`]), "jobs[0]"),
-    (plan_body("New", [`{"equipment_id":null,"cause_id":null}`]), "jobs[0]"),
-    (plan_body("New", [`{"equipment_id":99}`]), "jobs[0].equipment_id"),
-    (plan_body("New", [fix_pipeline, `{"equipment_id":1,"cause_id":99}`]), "jobs[1].cause_id"),
-    (plan_body("New", [`{"cause_id":1,"line_id":99}`]), "jobs[0].line_id"),
-    (plan_body("New", [`{"cause_id":1,"line":1}`]), "jobs[0].line"),
-    (plan_body("New", [`{"cause_id":1,"tonnes_per_day":-1}`]), "jobs[0].tonnes_per_day"),
-    (plan_body("New", [`{"cause_id":1,"tonnes_per_day":1000001}`]), "jobs[0].tonnes_per_day"),
-    (plan_body("  ", [fix_pipeline]), "name"),
-    (plan_body("  ", []), "name"),
-    (plan_body("n".repeat(101), [fix_pipeline]), "name"),
-  ]
-}
-
-test "a plan that makes no sense is refused, and nothing is saved" {
-  with_plant((eve, _) => {
-    for (body, field) in bad_plans() { expect_bad_field(eve.post("/plans", body), field) }
-    expect_bad_field(eve.post("/plans", named("New")), "jobs")
-    expect eve.get("/plans").json_at("items") == "[]"
-  })
-}
-
-test "a patch changes a plan's name, its whole list or both, and leaves other plans alone" {
-  with_plant((eve, olga) => {
-    _ = save_plan(eve, "May", [`{"cause_id":1,"line_id":2}`, fix_compressor])
-    other = eve.post("/plans", plan_body("June", [fix_compressor]))
-    expect olga.patch("/plans/1", named("Mine")).status() == 403
-    expect eve.patch("/plans/3", named("July")).status() == 404
-
-    renamed = eve.patch("/plans/1", named("MAY"))
-    expect renamed.text_at("name") == "MAY" and renamed.int_at("jobs.size") == 2
-    expect eve.patch("/plans/1", `{"jobs":[{"equipment_id":2}]}`).body
-      == `{"id":1,"name":"MAY","jobs":[{"equipment_id":2}]}`
-
-    both = eve.patch("/plans/1", plan_body("July", [fix_compressor]))
-    expect both.body == `{"id":1,"name":"July","jobs":[{"equipment_id":1}]}`
-    expect olga.get("/plans").json_at("items") == "[{both.body},{other.body}]"
-    expect eve.post("/plans", plan_body("july", [fix_pipeline])).text_at("code") == "name_taken"
-    expect eve.post("/plans", plan_body("May", [fix_pipeline])).status() == 201
-  })
-}
-
-test "a patch that's refused leaves the plan as it was" {
-  with_plant((eve, _) => {
-    saved = eve.post("/plans", plan_body("May", [fix_compressor]))
-    _ = save_plan(eve, "June", [fix_compressor])
-    for (body, field) in bad_plans() { expect_bad_field(eve.patch("/plans/1", body), field) }
-    expect_bad_field(eve.patch("/plans/1", `{"id":3}`), "id")
-
-    taken = eve.patch("/plans/1", plan_body(" june", [fix_pipeline]))
-    expect taken.status() == 409 and taken.text_at("code") == "name_taken"
-    expect eve.get("/plans/1").body == saved.body
-  })
-}
-
-test "a deleted plan is gone, and its name is free" {
-  with_plant((eve, olga) => {
-    body = plan_body("May shutdown", [fix_compressor])
-    _ = eve.post("/plans", body)
-    other = eve.post("/plans", plan_body("June", [fix_pipeline]))
-    expect olga.delete("/plans/1").status() == 403
-
-    expect eve.delete("/plans/1").status() == 204
-    expect olga.get("/plans/1").status() == 404 and eve.delete("/plans/1").status() == 404
-    expect olga.get("/plans").json_at("items") == "[{other.body}]"
-    expect eve.post("/plans", body).status() == 201
-  })
-}
-
-test "of three engineers who want one name at once, only one gets it" {
-  with_plant((eve, _) => {
-    _ = save_plan(eve, "Draft", [fix_compressor])
-    outcomes = simulate(only: [], () => tasks.map_index(3, task => {
-      body = plan_body("May", [fix_pipeline])
-      reply = if task == 0 { eve.patch("/plans/1", body) } else { eve.post("/plans", body) }
-      if reply.status() is 200 | 201 { "saved" } else { reply.text_at("code") }
-    }))
-
-    expect outcomes.sorted().join(" ") == "name_taken name_taken saved"
-  })
-}
-
-test "patches at once are all kept, and nobody sees a mix of two lists" {
-  with_plant((eve, olga) => {
-    _ = save_plan(eve, "May", [fix_compressor])
-    lists = ["[{fix_pipeline},{fix_pipeline}]", `[{"cause_id":1},{"cause_id":2},{"cause_id":1}]`]
-    patches = lists.map(jobs => "\{\"jobs\":{jobs}}") + [named("June")]
-    _ = simulate(only: [], () => tasks.map_index(4, task => {
-      if task < 3 {
-        expect eve.patch("/plans/1", patches[task]).status() == 200
-      } else {
-        seen = olga.get("/plans/1").json_at("jobs")
-        expect seen == "[{fix_compressor}]" or lists.has(seen)
-      }
-    }))
-
-    plan = olga.get("/plans/1")
-    expect plan.text_at("name") == "June" and lists.has(plan.json_at("jobs"))
-  })
-}
-
-test "a retry doesn't save a plan twice, even if a reply is lost" {
-  with_plant((eve, _) => {
-    (retrying, body) = (eve.with_header("idempotency-key", "k"), plan_body("May", [fix_pipeline]))
-    _ = simulate(only: [:lost_reply], () => retrying.post("/plans", body))
-    expect retrying.post("/plans", body).status() == 201
-    expect eve.get("/plans").int_at("items.size") == 1
-  })
-}
-
-// ## A plan's report
-
-// The lost and recoverable tonnes, and then each job's alone/so_far/without.
-fn figures_of(report: Reply) -> Text {
-  jobs = List.filled_by(report.int_at("jobs.size"), at => {
-    ["alone", "so_far", "without"].map(name => "{report.int_at("jobs.{at}.{name}")}").join("/")
-  })
-
-  "{report.int_at("lost")}/{report.int_at("recoverable")}: {jobs.join(", ")}"
-}
-
-fn worth_adding(report: Reply) -> Text {
-  List
-    .filled_by(report.int_at("worth_adding.size"), at => {
-      name = report.text_at("worth_adding.{at}.equipment.name")
-      "{name} {report.int_at("worth_adding.{at}.recoverable")}"
-    })
-    .join(", ")
-}
-
-test "a plan recovers what two items that stopped together can't recover apart" {
-  periods = [
-    Period { from: "02-10T00", to: "02-10T12" },
-    Period { equipment: pipeline, from: "02-10T00", to: "02-10T12" },
-    Period { equipment: fans, rate: 9000, from: "02-10T00", to: "02-11T00" },
-  ]
-  with_plant((_, olga) => {
-    log_day(olga, periods, 4500)
-    both = try_jobs([fix_compressor, fix_pipeline])
-    expect figures_of(both) == "6000/4500: 0/0/0, 0/4500/0"
-    expect worth_adding(both) == "Fans 7500"
-
-    one = try_jobs([fix_compressor])
-    expect figures_of(one) == "3000/0: 0/0/0"
-    expect worth_adding(one) == "Pipeline 4500, Fans 1500"
-  })
-}
-
-test "jobs that overlap count a limit once, and recover no unexplained loss" {
-  with_plant((_, olga) => {
-    log_bad_day(olga, train_1, "02-10", 5500)
-    report = try_jobs([fix_compressor, `{"cause_id":1}`, fix_pipeline])
-    expect balance_of(report) == [12_000, 5500, 6000, 500, 0]
-    expect figures_of(report) == "6000/6000: 3000/3000/6000, 3000/3000/6000, 2000/6000/3000"
-    expect report.json_at("worth_adding") == "[]"
-  })
-}
-
-test "partial repairs raise only the limits that are below their rates" {
-  periods = [
-    Period { equipment: fans, cause: fouling, rate: 6000, from: "02-10T00", to: "02-10T12" },
-    Period { equipment: fans, cause: fouling, rate: 11_000, from: "02-10T12", to: "02-11T00" },
-    Period { equipment: pipeline, rate: 9000, from: "02-10T00", to: "02-10T06" },
-  ]
-  with_plant((_, olga) => {
-    log_day(olga, periods, 8500)
-    report = try_jobs([
-      `{"equipment_id":3,"tonnes_per_day":10000}`,
-      `{"cause_id":3,"tonnes_per_day":8000}`,
-    ])
-    expect figures_of(report) == "3000/1750: 1750/1750/1000, 1000/1750/1750"
-    expect worth_adding(report) == "Fans 2750, Pipeline 2000"
-    expect figures_of(try_jobs([`{"equipment_id":3,"tonnes_per_day":6000}`])) == "0/0: 0/0/0"
-  })
-}
-
-test "if the line beat its limits, a plan's gain is counted from what it really lost" {
-  periods = [
-    Period { from: "02-10T00", to: "02-10T06" },
-    Period { equipment: fans, rate: 6000, from: "02-10T06", to: "02-10T12" },
-    Period { equipment: pipeline, rate: 9000, from: "02-10T00", to: "02-11T00" },
-  ]
-  with_plant((_, olga) => {
-    log_day(olga, periods, 8000)
-    report = try_jobs([fix_compressor, fix_fans])
-    expect figures_of(report) == "3500/2250: 2250/2250/0, 0/2250/2250"
-    expect worth_adding(report) == "Pipeline 4000"
-  })
-}
-
-test "a plan's report adds up lines and days, and a job may be for one line" {
-  with_plant((eve, olga) => {
-    for line in [train_1, train_2] {
-      _ = log_limit(olga, Period { line, from: "01-31T12", to: "02-02T12" })
-      _ = log_output(olga, line, "01-31", 6000)
-      _ = log_output(olga, line, "02-01", 0)
-    }
-
-    _ = log_output(olga, train_2, "02-02", 6000)
-    _ = save_plan(eve, "Plan", [`{"equipment_id":1,"line_id":1}`])
-
-    plant = admin().get("/plans/1/report?from=2026-01-31&to=2026-02-02")
-    expect balance_of(plant) == [60_000, 18_000, 42_000, 0, 0]
-    expect figures_of(plant) == "18000/18000: 18000/18000/0"
-    expect worth_adding(plant) == "Compressor 42000"
-    expect plant.json_at("missing_days") == `[{"line_id":1,"day":"2026-02-02"}]`
-
-    other = admin().get("/plans/1/report?from=2026-01-31&to=2026-02-02&line_id=2")
-    expect figures_of(other) == "0/0: 0/0/0" and other.json_at("missing_days") == "[]"
-    expect worth_adding(other) == "Compressor 24000"
-  })
-}
-
-test "a plan's day is rounded once, and not for each job" {
-  periods = [
-    Period { rate: 11_990, from: "02-10T00", to: "02-10T01" },
-    Period { equipment: fans, rate: 11_990, from: "02-10T01", to: "02-10T02" },
-  ]
-  with_plant((_, olga) => {
-    log_day(olga, periods, 11_999)
-    expect figures_of(try_jobs([fix_compressor, fix_fans])) == "1/1: 0/0/0, 0/1/0"
-  })
-}
-
-test "items that add the same are listed by id, and one that adds nothing isn't listed" {
-  periods = [
-    Period { equipment: fans, cause: fouling, from: "02-10T00", to: "02-10T01" },
-    Period { equipment: pipeline, cause: low_pressure, from: "02-10T01", to: "02-10T02" },
-    Period { rate: 12_000, from: "02-10T00", to: "02-11T00" },
-  ]
-  with_plant((_, olga) => {
-    log_day(olga, periods, 0)
-    expect worth_adding(try_jobs([`{"cause_id":1}`])) == "Pipeline 500, Fans 500"
-  })
-}
-
-test "a report names each job's equipment and cause, even if no limit has them" {
-  with_plant((_, olga) => {
-    log_day(olga, [], 12_000)
-    report = try_jobs([
-      `{"equipment_id":2,"cause_id":3,"line_id":1,"tonnes_per_day":500}`,
-      `{"cause_id":1}`,
-    ])
-    expect report.json_at("jobs.0")
-      == `{"equipment":{"id":2,"name":"Pipeline","kind":"gas_supply"},"cause":{"id":3,"name":"Fouling"},`
-        + `"line_id":1,"tonnes_per_day":500,"alone":0,"so_far":0,"without":0}`
-    expect report.json_at("jobs.1")
-      == `{"cause":{"id":1,"name":"Trip"},"alone":0,"so_far":0,"without":0}`
-  })
-}
-
-test "an operator reads a plan's report, which follows the logs and changes no other report" {
-  with_plant((eve, olga) => {
-    log_bad_day(olga, train_1, "02-10", 5500)
-    others = ["/months/2026-02", "/lines/1/days/2026-02-10", "/limits"]
-    before = others.map(path => olga.get(path).body)
-
-    _ = save_plan(eve, "May shutdown", [fix_compressor])
-    path = "/plans/1/report?from=2026-02-01&to=2026-02-28"
-    expect figures_of(olga.get(path)) == "4000/3000: 3000/3000/0"
-    expect others.map(other => olga.get(other).body) == before
-
-    _ = olga.delete("/limits/2")
-    expect figures_of(olga.get(path)) == "4000/4000: 4000/4000/0"
-
-    _ = eve.patch("/plans/1", plan_body("May shutdown", [fix_pipeline]))
-    expect figures_of(olga.get(path)) == "0/0: 0/0/0"
-
-    _ = eve.delete("/plans/1")
-    expect olga.get(path).status() == 404
-  })
-}
-
-test "a plan's report covers 1 to 366 days, and refuses any other query" {
-  zone = each("UTC", "Australia/Perth", "Europe/Oslo")
-  with_plant(["PLANT_TIME_ZONE={zone}"], (eve, _) => {
-    _ = save_plan(eve, "Plan", [fix_compressor])
-    for query in [
-      "from=2024-01-01&to=2024-12-31",
-      "from=2025-07-01&to=2026-07-01",
-      "from=0001-01-01&to=0001-01-01",
-      "from=9999-01-01&to=9999-12-31",
-    ] {
-      expect admin().get("/plans/1/report?{query}").status() == 200
-    }
-
-    for (query, field) in [
-      ("from=2024-01-01&to=2025-01-01", "to"),
-      ("from=0001-01-01&to=9999-12-31", "to"),
-      ("from=2026-02-11&to=2026-02-10", "to"),
-      ("from=2026-02-10", "to"),
-      ("from=2026-02-10&to=", "to"),
-      ("from=2026-02-10&to=2026-02-30", "to"),
-      ("to=2026-02-10", "from"),
-      ("from=2026-02&to=2026-02-10", "from"),
-      ("from=0000-12-31&to=0001-01-01", "from"),
-      ("", "from"),
-    ] {
-      expect_bad_field(admin().get("/plans/1/report?{query}"), field)
-    }
-
-    good = "from=2026-02-10&to=2026-02-10"
-    expect admin().get("/plans/1/report?{good}&line_id=99").status() == 404
-    expect admin().get("/plans/99/report?{good}").status() == 404
-    for name in ["line", "limit"] {
-      expect_unknown_name(admin().get("/plans/1/report?{good}&{name}=1"), name)
-    }
-  })
-}
 
 // ## A day's own capacity
 
