@@ -3,10 +3,10 @@ import json
 import tasks
 import ../main
 import ./helpers/plant {
-  Period, compressor, log_bad_day, log_limit, log_output, low_pressure, pipeline, set_capacity,
-  train_1, train_2, with_plant,
+  Period, compressor, fans, log_bad_day, log_limit, log_output, low_pressure, pipeline,
+  set_capacity, train_1, train_2, with_plant,
 }
-import ./helpers/reports { balance_of, ranking_of }
+import ./helpers/reports { balance_of, month_ranking, ranking_of }
 
 with main
 
@@ -46,6 +46,30 @@ test "a month ranks equipment and causes, with what fixing each would have recov
     expect balance_of(one_line) == [12_000, 5500, 6000, 500, 0]
     expect ranking_of(one_line, "by_cause", "cause") == "Trip 4000/3000, Low pressure 2000/2000"
     expect eve.get("/months/2026-02?line_id=9").status() == 404
+  })
+}
+
+test "equal entries are ranked as they were first charged, and days are listed by line" {
+  with_plant((eve, olga) => {
+    for period in [
+      Period { line: train_2, from: "02-09T00", to: "02-09T01" },
+      Period { equipment: pipeline, from: "02-10T01", to: "02-10T02" },
+      Period { equipment: fans, from: "02-10T00", to: "02-10T01" },
+    ] {
+      expect log_limit(olga, period).status() == 201
+    }
+
+    _ = log_output(olga, train_2, "02-09", 11_500)
+    _ = log_output(olga, train_1, "02-10", 11_000)
+    _ = log_output(olga, train_1, "02-11", 12_000)
+
+    expect month_ranking() == "Fans 500/500, Pipeline 500/500, Compressor 500/500"
+    report = eve.get("/months/2026-02")
+    days = List.filled_by(report.int_at("days.size"), at => {
+      "{report.int_at("days.{at}.line_id")} on {report.text_at("days.{at}.day")}"
+    })
+
+    expect days.join(", ") == "1 on 2026-02-10, 1 on 2026-02-11, 2 on 2026-02-09"
   })
 }
 

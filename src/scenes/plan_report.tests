@@ -4,10 +4,11 @@ import ../main
 import ./helpers/people { admin }
 import ./helpers/plant {
   Period, fans, fix_compressor, fix_fans, fix_pipeline, fouling, log_bad_day, log_day, log_limit,
-  log_output, low_pressure, pipeline, plan_body, save_plan, train_1, train_2, with_plant,
+  log_output, low_pressure, pipeline, plan_body, save_plan, set_capacity, train_1, train_2,
+  with_plant,
 }
 import ./helpers/refusals { expect_bad_field, expect_unknown_name }
-import ./helpers/reports { balance_of, try_jobs }
+import ./helpers/reports { balance_of, doubt, try_jobs }
 
 with main
 
@@ -109,6 +110,23 @@ test "a plan's report adds up lines and days, and a job may be for one line" {
     other = admin().get("/plans/1/report?from=2026-01-31&to=2026-02-02&line_id=2")
     expect figures_of(other) == "0/0: 0/0/0" and other.json_at("missing_days") == "[]"
     expect worth_adding(other) == "Compressor 24000"
+  })
+}
+
+test "a plan's report lists the missing and doubtful days of every line, whatever its jobs" {
+  with_plant((eve, olga) => {
+    _ = set_capacity(eve, train_1, "2026-02-11", 0)
+    _ = log_limit(olga, Period { from: "02-10T00" })
+    _ = log_output(eve, train_1, "02-12", 1000, capacity: "6000")
+    _ = save_plan(eve, "Plan", [`{"equipment_id":1,"line_id":2}`])
+
+    report = olga.get("/plans/1/report?from=2026-02-10&to=2026-02-12")
+    expect balance_of(report) == [6000, 1000, 5000, 0, 0] and figures_of(report) == "0/0: 0/0/0"
+    expect worth_adding(report) == "Compressor 5000"
+    expect report.json_at("missing_days")
+      == `[{"line_id":1,"day":"2026-02-10"},{"line_id":2,"day":"2026-02-10"},`
+        + `{"line_id":2,"day":"2026-02-11"},{"line_id":2,"day":"2026-02-12"}]`
+    expect report.json_at("doubtful_days") == "[{doubt(train_1, "02-12", 1000)}]"
   })
 }
 

@@ -1,7 +1,7 @@
 // How the reports share a tie, and charge stops before slowdowns.
 import ../main
 import ./helpers/plant {
-  Period, compressor, fans, fouling, log_day, log_limit, log_output, low_pressure, pipeline,
+  Period, compressor, fans, fouling, log_day, log_limit, log_output, low_pressure, named, pipeline,
   train_1, trip, with_plant,
 }
 import ./helpers/reports { charges_of, day_report, month_ranking, ranking_of }
@@ -30,15 +30,32 @@ test "a tie's odd tonne goes to the first item, and within one to the limit that
   })
 }
 
+// Each hour from the start of 2026-02-10 to its end.
+const hours: List<Text> =
+  List.filled_by(25, hour => "02-{10 + hour / 24}T{(hour % 24).zero_pad(2)}")
+
 test "two items that tie all day share equally, though one is logged anew each hour" {
   with_plant((_, olga) => {
-    hours = List.filled_by(25, hour => "02-{10 + hour / 24}T{(hour % 24).zero_pad(2)}")
     hourly = List.filled_by(24, at => {
       Period { equipment: pipeline, rate: 11_976, from: hours[at], to: hours[at + 1] }
     })
 
     log_day(olga, [Period { rate: 11_976, from: hours[0], to: hours[24] }] + hourly, 11_976)
     expect month_ranking() == "Compressor 12/0, Pipeline 12/0"
+  })
+}
+
+test "a standing limit that ties with a new item each hour only pays the first odd tonne" {
+  with_plant((eve, olga) => {
+    hourly = List.filled_by(24, at => {
+      equipment = eve.post("/equipment", named("Item {at + 4}")).int_at("id")
+      Period { equipment, rate: 11_976, from: hours[at], to: hours[at + 1] }
+    })
+
+    standing = Period { equipment: pipeline, rate: 11_976, from: hours[0], to: hours[24] }
+    log_day(olga, [standing] + hourly, 11_976)
+    others = List.filled_by(23, at => "Item {at + 5} 1/0")
+    expect month_ranking() == "Pipeline 1/0, {others.join(", ")}"
   })
 }
 
