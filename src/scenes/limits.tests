@@ -1,9 +1,12 @@
 // Logging, correcting and listing limits.
+import json
 import tasks
 import time
 import server/scenarios { Reply, TestClient }
 import ../main
-import ./helpers/plant { Period, log_limit, low_pressure, pipeline, train_2, with_plant }
+import ./helpers/plant {
+  Period, compressor, log_limit, low_pressure, pipeline, train_1, train_2, trip, with_plant,
+}
 import ./helpers/refusals { expect_bad_field }
 
 with main
@@ -37,6 +40,30 @@ test "a limit that makes no sense is refused, whether it's new or a correction" 
     path = "/limits/{log_limit(olga, good).int_at("id")}"
     expect olga.patch(path, `{"starts_at":"2026-02-11T00:00:00Z"}`).text_at("field") == "ends_at"
     expect olga.patch(path, `{"logged_by":1}`).status() == 400
+  })
+}
+
+test "a limit with several faults is refused for its line, equipment, cause and end in turn" {
+  with_plant((_, olga) => {
+    var period = Period { line: 9, equipment: 9, cause: 9, from: "02-10T12", to: "02-10T06" }
+    expect_bad_field(log_limit(olga, period), "line_id")
+    period.line = train_1
+    expect_bad_field(log_limit(olga, period), "equipment_id")
+    period.equipment = compressor
+    expect_bad_field(log_limit(olga, period), "cause_id")
+    period.cause = trip
+    expect_bad_field(log_limit(olga, period), "ends_at")
+    period.to = "02-10T18"
+    expect log_limit(olga, period).status() == 201
+  })
+}
+
+test "a note has up to 2,000 characters, however many bytes they take" {
+  with_plant((_, olga) => {
+    _ = log_limit(olga, Period { from: "02-10T04" })
+    notes = [2000, 2001].map(size => json.object().text("note", "é".repeat(size)).finish())
+    expect olga.patch("/limits/1", notes[0]).status() == 200
+    expect_bad_field(olga.patch("/limits/1", notes[1]), "note")
   })
 }
 

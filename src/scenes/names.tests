@@ -5,7 +5,8 @@ import server/scenarios { Reply }
 import ../main { with_server }
 import ./helpers/people { admin, with_token }
 import ./helpers/plant {
-  Period, fix_compressor, log_day, named, plan_body, save_plan, set_capacity, train_1, with_plant,
+  Period, compressor, fix_compressor, log_day, named, plan_body, save_plan, set_capacity, train_1,
+  trip, with_plant,
 }
 import ./helpers/refusals { expect_bad_field }
 import ./helpers/reports { month_ranking }
@@ -78,5 +79,36 @@ test "a name that was stored with an invisible character keeps working, but can'
 
     expect_bad_field(engineer.patch("/plans/1", plan_body(twin, [fix_compressor])), "name")
     expect engineer.patch("/plans/1", named("K-101")).text_at("name") == "K-101"
+  })
+}
+
+test "a taken name gets one reply on every route, but a plan's bad job is refused first" {
+  with_plant((eve, _) => {
+    _ = save_plan(eve, "P", [fix_compressor])
+    expect_bad_field(eve.post("/plans", plan_body("p", [`{"cause_id":9}`])), "jobs[0].cause_id")
+    for reply in [
+      eve.post("/plans", plan_body("p", [fix_compressor])),
+      eve.post("/lines", named("train 1")),
+      eve.post("/equipment", named("compressor")),
+      eve.post("/causes", named("trip")),
+    ] {
+      expect reply.status() == 409
+      expect reply.body == `{"error":"That name is taken.","code":"name_taken"}`
+    }
+  })
+}
+
+test "two accounts may have one name" {
+  with_server(() => {
+    replies = [1, 2].map(_ => admin().post("/accounts", `{"name":"Ann","role":"operator"}`))
+    expect replies.all(reply => reply.status() == 201)
+    expect replies[0].int_at("id") != replies[1].int_at("id")
+  })
+}
+
+test "a name has up to 100 characters, however many bytes they take" {
+  with_plant((eve, _) => {
+    expect eve.post("/equipment", named("冷".repeat(100))).status() == 201
+    expect_bad_field(eve.post("/equipment", named("冷".repeat(101))), "name")
   })
 }

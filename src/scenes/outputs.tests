@@ -2,6 +2,7 @@
 import tasks
 import ../main
 import ./helpers/plant { Period, log_limit, log_output, set_capacity, train_1, train_2, with_plant }
+import ./helpers/refusals { expect_bad_field }
 
 with main
 
@@ -18,6 +19,13 @@ test "an operator logs, corrects and removes a day's output" {
     expect olga.delete("/lines/2/outputs/2026-02-10").status() == 404
     expect olga.delete("/lines/1/outputs/2026-02-10").status() == 204
     expect olga.get("/lines/1/outputs").int_at("items.size") == 1
+  })
+}
+
+test "an output is at most 1,000,000 tonnes" {
+  with_plant((_, olga) => {
+    expect log_output(olga, train_1, "02-10", 1_000_000).status() == 204
+    expect_bad_field(log_output(olga, train_1, "02-10", 1_000_001), "tonnes")
   })
 }
 

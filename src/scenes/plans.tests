@@ -71,6 +71,29 @@ test "a plan that makes no sense is refused, and nothing is saved" {
   })
 }
 
+test "a job with several faults is refused for its equipment, cause and line in turn" {
+  with_plant((eve, _) => {
+    for (job, field) in [
+      (`{"equipment_id":9,"cause_id":9,"line_id":9}`, "jobs[0].equipment_id"),
+      (`{"equipment_id":1,"cause_id":9,"line_id":9}`, "jobs[0].cause_id"),
+      (`{"equipment_id":1,"cause_id":1,"line_id":9}`, "jobs[0].line_id"),
+    ] {
+      expect_bad_field(eve.post("/plans", plan_body("P", [job])), field)
+    }
+
+    good = `{"equipment_id":1,"cause_id":1,"line_id":1}`
+    expect eve.post("/plans", plan_body("P", [good])).status() == 201
+  })
+}
+
+test "an empty patch leaves a plan as it was" {
+  with_plant((eve, _) => {
+    saved = eve.post("/plans", plan_body("P", [fix_compressor]))
+    patched = eve.patch("/plans/1", `{}`)
+    expect patched.status() == 200 and patched.body == saved.body
+  })
+}
+
 test "a patch changes a plan's name, its whole list or both, and leaves other plans alone" {
   with_plant((eve, olga) => {
     _ = save_plan(eve, "May", [`{"cause_id":1,"line_id":2}`, fix_compressor])
