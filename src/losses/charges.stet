@@ -1,7 +1,8 @@
 // Finds the tightest limits in a slice, and shares its loss among them.
 part proofs/charges
 
-import ./slices { Limit, Rate }
+import ./rounding { Parts }
+import ./slices { Limit, Rate, Slice }
 import ./turns { Turns }
 
 pub data Charge { limit: Limit, tonnes: Size }
@@ -14,6 +15,16 @@ pub fn allowed_rate(capacity: Rate, limits: [Limit]) -> Rate {
   var rate = capacity
   for limit in limits { rate = min(rate, limit.tonnes_per_day) }
   rate
+}
+
+// What `limits` would cost a line if they were in force for the whole of a slice.
+pub fn implied_parts(capacity: Rate, limits: [Limit], slice: Slice) -> Parts {
+  (capacity - allowed_rate(capacity, limits)) * slice.micros()
+}
+
+// For claims, what a slice's own limits imply, in parts of a tonne.
+pub spec fn cost_of_limits(capacity: Rate, slice: Slice) -> Int {
+  (capacity - allowed_rate(capacity, slice.limits)) * slice.length()
 }
 
 // A limit at or above capacity holds nothing back, even if it's the only one.

@@ -16,6 +16,16 @@ pub data Day {
   limits: List<Limit>,
 } where starts_at <= ends_at
 
+// The whole tonnes that the line could have made.
+fn Day.capacity(self) -> Size {
+  nearest_tonne(@capacity_per_day * (@ends_at.micros() - @starts_at.micros()))
+}
+
+// The same for claims, in parts of a tonne.
+pub spec fn Day.exact_capacity(self) -> Int {
+  @capacity_per_day * (@ends_at.micros() - @starts_at.micros())
+}
+
 // `lost` is the slice's loss before it was rounded to the whole tonnes that are charged.
 pub data ChargedSlice { slice: Slice, lost: Parts, charges: List<Charge> }
 
@@ -28,7 +38,7 @@ pub type Explanation {
 }
   // No slice loses more than its tightest limit accounts for.
   claim every each in @slices {
-    each.lost <= implied_loss(@capacity_per_day, each.slice.limits, each.slice)
+    each.lost <= charges.implied_parts(@capacity_per_day, each.slice.limits, each.slice)
   }
   claim every each in @slices {
     charges.is_fair(each.charges, @capacity_per_day, each.slice.limits)
@@ -36,12 +46,6 @@ pub type Explanation {
   claim every each in @slices { charges.is_in_logged_order(each.charges) }
   claim @balance.explained == @slices.sum(each => each.charges.sum(charge => charge.tonnes))
   claim @balance.explained == rounded(@slices.sum(each => each.lost))
-
-// What `limits` would cost a line if they were in force for the whole of a slice.
-pub fn implied_loss(capacity: Rate, limits: [Limit], slice: Slice) -> Parts {
-  (capacity - charges.allowed_rate(capacity, limits))
-    * (slice.ends_at.micros() - slice.starts_at.micros())
-}
 
 // This says from the limits' own times what the slices' lists ought to mean.
 spec fn is_to_blame(limit: Limit, slice: Slice, logged: [Limit]) -> Bool {
@@ -73,7 +77,7 @@ spec fn is_in_proportion(share: Int, total: Int, part: Int, whole: Int) -> Bool 
 // What the limits imply, in the full stops or else in the other slices.
 spec fn implied_in(charged: [ChargedSlice], capacity: Rate, stops: Bool) -> Int {
   charged.sum(each => if each.slice.is_stop() == stops {
-    shortfall_under_limits(capacity, each.slice)
+    charges.cost_of_limits(capacity, each.slice)
   } else {
     0
   })
@@ -87,13 +91,8 @@ spec fn is_shrunk_evenly(charged: [ChargedSlice], capacity: Rate, stops: Bool, m
   charged.sum(each => if each.slice.is_stop() == stops { Int(each.lost) } else { 0 }) == lost
     and every each in charged {
       each.slice.is_stop() != stops
-        or is_in_proportion(each.lost, lost, shortfall_under_limits(capacity, each.slice), implied)
+        or is_in_proportion(each.lost, lost, charges.cost_of_limits(capacity, each.slice), implied)
     }
-}
-
-spec fn shortfall_under_limits(capacity: Rate, slice: Slice) -> Int {
-  (capacity - charges.allowed_rate(capacity, slice.limits))
-    * (slice.ends_at.micros() - slice.starts_at.micros())
 }
 
 spec fn charges_a_slowdown(charged: [ChargedSlice]) -> Bool {
@@ -105,8 +104,7 @@ spec fn charges_a_slowdown(charged: [ChargedSlice]) -> Bool {
 // Each stop has lost all that the line could have made in that time.
 spec fn keeps_stops_whole(charged: [ChargedSlice], capacity: Rate) -> Bool {
   every each in charged {
-    not each.slice.is_stop()
-      or each.lost == capacity * (each.slice.ends_at.micros() - each.slice.starts_at.micros())
+    not each.slice.is_stop() or each.lost == capacity * each.slice.length()
   }
 }
 
@@ -201,11 +199,10 @@ pub fn explain(day: Day) -> Explanation {
   claim charged_to_stops(result.slices) >= rounded(min(stopped, room))
 
   claim every each in result.slices { is_rounded_well(each) }
-  claim result.balance.capacity
-    == nearest_tonne(day.capacity_per_day * (day.ends_at.micros() - day.starts_at.micros()))
+  claim result.balance.capacity == rounded(day.exact_capacity())
   claim result.implied_loss
     == (
-      result.slices.sum(each => shortfall_under_limits(day.capacity_per_day, each.slice))
+      result.slices.sum(each => charges.cost_of_limits(day.capacity_per_day, each.slice))
         + parts_per_tonne / 2
     ) / parts_per_tonne
 
@@ -216,17 +213,17 @@ pub fn explain(day: Day) -> Explanation {
   claim result.balance.surplus == max(day.output - result.balance.capacity, 0)
 
   rate = day.capacity_per_day
-  capacity = nearest_tonne(rate * (day.ends_at.micros() - day.starts_at.micros()))
+  capacity = day.capacity()
   shortfall = max(capacity - day.output, 0)
 
   cuts = slices.cut(day.limits, day.starts_at, day.ends_at)
-  implied = cuts.map(slice => implied_loss(rate, slice.limits, slice))
+  implied = cuts.map(slice => charges.implied_parts(rate, slice.limits, slice))
   most = shortfall * parts_per_tonne
   lost = shrink_stops_last(cuts, implied, most)
   charged = charge_slices(rate, cuts, lost)
   proof twins_are_level(day.limits, cuts)
-  prove every i in 0..cuts.size { shortfall_under_limits(rate, charged[i].slice) == implied[i] }
-  prove charged.sum(each => shortfall_under_limits(rate, each.slice)) == implied.sum()
+  prove every i in 0..cuts.size { charges.cost_of_limits(rate, charged[i].slice) == implied[i] }
+  prove charged.sum(each => charges.cost_of_limits(rate, each.slice)) == implied.sum()
   proof shrunk_by_kind(charged, rate, cuts, implied, lost, true, most)
   spec rest = max(most - total_in(cuts, implied, true), 0)
   proof shrunk_by_kind(charged, rate, cuts, implied, lost, false, rest)
@@ -249,7 +246,7 @@ pub fn explain(day: Day) -> Explanation {
 // All that the line could have made in the slices that have a limit of 0.
 spec fn Explanation.cost_of_stops(self) -> Int {
   @slices.sum(each => if any limit in each.slice.limits { limit.tonnes_per_day == 0 } {
-    @capacity_per_day * (each.slice.ends_at.micros() - each.slice.starts_at.micros())
+    @capacity_per_day * each.slice.length()
   } else {
     0
   })
@@ -265,7 +262,7 @@ pub fn Explanation.doubtful_tonnes(self) -> Size {
   }
 
   stopped = @slices.sum(each => if each.slice.is_stop() {
-    implied_loss(@capacity_per_day, each.slice.limits, each.slice)
+    charges.implied_parts(@capacity_per_day, each.slice.limits, each.slice)
   } else {
     0
   })
@@ -278,8 +275,7 @@ pub fn Explanation.doubtful_tonnes(self) -> Size {
 pub proof fn possible_day_is_not_doubtful(day: Day, explained: Explanation) {
   require explained == explain(day)
 
-  spec whole_day = day.capacity_per_day * (day.ends_at.micros() - day.starts_at.micros())
-  claim if day.output * parts_per_tonne <= whole_day - explained.cost_of_stops() {
+  claim if day.output * parts_per_tonne <= day.exact_capacity() - explained.cost_of_stops() {
     explained.doubtful_tonnes() == 0
   }
 }
@@ -380,7 +376,7 @@ fn loss_to_round(capacity: Rate, slice: Slice, parts: Parts) -> Loss {
 
 fn charge_slices(capacity: Rate, cuts: [Slice], lost: [Parts]) -> List<ChargedSlice> {
   require lost.size == cuts.size
-  proved require every i, slice in cuts { lost[i] <= shortfall_under_limits(capacity, slice) }
+  proved require every i, slice in cuts { lost[i] <= charges.cost_of_limits(capacity, slice) }
   claim result.size == cuts.size
     and every i in 0..cuts.size { result[i].slice == cuts[i] and result[i].lost == lost[i] }
   claim every each in result { charges.is_fair(each.charges, capacity, each.slice.limits) }

@@ -77,11 +77,7 @@ pub spec fn recovered_by(day: Explanation, repair: Repair) -> Int {
 
 pub spec fn exact_gain(capacity: Rate, charged: ChargedSlice, repair: Repair) -> Int {
   left = charged.slice.limits.filter(limit => not repair.is_of(limit))
-  max(charged.lost - (capacity - charges.allowed_rate(capacity, left)) * length(charged), 0)
-}
-
-pub spec fn length(charged: ChargedSlice) -> Int {
-  charged.slice.ends_at.micros() - charged.slice.starts_at.micros()
+  max(charged.lost - (capacity - charges.allowed_rate(capacity, left)) * charged.slice.length(), 0)
 }
 
 spec fn leaves_nothing(day: Explanation, repair: Repair) -> Bool {
@@ -121,7 +117,8 @@ pub fn estimate(day: Explanation, repair: Repair) -> Estimate {
 // What the slice lost, less what the limits that are left would still have cost.
 fn gain(capacity: Rate, charged: ChargedSlice, repair: Repair) -> Parts {
   proved require charges.is_fair(charged.charges, capacity, charged.slice.limits)
-  proved require charged.lost <= days.implied_loss(capacity, charged.slice.limits, charged.slice)
+  proved require charged.lost
+    <= charges.implied_parts(capacity, charged.slice.limits, charged.slice)
   claim result == exact_gain(capacity, charged, repair)
   claim result <= charged.lost
 
@@ -129,14 +126,14 @@ fn gain(capacity: Rate, charged: ChargedSlice, repair: Repair) -> Parts {
   // tightest, nothing is gained.
   spec before = charges.allowed_rate(capacity, charged.slice.limits)
   claim every next in charged.slice.limits {
-    repair.is_of(next) or result <= (next.tonnes_per_day - before) * length(charged)
+    repair.is_of(next) or result <= (next.tonnes_per_day - before) * charged.slice.length()
   }
 
   // Nor does it stop short. If the line was really held to its tightest limit, the gain takes it
   // right up to its capacity, or to a limit that's left.
-  claim if charged.lost == (capacity - before) * length(charged) {
+  claim if charged.lost == (capacity - before) * charged.slice.length() {
     result == charged.lost or any next in charged.slice.limits {
-      not repair.is_of(next) and result == (next.tonnes_per_day - before) * length(charged)
+      not repair.is_of(next) and result == (next.tonnes_per_day - before) * charged.slice.length()
     }
   }
 
@@ -146,7 +143,7 @@ fn gain(capacity: Rate, charged: ChargedSlice, repair: Repair) -> Parts {
   }
 
   left = charged.slice.limits.filter(limit => not repair.removes(limit))
-  max(charged.lost - days.implied_loss(capacity, left, charged.slice), 0)
+  max(charged.lost - charges.implied_parts(capacity, left, charged.slice), 0)
 }
 
 proof fn full_repair_recovers_all(day: Explanation, repair: Repair) {

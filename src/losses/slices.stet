@@ -22,6 +22,16 @@ pub fn Limit.is_in_force(self, at: Moment) -> Bool {
 // A period in which no limit starts or ends, with the limits that are in force.
 pub data Slice { starts_at: Moment, ends_at: Moment, limits: List<Limit> } where starts_at < ends_at
 
+// A rate times this is an exact number of parts of a tonne.
+pub fn Slice.micros(self) -> Int {
+  claim result == @length()
+
+  @ends_at.micros() - @starts_at.micros()
+}
+
+// The same for claims.
+pub spec fn Slice.length(self) -> Int { @ends_at.micros() - @starts_at.micros() }
+
 // In a full stop the tightest limit is 0. Any other slice is at worst a slowdown.
 pub fn Slice.is_stop(self) -> Bool {
   claim result == any limit in @limits { limit.tonnes_per_day == 0 }

@@ -94,7 +94,7 @@ pub spec fn recovered_by(day: Explanation, line_id: Int, work: [Job]) -> Int {
 
 spec fn exact_gain(capacity: Rate, charged: ChargedSlice, line_id: Int, work: [Job]) -> Int {
   allowed = jobs.allowed_after(work, line_id, capacity, charged.slice.limits)
-  max(charged.lost - (capacity - allowed) * repairs.length(charged), 0)
+  max(charged.lost - (capacity - allowed) * charged.slice.length(), 0)
 }
 
 pub fn Trial.estimate(self, work: [Job]) -> Estimate {
@@ -138,8 +138,7 @@ fn lowest_rate(capacity: Rate, places: [Size], rates: [Rate]) -> Rate {
 
 // What the slice lost, less what it would have lost at the rate that's now allowed.
 fn gain(capacity: Rate, charged: ChargedSlice, allowed: Rate) -> Parts {
-  micros = charged.slice.ends_at.micros() - charged.slice.starts_at.micros()
-  max(charged.lost - (capacity - allowed) * micros, 0)
+  max(charged.lost - (capacity - allowed) * charged.slice.micros(), 0)
 }
 
 // ## The rules for plans
@@ -151,7 +150,7 @@ pub proof fn stays_within_what_is_left(day: Explanation, line_id: Int, work: [Jo
       if jobs.is_left_within(work, line_id, limit, rate) {
         exact_gain(day.capacity_per_day, each, line_id, work)
           <= (rate - charges.allowed_rate(day.capacity_per_day, each.slice.limits))
-            * repairs.length(each)
+            * each.slice.length()
       }
     }
   }

@@ -33,7 +33,7 @@ proof fn shrunk_by_kind(
   require every i, each in charged {
     each.slice == cuts[i]
       and each.lost == lost[i]
-      and shortfall_under_limits(capacity, each.slice) == implied[i]
+      and charges.cost_of_limits(capacity, each.slice) == implied[i]
   }
 
   claim implied_in(charged, capacity, stops) == total_in(cuts, implied, stops)
@@ -47,7 +47,7 @@ proof fn slowdowns_wait(charged: [ChargedSlice], capacity: Rate) {
   require every each in charged { is_rounded_well(each) }
   require (every each in charged { each.slice.is_stop() or each.lost == 0 })
     or every each in charged {
-      not each.slice.is_stop() or each.lost == shortfall_under_limits(capacity, each.slice)
+      not each.slice.is_stop() or each.lost == charges.cost_of_limits(capacity, each.slice)
     }
 
   claim if charges_a_slowdown(charged) { keeps_stops_whole(charged, capacity) }
