@@ -4,6 +4,7 @@ part proofs/days
 import ./balance { Balance }
 import ./charges { Charge }
 import ./rounding { Loss, Parts, nearest_tonne, parts_per_tonne, rounded }
+import ./shrinking { fits, is_in_proportion, total_in }
 import ./slices { Limit, Rate, Slice }
 import ./turns { Turns }
 
@@ -66,12 +67,6 @@ spec fn overlooks_nothing(charged: ChargedSlice, capacity: Rate, logged: [Limit]
       any charge in charged.charges { charge.limit == limit }
     }
   }
-}
-
-// `share` is within one part of `part / whole` of `total`.
-spec fn is_in_proportion(share: Int, total: Int, part: Int, whole: Int) -> Bool {
-  if whole == 0 { return share == 0 }
-  -whole < share * whole - part * total < whole
 }
 
 // What the limits imply, in the full stops or else in the other slices.
@@ -219,7 +214,7 @@ pub fn explain(day: Day) -> Explanation {
   cuts = slices.cut(day.limits, day.starts_at, day.ends_at)
   implied = cuts.map(slice => charges.implied_parts(rate, slice.limits, slice))
   most = shortfall * parts_per_tonne
-  lost = shrink_stops_last(cuts, implied, most)
+  lost = shrinking.shrink_stops_last(cuts, implied, most)
   charged = charge_slices(rate, cuts, lost)
   proof twins_are_level(day.limits, cuts)
   prove every i in 0..cuts.size { charges.cost_of_limits(rate, charged[i].slice) == implied[i] }
@@ -278,79 +273,6 @@ pub proof fn possible_day_is_not_doubtful(day: Day, explained: Explanation) {
   claim if day.output * parts_per_tonne <= day.exact_capacity() - explained.cost_of_stops() {
     explained.doubtful_tonnes() == 0
   }
-}
-
-// What the full stops have of some amounts, or else what the other slices have.
-spec fn total_in(cuts: [Slice], amounts: [Parts], stops: Bool) -> Int {
-  range_list(0, min(cuts.size, amounts.size))
-    .sum(i => if cuts[i].is_stop() == stops { Int(amounts[i]) } else { 0 })
-}
-
-spec fn fits(cuts: [Slice], implied: [Parts], lost: [Parts], stops: Bool, most: Int) -> Bool {
-  whole = total_in(cuts, implied, stops)
-  cuts.size == implied.size == lost.size
-    and total_in(cuts, lost, stops) == min(whole, most)
-    and every i, slice in cuts {
-      slice.is_stop() != stops or is_in_proportion(lost[i], min(whole, most), implied[i], whole)
-    }
-}
-
-// Fits the slices' losses into `most`. A slowdown's rate may be overstated, but a line that was
-// stopped made nothing, so the stops have first call on it.
-fn shrink_stops_last(cuts: [Slice], implied: [Parts], most: Parts) -> List<Parts> {
-  require implied.size == cuts.size
-  claim result.size == cuts.size and every i in 0..cuts.size { result[i] <= implied[i] }
-  claim result.sum() == min(implied.sum(), most)
-  claim fits(cuts, implied, result, stops: true, most: most)
-  claim fits(
-    cuts,
-    implied,
-    result,
-    stops: false,
-    most: max(most - total_in(cuts, implied, stops: true), 0),
-  )
-  claim (every i, slice in cuts { not slice.is_stop() or result[i] == implied[i] })
-    or every i, slice in cuts { slice.is_stop() or result[i] == 0 }
-
-  stops = List.filled_by(cuts.size, i => if cuts[i].is_stop() { implied[i] } else { Parts(0) })
-  others = List.filled_by(cuts.size, i => if cuts[i].is_stop() { Parts(0) } else { implied[i] })
-  stopped = shrink(stops, most)
-  slowed = shrink(others, most - stopped.sum())
-  lost = List.filled_by(cuts.size, i => if cuts[i].is_stop() { stopped[i] } else { slowed[i] })
-  prove stops.sum() == total_in(cuts, implied, true)
-  prove others.sum() == total_in(cuts, implied, false)
-  prove stopped.sum() == total_in(cuts, lost, true)
-  prove slowed.sum() == total_in(cuts, lost, false)
-  prove lost.sum() == stopped.sum() + slowed.sum()
-  lost
-}
-
-// Shrinks the losses in proportion, if they add up to more than `most`.
-fn shrink(losses: [Parts], most: Parts) -> List<Parts> {
-  claim result.size == losses.size and every i in 0..losses.size { result[i] <= losses[i] }
-  claim result.sum() == min(losses.sum(), most)
-  claim if losses.sum() <= most { result == losses }
-  claim every i in 0..losses.size {
-    is_in_proportion(result[i], min(losses.sum(), most), losses[i], losses.sum())
-  }
-
-  total: Int = losses.sum()
-  if total <= most { return copy losses }
-
-  var shrunk = List<Parts>(), before = 0, after = 0
-  for at, loss in losses {
-    invariant shrunk.size == at and every i in 0..at { shrunk[i] <= losses[i] }
-    invariant before == losses[..at].sum() and after == shrunk.sum()
-    invariant after * total <= before * most < (after + 1) * total
-    invariant every i in 0..at { is_in_proportion(shrunk[i], most, losses[i], total) }
-
-    before += loss
-    next = before.mul_div(most, total, :floor) else never
-    shrunk.push(next - after)
-    after = next
-  }
-
-  shrunk
 }
 
 // A slice is rounded with those that are charged to the same equipment, and within that to the same
