@@ -12,7 +12,8 @@ import ./lines
 import ./logbook
 import ./losses/balance { Balance }
 import ./losses/charges { Charge }
-import ./losses/days { ChargedSlice, Day }
+import ./losses/days { Day }
+import ./losses/dealing { ChargedSlice }
 import ./losses/slices { Rate }
 
 pub fn add_routes(edit router: Router) { router.read("GET /lines/:line_id/days/:day", explain_day) }

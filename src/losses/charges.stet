@@ -33,6 +33,13 @@ pub spec fn is_tightest(limit: Limit, capacity: Rate, limits: [Limit]) -> Bool {
     and every other in limits { limit.tonnes_per_day <= other.tonnes_per_day }
 }
 
+// The limits that hold the line back, in the order given.
+pub fn tightest(capacity: Rate, limits: [Limit]) -> List<Limit> {
+  rate = allowed_rate(capacity, limits)
+  if rate == capacity { return [] }
+  limits.filter(limit => limit.tonnes_per_day == rate)
+}
+
 // The tightest limits are charged and no others, and they share the loss equally.
 pub spec fn is_fair(charges: [Charge], capacity: Rate, limits: [Limit]) -> Bool {
   (every charge in charges {
@@ -148,9 +155,8 @@ pub fn charge_tightest(
     }
   }
 
-  rate = allowed_rate(capacity, limits)
-  if rate == capacity { return [] }
-  tied = limits.filter(limit => limit.tonnes_per_day == rate)
+  tied = tightest(capacity, limits)
+  if tied.is_empty() { return [] }
   prove every a: Limit {
     every b: Limit {
       if are_level_limits(a, b, limits) { are_level_limits(a, b, tied) }

@@ -2,11 +2,11 @@
 part proofs/days
 
 import ./balance { Balance }
-import ./charges { Charge }
-import ./rounding { Loss, Parts, nearest_tonne, parts_per_tonne, rounded }
+import ./charges
+import ./dealing { ChargedSlice, charged_to_stops, is_rounded_well, item_lead, limit_lead }
+import ./rounding { Parts, nearest_tonne, parts_per_tonne, rounded }
 import ./shrinking { fits, is_in_proportion, total_in }
 import ./slices { Limit, Rate, Slice }
-import ./turns { Turns }
 
 // What was logged. A day on which the clocks change isn't 24 hours long.
 pub data Day {
@@ -26,9 +26,6 @@ fn Day.capacity(self) -> Size {
 pub spec fn Day.exact_capacity(self) -> Int {
   @capacity_per_day * (@ends_at.micros() - @starts_at.micros())
 }
-
-// `lost` is the slice's loss before it was rounded to the whole tonnes that are charged.
-pub data ChargedSlice { slice: Slice, lost: Parts, charges: List<Charge> }
 
 pub type Explanation {
   pub readonly capacity_per_day: Rate,
@@ -103,25 +100,6 @@ spec fn keeps_stops_whole(charged: [ChargedSlice], capacity: Rate) -> Bool {
   }
 }
 
-spec fn charged_to_stops(charged: [ChargedSlice]) -> Int {
-  charged.sum(each => if each.slice.is_stop() {
-    each.charges.sum(charge => charge.tonnes)
-  } else {
-    0
-  })
-}
-
-// A slice's charges add up to within a tonne of what it lost.
-spec fn is_rounded_well(charged: ChargedSlice) -> Bool {
-  tonnes = charged.charges.sum(charge => charge.tonnes)
-  -parts_per_tonne < tonnes * parts_per_tonne - charged.lost < parts_per_tonne
-}
-
-// How many more tonnes item `a` was charged than item `b`.
-spec fn item_lead(charged: [ChargedSlice], a: Int, b: Int) -> Int {
-  charged.sum(each => charges.item_tonnes(each.charges, a) - charges.item_tonnes(each.charges, b))
-}
-
 // Nothing that bears on the blame tells these apart, and `a` was logged first.
 spec fn are_twins(a: Limit, b: Limit) -> Bool {
   a.id < b.id
@@ -129,13 +107,6 @@ spec fn are_twins(a: Limit, b: Limit) -> Bool {
     and a.tonnes_per_day == b.tonnes_per_day
     and a.starts_at == b.starts_at
     and a.ends_at == b.ends_at
-}
-
-// How many more tonnes limit `a` was charged than limit `b`.
-spec fn limit_lead(charged: [ChargedSlice], a: Limit, b: Limit) -> Int {
-  charged.sum(
-    each => charges.limit_tonnes(each.charges, a.id) - charges.limit_tonnes(each.charges, b.id)
-  )
 }
 
 pub fn explain(day: Day) -> Explanation {
@@ -215,7 +186,7 @@ pub fn explain(day: Day) -> Explanation {
   implied = cuts.map(slice => charges.implied_parts(rate, slice.limits, slice))
   most = shortfall * parts_per_tonne
   lost = shrinking.shrink_stops_last(cuts, implied, most)
-  charged = charge_slices(rate, cuts, lost)
+  charged = dealing.charge_slices(rate, cuts, lost)
   proof twins_are_level(day.limits, cuts)
   prove every i in 0..cuts.size { charges.cost_of_limits(rate, charged[i].slice) == implied[i] }
   prove charged.sum(each => charges.cost_of_limits(rate, each.slice)) == implied.sum()
@@ -273,84 +244,4 @@ pub proof fn possible_day_is_not_doubtful(day: Day, explained: Explanation) {
   claim if day.output * parts_per_tonne <= day.exact_capacity() - explained.cost_of_stops() {
     explained.doubtful_tonnes() == 0
   }
-}
-
-// A slice is rounded with those that are charged to the same equipment, and within that to the same
-// causes and limits. In order of time, one item could collect another's fractions.
-fn loss_to_round(capacity: Rate, slice: Slice, parts: Parts) -> Loss {
-  claim result.parts == parts and result.is_stop == slice.is_stop()
-
-  rate = charges.allowed_rate(capacity, slice.limits)
-  var tightest = slice.limits.filter(limit => limit.tonnes_per_day == rate < capacity)
-  var items = tightest.map(limit => limit.equipment_id).sorted()
-  items.dedup()
-
-  // A tie between items stays in order of time, so that how they were logged can't move a tonne.
-  if items.size > 1 { tightest.clear() }
-  Loss {
-    parts,
-    is_stop: slice.is_stop(),
-    items,
-    causes: tightest.map(limit => limit.cause_id),
-    limits: tightest.map(limit => limit.id),
-  }
-}
-
-fn charge_slices(capacity: Rate, cuts: [Slice], lost: [Parts]) -> List<ChargedSlice> {
-  require lost.size == cuts.size
-  proved require every i, slice in cuts { lost[i] <= charges.cost_of_limits(capacity, slice) }
-  claim result.size == cuts.size
-    and every i in 0..cuts.size { result[i].slice == cuts[i] and result[i].lost == lost[i] }
-  claim every each in result { charges.is_fair(each.charges, capacity, each.slice.limits) }
-  claim every each in result { charges.is_in_logged_order(each.charges) }
-  claim every each in result { is_rounded_well(each) }
-  claim result.sum(each => each.charges.sum(charge => charge.tonnes)) == rounded(lost.sum())
-  claim charged_to_stops(result) >= rounded(total_in(cuts, lost, stops: true))
-  claim every a: Int {
-    every b: Int {
-      if every slice in cuts { charges.are_level_items(a, b, capacity, slice.limits) } {
-        0 <= item_lead(result, a, b) <= 1
-      }
-    }
-  }
-
-  claim every a: Limit {
-    every b: Limit {
-      if every slice in cuts { charges.are_level_limits(a, b, slice.limits) } {
-        0 <= limit_lead(result, a, b) <= 1
-      }
-    }
-  }
-
-  losses = List.filled_by(cuts.size, i => loss_to_round(capacity, cuts[i], lost[i]))
-  prove losses.map(loss => loss.parts) == lost
-  prove rounding.stop_parts(losses) == total_in(cuts, lost, true)
-  tonnes = rounding.round_all(losses)
-  var charged = List<ChargedSlice>(), item_turns = Turns(), limit_turns = Turns()
-  for at, slice in cuts {
-    invariant charged.sum(each => each.charges.sum(charge => charge.tonnes)) == tonnes[..at].sum()
-    invariant every i in 0..at { charged[i].charges.sum(charge => charge.tonnes) == tonnes[i] }
-    invariant every a: Int {
-      every b: Int {
-        if every each in cuts { charges.are_level_items(a, b, capacity, each.limits) } {
-          item_lead(charged, a, b) == item_turns.lead(a, b)
-        }
-      }
-    }
-
-    invariant every a: Limit {
-      every b: Limit {
-        if every each in cuts { charges.are_level_limits(a, b, each.limits) } {
-          limit_lead(charged, a, b) == limit_turns.lead(a.id, b.id)
-        }
-      }
-    }
-
-    shares =
-      charges.charge_tightest(capacity, slice.limits, tonnes[at], edit item_turns, edit limit_turns)
-    charged.push(ChargedSlice { slice, lost: lost[at], charges: shares })
-  }
-
-  prove charged_to_stops(charged) == rounding.stop_tonnes(losses, tonnes)
-  charged
 }

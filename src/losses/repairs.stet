@@ -1,6 +1,7 @@
 // Estimates what a repair would have recovered, before the next limit took over.
 import ./charges
-import ./days { ChargedSlice, Explanation }
+import ./days { Explanation }
+import ./dealing { ChargedSlice }
 import ./rounding { Parts }
 import ./slices { Limit, Rate }
 

@@ -1,6 +1,8 @@
 // Rounds a day's losses to whole tonnes.
 part proofs/rounding
 
+import ./slices { Limit, Slice }
+
 // Losses are worked out in parts of a tonne, and only rounded at the end. A part is what a rate of
 // one tonne a day makes in a microsecond, so a rate times a duration is exact.
 pub const parts_per_tonne = 86_400_000_000
@@ -28,6 +30,25 @@ pub data Loss {
   items: List<Int>,
   causes: List<Int>,
   limits: List<Int>,
+}
+
+// A slice is rounded with those that are charged to the same equipment, and within that to the same
+// causes and limits. In order of time, one item could collect another's fractions.
+pub fn Loss.of(slice: Slice, parts: Parts, take tightest: List<Limit>) -> Loss {
+  claim result.parts == parts and result.is_stop == slice.is_stop()
+
+  var items = tightest.map(limit => limit.equipment_id).sorted()
+  items.dedup()
+
+  // A tie between items stays in order of time, so that how they were logged can't move a tonne.
+  if items.size > 1 { tightest.clear() }
+  Loss {
+    parts,
+    is_stop: slice.is_stop(),
+    items,
+    causes: tightest.map(limit => limit.cause_id),
+    limits: tightest.map(limit => limit.id),
+  }
 }
 
 // Losses are grouped by their items, within that by their causes, and then by whether they're

@@ -3,7 +3,8 @@ part proofs/tally
 
 import ./balance { Balance, Part }
 import ./charges { Charge }
-import ./days { ChargedSlice, Explanation }
+import ./days { Explanation }
+import ./dealing { ChargedSlice }
 import ./repairs { Estimate, Grouping, Repair }
 
 pub type Tally { pub readonly balance: Balance, estimates: Map<Repair, Estimate> }

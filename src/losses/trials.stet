@@ -2,7 +2,8 @@
 part proofs/trials
 
 import ./charges
-import ./days { ChargedSlice, Day, Explanation }
+import ./days { Day, Explanation }
+import ./dealing { ChargedSlice }
 import ./jobs { Job }
 import ./repairs { Estimate, Repair }
 import ./rounding { Parts }
