@@ -8,6 +8,7 @@ import ./access
 import ./calendar { Calendar }
 import ./lines { Capacity }
 import ./losses/days { Day, Explanation }
+import ./losses/doubts
 import ./losses/slices { Limit, Rate }
 
 data Output is Row { day: Date, tonnes: Rate, capacity_per_day: Rate? }
@@ -117,12 +118,14 @@ pub data DoubtfulDay is Json { line_id: Int, day: Date, tonnes: Int }
 
 // Returns none unless the day's stops exceed its shortfall by a tonne or more.
 pub fn DoubtfulDay.of(line_id: Int, day: Date, explained: Explanation) -> DoubtfulDay? {
-  claim (result is not none) == (explained.doubtful_tonnes() > 0)
+  claim (result is not none) == (doubts.doubtful_tonnes(explained) > 0)
   claim if result is some(found) {
-    found.line_id == line_id and found.day == day and found.tonnes == explained.doubtful_tonnes()
+    found.line_id == line_id
+      and found.day == day
+      and found.tonnes == doubts.doubtful_tonnes(explained)
   }
 
-  tonnes = explained.doubtful_tonnes()
+  tonnes = doubts.doubtful_tonnes(explained)
   if tonnes > 0 { DoubtfulDay { line_id, day, tonnes } } else { none }
 }
 

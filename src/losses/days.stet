@@ -208,40 +208,3 @@ pub fn explain(day: Day) -> Explanation {
     slices: charged,
   }
 }
-
-// All that the line could have made in the slices that have a limit of 0.
-spec fn Explanation.cost_of_stops(self) -> Int {
-  @slices.sum(each => if any limit in each.slice.limits { limit.tonnes_per_day == 0 } {
-    @capacity_per_day * each.slice.length()
-  } else {
-    0
-  })
-}
-
-// The whole tonnes by which the full stops, before any shrinking, cost more than the day's
-// shortfall. If that's above 0, either a stop or the output was logged wrongly.
-pub fn Explanation.doubtful_tonnes(self) -> Size {
-  spec excess = @cost_of_stops() - max(@balance.capacity - @balance.output, 0) * parts_per_tonne
-  claim (result > 0) == (excess >= parts_per_tonne)
-  claim if result > 0 {
-    result * parts_per_tonne <= excess < (result + 1) * parts_per_tonne
-  }
-
-  stopped = @slices.sum(each => if each.slice.is_stop() {
-    charges.implied_parts(@capacity_per_day, each.slice.limits, each.slice)
-  } else {
-    0
-  })
-
-  shortfall = max(@balance.capacity - @balance.output, 0)
-  max(stopped / parts_per_tonne - shortfall, 0)
-}
-
-// Nobody is sent to check a day whose output the line could have made while it was running.
-pub proof fn possible_day_is_not_doubtful(day: Day, explained: Explanation) {
-  require explained == explain(day)
-
-  claim if day.output * parts_per_tonne <= day.exact_capacity() - explained.cost_of_stops() {
-    explained.doubtful_tonnes() == 0
-  }
-}
