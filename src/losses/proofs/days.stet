@@ -2,7 +2,20 @@
 // slices.
 part of days
 
-proof fn fair_charges_place_the_blame(charged: ChargedSlice, capacity: Rate, logged: [Limit]) {
+proof fn fair_charges_place_the_blame(charged: [ChargedSlice], capacity: Rate, logged: [Limit]) {
+  require every each in charged {
+    each.slice.is_true_to(logged) and charges.is_fair(each.charges, capacity, each.slice.limits)
+  }
+
+  claim every each in charged {
+    overlooks_nothing(each, capacity, logged)
+      and every charge in each.charges { is_to_blame(charge.limit, each.slice, logged) }
+  } by {
+    fair_slice_places_the_blame(each, capacity, logged)
+  }
+}
+
+proof fn fair_slice_places_the_blame(charged: ChargedSlice, capacity: Rate, logged: [Limit]) {
   require charged.slice.is_true_to(logged)
   require charges.is_fair(charged.charges, capacity, charged.slice.limits)
   claim every charge in charged.charges { is_to_blame(charge.limit, charged.slice, logged) }
@@ -18,6 +31,39 @@ proof fn twins_are_level(logged: [Limit], cuts: [Slice]) {
       }
     }
   }
+}
+
+// Says of the charged slices what `shrink_stops_last` says of the lists that they were made from.
+proof fn stops_come_first(
+  charged: [ChargedSlice],
+  capacity: Rate,
+  cuts: [Slice],
+  implied: [Parts],
+  lost: [Parts],
+  most: Int,
+) {
+  spec rest = max(most - total_in(cuts, implied, true), 0)
+
+  require fits(cuts, implied, lost, true, most) and fits(cuts, implied, lost, false, rest)
+  require charged.size == cuts.size and every i, each in charged {
+    each.slice == cuts[i]
+      and each.lost == lost[i]
+      and charges.cost_of_limits(capacity, each.slice) == implied[i]
+      and is_rounded_well(each)
+  }
+
+  require (every i, slice in cuts { not slice.is_stop() or lost[i] == implied[i] })
+    or every i, slice in cuts { slice.is_stop() or lost[i] == 0 }
+
+  claim charged.sum(each => charges.cost_of_limits(capacity, each.slice)) == implied.sum()
+  claim implied_in(charged, capacity, true) == total_in(cuts, implied, true)
+  claim is_shrunk_evenly(charged, capacity, true, most)
+  claim is_shrunk_evenly(charged, capacity, false, rest)
+  claim if charges_a_slowdown(charged) { keeps_stops_whole(charged, capacity) }
+
+  shrunk_by_kind(charged, capacity, cuts, implied, lost, true, most)
+  shrunk_by_kind(charged, capacity, cuts, implied, lost, false, rest)
+  slowdowns_wait(charged, capacity)
 }
 
 proof fn shrunk_by_kind(
