@@ -1,6 +1,5 @@
 // Reads what has been logged for a line, as the days that losses/ explains. Nothing that's worked
 // out is ever stored, so a correction shows in the next report.
-import json { Json }
 import sql { Row }
 import time { Date }
 import server/db { Tx }
@@ -8,7 +7,6 @@ import ./access
 import ./calendar { Calendar }
 import ./lines { Capacity }
 import ./losses/days { Day, Explanation }
-import ./losses/doubts
 import ./losses/slices { Limit, Rate }
 
 data Output is Row { day: Date, tonnes: Rate, capacity_per_day: Rate? }
@@ -102,40 +100,8 @@ fn Logbook.capacity_on(self, date: Date) -> Rate? {
   @capacities.last_where(each => each.first_day <= date)?.tonnes_per_day
 }
 
-fn Logbook.is_in_service(self, date: Date) -> Bool { @capacity_on(date) is some(rate) and rate > 0 }
-
-fn Logbook.has_output(self, date: Date) -> Bool { @outputs.any(each => each.day == date) }
-
-pub data MissingDay is Json { line_id: Int, day: Date }
-
-pub fn Logbook.missing_days(self, plant: Calendar, now: Moment, dates: [Date]) -> List<MissingDay> {
-  dates
-    .filter(day => not @has_output(day) and plant.has_ended(day, now) and @is_in_service(day))
-    .map(day => MissingDay { line_id: @line_id, day })
-}
-
-pub data DoubtfulDay is Json { line_id: Int, day: Date, tonnes: Int }
-
-// Returns none unless the day's stops exceed its shortfall by a tonne or more.
-pub fn DoubtfulDay.of(line_id: Int, day: Date, explained: Explanation) -> DoubtfulDay? {
-  claim (result is not none) == (doubts.doubtful_tonnes(explained) > 0)
-  claim if result is some(found) {
-    found.line_id == line_id
-      and found.day == day
-      and found.tonnes == doubts.doubtful_tonnes(explained)
-  }
-
-  tonnes = doubts.doubtful_tonnes(explained)
-  if tonnes > 0 { DoubtfulDay { line_id, day, tonnes } } else { none }
-}
-
-// Each doubtful day of some lines, in the order of the books and then of the dates.
-pub spec fn doubtful_days(plant: Calendar, books: [Logbook], dates: [Date]) -> [DoubtfulDay] {
-  books.flat_map(book => book.doubtful_days(plant, dates))
-}
-
-pub spec fn Logbook.doubtful_days(self, plant: Calendar, dates: [Date]) -> [DoubtfulDay] {
-  dates.filter_map(date => DoubtfulDay.of(@line_id, date, try @explain(plant, date)))
+pub fn Logbook.is_in_service(self, date: Date) -> Bool {
+  @capacity_on(date) is some(rate) and rate > 0
 }
 
 // Returns none if the day has no output.

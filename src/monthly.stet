@@ -7,11 +7,12 @@ import server/verbs { Verbs }
 import ./access { Reader, Router }
 import ./calendar { Calendar }
 import ./catalog { Cause, Equipment, Index }
-import ./logbook { DoubtfulDay, Logbook, MissingDay }
+import ./logbook { Logbook }
 import ./losses/balance { Balance, Part }
 import ./losses/repairs { Grouping, Repair }
 import ./losses/tally { Figure, Ranked, Tally }
 import ./queries
+import ./warnings { DoubtfulDay, MissingDay, Warnings, doubtful_days }
 
 pub fn add_routes(edit router: Router) { router.read("GET /months/:month", rank_month) }
 
@@ -103,7 +104,7 @@ fn report(
   }
 
   claim every day in result.days { day.is_from(plant, books) }
-  claim result.doubtful_days == logbook.doubtful_days(plant, books, dates)
+  claim result.doubtful_days == doubtful_days(plant, books, dates)
   claim every entry in result.by_equipment {
     entry.repair() is some(:equipment(_)) and entry.is_sum_of(plant, books, dates)
   }
@@ -121,37 +122,34 @@ fn report(
   claim is_ranking(result.by_cause, result.balance.explained)
   claim is_ranking(result.by_equipment_and_cause, result.balance.explained)
 
-  all_days = month.first_day().through(month.last_day())
-  (total, counted, doubtful_days) = add_up(plant, books, all_days)
+  sums = add_up(plant, now, books, month.first_day().through(month.last_day()))
   Report {
     month,
-    balance: total.balance,
-    by_equipment: show(total, :equipment, index),
-    by_cause: show(total, :cause, index),
-    by_equipment_and_cause: show(total, :both, index),
-    days: counted,
-    missing_days: books.flat_map(book => book.missing_days(plant, now, all_days)),
-    doubtful_days,
+    balance: sums.total.balance,
+    by_equipment: show(sums.total, :equipment, index),
+    by_cause: show(sums.total, :cause, index),
+    by_equipment_and_cause: show(sums.total, :both, index),
+    days: sums.counted,
+    missing_days: sums.warnings.missing,
+    doubtful_days: sums.warnings.doubtful,
   }
 }
 
-fn add_up(
-  plant: Calendar,
-  books: [Logbook],
-  dates: [Date],
-) -> (Tally, List<CountedDay>, List<DoubtfulDay>) {
+data Sums { total: Tally, counted: List<CountedDay>, warnings: Warnings }
+
+fn add_up(plant: Calendar, now: Moment, books: [Logbook], dates: [Date]) -> Sums {
   claim every figure: Figure {
-    figure.of_tally(result.0) == sum_of_days(figure, plant, books, dates)
+    figure.of_tally(result.total) == sum_of_days(figure, plant, books, dates)
   }
 
   claim every part: Part {
-    part.of(result.0.balance) == result.1.sum(day => part.of(day.balance))
+    part.of(result.total.balance) == result.counted.sum(day => part.of(day.balance))
   }
 
-  claim every day in result.1 { day.is_from(plant, books) }
-  claim result.2 == logbook.doubtful_days(plant, books, dates)
+  claim every day in result.counted { day.is_from(plant, books) }
+  claim result.warnings.doubtful == doubtful_days(plant, books, dates)
 
-  var total = Tally.empty(), counted = List<CountedDay>(), doubtful = List<DoubtfulDay>()
+  var total = Tally.empty(), counted = List<CountedDay>(), warnings = Warnings {}
   for done, book in books {
     // The tally is the sum of the lines that are done, and below, of this line's days so far too.
     invariant every figure: Figure {
@@ -162,7 +160,7 @@ fn add_up(
       Figure.balance(part).of_tally(total) == counted.sum(day => part.of(day.balance))
     }
 
-    invariant doubtful == logbook.doubtful_days(plant, books[..done], dates)
+    invariant warnings.doubtful == doubtful_days(plant, books[..done], dates)
 
     for at, day in dates {
       invariant every figure: Figure {
@@ -171,14 +169,15 @@ fn add_up(
             + sum_of_line(figure, plant, book, dates[..at])
       }
 
-      explained = book.explain(plant, day) else continue
+      found = book.explain(plant, day)
+      warnings.add(plant, now, book, day, found)
+      explained = found else continue
       total.add(explained)
       counted.push(CountedDay { line_id: book.line_id, day, balance: explained.balance })
-      if DoubtfulDay.of(book.line_id, day, explained) is some(found) { doubtful.push(found) }
     }
   }
 
-  (total, counted, doubtful)
+  Sums { total, counted, warnings }
 }
 
 fn show(total: Tally, grouping: Grouping, index: Index) -> List<Entry> {

@@ -8,7 +8,7 @@ import server/verbs { Verbs }
 import ./access { Reader, Router }
 import ./calendar { Calendar }
 import ./catalog { Cause, Equipment, Index }
-import ./logbook { DoubtfulDay, Logbook, MissingDay }
+import ./logbook { Logbook }
 import ./losses/balance { Balance, Part }
 import ./losses/jobs { Job }
 import ./losses/outcomes { Figure, Gains, Outcome }
@@ -18,6 +18,7 @@ import ./losses/trials { Trial }
 import ./monthly
 import ./plans { JobDetails }
 import ./queries
+import ./warnings { DoubtfulDay, MissingDay, Warnings, doubtful_days, doubtful_days_of_line }
 
 pub fn add_routes(edit router: Router) { router.read("GET /plans/:id/report", report_on_plan) }
 
@@ -158,9 +159,10 @@ fn report(
   }
 
   claim is_best_first(result.worth_adding)
-  claim result.doubtful_days == logbook.doubtful_days(plant, books, dates)
+  claim result.doubtful_days == doubtful_days(plant, books, dates)
 
-  (outcome, doubtful_days) = add_up(plant, books, dates, planned.map(details => details.job()))
+  Sums { outcome, warnings } =
+    add_up(plant, now, books, dates, planned.map(details => details.job()))
   Report {
     balance: outcome.balance,
     lost: outcome.total.lost,
@@ -170,25 +172,22 @@ fn report(
       equipment: index.equipment(each.equipment_id),
       recoverable: each.recoverable,
     }),
-    missing_days: books.flat_map(book => book.missing_days(plant, now, dates)),
-    doubtful_days,
+    missing_days: warnings.missing,
+    doubtful_days: warnings.doubtful,
   }
 }
 
-fn add_up(
-  plant: Calendar,
-  books: [Logbook],
-  dates: [Date],
-  work: [Job],
-) -> (Outcome, List<DoubtfulDay>) {
-  claim result.0.work == work
+data Sums { outcome: Outcome, warnings: Warnings }
+
+fn add_up(plant: Calendar, now: Moment, books: [Logbook], dates: [Date], work: [Job]) -> Sums {
+  claim result.outcome.work == work
   claim every figure: Figure {
-    figure.of_outcome(result.0) == sum_of_days(figure, work, plant, books, dates)
+    figure.of_outcome(result.outcome) == sum_of_days(figure, work, plant, books, dates)
   }
 
-  claim result.1 == logbook.doubtful_days(plant, books, dates)
+  claim result.warnings.doubtful == doubtful_days(plant, books, dates)
 
-  var outcome = Outcome.empty(copy work), doubtful = List<DoubtfulDay>()
+  var outcome = Outcome.empty(copy work), warnings = Warnings {}
   for done, book in books {
     for at, date in dates {
       invariant every figure: Figure {
@@ -197,18 +196,17 @@ fn add_up(
             + sum_of_line(figure, work, plant, book, dates[..at])
       }
 
-      invariant doubtful
-        == logbook.doubtful_days(plant, books[..done], dates)
-          + book.doubtful_days(plant, dates[..at])
+      invariant warnings.doubtful
+        == doubtful_days(plant, books[..done], dates)
+          + doubtful_days_of_line(plant, book, dates[..at])
 
-      day = book.day(plant, date) else continue
-      trial = Trial.of(book.line_id, day)
-      outcome.add(trial)
-      if DoubtfulDay.of(book.line_id, date, trial.day) is some(found) { doubtful.push(found) }
+      found = book.day(plant, date).map(day => Trial.of(book.line_id, day))
+      warnings.add(plant, now, book, date, found?.day)
+      if found is some(trial) { outcome.add(trial) }
     }
   }
 
-  (outcome, doubtful)
+  Sums { outcome, warnings }
 }
 
 fn show_job(details: JobDetails, gains: Gains, index: Index) -> ShownJob {
