@@ -6,7 +6,6 @@ import server/http { Created }
 import server/row_ids { Id }
 import server/verbs { Verbs }
 import ./access { Causes, Engineer, EquipmentItems, Reader, Router }
-import ./losses/slices { Limit }
 import ./names { Name }
 import ./queries { NoFilter, Paging }
 
@@ -59,41 +58,4 @@ fn add_cause(engineer: Engineer, edit tx: Tx, new: NewCause) -> Created<Cause> {
 fn list_causes(_: Reader, request: http.Request, paging: Paging) -> Page<Cause> {
   queries.check_list_names<NoFilter>(request)
   db.page<Cause>(access.causes(), "id", paging.page())
-}
-
-// The equipment and the causes that some limits or jobs refer to, for a report to show.
-pub type Index { equipment_by_id: Map<Int, Equipment>, causes_by_id: Map<Int, Cause> }
-  claim every id, equipment in @equipment_by_id { equipment.id.value == id }
-  claim every id, cause in @causes_by_id { cause.id.value == id }
-
-pub fn index_of(edit tx: Tx, limits: [Limit]) -> Index {
-  var equipment_ids = Set<Int>(), cause_ids = Set<Int>()
-  for limit in limits {
-    equipment_ids.add(limit.equipment_id)
-    cause_ids.add(limit.cause_id)
-  }
-
-  index_of_ids(edit tx, equipment_ids, cause_ids)
-}
-
-pub fn index_of_ids(edit tx: Tx, equipment_ids: Set<Int>, cause_ids: Set<Int>) -> Index {
-  equipment =
-    tx.all<Equipment>("select * from {access.equipment()} where id = any({equipment_ids.keys()})")
-  causes = tx.all<Cause>("select * from {access.causes()} where id = any({cause_ids.keys()})")
-  Index {
-    equipment_by_id: Map.of(equipment, each => (each.id.value, each)),
-    causes_by_id: Map.of(causes, each => (each.id.value, each)),
-  }
-}
-
-pub fn Index.equipment(self, id: Int) -> Equipment {
-  claim result.id.value == id
-
-  @equipment_by_id.get(id) else panic("the index has the equipment that a report shows")
-}
-
-pub fn Index.cause(self, id: Int) -> Cause {
-  claim result.id.value == id
-
-  @causes_by_id.get(id) else panic("the index has the causes that a report shows")
 }

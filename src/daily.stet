@@ -7,14 +7,14 @@ import server/http
 import server/verbs { Verbs }
 import ./access { Reader, Router }
 import ./calendar
-import ./catalog { Cause, Equipment, Index }
-import ./lines
+import ./catalog { Cause, Equipment }
 import ./logbook
 import ./losses/balance { Balance }
 import ./losses/charges { Charge }
 import ./losses/days { Day }
 import ./losses/dealing { ChargedSlice }
 import ./losses/slices { Rate }
+import ./name_index { Index }
 
 pub fn add_routes(edit router: Router) { router.read("GET /lines/:line_id/days/:day", explain_day) }
 
@@ -40,14 +40,13 @@ data ShownCharge is Json { limit_id: Int, equipment: Equipment, cause: Cause, to
 
 fn explain_day(_: Reader, request: http.Request, line_id: Int, day: Date) -> Report {
   plant = calendar.of_plant()
-  (book, index) = db.snapshot(tx => {
-    _ = lines.find(edit tx, line_id)
-    found = logbook.read(edit tx, plant, line_id, day, day)
-    named = catalog.index_of(edit tx, found.limits)
+  (books, index) = db.snapshot(tx => {
+    found = logbook.read_lines(edit tx, plant, line_id, day, day)
+    named = name_index.read(edit tx, found)
     (found, named)
   })
 
-  logged = book.day(plant, day)
+  logged = books[0].day(plant, day)
     else fail error.new(404, "No output is logged for that day.", code: "no_output")
 
   request.compute(() => report(line_id, day, logged, index))

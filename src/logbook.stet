@@ -48,7 +48,7 @@ fn Logbook.of(
 }
 
 // Reads the days from `first` to `last`, including both.
-pub fn read(edit tx: Tx, plant: Calendar, line_id: Int, first: Date, last: Date) -> Logbook {
+fn read(edit tx: Tx, plant: Calendar, line_id: Int, first: Date, last: Date) -> Logbook {
   limits = tx.all<Limit>("""
     select id, equipment_id, cause_id, tonnes_per_day, starts_at, ends_at from {access.limits()}
     where line_id = {line_id}

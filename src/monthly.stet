@@ -6,11 +6,12 @@ import server/http
 import server/verbs { Verbs }
 import ./access { Reader, Router }
 import ./calendar { Calendar }
-import ./catalog { Cause, Equipment, Index }
+import ./catalog { Cause, Equipment }
 import ./logbook { Logbook }
 import ./losses/balance { Balance, Part }
 import ./losses/repairs { Grouping, Repair }
 import ./losses/tally { Figure, Ranked, Tally }
+import ./name_index { Index }
 import ./queries
 import ./warnings { DoubtfulDay, MissingDay, Warnings, doubtful_days }
 
@@ -38,7 +39,7 @@ fn rank_month(_: Reader, request: http.Request, month: YearMonth, scope: Scope) 
   (plant, now) = (calendar.of_plant(), Clock.now())
   (books, index) = db.snapshot(tx => {
     found = logbook.read_lines(edit tx, plant, scope.line_id, month.first_day(), month.last_day())
-    named = catalog.index_of(edit tx, found.flat_map(book => copy book.limits))
+    named = name_index.read(edit tx, found)
     (found, named)
   })
 

@@ -2,12 +2,12 @@
 import error
 import json { Json }
 import time { Date }
-import server/db { Tx }
+import server/db
 import server/http
 import server/verbs { Verbs }
 import ./access { Reader, Router }
 import ./calendar { Calendar }
-import ./catalog { Cause, Equipment, Index }
+import ./catalog { Cause, Equipment }
 import ./logbook { Logbook }
 import ./losses/balance { Balance, Part }
 import ./losses/jobs { Job }
@@ -16,6 +16,7 @@ import ./losses/repairs { Repair }
 import ./losses/slices { Rate }
 import ./losses/trials { Trial }
 import ./monthly
+import ./name_index { Index }
 import ./plans { JobDetails }
 import ./queries
 import ./warnings { DoubtfulDay, MissingDay, Warnings, doubtful_days, doubtful_days_of_line }
@@ -66,20 +67,11 @@ fn report_on_plan(_: Reader, request: http.Request, id: Int, scope: Scope) -> Re
   (planned, books, index) = db.snapshot(tx => {
     plan = plans.find(edit tx, id)
     found = logbook.read_lines(edit tx, plant, scope.line_id, scope.from, scope.to)
-    named = index_of(edit tx, plan.jobs, found)
+    named = name_index.read(edit tx, found, plan.jobs)
     (plan.jobs, found, named)
   })
 
   request.compute(() => report(plant, now, dates, planned, books, index))
-}
-
-fn index_of(edit tx: Tx, planned: [JobDetails], books: [Logbook]) -> Index {
-  var equipment_ids = Set.of(planned.filter_map(job => job.equipment_id))
-  for book in books {
-    equipment_ids.extend(book.limits.map(limit => limit.equipment_id))
-  }
-
-  catalog.index_of_ids(edit tx, equipment_ids, Set.of(planned.filter_map(job => job.cause_id)))
 }
 
 // A figure for a list of jobs, added up over each of some lines' days that has an output.
