@@ -3,6 +3,7 @@ import json { Json }
 import sql { Row }
 import server/db { Page, Tx }
 import server/http { Created }
+import server/row
 import server/row_ids { Id }
 import server/verbs { Verbs }
 import ./access { Causes, Engineer, EquipmentItems, Reader, Router }
@@ -26,14 +27,10 @@ pub data Equipment is Json, Row { id: Id<EquipmentItems>, name: Text, kind: Kind
 data NewEquipment is Json { name: Name, kind: Kind = :equipment }
 
 fn add_equipment(engineer: Engineer, edit tx: Tx, new: NewEquipment) -> Created<Equipment> {
-  equipment = tx.execute_one<Equipment>("""
+  Created(row.required(tx.execute_one<Equipment>("""
     insert into {access.editable_equipment(engineer)} (name, name_key, kind)
-    values ({new.name}, {names.key(new.name)}, {new.kind})
-    on conflict (name_key) do nothing returning *
-    """)
-    else fail names.taken()
-
-  Created(equipment)
+    values ({new.name}, {names.key(new.name)}, {new.kind}) returning *
+    """)))
 }
 
 fn list_equipment(_: Reader, request: http.Request, paging: Paging) -> Page<Equipment> {
@@ -45,14 +42,10 @@ pub data Cause is Json, Row { id: Id<Causes>, name: Text }
 data NewCause is Json { name: Name }
 
 fn add_cause(engineer: Engineer, edit tx: Tx, new: NewCause) -> Created<Cause> {
-  cause = tx.execute_one<Cause>("""
+  Created(row.required(tx.execute_one<Cause>("""
     insert into {access.editable_causes(engineer)} (name, name_key)
-    values ({new.name}, {names.key(new.name)})
-    on conflict (name_key) do nothing returning *
-    """)
-    else fail names.taken()
-
-  Created(cause)
+    values ({new.name}, {names.key(new.name)}) returning *
+    """)))
 }
 
 fn list_causes(_: Reader, request: http.Request, paging: Paging) -> Page<Cause> {

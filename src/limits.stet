@@ -11,6 +11,7 @@ import ./access { Limits, Operator, Reader, Router }
 import ./catalog { Cause, Equipment }
 import ./losses/slices { Rate }
 import ./queries { Paging }
+import ./refusals { check_exists }
 
 pub fn add_routes(edit router: Router) {
   router.change("POST /limits", log_limit)
@@ -47,22 +48,15 @@ data Entry is Row {
 
 Entry is Json { writes_null = true }
 
-// The database refuses all of these too, but wouldn't name the field. A line's writers take turns,
-// since two copies of a limit that are saved at once can deadlock on `limit_logged_once`.
+// A line's writers take turns, since two copies of a limit that are saved at once can deadlock on
+// `limit_logged_once`.
 fn Details.lock_and_validate(self, edit tx: Tx) {
-  _ = error.check_field("line_id", access.lock_line(edit tx, @line_id), "doesn't exist")
-  equipment = tx.find<Equipment>(access.equipment(), @equipment_id)
-  _ = error.check_field("equipment_id", equipment, "doesn't exist")
-  _ = error.check_field("cause_id", tx.find<Cause>(access.causes(), @cause_id), "doesn't exist")
+  check_exists("line_id", access.lock_line(edit tx, @line_id))
+  check_exists("equipment_id", tx.find<Equipment>(access.equipment(), @equipment_id))
+  check_exists("cause_id", tx.find<Cause>(access.causes(), @cause_id))
   if @ends_at is some(end) and end <= @starts_at {
     fail error.with_field(error.bad_request("A limit has to end after it starts."), "ends_at")
   }
-}
-
-// Words the database's refusal of a second copy of a limit. Other errors are left as they are.
-pub fn reword(take e: error.Error) -> error.Error {
-  if e.cause is not :duplicate("limit_logged_once") { return e }
-  error.conflict("The same limit is already logged for some of that time.", code: "already_logged")
 }
 
 fn log_limit(operator: Operator, edit tx: Tx, new: Details) -> Created<Entry> {

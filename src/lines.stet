@@ -5,6 +5,7 @@ import sql { Row }
 import time { Date }
 import server/db { Page, Tx }
 import server/http { Created }
+import server/row
 import server/row_ids { Id }
 import server/verbs { Verbs }
 import ./access { Engineer, Lines, Reader, Router }
@@ -24,14 +25,10 @@ pub data Line is Json, Row { id: Id<Lines>, name: Text }
 data NewLine is Json { name: Name }
 
 fn add_line(engineer: Engineer, edit tx: Tx, new: NewLine) -> Created<Line> {
-  line = tx.execute_one<Line>("""
+  Created(row.required(tx.execute_one<Line>("""
     insert into {access.editable_lines(engineer)} (name, name_key)
-    values ({new.name}, {names.key(new.name)})
-    on conflict (name_key) do nothing returning *
-    """)
-    else fail names.taken()
-
-  Created(line)
+    values ({new.name}, {names.key(new.name)}) returning *
+    """)))
 }
 
 fn list_lines(_: Reader, request: http.Request, paging: Paging) -> Page<Line> {

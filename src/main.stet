@@ -20,6 +20,7 @@ import ./monthly
 import ./outputs
 import ./plan_report
 import ./plans
+import ./refusals
 
 fn add_routes(edit router: Router) {
   // Only the health check answers a caller who hasn't signed in.
@@ -70,7 +71,7 @@ fn main() {
         port,
         http_config,
         request => access.sign_in(request, admin_token),
-        (request, e) => http.json_errors(request, plans.reword(limits.reword(e))),
+        (request, e) => http.json_errors(request, refusals.reword(e)),
         add_routes,
       )
     }

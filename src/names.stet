@@ -1,5 +1,4 @@
 // The names that people give to things.
-import error
 import unicode
 
 // A name that's sent. One that's already stored is a Text, since it may have invisible characters.
@@ -13,6 +12,5 @@ fn is_invisible(char: Char) -> Bool {
 }
 
 // Two names with one key are the same name, so a ranking isn't split by how a name was typed.
+// Each table's keys are unique, and `refusals.reword` has to list that constraint.
 pub fn key(name: Str) -> Text { unicode.name_key(name) }
-
-pub fn taken() -> error.Error { error.conflict("That name is taken.", code: "name_taken") }

@@ -15,6 +15,7 @@ import ./losses/repairs { Repair }
 import ./losses/slices { Limit, Rate }
 import ./names { Name }
 import ./queries { NoFilter, Paging }
+import ./refusals { check_exists }
 
 pub fn add_routes(edit router: Router) {
   router.change("POST /plans", add_plan)
@@ -62,7 +63,6 @@ pub data Plan is Json { id: Id<Plans>, name: Text, jobs: List<JobDetails> }
 data PlanRow is Row { id: Id<Plans>, name: Text }
 data JobRow is Row { plan_id: Int, position: Int, job: JobDetails }
 
-// The database refuses these too, but wouldn't name the field.
 fn validate(edit tx: Tx, jobs: [JobDetails]) {
   for at, job in jobs {
     if job.equipment_id is some(id) {
@@ -77,15 +77,6 @@ fn validate(edit tx: Tx, jobs: [JobDetails]) {
       check_exists("jobs[{at}].line_id", tx.find<Line>(access.lines(), id))
     }
   }
-}
-
-fn check_exists<T>(field: Str, take found: T?) {
-  _ = error.check_field(field, found, "doesn't exist")
-}
-
-// Words the database's refusal of a second plan with one name. Other errors are left as they are.
-pub fn reword(take e: error.Error) -> error.Error {
-  if e.cause is :duplicate("plan_named_once") { names.taken() } else { e }
 }
 
 fn add_plan(engineer: Engineer, edit tx: Tx, new: Details) -> Created<Plan> {

@@ -1,9 +1,10 @@
 // The rules that every kind of name follows.
 import json
 import sql
+import tasks
 import server/scenarios { Reply }
 import ../main { with_server }
-import ./helpers/people { admin, with_token }
+import ./helpers/people { add_person, admin, with_token }
 import ./helpers/plant {
   Period, compressor, fix_compressor, log_day, named, plan_body, save_plan, set_capacity, train_1,
   trip, with_plant,
@@ -95,6 +96,20 @@ test "a taken name gets one reply on every route, but a plan's bad job is refuse
       expect reply.status() == 409
       expect reply.body == `{"error":"That name is taken.","code":"name_taken"}`
     }
+  })
+}
+
+test "of three engineers who add a line, an item or a cause at once, only one gets its name" {
+  path = each("/lines", "/equipment", "/causes")
+  with_server(() => {
+    eve = add_person("eve", "engineer")
+    outcomes = simulate(only: [], () => tasks.map_index(3, _ => {
+      reply = eve.post(path, named("K-101"))
+      if reply.status() == 201 { "saved" } else { reply.text_at("code") }
+    }))
+
+    expect outcomes.sorted().join(" ") == "name_taken name_taken saved"
+    expect eve.get(path).int_at("items.size") == 1
   })
 }
 
