@@ -37,7 +37,7 @@ fn list_accounts(
   request: http.Request,
   paging: Paging,
 ) -> Page<Account> {
-  queries.check_list_names<NoFilter>(request)
+  queries.validate_list<NoFilter>(request)
 
   // The first admin's token is a setting, so it has no hash.
   rows: sql.Rows<Account> = """

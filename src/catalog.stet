@@ -34,7 +34,7 @@ fn add_equipment(engineer: Engineer, edit tx: Tx, new: NewEquipment) -> Created<
 }
 
 fn list_equipment(_: Reader, request: http.Request, paging: Paging) -> Page<Equipment> {
-  queries.check_list_names<NoFilter>(request)
+  queries.validate_list<NoFilter>(request)
   db.page<Equipment>(access.equipment(), "id", paging.page())
 }
 
@@ -49,6 +49,6 @@ fn add_cause(engineer: Engineer, edit tx: Tx, new: NewCause) -> Created<Cause> {
 }
 
 fn list_causes(_: Reader, request: http.Request, paging: Paging) -> Page<Cause> {
-  queries.check_list_names<NoFilter>(request)
+  queries.validate_list<NoFilter>(request)
   db.page<Cause>(access.causes(), "id", paging.page())
 }

@@ -74,7 +74,7 @@ fn log_limit(operator: Operator, edit tx: Tx, new: Details) -> Created<Entry> {
 data Filter is http.Query { line_id: Int?, from: Moment?, to: Moment?, has_end: Bool? }
 
 fn list_limits(_: Reader, request: http.Request, filter: Filter, paging: Paging) -> Page<Entry> {
-  queries.check_list_names<Filter>(request)
+  queries.validate_list<Filter>(request)
   if filter.from is some(from) and filter.to is some(to) and to < from {
     fail error.with_field(error.bad_request("A range can't end before it starts."), "to")
   }

@@ -32,7 +32,7 @@ fn add_line(engineer: Engineer, edit tx: Tx, new: NewLine) -> Created<Line> {
 }
 
 fn list_lines(_: Reader, request: http.Request, paging: Paging) -> Page<Line> {
-  queries.check_list_names<NoFilter>(request)
+  queries.validate_list<NoFilter>(request)
   db.page<Line>(access.lines(), "id", paging.page())
 }
 
@@ -67,7 +67,7 @@ fn list_capacities(
   line_id: Int,
   paging: Paging,
 ) -> Page<Capacity> {
-  queries.check_list_names<NoFilter>(request)
+  queries.validate_list<NoFilter>(request)
   line = find(edit tx, line_id)
   tx.page<Capacity>(access.capacities().where("line_id = {line.id}"), "first_day", paging.page())
 }

@@ -35,7 +35,7 @@ data CountedDay is Json { line_id: Int, day: Date, balance: Balance }
 data Scope is http.Query { line_id: Int? }
 
 fn rank_month(_: Reader, request: http.Request, month: YearMonth, scope: Scope) -> Report {
-  queries.check_names<Scope>(request)
+  queries.validate<Scope>(request)
   (plant, now) = (calendar.of_plant(), Clock.now())
   (books, index) = db.snapshot(tx => {
     found = logbook.read_lines(edit tx, plant, scope.line_id, month.first_day(), month.last_day())

@@ -69,7 +69,7 @@ fn list_outputs(
   filter: Filter,
   paging: Paging,
 ) -> Page<Output> {
-  queries.check_list_names<Filter>(request)
+  queries.validate_list<Filter>(request)
   line = lines.find(edit tx, line_id)
   var rows = access.outputs().where("line_id = {line.id}")
   if filter.from is some(from) { rows = rows.where("day >= {from}") }

@@ -62,7 +62,7 @@ fn Scope.dates(self) -> List<Date> {
 }
 
 fn report_on_plan(_: Reader, request: http.Request, id: Int, scope: Scope) -> Report {
-  queries.check_names<Scope>(request)
+  queries.validate<Scope>(request)
   (plant, now, dates) = (calendar.of_plant(), Clock.now(), scope.dates())
   (planned, books, index) = db.snapshot(tx => {
     plan = plans.find(edit tx, id)

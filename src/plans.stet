@@ -113,7 +113,7 @@ fn with_jobs(edit tx: Tx, plans: [PlanRow]) -> List<Plan> {
 }
 
 fn list_plans(_: Reader, edit tx: Tx, request: http.Request, paging: Paging) -> Page<Plan> {
-  queries.check_list_names<NoFilter>(request)
+  queries.validate_list<NoFilter>(request)
   page = tx.page<PlanRow>(access.plans(), "id", paging.page())
   Page { items: with_jobs(edit tx, page.items), next: page.next }
 }

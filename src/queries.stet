@@ -12,27 +12,30 @@ pub type Paging = owned.Wanted<1000>
 pub data NoFilter is http.Query {}
 
 // Fails with 400 unless each name in the query is a field of T, and has a value.
-pub fn check_names<T: http.Query>(request: http.Request) { refuse_others(request, names_of<T>) }
+pub fn validate<T: http.Query>(request: http.Request) { validate_against(request, names_of<T>) }
 
 // The same for a list, which takes `Paging` as well as its filter.
-pub fn check_list_names<T: http.Query>(request: http.Request) {
-  refuse_others(request, names_of<T> + names_of<Paging>)
+pub fn validate_list<T: http.Query>(request: http.Request) {
+  validate_against(request, names_of<T> + names_of<Paging>)
 }
 
 const names_of<T: http.Query>: List<Str> = format.names_of<T, http.InQuery>()
 
-fn refuse_others(request: http.Request, taken: [Str]) {
+fn validate_against(request: http.Request, known: [Str]) {
   query = request.target().cut('?').1 else return
   params = url.parse_query(query)
-  for param in params {
-    if not taken.has(param.name) {
-      refusal = error.bad_request("this route doesn't take it", code: "unknown_name")
-      fail error.with_field(refusal, param.name)
-    }
-  }
+  refuse_unknown_names(params, known)
+  refuse_empty_values(params)
+}
 
-  // An empty `after` asks for a list's first page.
-  if params.first_where(param => param.value.is_empty() and param.name != "after") is some(empty) {
-    fail error.with_field(error.bad_request("it needs a value"), empty.name)
-  }
+fn refuse_unknown_names(params: [url.Param], known: [Str]) {
+  unknown = params.first_where(param => not known.has(param.name)) else return
+  refusal = error.bad_request("this route doesn't take it", code: "unknown_name")
+  fail error.with_field(refusal, unknown.name)
+}
+
+// An empty `after` asks for a list's first page.
+fn refuse_empty_values(params: [url.Param]) {
+  empty = params.first_where(param => param.value.is_empty() and param.name != "after") else return
+  fail error.with_field(error.bad_request("it needs a value"), empty.name)
 }
