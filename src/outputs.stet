@@ -31,7 +31,10 @@ fn log_output(operator: Operator, edit tx: Tx, line_id: Int, day: Date, new: New
     fail error.conflict("That day hasn't ended yet.", code: "day_not_over")
   }
 
-  // This returns the capacity that the day had, since it only writes the rest of the entry.
+  // The caller's right depends on the capacity that the day had, and `returning` only gives a row
+  // as it now is. So the first write leaves that column alone, to learn it and to lock the row in
+  // one statement, which is all that most outputs need. A refusal rolls that write back. A date
+  // that the database can't store also gets its 400 here, before any 403.
   rows = access.editable_outputs(operator)
   before = row.required(tx.execute_one<OwnCapacity>("""
     insert into {rows} (line_id, day, tonnes, logged_by)

@@ -86,6 +86,14 @@ test "an operator can't add, change or remove a day's own capacity, but can corr
   })
 }
 
+test "an operator's 403 comes after a date that can't be stored, and before a missing capacity" {
+  with_plant((_, olga) => {
+    body = `{"tonnes":9000,"capacity_per_day":11400}`
+    expect olga.put("/lines/1/outputs/0000-01-01", body).status() == 400
+    expect olga.put("/lines/1/outputs/2025-12-31", body).status() == 403
+  })
+}
+
 test "an operator who writes at the same time as an engineer never undoes their capacity" {
   with_plant((eve, olga) => {
     _ = log_output(eve, train_1, "02-09", 100, capacity: "11000")
