@@ -4,16 +4,14 @@ minute-by-minute count in exact fractions.
 
 To measure a larger plant, set TRAINS, LIMITS_PER_DAY (on each line) and LONGEST (in minutes).
 """
-import http.client
-import json
 import os
 import random
-import secrets
-import subprocess
 import time
 from collections import Counter
 from datetime import datetime, timedelta, timezone
 from fractions import Fraction
+
+from harness import call, running_server
 
 TRAINS = int(os.environ.get("TRAINS", 2))
 LIMITS_PER_DAY = int(os.environ.get("LIMITS_PER_DAY", 30))
@@ -22,33 +20,11 @@ CAPACITY = 14_321
 DAYS = 31
 MINUTES = 1440
 MONTH_START = datetime(2025, 12, 31, 22, tzinfo=timezone.utc)  # 06:00 on 2026-01-01 in Perth
-TOKEN = secrets.token_hex(16)
 
 rng = random.Random(1)
-connection = http.client.HTTPConnection("127.0.0.1", int(os.environ["PORT"]), timeout=120)
-
-
-def call(method, path, body=None):
-    headers = {"authorization": f"Bearer {TOKEN}", "content-type": "application/json"}
-    connection.request(method, path, body and json.dumps(body), headers)
-    reply = connection.getresponse()
-    text = reply.read()
-    assert reply.status < 300, (method, path, reply.status, text)
-    return json.loads(text) if text else None
-
-
-def wait_for_server():
-    for _ in range(600):
-        try:
-            return call("GET", "/lines")
-        except OSError:
-            connection.close()
-            time.sleep(0.1)
-    raise SystemExit("the server didn't start")
 
 
 def timed_get(path):
-    connection.close()  # It may have been idle for too long.
     began = time.monotonic()
     report = call("GET", path)
     print(f"GET {path} took {time.monotonic() - began:.2f} s")
@@ -129,7 +105,6 @@ def check_month():
             excess = stopped_loss(minutes) - max(CAPACITY - output, 0)
             if excess >= 1:
                 doubtful.append({"line_id": line, "day": f"2026-01-{day + 1:02}", "tonnes": int(excess)})
-        connection.close()
 
     month = timed_get("/months/2026-01")
     check_balance(month["balance"])
@@ -153,12 +128,5 @@ def check_month():
     assert sum(c["tonnes"] for s in day["slices"] for c in s["charges"]) == explained[-1]
 
 
-settings = {"ADMIN_TOKEN": TOKEN, "PLANT_TIME_ZONE": "Australia/Perth", "DAY_STARTS_AT": "06:00"}
-with open("server.log", "w") as log:
-    server = subprocess.Popen([os.environ["PROGRAM"]], env=os.environ | settings, stderr=log)
-    try:
-        wait_for_server()
-        check_month()
-    finally:
-        server.terminate()
-        server.wait()
+with running_server(PLANT_TIME_ZONE="Australia/Perth", DAY_STARTS_AT="06:00"):
+    check_month()

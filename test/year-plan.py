@@ -4,8 +4,6 @@ against a plain count, and plans of one job against a month's rankings.
 
 To measure another plant, set LIMITS_PER_DAY (on each line), LONGEST (in minutes) and ITEMS.
 """
-import http.client
-import json
 import os
 import random
 import secrets
@@ -13,6 +11,8 @@ import subprocess
 import time
 from collections import namedtuple
 from datetime import datetime, timedelta, timezone
+
+from harness import call, running_server
 
 LIMITS_PER_DAY = int(os.environ.get("LIMITS_PER_DAY", 40))
 LONGEST = int(os.environ.get("LONGEST", 600))
@@ -24,30 +24,9 @@ DAYS = 366
 MINUTES = 1440
 CAPACITY = 100  # Rates here are in tonnes a minute, so nothing has to be rounded.
 YEAR_START = datetime(2024, 1, 1, tzinfo=timezone.utc)
-TOKEN = secrets.token_hex(16)
 
 Limit = namedtuple("Limit", "line_id equipment_id cause_id rate start end")
 rng = random.Random(1)
-
-
-def call(method, path, body=None):
-    connection = http.client.HTTPConnection("127.0.0.1", int(os.environ["PORT"]), timeout=120)
-    headers = {"authorization": f"Bearer {TOKEN}", "content-type": "application/json"}
-    connection.request(method, path, body and json.dumps(body), headers)
-    reply = connection.getresponse()
-    text = reply.read()
-    connection.close()
-    assert reply.status < 300, (method, path, reply.status, text)
-    return json.loads(text) if text else None
-
-
-def wait_for_server():
-    for _ in range(600):
-        try:
-            return call("GET", "/lines")
-        except OSError:
-            time.sleep(0.1)
-    raise SystemExit("the server didn't start")
 
 
 def draw_limits(line):
@@ -154,12 +133,6 @@ def check_month():
             assert report["doubtful_days"] == month["doubtful_days"] != []
 
 
-with open("server.log", "w") as log:
-    server = subprocess.Popen([os.environ["PROGRAM"]], env=os.environ | {"ADMIN_TOKEN": TOKEN}, stderr=log)
-    try:
-        wait_for_server()
-        check_year(set_up_plant())
-        check_month()
-    finally:
-        server.terminate()
-        server.wait()
+with running_server():
+    check_year(set_up_plant())
+    check_month()
