@@ -10,16 +10,7 @@ proof fn fair_charges_place_the_blame(charged: [ChargedSlice], capacity: Rate, l
   claim every each in charged {
     overlooks_nothing(each, capacity, logged)
       and every charge in each.charges { is_to_blame(charge.limit, each.slice, logged) }
-  } by {
-    fair_slice_places_the_blame(each, capacity, logged)
   }
-}
-
-proof fn fair_slice_places_the_blame(charged: ChargedSlice, capacity: Rate, logged: [Limit]) {
-  require charged.slice.is_true_to(logged)
-  require charges.is_fair(charged.charges, capacity, charged.slice.limits)
-  claim every charge in charged.charges { is_to_blame(charge.limit, charged.slice, logged) }
-  claim overlooks_nothing(charged, capacity, logged)
 }
 
 proof fn twins_are_level(logged: [Limit], cuts: [Slice]) {
